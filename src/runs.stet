@@ -1,0 +1,46 @@
+// What is recorded of one run of the test.
+import json { Json }
+
+pub type Resource = memory | threads | descriptors
+
+// What all of the test's processes hold at one moment.
+pub data Usage { memory_kib: Size = 0, threads: Size = 0, descriptors: Size = 0 }
+
+pub fn Usage.amount(self, resource: Resource) -> Size {
+  match resource {
+    :memory => @memory_kib
+    :threads => @threads
+    :descriptors => @descriptors
+  }
+}
+
+// `bytes` counts all that the test has read and written since it started.
+pub data Sample { elapsed_ms: Size, bytes: Size, usage: Usage }
+
+// A run is `interrupted` if the recorder was told to stop, whatever the test then exited with.
+pub type Ending = exited(code: Int) | killed(signal: Int) | interrupted
+
+pub type IntervalMs = Int where it >= 1
+
+// `total_bytes` includes what was processed between the last sample and the end.
+pub data Run {
+  command: List<Text>,
+  started: Moment,
+  interval_ms: IntervalMs,
+  ending: Ending,
+  total_bytes: Size,
+  samples: List<Sample>,
+}
+  where samples.size > 0, "a run needs a sample",
+    is_in_order(samples, total_bytes), "time and bytes processed can't go down"
+
+pub Run is Json { is_saved = true }
+
+fn is_in_order(samples: [Sample], total_bytes: Size) -> Bool {
+  samples.all(sample => sample.bytes <= total_bytes) and every at in 1..samples.size {
+    samples[at - 1].elapsed_ms <= samples[at].elapsed_ms
+      and samples[at - 1].bytes <= samples[at].bytes
+  }
+}
+
+pub fn Run.succeeded(self) -> Bool { @ending is :exited(0) }

@@ -1,0 +1,30 @@
+import json
+
+const saved = """
+  \{"command":["soak"],"started":"2027-01-09T08:00:00Z","interval_ms":1000,"ending":\{"exited":0},
+  "total_bytes":90,"samples":[
+  \{"elapsed_ms":5,"bytes":10,"usage":\{"memory_kib":800,"threads":1,"descriptors":3}},
+  \{"elapsed_ms":1005,"bytes":70,"usage":\{"memory_kib":900,"threads":2,"descriptors":4}}]}
+  """
+
+test "a saved run is read" {
+  run = json.decode_saved<Run>(saved)
+  expect run.succeeded()
+  expect Resource.all.map(resource => run.samples[1].usage.amount(resource)) == [900, 2, 4]
+}
+
+test "a run that couldn't have been recorded is refused" {
+  (good, bad) = each(
+    (`"bytes":70`, `"bytes":9`),
+    (`"total_bytes":90`, `"total_bytes":69`),
+    (`"elapsed_ms":1005`, `"elapsed_ms":4`),
+    (`"threads":2`, `"threads":-2`),
+    (`"interval_ms":1000`, `"interval_ms":0`),
+  )
+  expect json.try_decode<Run>(saved.replace(good, bad)) is none
+}
+
+test "a run with no samples is refused" {
+  (head, _) = saved.cut_text(`"samples"`)
+  expect json.try_decode<Run>(head + `"samples":[]}`) is none
+}
