@@ -1,0 +1,147 @@
+// Dynamic time warping. It sees only positions, and knows nothing of what a run used.
+import ./guides { Position }
+
+// The most samples of one run that a single sample of the other may be matched with.
+pub type Stretch = u8 where it >= 1
+
+// The indexes `from..to`, which leave out `to`.
+pub data Span { from: Int, to: Int }
+
+// An alignment gives each of our samples the span of their samples that it's matched with.
+pub spec fn is_alignment(spans: [Span], our_size: Int, their_size: Int, stretch: Int) -> Bool {
+  spans.size == our_size
+    and spans.size > 0
+    and spans[0].from == 0
+    and spans[spans.size - 1].to == their_size
+    and moves_forward(spans)
+    and is_bounded(spans, stretch)
+}
+
+// No span is empty, and each begins where the last one ended, unless both are the same one sample.
+pub spec fn moves_forward(spans: [Span]) -> Bool {
+  (every span in spans { span.from < span.to }) and every at in 1..spans.size {
+    spans[at].from == spans[at - 1].to
+      or (spans[at] == spans[at - 1] and spans[at].to == spans[at].from + 1)
+  }
+}
+
+// None of our samples has more than `stretch` partners, and nor has any of theirs.
+pub spec fn is_bounded(spans: [Span], stretch: Int) -> Bool {
+  (every span in spans { span.to - span.from <= stretch }) and every at in 0..spans.size {
+    if 0 < stretch <= at { spans[at - stretch].to <= spans[at].from }
+  }
+}
+
+// Matches our next few samples with their next one, or our next one with their next few.
+data Step { ours: Stretch, theirs: Stretch } where ours == 1 or theirs == 1
+
+// Returns the alignment with the least total distance. There's none if one run has more than
+// `stretch` times the other's samples.
+pub fn align(ours: [Position], theirs: [Position], stretch: Stretch) -> List<Span>? {
+  require ours.size > 0 and theirs.size > 0
+  claim (result is none) == (ours.size > theirs.size * stretch or theirs.size > ours.size * stretch)
+  claim if result is some(spans) { is_alignment(spans, ours.size, theirs.size, stretch) }
+
+  if ours.size > theirs.size * stretch or theirs.size > ours.size * stretch { return none }
+  corridor = List.filled(ours.size, Span { from: 0, to: theirs.size })
+  follow(cheapest_steps(ours, theirs, corridor, stretch), corridor, theirs.size, stretch)
+}
+
+// For each of our samples, and each of theirs in its part of the corridor, finds the first step of
+// the cheapest way from that pair to the end of both runs.
+fn cheapest_steps(
+  ours: [Position],
+  theirs: [Position],
+  corridor: [Span],
+  stretch: Stretch,
+) -> List<List<Step>> {
+  claim result.size == ours.size
+  claim every row in result {
+    every step in row { step.ours <= stretch and step.theirs <= stretch }
+  }
+
+  var steps = List.filled(ours.size, List<Step>())
+  var costs = List.filled(ours.size + 1, CostRow {})
+  costs[ours.size] = CostRow { from: theirs.size, to_end: [0.0] }
+  for row in reverse 0..ours.size {
+    Span { from, to } = corridor[row]
+    var row_costs = CostRow { from }, row_steps = List<Step>()
+    for column in from..to {
+      (step, cost) = cheapest_step(ours[row..], theirs, column, costs[row..], stretch)
+      row_steps.push(step)
+      row_costs.to_end.push(cost)
+    }
+
+    steps[row] = row_steps
+    costs[row] = row_costs
+
+    // No step from an earlier row reaches this one, so its memory can go.
+    if row + stretch < costs.size { costs[row + stretch] = CostRow {} }
+  }
+
+  steps
+}
+
+// The least cost to the end, from one of our samples and each of theirs starting at `from`.
+data CostRow { from: Int = 0, to_end: List<F64> = [] }
+
+// There's no way to the end from outside the corridor.
+fn CostRow.at(self, column: Int) -> F64 { @to_end.get(column - @from) else F64.infinity() }
+
+// `ours` and `costs` both begin at the sample to step from.
+fn cheapest_step(
+  ours: [Position],
+  theirs: [Position],
+  column: Int,
+  costs: [CostRow],
+  stretch: Stretch,
+) -> (Step, F64) {
+  claim result.0.ours <= stretch and result.0.theirs <= stretch
+
+  var best = Step { ours: 1, theirs: 1 }, least = F64.infinity(), matched = 0.0
+  for count in 1..=min(Int(stretch), ours.size) {
+    matched += guides.distance(ours[count - 1], theirs[column])
+    cost = matched + costs[count].at(column + 1)
+    if cost < least { (best, least) = (Step { ours: u8(count), theirs: 1 }, cost) }
+  }
+
+  matched = 0.0
+  for count in 1..=min(Int(stretch), theirs.size - column) {
+    matched += guides.distance(ours[0], theirs[column + count - 1])
+    cost = matched + costs[1].at(column + count)
+    if cost < least { (best, least) = (Step { ours: 1, theirs: u8(count) }, cost) }
+  }
+
+  (best, least)
+}
+
+// Takes the steps from the start of both runs to their end.
+fn follow(steps: [List<Step>], corridor: [Span], their_size: Int, stretch: Stretch) -> List<Span> {
+  require steps.size > 0
+  proved require every row in steps {
+    every step in row { step.ours <= stretch and step.theirs <= stretch }
+  }
+
+  claim is_alignment(result, steps.size, their_size, stretch)
+
+  var spans = List<Span>(), column = 0
+  while spans.size != steps.size {
+    invariant if spans.is_empty() {
+      column == 0
+    } else {
+      is_alignment(spans, spans.size, column, stretch)
+    }
+
+    invariant every span in spans { span.to <= column }
+
+    step = steps[spans.size][column - corridor[spans.size].from]
+    spans.grow_by(step.ours, Span { from: column, to: column + step.theirs })
+    column += step.theirs
+  }
+
+  if column != their_size {
+    panic("the corridor always has a way to the end of both runs")
+  }
+
+  spans
+}

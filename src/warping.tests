@@ -1,0 +1,73 @@
+// The guide of a run that processes these amounts between its samples.
+fn guide_of(amounts: [u8]) -> List<Position> {
+  var bytes: List<Size> = [0]
+  for amount in amounts { bytes.push(bytes[bytes.size - 1] + amount) }
+  guides.positions(bytes, bytes[bytes.size - 1])
+}
+
+fn cost_of(spans: [Span], ours: [Position], theirs: [Position]) -> F64 {
+  var total = 0.0
+  for at, span in spans {
+    for partner in span.from..span.to { total += guides.distance(ours[at], theirs[partner]) }
+  }
+
+  total
+}
+
+// The textbook method, on a whole table. It gives infinity if there's no alignment.
+fn plain_least_cost(ours: [Position], theirs: [Position], stretch: Int) -> F64 {
+  var least = List.filled(ours.size + 1, List.filled(theirs.size + 1, F64.infinity()))
+  least[0][0] = 0.0
+  for row in 1..=ours.size {
+    for column in 1..=theirs.size {
+      for count in 1..=stretch {
+        for (height, width) in [(count, 1), (1, count)] {
+          if height > row or width > column { continue }
+          block = List.filled(height, Span { from: column - width, to: column })
+          cost = least[row - height][column - width] + cost_of(block, ours[row - height..], theirs)
+          least[row][column] = min(least[row][column], cost)
+        }
+      }
+    }
+  }
+
+  least[ours.size][theirs.size]
+}
+
+fn pairs_of(spans: List<Span>?) -> List<(Int, Int)> {
+  (spans else panic("they align")).map(span => (span.from, span.to))
+}
+
+test "a run is matched with itself sample for sample" (amounts: List<u8>) {
+  guide = guide_of(amounts)
+  expect pairs_of(align(guide, guide, 3)) == List.filled_by(guide.size, at => (at, at + 1))
+}
+
+test "time is stretched where a run was slow, and only there" {
+  quick = guide_of([9, 9, 9])
+  slow = guide_of([8, 1, 1, 8, 9])
+  expect pairs_of(align(quick, slow, 3)) == [(0, 1), (1, 4), (4, 5), (5, 6)]
+  expect pairs_of(align(slow, quick, 3)) == [(0, 1), (1, 2), (1, 2), (1, 2), (2, 3), (3, 4)]
+}
+
+test "a longer pause is stretched evenly" {
+  ours = guide_of(concat([[50], List.filled(60, u8(0)), [50]]))
+  theirs = guide_of(concat([[51], List.filled(90, u8(0)), [50]]))
+  for at, (from, _) in pairs_of(align(ours, theirs, 3)) { expect (from - at * 3 / 2).abs() <= 2 }
+}
+
+test "a run can be as long as the limit allows, and no longer" {
+  expect pairs_of(align(guide_of([1]), guide_of([1; 5]), 3)) == [(0, 3), (3, 6)]
+  expect align(guide_of([1]), guide_of([1; 6]), 3) is none
+}
+
+type SmallStretch = u8 where 1 <= it <= 5
+
+test "the alignment is the cheapest there is" (a: List<u8>, b: List<u8>, stretch: SmallStretch) {
+  (ours, theirs) = (guide_of(a), guide_of(b))
+  least = plain_least_cost(ours, theirs, stretch)
+  match align(ours, theirs, stretch) {
+    some(spans) => expect (cost_of(spans, ours, theirs) - least).abs() < 1e-9
+    none => expect least == F64.infinity()
+  }
+}
