@@ -4,8 +4,19 @@ import ./guides { Position }
 // The most samples of one run that a single sample of the other may be matched with.
 pub type Stretch = u8 where it >= 1
 
+// Runs with up to this many samples between them are searched in full.
+const full_search_size = 512
+
+// How far the search may stray from a rough alignment, in that alignment's samples.
+const corridor_radius = 16
+
 // The indexes `from..to`, which leave out `to`.
 pub data Span { from: Int, to: Int }
+
+// Adds `extra` indexes on each side, as far as a list of `size` items has them.
+pub fn Span.widened(self, extra: Size, size: Size) -> Span {
+  Span { from: max(@from - extra, 0), to: min(@to + extra, size) }
+}
 
 // An alignment gives each of our samples the span of their samples that it's matched with.
 pub spec fn is_alignment(spans: [Span], our_size: Int, their_size: Int, stretch: Int) -> Bool {
@@ -35,16 +46,36 @@ pub spec fn is_bounded(spans: [Span], stretch: Int) -> Bool {
 // Matches our next few samples with their next one, or our next one with their next few.
 data Step { ours: Stretch, theirs: Stretch } where ours == 1 or theirs == 1
 
-// Returns the alignment with the least total distance. There's none if one run has more than
-// `stretch` times the other's samples.
+// Returns the alignment with the least total distance, of those in the corridor. There's none if
+// one run has more than `stretch` times the other's samples.
 pub fn align(ours: [Position], theirs: [Position], stretch: Stretch) -> List<Span>? {
   require ours.size > 0 and theirs.size > 0
   claim (result is none) == (ours.size > theirs.size * stretch or theirs.size > ours.size * stretch)
   claim if result is some(spans) { is_alignment(spans, ours.size, theirs.size, stretch) }
 
   if ours.size > theirs.size * stretch or theirs.size > ours.size * stretch { return none }
-  corridor = List.filled(ours.size, Span { from: 0, to: theirs.size })
+  corridor = corridor_for(ours, theirs, stretch)
   follow(cheapest_steps(ours, theirs, corridor, stretch), corridor, theirs.size, stretch)
+}
+
+// The samples of theirs that are worth trying for each of ours. Trying every pair would take hours
+// on a long test, so it's first aligned at half the detail, and only pairs near that are tried.
+fn corridor_for(ours: [Position], theirs: [Position], stretch: Stretch) -> List<Span> {
+  if ours.size + theirs.size <= full_search_size {
+    return List.filled(ours.size, Span { from: 0, to: theirs.size })
+  }
+
+  rough = align(every_other(ours), every_other(theirs), stretch)
+    else panic("halving both runs keeps them within the limit")
+  List.filled_by(ours.size, at => {
+    earlier = rough[max(at / 2 - corridor_radius, 0)]
+    later = rough[min(at / 2 + corridor_radius, rough.size - 1)]
+    Span { from: 2 * earlier.from, to: 2 * later.to }.widened(2 * corridor_radius, theirs.size)
+  })
+}
+
+fn every_other(guide: [Position]) -> List<Position> {
+  List.filled_by(guide.size.ceil_div(2), at => guide[2 * at])
 }
 
 // For each of our samples, and each of theirs in its part of the corridor, finds the first step of

@@ -71,3 +71,51 @@ test "the alignment is the cheapest there is" (a: List<u8>, b: List<u8>, stretch
     none => expect least == F64.infinity()
   }
 }
+
+// A part of a test, which takes a different time in each run. With no bytes, it's a pause.
+data Phase { kilobytes: u8, our_samples: u8, their_samples: u8 }
+
+fn guide_through(phases: [Phase], length: fn(Phase) -> Int) -> List<Position> {
+  var bytes: List<Size> = [0], done = 0
+  for phase in phases {
+    size = Int(phase.kilobytes) * 1000
+    for at in 0..length(phase) { bytes.push(done + size * at / length(phase)) }
+    done += size
+  }
+
+  guides.positions(bytes, done)
+}
+
+test "long runs always align when their lengths allow it" (
+  phases: [Phase; 8],
+  stretch: SmallStretch,
+) {
+  ours = guide_through(phases, phase => phase.our_samples)
+  theirs = guide_through(phases, phase => phase.their_samples)
+  fits = max(ours.size, theirs.size) <= stretch * min(ours.size, theirs.size)
+  expect (align(ours, theirs, stretch) is not none) == fits
+}
+
+test "the corridor holds the only alignment that there is at the limit" {
+  (size, stretch) = each((601, 1), (257, 2), (333, 3), (45, 20), (3, 255))
+  short = guide_of(List.filled_by(size - 1, at => if at < size / 3 { u8(200) } else { 0 }))
+  long = guide_of(List.filled(size * stretch - 1, u8(1)))
+  expect pairs_of(align(short, long, u8(stretch)))
+    == List.filled_by(size, at => (at * stretch, (at + 1) * stretch))
+  expect pairs_of(align(long, short, u8(stretch)))
+    == List.filled_by(long.size, at => (at / stretch, at / stretch + 1))
+}
+
+test "the corridor loses nothing on a test whose phases change speed" {
+  phases = [
+    Phase { kilobytes: 10, our_samples: 200, their_samples: 90 },
+    Phase { kilobytes: 0, our_samples: 100, their_samples: 160 },
+    Phase { kilobytes: 90, our_samples: 80, their_samples: 230 },
+    Phase { kilobytes: 0, our_samples: 30, their_samples: 0 },
+    Phase { kilobytes: 40, our_samples: 250, their_samples: 120 },
+  ]
+  ours = guide_through(phases, phase => phase.our_samples)
+  theirs = guide_through(phases, phase => phase.their_samples)
+  spans = align(ours, theirs, 3) else panic("they align")
+  expect (cost_of(spans, ours, theirs) - plain_least_cost(ours, theirs, 3)).abs() < 1e-9
+}
