@@ -44,3 +44,15 @@ fn is_in_order(samples: [Sample], total_bytes: Size) -> Bool {
 }
 
 pub fn Run.succeeded(self) -> Bool { @ending is :exited(0) }
+
+// A run with its measurements left out. This is all that alignment is given.
+pub data Progress { interval_ms: IntervalMs, bytes: List<Size>, total_bytes: Size }
+  where bytes.size > 0
+
+pub fn Run.progress(self) -> Progress {
+  Progress {
+    interval_ms: @interval_ms,
+    bytes: @samples.map(sample => sample.bytes),
+    total_bytes: @total_bytes,
+  }
+}

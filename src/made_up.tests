@@ -1,0 +1,43 @@
+// Builds runs for the tests of other modules.
+import ./runs { Run, Sample, Usage }
+
+// A part of a test, which processes its bytes at a steady rate while it holds the same resources.
+pub data Phase {
+  seconds: Size,
+  megabytes: Size = 100,
+  memory_mib: Size = 50,
+  threads: Size = 2,
+  descriptors: Size = 5,
+}
+
+// Returns a run that finished, and was sampled once a second.
+pub fn run_of(phases: [Phase]) -> Run {
+  var samples = List<Sample>(), done = 0
+  for phase in phases {
+    bytes = phase.megabytes * 1_000_000
+    usage = Usage {
+      memory_kib: phase.memory_mib * 1024,
+      threads: phase.threads,
+      descriptors: phase.descriptors,
+    }
+
+    for second in 0..phase.seconds {
+      samples.push(Sample {
+        elapsed_ms: samples.size * 1000,
+        bytes: done + bytes * second / phase.seconds,
+        usage,
+      })
+    }
+
+    done += bytes
+  }
+
+  Run {
+    command: ["soak"],
+    started: Moment.epoch(),
+    interval_ms: 1000,
+    ending: :exited(0),
+    total_bytes: done,
+    samples,
+  }
+}

@@ -1,0 +1,53 @@
+import ./made_up { Phase, run_of }
+
+fn line_up_phases(
+  ours: [Phase],
+  theirs: [Phase],
+  allowed: Tolerances = Tolerances {},
+) -> List<Span> {
+  line_up(run_of(ours).progress(), run_of(theirs).progress(), allowed)
+}
+
+test "samples meet at the same work, when one phase is quicker and the other slower" {
+  spans = line_up_phases(
+    [Phase { seconds: 50 }, Phase { seconds: 200 }],
+    [Phase { seconds: 100 }, Phase { seconds: 100 }],
+  )
+
+  // The cheapest alignment rounds the corner between the phases by a sample.
+  for at, span in spans {
+    same_work = if at <= 50 { 2 * at } else { 100 + (at - 50) / 2 }
+    expect (span.from - same_work).abs() <= 1
+  }
+}
+
+test "runs that were sampled at different rates aren't compared" {
+  progress = run_of([Phase { seconds: 10 }]).progress()
+  expect line_up(
+    progress,
+    Progress { ..progress, interval_ms: 500 },
+    Tolerances {},
+  ) fails :other_interval
+}
+
+test "a whole test isn't compared with part of one" {
+  whole = [Phase { seconds: 100 }]
+  expect line_up_phases(whole, [Phase { seconds: 100, megabytes: 95 }]).size == 100
+  expect line_up_phases(whole, [Phase { seconds: 100, megabytes: 94 }]) fails :more_work
+}
+
+test "a run that's too slow overall isn't compared" {
+  expect line_up_phases([Phase { seconds: 31 }], [Phase { seconds: 10 }]) fails :too_stretched
+}
+
+test "nor is one whose phases need too much stretching, though its length is the same" {
+  ours = [Phase { seconds: 20 }, Phase { seconds: 200 }]
+  theirs = [Phase { seconds: 200 }, Phase { seconds: 20 }]
+  expect line_up_phases(ours, theirs) fails :drifted
+  expect line_up_phases(ours, theirs, Tolerances { stretch: 10 }).size == 220
+}
+
+test "a short stall is absorbed" {
+  stalled = [Phase { seconds: 300 }, Phase { seconds: 30, megabytes: 0 }, Phase { seconds: 300 }]
+  expect line_up_phases(stalled, [Phase { seconds: 600, megabytes: 200 }]).size == 630
+}
