@@ -56,3 +56,5 @@ pub fn Run.progress(self) -> Progress {
     total_bytes: @total_bytes,
   }
 }
+
+pub data NamedRun { name: Text, run: Run }
