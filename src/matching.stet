@@ -4,7 +4,7 @@ import ./runs { Progress }
 import ./tolerances { Tolerances }
 import ./warping { Span }
 
-pub type Mismatch = other_interval | more_work | too_stretched | drifted
+pub type Mismatch = other_interval | more_work | too_stretched | drifted | ended_sooner
 
 // Returns the span of their samples for each of ours, or fails with a Mismatch.
 pub fn line_up(ours: Progress, theirs: Progress, allowed: Tolerances) -> List<Span> {
@@ -30,5 +30,19 @@ pub fn line_up(ours: Progress, theirs: Progress, allowed: Tolerances) -> List<Sp
     }
   }
 
+  if skips_quiet_ending(ours, theirs, allowed) { fail Mismatch.ended_sooner }
   spans
+}
+
+// A run that stops before a last phase with no bytes has still processed them all, so only its time
+// shows that it ended early. Our ending counts from twice as far back, to allow for timing.
+fn skips_quiet_ending(ours: Progress, theirs: Progress, allowed: Tolerances) -> Bool {
+  bytes_per_sample = theirs.total_bytes / theirs.bytes.size
+  their_ending = samples_near_end(theirs, bytes_per_sample)
+  our_ending = samples_near_end(ours, 2 * bytes_per_sample)
+  their_ending / allowed.stretch > our_ending + allowed.slack
+}
+
+fn samples_near_end(progress: Progress, bytes_left: Int) -> Int {
+  progress.bytes.count(done => progress.total_bytes - done <= bytes_left)
 }

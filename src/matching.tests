@@ -51,3 +51,9 @@ test "a short stall is absorbed" {
   stalled = [Phase { seconds: 300 }, Phase { seconds: 30, megabytes: 0 }, Phase { seconds: 300 }]
   expect line_up_phases(stalled, [Phase { seconds: 600, megabytes: 200 }]).size == 630
 }
+
+test "a quiet ending may be quicker, but not missing" {
+  (busy, quiet) = (Phase { seconds: 1000 }, Phase { seconds: 30, megabytes: 0 })
+  expect line_up_phases([busy, Phase { ..quiet, seconds: 10 }], [busy, quiet]).size == 1010
+  expect line_up_phases([busy], [busy, quiet]) fails :ended_sooner
+}

@@ -13,6 +13,8 @@ const corridor_radius = 16
 // The indexes `from..to`, which leave out `to`.
 pub data Span { from: Int, to: Int }
 
+pub fn Span.size(self) -> Int { @to - @from }
+
 // Adds `extra` indexes on each side, as far as a list of `size` items has them.
 pub fn Span.widened(self, extra: Size, size: Size) -> Span {
   Span { from: max(@from - extra, 0), to: min(@to + extra, size) }

@@ -1,0 +1,166 @@
+// Judges a run against the accepted ones.
+import ./bands { Band, LeftOut, Range, Side }
+import ./runs { NamedRun, Resource, Run, Sample }
+import ./stretches
+import ./tolerances { Tolerances }
+import ./warping { Span }
+
+// An unbroken stretch of the run's samples in which one resource is outside the band.
+pub data Departure { resource: Resource, span: Span }
+
+pub data Comparison {
+  band: Band,
+  regressions: List<Departure>,  // above the band for long enough to fail the run
+  blips: List<Departure>,        // above it too briefly for that
+  savings: List<Departure>,      // below it, for as long as a regression would have to last
+}
+
+pub type Verdict =
+  | did_not_finish
+  | fell_short(of_run: Text, its_bytes: Size)
+  | not_compared(List<LeftOut>)
+  | compared(Comparison)
+
+pub fn Verdict.passes(self) -> Bool {
+  self is :compared(comparison) and comparison.regressions.is_empty()
+}
+
+pub fn judge(run: Run, accepted: [NamedRun], allowed: Tolerances) -> Verdict {
+  // A run that ended early never passes.
+  claim if result.passes() { run.ending is :exited(0) }
+  claim if result.passes() {
+    every earlier in accepted {
+      (earlier.run.total_bytes - run.total_bytes) * 100
+        <= earlier.run.total_bytes * allowed.shortfall
+    }
+  }
+
+  // Nor does a run that was compared with nothing.
+  claim if accepted.is_empty() { not result.passes() }
+
+  // The band comes from the run's progress alone.
+  claim if result is :compared(comparison) {
+    comparison.band == bands.build(run.progress(), accepted, allowed)
+  }
+
+  claim if result is :compared(comparison) {
+    are_the_regressions(comparison.regressions, run.samples, comparison.band.ranges, allowed)
+      and result.passes() == (comparison.regressions.size == 0)
+  }
+
+  if not run.succeeded() { return :did_not_finish }
+  for earlier in accepted {
+    expected = earlier.run.total_bytes
+    if run.total_bytes * 100 < expected * (100 - allowed.shortfall) {
+      return :fell_short(earlier.name, expected)
+    }
+  }
+
+  band = bands.build(run.progress(), accepted, allowed)
+  if band.ranges.is_empty() { return :not_compared(band.left_out) }
+
+  above = departures(run.samples, band.ranges, :above, allowed)
+  below = departures(run.samples, band.ranges, :below, allowed)
+  :compared(Comparison {
+    band,
+    regressions: above.filter(departure => departure.span.size() >= allowed.sustain),
+    blips: above.filter(departure => departure.span.size() < allowed.sustain),
+    savings: below.filter(departure => departure.span.size() >= allowed.sustain),
+  })
+}
+
+fn departures(
+  samples: [Sample],
+  ranges: [Range],
+  side: Side,
+  allowed: Tolerances,
+) -> List<Departure> {
+  require ranges.size == samples.size
+  claim every departure in result { stays_outside(departure, side, samples, ranges, allowed) }
+  claim every wanted: Departure {
+    if stays_outside(wanted, side, samples, ranges, allowed) {
+      any departure in result { covers(departure, wanted) }
+    }
+  }
+
+  Resource.all.flat_map(resource => departures_of(resource, samples, ranges, side, allowed))
+}
+
+fn departures_of(
+  resource: Resource,
+  samples: [Sample],
+  ranges: [Range],
+  side: Side,
+  allowed: Tolerances,
+) -> List<Departure> {
+  require ranges.size == samples.size
+  claim every departure in result { stays_outside(departure, side, samples, ranges, allowed) }
+  claim every wanted: Departure {
+    if wanted.resource == resource and stays_outside(wanted, side, samples, ranges, allowed) {
+      any departure in result { covers(departure, wanted) }
+    }
+  }
+
+  is_outside = List.filled_by(
+    samples.size,
+    at => ranges[at].side_of(samples[at].usage, resource, allowed) == side,
+  )
+  stretches.find(is_outside).map(span => Departure { resource, span })
+}
+
+// Each one is above the band for long enough, and every stretch like that lies within one.
+spec fn are_the_regressions(
+  found: [Departure],
+  samples: [Sample],
+  ranges: [Range],
+  allowed: Tolerances,
+) -> Bool {
+  (every departure in found { is_regression(departure, samples, ranges, allowed) })
+    and every wanted: Departure {
+      if is_regression(wanted, samples, ranges, allowed) {
+        any departure in found { covers(departure, wanted) }
+      }
+    }
+}
+
+spec fn is_regression(
+  departure: Departure,
+  samples: [Sample],
+  ranges: [Range],
+  allowed: Tolerances,
+) -> Bool {
+  departure.span.to - departure.span.from >= allowed.sustain
+    and stays_outside(departure, :above, samples, ranges, allowed)
+}
+
+spec fn stays_outside(
+  departure: Departure,
+  side: Side,
+  samples: [Sample],
+  ranges: [Range],
+  allowed: Tolerances,
+) -> Bool {
+  Departure { resource, span } = departure
+  0 <= span.from < span.to <= samples.size
+    and ranges.size == samples.size
+    and every at in span.from..span.to {
+      ranges[at].side_of(samples[at].usage, resource, allowed) == side
+    }
+}
+
+spec fn covers(outer: Departure, inner: Departure) -> Bool {
+  outer.resource == inner.resource
+    and outer.span.from <= inner.span.from
+    and inner.span.to <= outer.span.to
+}
+
+// The measurements never guide their own alignment: two runs that processed their bytes alike are
+// held to the same band, whatever each of them used.
+pub proof fn usage_cannot_move_the_band(a: Run, b: Run, accepted: [NamedRun], allowed: Tolerances) {
+  require a.interval_ms == b.interval_ms and a.total_bytes == b.total_bytes
+  require a.samples.map(sample => sample.bytes) == b.samples.map(sample => sample.bytes)
+  claim if judge(a, accepted, allowed) is :compared(first)
+      and judge(b, accepted, allowed) is :compared(second) {
+    first.band == second.band
+  }
+}

@@ -1,0 +1,96 @@
+import ./made_up { Phase, run_of }
+import ./runs { Ending }
+
+const start = Phase { seconds: 60, memory_mib: 20 }
+const peak = Phase { seconds: 100, memory_mib: 200, threads: 9, descriptors: 40 }
+const rest = Phase { seconds: 40, megabytes: 0, memory_mib: 30 }
+const finish = Phase { seconds: 100, memory_mib: 50 }
+
+fn verdict_on(run: Run) -> Verdict {
+  judge(run, [NamedRun { name: "good", run: run_of([start, peak, rest, finish]) }], Tolerances {})
+}
+
+fn comparison_of(run: Run) -> Comparison {
+  :compared(comparison) = verdict_on(run) else panic("the run is compared")
+  comparison
+}
+
+type TimePercent = Int where 50 <= it <= 200
+
+fn at_speeds(phases: [Phase; 4], times: [TimePercent; 4]) -> Run {
+  run_of(List.filled_by(4, at => Phase {
+    ..phases[at],
+    seconds: phases[at].seconds * times[at] / 100,
+  }))
+}
+
+test "a change of speed alone is no departure" (times: [TimePercent; 4]) {
+  comparison = comparison_of(at_speeds([start, peak, rest, finish], times))
+  expect comparison.regressions + comparison.blips + comparison.savings == []
+}
+
+test "a small regression under the overall peak is found at any speed" (
+  times: [TimePercent; 4],
+  resource: Resource,
+) {
+  hungrier = match resource {
+    :memory => Phase { ..finish, memory_mib: 52 }
+    :threads => Phase { ..finish, threads: 3 }
+    :descriptors => Phase { ..finish, descriptors: 6 }
+  }
+
+  run = at_speeds([start, peak, rest, hungrier], times)
+  span = Span { from: run.samples.size - times[3], to: run.samples.size }
+  expect comparison_of(run).regressions == [Departure { resource, span }]
+  expect not verdict_on(run).passes()
+}
+
+test "holding the peak for more of the work is a regression, though the curve has the same shape" {
+  early = Phase { ..peak, seconds: 30, megabytes: 50 }
+  run = run_of([Phase { ..start, seconds: 30, megabytes: 50 }, early, peak, rest, finish])
+  expect comparison_of(run).regressions
+    == Resource.all.map(resource => Departure { resource, span: Span { from: 30, to: 58 } })
+}
+
+test "two samples above the band are a blip, and three are a regression" {
+  length = each(1..=3)
+  var run = run_of([start, peak, rest, finish])
+  for at in 10..10 + length { run.samples[at].usage.threads += 1 }
+  expect verdict_on(run).passes() == (length < 3)
+  expect comparison_of(run).blips.size == if length < 3 { 1 } else { 0 }
+}
+
+test "using less is noted, and passes" {
+  run = run_of([Phase { ..start, memory_mib: 10 }, peak, rest, finish])
+  expect comparison_of(run).savings
+    == [Departure { resource: :memory, span: Span { from: 0, to: 60 } }]
+  expect verdict_on(run).passes()
+}
+
+test "a run that failed, was killed or was interrupted doesn't pass" {
+  ending = each(Ending.exited(1), Ending.killed(9), Ending.interrupted)
+  expect verdict_on(Run { ..run_of([start, peak, rest, finish]), ending }) is :did_not_finish
+}
+
+test "nor does one that exits with 0 before its work is done" {
+  expect verdict_on(run_of([start, peak, rest, Phase { ..finish, megabytes: 96 }]))
+    == :fell_short("good", 300_000_000)
+  expect verdict_on(run_of([start, peak, rest, Phase { ..finish, megabytes: 97 }])) is :compared(_)
+}
+
+test "accepting a short run doesn't let other short runs pass" {
+  short = NamedRun { name: "short", run: run_of([start]) }
+  whole = NamedRun { name: "whole", run: run_of([start, finish]) }
+  expect judge(short.run, [short, whole], Tolerances {}) == :fell_short("whole", 200_000_000)
+}
+
+test "a run that skips a last phase with no bytes doesn't pass" {
+  seconds = each(20, 400)
+  busy = Phase { seconds: 1000 }
+  whole = NamedRun { name: "whole", run: run_of([busy, Phase { seconds, megabytes: 0 }]) }
+  expect not judge(run_of([busy]), [whole], Tolerances {}).passes()
+}
+
+test "with no baseline, nothing passes" {
+  expect judge(run_of([start]), [], Tolerances {}) == :not_compared([])
+}
