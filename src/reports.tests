@@ -1,0 +1,61 @@
+import ./made_up { Phase, run_of }
+import ./runs { NamedRun }
+import ./tolerances { Tolerances }
+
+fn report_on(run: Run, accepted: [NamedRun]) -> Text {
+  of_verdict("new", run, verdicts.judge(run, accepted, Tolerances {}))
+}
+
+fn lasting(name: Str, seconds: Size) -> NamedRun {
+  NamedRun { name, run: run_of([Phase { seconds }]) }
+}
+
+test "a report says where each departure is, and how far it goes" {
+  var run = run_of([Phase { seconds: 4000 }])
+  for at in 3000..3700 { run.samples[at].usage.memory_kib += at }
+  for at in 0..40 { run.samples[at].usage.descriptors = 4 }
+  run.samples[100].usage.threads = 3
+  run.samples[200].usage.threads = 7
+  expect report_on(run, [lasting("a", 3000), lasting("b", 100), lasting("c", 5000)]) == """
+    FAIL: new needs more than it used to in 1 stretch
+    Compared with a, c
+    Left out b: one run took too many times as long as the other (see --stretch)
+
+    Above the band:
+      memory from 0:50:00 to 1:01:39, 75% to 92% of the work
+        furthest at 1:01:39: 54,899 KiB, where the band is 51,200 KiB to 51,200 KiB
+
+    Above it too briefly to count, 2 times. The largest for each resource:
+      threads from 0:03:20 to 0:03:20, 5% to 5% of the work
+        furthest at 0:03:20: 7, where the band is 2 to 2
+
+    Below the band:
+      descriptors from 0:00:00 to 0:00:39, 0% to 0% of the work
+        furthest at 0:00:00: 4, where the band is 5 to 5
+    """
+}
+
+test "each other verdict says why" {
+  good = lasting("a", 10)
+  expect report_on(good.run, [good])
+    == "PASS: new has no stretch where it needs more than it used to\nCompared with a"
+  expect report_on(good.run, []) == "FAIL: new can't be compared: no other run has been accepted"
+  expect report_on(Run { ..good.run, interval_ms: 5 }, [good])
+    == "FAIL: new can't be lined up with any accepted run\nLeft out a: it was sampled at another interval"
+  expect report_on(Run { ..good.run, ending: :killed(9) }, [good])
+    == "FAIL: new ended early: it was killed by signal 9"
+  expect report_on(run_of([Phase { seconds: 10, megabytes: 7 }]), [good])
+    == "FAIL: new ended early: it processed 7,000,000 bytes, and a processed 100,000,000"
+}
+
+test "a test with no bytes has no share of the work to report" {
+  idle = Phase { seconds: 5, megabytes: 0 }
+  report =
+    report_on(run_of([Phase { ..idle, threads: 3 }]), [NamedRun { name: "a", run: run_of([idle]) }])
+  expect report.contains("threads from 0:00:00 to 0:00:04\n")
+}
+
+test "times have milliseconds when samples are close together" {
+  expect summary(Run { ..lasting("a", 3).run, interval_ms: 20 })
+    == "3 samples over 0:00:02.000, 100,000,000 bytes, exited with 0"
+}
