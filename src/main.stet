@@ -1,8 +1,18 @@
 // The command line of appetite.
 import cli
 import io
+import time
 import ./reports
-import ./store { Store }
+import ./store { RunName, Store }
+
+// A run joins the baseline only when the command line asks to accept that run.
+claim before store.Store.accept(_, name, _, _) {
+  any cli.read<Options>(_, _, _, _, _) returned options {
+    options.action is :accept(asked, _) and asked == name
+  }
+}
+
+claim never uses files except [files.read, store.Store.accept, store.Store.retire]
 
 const error_code = 2
 
@@ -13,18 +23,33 @@ data Options {
 }
 
 type Action =
-  | list  // list the runs
+  | accept(name: RunName, Accept)  // add a run to the baseline
+  | retire(name: RunName)          // take a run out of the baseline
+  | list                           // list the runs, and who accepted them
+
+data Accept {
+  by: Person,  // who is accepting it
+}
+
+type Person = Text where not it.is_blank(), "can't be blank"
 
 Options is cli.Cli { store as "--store FOLDER", action as "COMMAND" }
+Accept is cli.Cli { by as "--by PERSON" }
 
 fn list(store: Store) {
+  acceptances = store.acceptances()
   for name in store.run_names() {
     Console.print("{name}: {reports.summary(store.read_run(name))}")
+    if acceptances.first_where(each => each.name == name) is some(acceptance) {
+      Console.print("  accepted by {acceptance.by} on {time.date(acceptance.at)}")
+    }
   }
 }
 
 fn perform(store: Store, action: Action) -> u8 {
   match action {
+    :accept(name, options) => store.accept(name, options.by, Clock.now())
+    :retire(name) => store.retire(name)
     :list => list(store)
   }
 

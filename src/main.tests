@@ -1,6 +1,8 @@
 // These tests run the real main on a simulated machine.
 import json
-import server/scenarios { CommandResult, run_command, write_file }
+import server/scenarios {
+  CommandResult, check_all_or_nothing, check_concurrent, read_file, run_command, write_file,
+}
 import ./made_up { Phase, run_of }
 import ./runs { Run }
 
@@ -42,5 +44,59 @@ test "a damaged run is an error" with scenarios {
     write_file("other/runs/a.json", "[")
     expect run_command("--store other list")
       == refusal("the run a is damaged: must be JSON, but ends too soon")
+  })
+}
+
+fn accept(name: Str) {
+  expect run_command("accept {name} --by Ada") == CommandResult {}
+}
+
+fn accepted_count() -> Int { run_command("list").stdout.count("  accepted by Ada on ") }
+
+test "a run is in the baseline from when it's accepted until it's retired" with scenarios {
+  with_runs(() => {
+    expect run_command("retire v1") == refusal("the run v1 isn't in the baseline")
+    for name in ["v1", "v2", "v1"] { accept(name) }
+    expect accepted_count() == 2
+    expect run_command("retire v1") == CommandResult {}
+    expect accepted_count() == 1
+  })
+}
+
+test "only a finished run can be accepted, and only by someone" with scenarios {
+  with_runs(() => {
+    expect run_command("accept crashed --by Ada")
+      == refusal("the run crashed ended early, so it can't be accepted")
+    expect run_command("accept v9 --by Ada") == refusal("there's no run named v9")
+    for arguments in ["v1", "v1 --by ' '", "../runs/v1 --by Ada"] {
+      expect run_command("accept {arguments}").exit_code == 2
+    }
+
+    expect read_file("appetite-runs/baseline.json") is none
+  })
+}
+
+test "a damaged baseline isn't overwritten" with scenarios {
+  with_runs(() => {
+    write_file("appetite-runs/baseline.json", "[")
+    expect run_command("accept v1 --by Ada").stderr.contains("the baseline is damaged")
+    expect read_file("appetite-runs/baseline.json") == "["
+  })
+}
+
+test "two changes to the baseline at once act as if one came first" with scenarios {
+  first = each("accept v2 --by Bo", "retire v1")
+  second = each("accept hungry --by Cy", "retire v1", "list")
+  with_runs(() => {
+    accept("v1")
+    check_concurrent(first, second, reads: ["list"])
+  })
+}
+
+test "whatever fails, the baseline is the old one or the new one" with scenarios {
+  command = each("accept v2 --by Bo", "retire v1")
+  with_runs(() => {
+    accept("v1")
+    check_all_or_nothing(command, reads: ["list"])
   })
 }

@@ -1,7 +1,10 @@
-// The folder that keeps one test's runs, each in runs/NAME.json. A saved run is never changed.
+// The folder that keeps one test's runs. Each is in runs/NAME.json, and is never changed.
+// baseline.json says which of them have been accepted.
+import codec
 import error
 import io
-import json
+import json { Json }
+import sha256
 import ./runs { Run }
 
 pub type RunName = Text
@@ -34,3 +37,61 @@ fn Store.read_run_file(self, name: Str) -> List<u8> {
 fn decode_run(name: Str, saved: [u8]) -> Run {
   json.decode_saved<Run>(saved) catch e { fail error.other("the run {name} is damaged: {e}") }
 }
+
+// The hash ties an acceptance to one recording, and not to whatever has its name later.
+pub data Acceptance { name: RunName, by: Text, at: Moment, sha256: Text }
+
+data Baseline { accepted: List<Acceptance> }
+
+Baseline is Json { is_saved = true }
+
+fn Store.baseline_file(self) -> Path { "{@folder}/baseline.json" }
+
+pub fn Store.acceptances(self) -> List<Acceptance> {
+  saved = io.read(@baseline_file()) catch io.Error { reason: :missing, .. } { return [] }
+  decode_baseline(saved).accepted
+}
+
+// Adds a run to the baseline, in place of any earlier acceptance of that name.
+pub fn Store.accept(self, name: RunName, by: Str, at: Moment) {
+  saved = @read_run_file(name)
+  if not decode_run(name, saved).succeeded() {
+    fail error.other("the run {name} ended early, so it can't be accepted")
+  }
+
+  acceptance = Acceptance { name, by, at, sha256: hash_of(saved) }
+  io.update(@baseline_file(), before => {
+    others = decode_baseline(before).without(name).accepted
+    Baseline { accepted: others + [acceptance] }.encode()
+  })
+}
+
+// Takes a run out of the baseline, and keeps its recording.
+pub fn Store.retire(self, name: Str) {
+  io.update(@baseline_file(), before => {
+    baseline = decode_baseline(before)
+    if not baseline.accepted.any(acceptance => acceptance.name == name) {
+      fail error.other("the run {name} isn't in the baseline")
+    }
+
+    baseline.without(name).encode()
+  })
+}
+
+fn Baseline.without(self, name: Str) -> Baseline {
+  claim every acceptance: Acceptance {
+    result.accepted.has(acceptance) == (@accepted.has(acceptance) and acceptance.name != name)
+  }
+
+  Baseline { accepted: @accepted.filter(acceptance => acceptance.name != name) }
+}
+
+fn Baseline.encode(self) -> List<u8> { json.encode(self).into_bytes() }
+
+// There's no file until a run has been accepted.
+fn decode_baseline(file: [u8]?) -> Baseline {
+  saved = file else return Baseline { accepted: [] }
+  json.decode_saved<Baseline>(saved) catch e { fail error.other("the baseline is damaged: {e}") }
+}
+
+fn hash_of(saved: [u8]) -> Text { codec.hex(sha256.sha256(saved)) }
