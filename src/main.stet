@@ -4,6 +4,8 @@ import io
 import time
 import ./reports
 import ./store { RunName, Store }
+import ./tolerances { Tolerances }
+import ./verdicts
 
 // A run joins the baseline only when the command line asks to accept that run.
 claim before store.Store.accept(_, name, _, _) {
@@ -14,7 +16,8 @@ claim before store.Store.accept(_, name, _, _) {
 
 claim never uses files except [files.read, store.Store.accept, store.Store.retire]
 
-const error_code = 2
+const failed_code = 1  // The run didn't pass.
+const error_code = 2   // The tool couldn't do what was asked.
 
 // Finds where a new build needs more memory, threads or descriptors than accepted builds did.
 data Options {
@@ -23,9 +26,10 @@ data Options {
 }
 
 type Action =
-  | accept(name: RunName, Accept)  // add a run to the baseline
-  | retire(name: RunName)          // take a run out of the baseline
-  | list                           // list the runs, and who accepted them
+  | check(name: RunName, Tolerances)  // compare a run with the baseline
+  | accept(name: RunName, Accept)     // add a run to the baseline
+  | retire(name: RunName)             // take a run out of the baseline
+  | list                              // list the runs, and who accepted them
 
 data Accept {
   by: Person,  // who is accepting it
@@ -35,6 +39,20 @@ type Person = Text where not it.is_blank(), "can't be blank"
 
 Options is cli.Cli { store as "--store FOLDER", action as "COMMAND" }
 Accept is cli.Cli { by as "--by PERSON" }
+
+fn check_run(store: Store, name: Str, allowed: Tolerances) -> u8 {
+  // What's judged is the run that was named, against the baseline, and only a pass exits with 0.
+  claim if succeeds {
+    last Store.read_run(_, name) returned run
+      and last Store.baseline_for(_, name) returned baseline
+      and (result == 0) == verdicts.judge(run, baseline, allowed).passes()
+  }
+
+  run = store.read_run(name)
+  verdict = verdicts.judge(run, store.baseline_for(name), allowed)
+  Console.print(reports.of_verdict(name, run, verdict))
+  if verdict.passes() { 0 } else { failed_code }
+}
 
 fn list(store: Store) {
   acceptances = store.acceptances()
@@ -48,6 +66,7 @@ fn list(store: Store) {
 
 fn perform(store: Store, action: Action) -> u8 {
   match action {
+    :check(name, allowed) => return check_run(store, name, allowed)
     :accept(name, options) => store.accept(name, options.by, Clock.now())
     :retire(name) => store.retire(name)
     :list => list(store)

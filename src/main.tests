@@ -86,7 +86,7 @@ test "a damaged baseline isn't overwritten" with scenarios {
 
 test "two changes to the baseline at once act as if one came first" with scenarios {
   first = each("accept v2 --by Bo", "retire v1")
-  second = each("accept hungry --by Cy", "retire v1", "list")
+  second = each("accept hungry --by Cy", "retire v1", "list", "check hungry")
   with_runs(() => {
     accept("v1")
     check_concurrent(first, second, reads: ["list"])
@@ -98,5 +98,55 @@ test "whatever fails, the baseline is the old one or the new one" with scenarios
   with_runs(() => {
     accept("v1")
     check_all_or_nothing(command, reads: ["list"])
+  })
+}
+
+test "check exits with 0 for a pass, 1 for a failure and 2 for an error" with scenarios {
+  with_runs(() => {
+    accept("v1")
+    expect run_command("check v2") == CommandResult {
+      stdout: "PASS: v2 has no stretch where it needs more than it used to\nCompared with v1\n",
+    }
+
+    expect run_command("check crashed") == CommandResult {
+      exit_code: 1,
+      stdout: "FAIL: crashed ended early: it was killed by signal 11\n",
+    }
+
+    expect run_command("check hungry").exit_code == 1
+    expect run_command("check hungry --sustain 7").exit_code == 0
+    expect run_command("check v2 --stretch 1").exit_code == 1
+    expect run_command("check v2 --stretch 0").exit_code == 2
+    expect run_command("check v9") == refusal("there's no run named v9")
+  })
+}
+
+test "only accepting a run changes what's normal" with scenarios {
+  with_runs(() => {
+    put_run("next", run_of([Phase { ..usual, threads: 3 }]))
+    accept("v1")
+    expect run_command("check hungry --sustain 7").exit_code == 0
+    expect run_command("check next").exit_code == 1
+    accept("hungry")
+    expect run_command("check next").exit_code == 0
+    expect run_command("retire hungry").exit_code == 0
+    expect run_command("check next").exit_code == 1
+  })
+}
+
+test "an accepted run is judged against the others" with scenarios {
+  with_runs(() => {
+    accept("hungry")
+    expect run_command("check hungry").stdout.contains("no other run has been accepted")
+    accept("v1")
+    expect run_command("check hungry").stdout.contains("needs more than it used to in 1 stretch")
+  })
+}
+
+test "a recording can't take the place of an accepted one" with scenarios {
+  with_runs(() => {
+    accept("v1")
+    put_run("v1", run_of([Phase { ..usual, threads: 3 }]))
+    expect run_command("check hungry") == refusal("the run v1 has changed since it was accepted")
   })
 }

@@ -5,7 +5,7 @@ import error
 import io
 import json { Json }
 import sha256
-import ./runs { Run }
+import ./runs { NamedRun, Run }
 
 pub type RunName = Text
   where is_run_name(it),
@@ -50,6 +50,33 @@ fn Store.baseline_file(self) -> Path { "{@folder}/baseline.json" }
 pub fn Store.acceptances(self) -> List<Acceptance> {
   saved = io.read(@baseline_file()) catch io.Error { reason: :missing, .. } { return [] }
   decode_baseline(saved).accepted
+}
+
+// Returns the runs to judge one against, which never include that run itself.
+pub fn Store.baseline_for(self, judged: Str) -> List<NamedRun> {
+  claim if succeeds {
+    last Store.acceptances returned acceptances and every earlier in result {
+      earlier.name != judged and acceptances.any(acceptance => acceptance.name == earlier.name)
+    }
+  }
+
+  var baseline = List<NamedRun>()
+  for acceptance in @acceptances() {
+    if acceptance.name != judged {
+      baseline.push(NamedRun { name: acceptance.name, run: @read_accepted(acceptance) })
+    }
+  }
+
+  baseline
+}
+
+fn Store.read_accepted(self, acceptance: Acceptance) -> Run {
+  saved = @read_run_file(acceptance.name)
+  if hash_of(saved) != acceptance.sha256 {
+    fail error.other("the run {acceptance.name} has changed since it was accepted")
+  }
+
+  decode_run(acceptance.name, saved)
 }
 
 // Adds a run to the baseline, in place of any earlier acceptance of that name.
