@@ -1,0 +1,70 @@
+import system { FakeDisk }
+
+with Fs, Disk, FileInfo, FileControl = FakeDisk.new()
+
+const running = "Name:\tsoak\nVmRSS:\t 1020 kB\nRssAnon:\t  100 kB\nRssFile:\t  900 kB\nRssShmem:\t   20 kB\nVmSwap:\t    3 kB\nThreads:\t2\n"
+const exited = "Name:\tsoak\nState:\tZ (zombie)\nThreads:\t1\n"
+
+fn put(path: Str, text: Str) { Fs.files["/proc/{path}"] = copy text.bytes }
+
+// Adds a process with two threads, of which the second started these children.
+fn put_process(pid: Int, children: Str = "") {
+  put("{pid}/io", "rchar: 1000\nwchar: 50\nread_bytes: 7\n")
+  for thread in [pid, pid + 1] {
+    put("{pid}/task/{thread}/status", running)
+    put("{pid}/task/{thread}/children", if thread == pid { "" } else { children })
+    for descriptor in 0..3 { put("{pid}/task/{thread}/fd/{descriptor}", "") }
+  }
+}
+
+fn reading_of(processes: Size) -> Reading {
+  Reading {
+    bytes: 1050 * processes,
+    usage: Usage {
+      memory_kib: 123 * processes,
+      threads: 2 * processes,
+      descriptors: 3 * processes,
+    },
+  }
+}
+
+test "each descendant is counted once, and no other process is" {
+  put_process(10, children: "20 30 ")
+  put_process(20, children: "40 ")
+  for pid in [30, 40, 50] { put_process(pid) }
+  expect measure([10]) == reading_of(4)
+  expect measure([10, 40]) == reading_of(4)
+}
+
+test "a process that has gone counts for nothing" {
+  put_process(10, children: "20 ")
+  expect measure([10]) == reading_of(1)
+}
+
+test "a process holds its resources until its last thread exits" {
+  put_process(10)
+  put("10/task/10/status", exited)
+  expect measure([10]) == reading_of(1)
+  put("10/task/11/status", exited)
+  expect measure([10]) == Reading { bytes: 1050 }
+}
+
+test "a process that can't be read is an error, unless it has exited" {
+  put_process(10)
+  Fs.denied = ["/proc/10/io"]
+  expect measure([10]) fails io.Error { reason: :denied, .. }
+  for thread in [10, 11] { put("10/task/{thread}/status", exited) }
+  expect measure([10]) == Reading {}
+}
+
+test "a process's name needn't be UTF-8" {
+  put_process(10)
+  Fs.files["/proc/10/task/10/status"] = concat(["Name:\t", [255], "Threads: 9\n", running])
+  expect measure([10]) == reading_of(1)
+}
+
+test "a field that the kernel leaves out isn't taken for 0" {
+  put_process(10)
+  put("10/task/10/status", running.replace("RssAnon", "Other"))
+  expect measure([10]) fails error.Error { .. }
+}
