@@ -1,7 +1,9 @@
 // The command line of appetite.
 import cli
+import exec
 import io
 import time
+import ./recorder
 import ./reports
 import ./store { RunName, Store }
 import ./tolerances { Tolerances }
@@ -14,9 +16,16 @@ claim before store.Store.accept(_, name, _, _) {
   }
 }
 
-claim never uses files except [files.read, store.Store.accept, store.Store.retire]
+// Nothing else here writes a file. The test that's started has its user's rights.
+claim never uses files except [
+  files.read,
+  exec.start,
+  store.Store.add_run,
+  store.Store.accept,
+  store.Store.retire,
+]
 
-const failed_code = 1  // The run didn't pass.
+const failed_code = 1  // The run didn't finish, or didn't pass.
 const error_code = 2   // The tool couldn't do what was asked.
 
 // Finds where a new build needs more memory, threads or descriptors than accepted builds did.
@@ -26,10 +35,16 @@ data Options {
 }
 
 type Action =
+  // run the test, and save what it used
+  | record(name: RunName, program: cli.Setting, arguments: List<Text>, Record)
   | check(name: RunName, Tolerances)  // compare a run with the baseline
   | accept(name: RunName, Accept)     // add a run to the baseline
   | retire(name: RunName)             // take a run out of the baseline
   | list                              // list the runs, and who accepted them
+
+data Record {
+  interval: recorder.Interval = 1s,  // the time between samples
+}
 
 data Accept {
   by: Person,  // who is accepting it
@@ -39,6 +54,20 @@ type Person = Text where not it.is_blank(), "can't be blank"
 
 Options is cli.Cli { store as "--store FOLDER", action as "COMMAND" }
 Accept is cli.Cli { by as "--by PERSON" }
+
+fn record_run(
+  store: Store,
+  name: RunName,
+  program: Setting,
+  arguments: [Text],
+  options: Record,
+) -> u8 {
+  run = store.add_run(name, () => recorder.record(program, arguments, options.interval))
+
+  // Standard output belongs to the test.
+  io.print_error("appetite: recorded {name}: {reports.summary(run)}")
+  if run.succeeded() { 0 } else { failed_code }
+}
 
 fn check_run(store: Store, name: Str, allowed: Tolerances) -> u8 {
   // What's judged is the run that was named, against the baseline, and only a pass exits with 0.
@@ -66,6 +95,8 @@ fn list(store: Store) {
 
 fn perform(store: Store, action: Action) -> u8 {
   match action {
+    :record(name, program, arguments, options) =>
+      return record_run(store, name, program.setting(), arguments, options)
     :check(name, allowed) => return check_run(store, name, allowed)
     :accept(name, options) => store.accept(name, options.by, Clock.now())
     :retire(name) => store.retire(name)

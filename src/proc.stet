@@ -5,6 +5,28 @@ import ./runs { Usage }
 
 pub data Reading { bytes: Size = 0, usage: Usage = Usage {} }
 
+// Fails unless the kernel has the optional files that `measure` needs. There, one that's missing
+// would be taken for a process that has exited.
+pub fn check_support(own_pid: Int) {
+  if not io.exists("/proc/{own_pid}/io")
+      or not io.exists("/proc/{own_pid}/task/{own_pid}/children") {
+    fail error.other(
+      "recording needs /proc, with CONFIG_TASK_IO_ACCOUNTING and CONFIG_PROC_CHILDREN"
+    )
+  }
+}
+
+// Returns the bytes of the children that `reap` waits for. Only root may read those from a process
+// that has exited, but the wait adds them to this program's own.
+pub fn bytes_reaped(own_pid: Int, reap: fn()) -> Size {
+  before = io.read("/proc/{own_pid}/io")
+  reap()
+  after = io.read("/proc/{own_pid}/io")
+
+  // The first of those reads has been counted too.
+  bytes_in(after) - bytes_in(before) - before.size
+}
+
 // Adds up these processes and all their descendants.
 //
 // When a parent waits for its child, the kernel adds the child's bytes to the parent's. Parents are

@@ -26,6 +26,21 @@ pub fn Store.run_names(self) -> List<RunName> {
   files.filter_map(file => RunName.of(copy try file.strip_suffix(".json")))
 }
 
+// Saves the run that `record` returns. That may take hours, so the name is reserved beforehand.
+pub fn Store.add_run<E>(self, name: RunName, record: fn() -> Run fails E) -> Run {
+  io.make_folders("{@folder}/runs")
+  io.make_folders("{@folder}/locks")
+  _lock = io.lock("{@folder}/locks/{name}", 0s) catch io.Error { reason: :busy, .. } {
+    fail error.other("the run {name} is being recorded already")
+  }
+
+  if io.exists(@run_file(name)) { fail error.other("there's already a run named {name}") }
+
+  run = record()
+  io.save_new(@run_file(name), json.encode(run))
+  run
+}
+
 pub fn Store.read_run(self, name: Str) -> Run { decode_run(name, @read_run_file(name)) }
 
 fn Store.read_run_file(self, name: Str) -> List<u8> {
