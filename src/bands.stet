@@ -20,6 +20,13 @@ pub fn build(progress: Progress, accepted: [NamedRun], allowed: Tolerances) -> B
   claim result.ranges.is_empty() or result.ranges.size == progress.bytes.size
   claim if accepted.is_empty() { result.ranges.is_empty() }
 
+  // The band never allows more than some accepted run has used.
+  claim every ceiling: Usage {
+    if (every earlier in accepted { stays_within(earlier.run.samples, ceiling) }) {
+      every range in result.ranges { is_within(range.high, ceiling) }
+    }
+  }
+
   var band = Band {}
   for earlier in accepted {
     NamedRun { name, run } = earlier
@@ -40,12 +47,26 @@ pub fn build(progress: Progress, accepted: [NamedRun], allowed: Tolerances) -> B
   band
 }
 
+spec fn stays_within(samples: [Sample], ceiling: Usage) -> Bool {
+  every sample in samples { is_within(sample.usage, ceiling) }
+}
+
+spec fn is_within(usage: Usage, ceiling: Usage) -> Bool {
+  usage.memory_kib <= ceiling.memory_kib
+    and usage.threads <= ceiling.threads
+    and usage.descriptors <= ceiling.descriptors
+}
+
 fn Band.cover(edit self, take ranges: List<Range>) {
   for at, range in @ranges { ranges[at] = ranges[at].joined(range) }
   @ranges = ranges
 }
 
 fn range_of(samples: [Sample]) -> Range {
+  claim every ceiling: Usage {
+    is_within(result.high, ceiling) == stays_within(samples, ceiling)
+  }
+
   var range = Range { low: samples[0].usage, high: samples[0].usage }
   for sample in samples {
     range = range.joined(Range { low: sample.usage, high: sample.usage })
@@ -73,6 +94,12 @@ pub type Side = above | below
 
 // Returns the side on which a usage has left the range, if it has.
 pub fn Range.side_of(self, usage: Usage, resource: Resource, allowed: Tolerances) -> Side? {
+  spec excess = usage.amount(resource) - @high.amount(resource)
+  claim (result == :above) == match resource {
+    :memory => excess > allowed.margin_kib and excess * 100 > @high.memory_kib * allowed.margin
+    :threads | :descriptors => excess > 0
+  }
+
   (amount, low, high) = (usage.amount(resource), @low.amount(resource), @high.amount(resource))
   if amount > high + margin(resource, high, allowed) { return :above }
   if amount < low - margin(resource, low, allowed) { return :below }
