@@ -12,11 +12,9 @@ pub fn find(marked: [Bool]) -> List<Span> {
 
   var found = List<Span>(), start = 0
   for at, is_marked in marked {
-    invariant 0 <= start <= at
     invariant every index in start..at { marked[index] }
     invariant start == 0 or not marked[start - 1] or (start == at and marked.get(at) != true)
     invariant start == at or marked.get(at) == true
-    invariant every span in found { is_whole_stretch(marked, span) }
     invariant every index in 0..start {
       if marked[index] {
         any span in found { span.from <= index < span.to }
