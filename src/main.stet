@@ -107,6 +107,9 @@ fn perform(store: Store, action: Action) -> u8 {
 }
 
 fn main() -> u8 {
+  // A check that failed, or couldn't be made, never exits with 0.
+  claim if result == 0 and check_run called { check_run returned 0 }
+
   options = cli.read<Options>("appetite") catch e { return cli.report(e) }
   store = Store { folder: options.store?.path() else "appetite-runs" }
   perform(store, options.action) catch e { io.report(error_code, "appetite: {e}") }

@@ -75,6 +75,13 @@ pub fn Store.baseline_for(self, judged: Str) -> List<NamedRun> {
     }
   }
 
+  // Leaving one out could let a run pass that falls short of it.
+  claim if succeeds {
+    last Store.acceptances returned acceptances and every acceptance in acceptances {
+      acceptance.name == judged or result.any(earlier => earlier.name == acceptance.name)
+    }
+  }
+
   var baseline = List<NamedRun>()
   for acceptance in @acceptances() {
     if acceptance.name != judged {
