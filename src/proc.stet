@@ -101,7 +101,9 @@ fn children_of(pid: Int, thread: Int) -> List<Int> {
   listed.words().map(parse_id)
 }
 
-fn parse_id(digits: [u8]) -> Int { digits.to_int() else panic("the kernel's ids are numbers") }
+fn parse_id(digits: [u8]) -> Int {
+  digits.to_int() else fail error.other("/proc lists an id that isn't a number")
+}
 
 // Returns none if the process or thread has gone. That's ENOENT before its file is opened, and
 // afterward ESRCH, which has no reason of its own.

@@ -2,7 +2,16 @@ import system { FakeDisk }
 
 with Fs, Disk, FileInfo, FileControl = FakeDisk.new()
 
-const running = "Name:\tsoak\nVmRSS:\t 1020 kB\nRssAnon:\t  100 kB\nRssFile:\t  900 kB\nRssShmem:\t   20 kB\nVmSwap:\t    3 kB\nThreads:\t2\n"
+const running = """
+  Name:\tsoak
+  VmRSS:\t 1020 kB
+  RssAnon:\t  100 kB
+  RssFile:\t  900 kB
+  RssShmem:\t   20 kB
+  VmSwap:\t    3 kB
+  Threads:\t2
+  """
+
 const exited = "Name:\tsoak\nState:\tZ (zombie)\nThreads:\t1\n"
 
 fn put(path: Str, text: Str) { Fs.files["/proc/{path}"] = copy text.bytes }
@@ -66,5 +75,10 @@ test "a process's name needn't be UTF-8" {
 test "a field that the kernel leaves out isn't taken for 0" {
   put_process(10)
   put("10/task/10/status", running.replace("RssAnon", "Other"))
+  expect measure([10]) fails error.Error { .. }
+}
+
+test "an id that isn't a number is an error" {
+  put_process(10, children: "20 t")
   expect measure([10]) fails error.Error { .. }
 }
