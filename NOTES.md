@@ -5,7 +5,9 @@
   kernel counts it (`rchar` + `wchar` in /proc/PID/io), so that a test needs no changes. That leaves
   out mapped files, and sockets used through `send` and `recv`.
 - **When has a run that exits with 0 ended early?** Taken to be when it processed over 1% fewer bytes
-  than some accepted run. Logs vary a little, so demanding every byte would fail good runs.
+  than some accepted run. Logs vary a little, so demanding every byte would fail good runs. One that cuts
+  short a last phase with no bytes looks like a quicker run, and is caught only when that's beyond
+  what `--stretch` and `--slack` allow.
 
 ## Rules that must always hold
 1. Lining up two runs never goes back in time, and never skips a sample of either.
@@ -14,3 +16,18 @@
 4. A run is in the baseline only because someone accepted it.
 5. A run that ended early never passes.
 6. A run that stays above the normal band for a stretch never passes, and the stretch is reported.
+
+## Other rules
+- A run's usage is the sum over the test and all its descendants, including daemons.
+- Memory is `RssAnon` + `RssShmem` + `VmSwap`. Mapped files aren't counted, and pages that processes
+  share are counted for each of them.
+- A run ends when the test's own process does. Any that it leaves get SIGTERM, and SIGKILL after 5 s.
+- SIGINT, SIGTERM or SIGHUP stops the test, and the run is saved as interrupted.
+- If a process of the test can't be read, as under sudo, the test is stopped and nothing is saved.
+- A run's name can't be used again. A run that didn't exit with 0 can't be accepted.
+- Runs are lined up by the share of their own bytes that they've processed. Where bytes advance at
+  under a thousandth of their average rate, time is stretched evenly.
+- An accepted run is left out of the band, and named in the report, if it can't be lined up, has
+  another interval, or processed over `--drift` fewer bytes. If all are left out, the run fails.
+- Using less than the band is reported, and passes.
+- `check` gives an error if an accepted recording has changed or gone. Retire it, or accept it again.
