@@ -1,0 +1,81 @@
+#!/usr/bin/env python3
+# Interrupts real recordings. It isn't a shell script, since a shell's & makes a program ignore SIGINT.
+import os
+import pty
+import signal
+import subprocess
+import time
+
+PROGRAM = os.environ["PROGRAM"]
+SIGNALS = [signal.SIGINT, signal.SIGTERM, signal.SIGHUP]
+
+# This test exits with 0 when it's told to stop, as if it had finished.
+POLITE = 'trap "exit 0" INT TERM HUP; sleep 60 & echo $! > "$0.pid"; wait'
+
+
+def appetite(*arguments):
+    return subprocess.run([PROGRAM, *arguments], capture_output=True, text=True)
+
+
+def record(name, script):
+    return [PROGRAM, "record", name, "--", "sh", "-c", script, name]
+
+
+def wait_for_file(path):
+    deadline = time.monotonic() + 30
+    while not (os.path.exists(path) and os.path.getsize(path) > 0):
+        assert time.monotonic() < deadline, f"{path} wasn't written"
+        time.sleep(0.02)
+
+
+def start(name, script, wrapper=()):
+    recorder = subprocess.Popen([*wrapper, *record(name, script)], start_new_session=True)
+    wait_for_file(f"{name}.pid")
+    return recorder
+
+
+def is_running(name):
+    try:
+        with open(f"{name}.pid") as pid, open(f"/proc/{int(pid.read())}/status") as status:
+            return "VmRSS" in status.read()
+    except (FileNotFoundError, ProcessLookupError):
+        return False
+
+
+def expect_interrupted(name, exit_code):
+    assert exit_code == 1, (name, exit_code)
+    assert not is_running(name), name
+    check = appetite("check", name)
+    expected = f"FAIL: {name} ended early: it was interrupted\n"
+    assert (check.returncode, check.stdout) == (1, expected), check
+    accept = appetite("accept", name, "--by", "Ada")
+    assert accept.returncode == 2 and "ended early" in accept.stderr, accept
+
+
+# Whatever started this script may have been ignoring some of them.
+for number in SIGNALS:
+    signal.signal(number, signal.SIG_DFL)
+
+# If the whole group gets the signal, the test may exit before the recorder has noticed it.
+for number in SIGNALS:
+    for send in [os.kill, os.killpg]:
+        name = f"{number.name}-{send.__name__}"
+        recorder = start(name, POLITE)
+        send(recorder.pid, number)
+        expect_interrupted(name, recorder.wait())
+
+# On a terminal that has been closed, the recorder can't print either.
+for name, act in [("ctrl-c", lambda terminal: os.write(terminal, b"\x03")), ("closed", os.close)]:
+    pid, terminal = pty.fork()
+    if pid == 0:
+        os.execv(PROGRAM, record(name, POLITE))
+    wait_for_file(f"{name}.pid")
+    act(terminal)
+    expect_interrupted(name, os.waitstatus_to_exitcode(os.waitpid(pid, 0)[1]))
+
+# Under nohup, a recording outlasts its terminal.
+recorder = start("nohup", 'echo $$ > "$0.pid"; until [ -e go ]; do sleep 0.05; done', ["nohup"])
+os.killpg(recorder.pid, signal.SIGHUP)
+time.sleep(0.3)
+open("go", "w").close()
+assert recorder.wait() == 0
