@@ -40,7 +40,13 @@ fn run_test(command: Command, interval: Interval) -> Run {
     fail e
   }
 
-  stop_everything(child)
+  // A second Ctrl-C would end this program at once, with the test running and its run unsaved.
+  if ending is :interrupted {
+    sockets.ignore_signals([:int], () => stop_everything(child))
+  } else {
+    stop_everything(child)
+  }
+
   Run {
     command: command.words(),
     started,

@@ -79,3 +79,14 @@ os.killpg(recorder.pid, signal.SIGHUP)
 time.sleep(0.3)
 open("go", "w").close()
 assert recorder.wait() == 0
+
+# A test that won't stop is killed, and a second signal meanwhile doesn't lose its run.
+STUBBORN = 'trap "echo > $0.told" TERM; echo $$ > "$0.pid"; for _ in $(seq 300); do sleep 0.1; done'
+recorders = {number: start(f"{number.name}-twice", STUBBORN) for number in SIGNALS}
+for number, recorder in recorders.items():
+    recorder.send_signal(number)
+    wait_for_file(f"{number.name}-twice.told")
+    time.sleep(0.3)  # Two that come closer together count as one.
+    recorder.send_signal(number)
+for number, recorder in recorders.items():
+    expect_interrupted(f"{number.name}-twice", recorder.wait(timeout=20))
