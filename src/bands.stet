@@ -1,7 +1,8 @@
 // What's normal at each point of a new run, going by the accepted ones.
 import ./matching { Mismatch }
-import ./runs { NamedRun, Progress, Resource, Sample, Usage }
+import ./runs { NamedRun, Progress, Resource, Run, Sample, Usage }
 import ./tolerances { Tolerances }
+import ./warping { Span }
 
 // The least and the most of each resource that accepted runs used at one point of the test.
 pub data Range { low: Usage, high: Usage }
@@ -27,24 +28,81 @@ pub fn build(progress: Progress, accepted: [NamedRun], allowed: Tolerances) -> B
     }
   }
 
+  // At each point, the band covers the samples that are matched with it, and their slack.
+  claim every earlier in accepted { covers_run(result.ranges, progress, earlier.run, allowed) }
+
+  // It's the narrowest band that does, so no other sample has a say at that point.
+  claim is_narrowest(result.ranges, progress, accepted, allowed)
+
   var band = Band {}
-  for earlier in accepted {
+  for done, earlier in accepted {
+    invariant band.ranges.is_empty() or band.ranges.size == progress.bytes.size
+    invariant every other in accepted[..done] {
+      covers_run(band.ranges, progress, other.run, allowed)
+    }
+
+    invariant is_narrowest(band.ranges, progress, accepted, allowed)
+
     NamedRun { name, run } = earlier
     spans = matching.line_up(progress, run.progress(), allowed) catch reason {
       band.left_out.push(LeftOut { name, reason })
       continue
     }
 
-    ranges = spans.map(span => {
-      nearby = span.widened(allowed.slack, run.samples.size)
-      range_of(run.samples[nearby.from..nearby.to])
-    })
-
-    band.cover(ranges)
+    band.cover(spans.map(span => range_near(run.samples, span, allowed.slack)))
     band.built_from.push(name)
   }
 
   band
+}
+
+// These ask nothing of a run that can't be lined up.
+spec fn covers_run(ranges: [Range], progress: Progress, run: Run, allowed: Tolerances) -> Bool {
+  if matching.line_up(progress, run.progress(), allowed) returns spans {
+    ranges.size == spans.size and every at, range in ranges {
+      stays_inside_near(run.samples, spans[at], allowed.slack, range)
+    }
+  }
+}
+
+spec fn covers_point(
+  range: Range,
+  at: Int,
+  progress: Progress,
+  run: Run,
+  allowed: Tolerances,
+) -> Bool {
+  if matching.line_up(progress, run.progress(), allowed) returns spans {
+    0 <= at < spans.size and stays_inside_near(run.samples, spans[at], allowed.slack, range)
+  }
+}
+
+// Each range lies inside any other that covers all the accepted runs at its point.
+spec fn is_narrowest(
+  ranges: [Range],
+  progress: Progress,
+  accepted: [NamedRun],
+  allowed: Tolerances,
+) -> Bool {
+  every at, range in ranges {
+    every other: Range {
+      if (every earlier in accepted { covers_point(other, at, progress, earlier.run, allowed) }) {
+        is_inside(range, other)
+      }
+    }
+  }
+}
+
+spec fn stays_inside_near(samples: [Sample], span: Span, slack: Int, limits: Range) -> Bool {
+  every at, sample in samples {
+    if span.from - slack <= at < span.to + slack {
+      is_within(limits.low, sample.usage) and is_within(sample.usage, limits.high)
+    }
+  }
+}
+
+spec fn is_inside(range: Range, limits: Range) -> Bool {
+  is_within(limits.low, range.low) and is_within(range.high, limits.high)
 }
 
 spec fn stays_within(samples: [Sample], ceiling: Usage) -> Bool {
@@ -58,11 +116,31 @@ spec fn is_within(usage: Usage, ceiling: Usage) -> Bool {
 }
 
 fn Band.cover(edit self, take ranges: List<Range>) {
+  require @ranges.is_empty() or @ranges.size == ranges.size
+  claim @ranges.size == (old ranges).size
+  claim if (old @ranges).is_empty() { @ranges == old ranges }
+  claim every at, range in old @ranges { @ranges[at] == (old ranges)[at].joined(range) }
+
   for at, range in @ranges { ranges[at] = ranges[at].joined(range) }
   @ranges = ranges
 }
 
+fn range_near(samples: [Sample], span: Span, slack: Size) -> Range {
+  require 0 <= span.from < span.to <= samples.size
+  claim stays_inside_near(samples, span, slack, result)
+  claim every other: Range {
+    if stays_inside_near(samples, span, slack, other) { is_inside(result, other) }
+  }
+
+  nearby = span.widened(slack, samples.size)
+  range_of(samples[nearby.from..nearby.to])
+}
+
 fn range_of(samples: [Sample]) -> Range {
+  claim every floor: Usage {
+    is_within(floor, result.low) == every sample in samples { is_within(floor, sample.usage) }
+  }
+
   claim every ceiling: Usage {
     is_within(result.high, ceiling) == stays_within(samples, ceiling)
   }
