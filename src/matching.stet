@@ -17,6 +17,9 @@ pub fn line_up(ours: Progress, theirs: Progress, allowed: Tolerances) -> List<Sp
   // Positions are shares of each run's own bytes, so half of a test would align with a whole one.
   if theirs.total_bytes * 100 < ours.total_bytes * (100 - allowed.drift) { fail Mismatch.more_work }
 
+  // This fails the run, where the other reasons only leave theirs out, so it's tried before them.
+  if skips_quiet_ending(ours, theirs, allowed) { fail Mismatch.ended_sooner }
+
   our_guide = guides.positions(ours.bytes, ours.total_bytes)
   their_guide = guides.positions(theirs.bytes, theirs.total_bytes)
   spans = warping.align(our_guide, their_guide, allowed.stretch) else fail Mismatch.too_stretched
@@ -30,7 +33,6 @@ pub fn line_up(ours: Progress, theirs: Progress, allowed: Tolerances) -> List<Sp
     }
   }
 
-  if skips_quiet_ending(ours, theirs, allowed) { fail Mismatch.ended_sooner }
   spans
 }
 
@@ -40,7 +42,14 @@ fn skips_quiet_ending(ours: Progress, theirs: Progress, allowed: Tolerances) -> 
   bytes_per_sample = theirs.total_bytes / theirs.bytes.size
   their_ending = samples_near_end(theirs, bytes_per_sample)
   our_ending = samples_near_end(ours, 2 * bytes_per_sample)
-  their_ending / allowed.stretch > our_ending + allowed.slack
+
+  // If theirs was too slow before its ending as well, ours is only a much quicker run.
+  is_far_longer(their_ending, our_ending, allowed)
+    and not is_far_longer(theirs.bytes.size - their_ending, ours.bytes.size - our_ending, allowed)
+}
+
+fn is_far_longer(their_samples: Int, our_samples: Int, allowed: Tolerances) -> Bool {
+  their_samples / allowed.stretch > our_samples + allowed.slack
 }
 
 fn samples_near_end(progress: Progress, bytes_left: Int) -> Int {

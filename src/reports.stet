@@ -13,6 +13,7 @@ pub fn of_verdict(name: Str, run: Run, verdict: Verdict) -> Text {
       "ended early: it processed {run.total_bytes.with_commas()} bytes, "
         + "and {other} processed {its_bytes.with_commas()}",
     ]
+    :cut_short(left_out) => ["seems to have ended early", describe_left_out(left_out)]
     :not_compared([]) => ["can't be compared: no other run has been accepted"]
     :not_compared(left_out) =>
       ["can't be lined up with any accepted run"] + left_out.map(describe_left_out)
@@ -63,7 +64,7 @@ table explain(mismatch: Mismatch) -> Str {
   :more_work      => "it processed far fewer bytes (see --drift)"
   :too_stretched  => "one run took too many times as long as the other (see --stretch)"
   :drifted        => "part of one run is too much slower than the other (see --stretch and --drift)"
-  :ended_sooner   => "it went on far longer after its last bytes, so this run may have ended early"
+  :ended_sooner   => "it went on far longer after its last bytes (see --stretch and --slack)"
 }
 
 fn section(title: Str, departures: [Departure], run: Run, ranges: [Range]) -> List<Text> {

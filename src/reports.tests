@@ -48,6 +48,18 @@ test "each other verdict says why" {
     == "FAIL: new ended early: it processed 7,000,000 bytes, and a processed 100,000,000"
 }
 
+test "a run that skips a quiet ending is told which accepted run had it" {
+  whole = NamedRun {
+    name: "a",
+    run: run_of([Phase { seconds: 40 }, Phase { seconds: 60, megabytes: 0 }]),
+  }
+
+  expect report_on(lasting("new", 40).run, [whole]) == """
+    FAIL: new seems to have ended early
+    Left out a: it went on far longer after its last bytes (see --stretch and --slack)
+    """
+}
+
 test "a test with no bytes has no share of the work to report" {
   idle = Phase { seconds: 5, megabytes: 0 }
   report =

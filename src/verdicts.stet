@@ -18,6 +18,7 @@ pub data Comparison {
 pub type Verdict =
   | did_not_finish
   | fell_short(of_run: Text, its_bytes: Size)
+  | cut_short(LeftOut)
   | not_compared(List<LeftOut>)
   | compared(Comparison)
 
@@ -57,6 +58,10 @@ pub fn judge(run: Run, accepted: [NamedRun], allowed: Tolerances) -> Verdict {
   }
 
   band = bands.build(run.progress(), accepted, allowed)
+  for left_out in band.left_out {
+    if left_out.reason is :ended_sooner { return :cut_short(left_out) }
+  }
+
   if band.ranges.is_empty() { return :not_compared(band.left_out) }
 
   above = departures(run.samples, band.ranges, :above, allowed)

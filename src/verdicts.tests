@@ -91,6 +91,25 @@ test "a run that skips a last phase with no bytes doesn't pass" {
   expect not judge(run_of([busy]), [whole], Tolerances {}).passes()
 }
 
+fn ending_quietly(busy: Size, quiet: Size) -> NamedRun {
+  NamedRun {
+    name: "{busy}+{quiet}",
+    run: run_of([Phase { seconds: busy }, Phase { seconds: quiet, megabytes: 0 }]),
+  }
+}
+
+test "accepting a run with a short quiet ending doesn't let shorter ones pass" {
+  (busy, accepted_quiet, quiet) = each((400, 210, 190), (400, 210, 70), (400, 0, 0), (100, 0, 0))
+  accepted = [ending_quietly(busy, accepted_quiet), ending_quietly(busy, 600)]
+  expect judge(ending_quietly(busy, quiet).run, accepted, Tolerances {})
+    == :cut_short(LeftOut { name: "{busy}+600", reason: :ended_sooner })
+}
+
+test "an accepted run that's too slow throughout is no sign of ending early" {
+  usual = ending_quietly(100, 50)
+  expect judge(usual.run, [usual, ending_quietly(400, 200)], Tolerances {}).passes()
+}
+
 test "with no baseline, nothing passes" {
   expect judge(run_of([start]), [], Tolerances {}) == :not_compared([])
 }
