@@ -21,6 +21,20 @@ pub fn build(progress: Progress, accepted: [NamedRun], allowed: Tolerances) -> B
   claim result.ranges.is_empty() or result.ranges.size == progress.bytes.size
   claim if accepted.is_empty() { result.ranges.is_empty() }
 
+  // Each run that can be lined up is used, and each other one is left out for the reason it gave.
+  claim result.ranges.is_empty()
+    == not any earlier in accepted { lines_up(progress, earlier.run, allowed) }
+  claim result.built_from == names_lined_up(progress, accepted, allowed)
+  claim every wanted: LeftOut {
+    result.left_out.has(wanted)
+      == any earlier in accepted { is_left_out(wanted, progress, earlier, allowed) }
+  }
+
+  claim (any left_out in result.left_out { left_out.reason is :ended_sooner })
+    == any earlier in accepted {
+      matching.ends_too_soon(progress, earlier.run.progress(), allowed)
+    }
+
   // The band never allows more than some accepted run has used.
   claim every ceiling: Usage {
     if (every earlier in accepted { stays_within(earlier.run.samples, ceiling) }) {
@@ -41,6 +55,7 @@ pub fn build(progress: Progress, accepted: [NamedRun], allowed: Tolerances) -> B
       covers_run(band.ranges, progress, other.run, allowed)
     }
 
+    invariant band.built_from == names_lined_up(progress, accepted[..done], allowed)
     invariant is_narrowest(band.ranges, progress, accepted, allowed)
 
     NamedRun { name, run } = earlier
@@ -54,6 +69,25 @@ pub fn build(progress: Progress, accepted: [NamedRun], allowed: Tolerances) -> B
   }
 
   band
+}
+
+pub spec fn lines_up(progress: Progress, run: Run, allowed: Tolerances) -> Bool {
+  matching.line_up(progress, run.progress(), allowed) returns _
+}
+
+spec fn names_lined_up(progress: Progress, accepted: [NamedRun], allowed: Tolerances) -> [Text] {
+  accepted.filter(earlier => lines_up(progress, earlier.run, allowed)).map(earlier => earlier.name)
+}
+
+spec fn is_left_out(
+  left_out: LeftOut,
+  progress: Progress,
+  earlier: NamedRun,
+  allowed: Tolerances,
+) -> Bool {
+  left_out.name == earlier.name
+    and matching.line_up(progress, earlier.run.progress(), allowed) fails reason
+    and reason == left_out.reason
 }
 
 // These ask nothing of a run that can't be lined up.

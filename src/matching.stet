@@ -1,7 +1,7 @@
 // Decides whether two runs can be compared, and if so, which of their samples belong together.
-import ./guides
+import ./guides { Position }
 import ./runs { Progress }
-import ./tolerances { Tolerances }
+import ./tolerances { Percent, Tolerances }
 import ./warping { Span }
 
 pub type Mismatch = other_interval | more_work | too_stretched | drifted | ended_sooner
@@ -11,6 +11,20 @@ pub fn line_up(ours: Progress, theirs: Progress, allowed: Tolerances) -> List<Sp
   claim if succeeds {
     warping.is_alignment(result, ours.bytes.size, theirs.bytes.size, allowed.stretch)
   }
+
+  // These are all the reasons for not comparing two runs.
+  claim succeeds
+    == (is_same_test(ours, theirs, allowed)
+      and not ends_too_soon(ours, theirs, allowed)
+      and has_similar_length(ours, theirs, allowed)
+      and keeps_in_step(ours, theirs, allowed))
+
+  // The reason that's given is a true one, and no other hides that ours ended early.
+  claim (fails :ended_sooner) == ends_too_soon(ours, theirs, allowed)
+  claim if fails :other_interval { ours.interval_ms != theirs.interval_ms }
+  claim if fails :more_work { not has_enough_work(ours, theirs, allowed) }
+  claim if fails :too_stretched { not has_similar_length(ours, theirs, allowed) }
+  claim if fails :drifted { not keeps_in_step(ours, theirs, allowed) }
 
   if ours.interval_ms != theirs.interval_ms { fail Mismatch.other_interval }
 
@@ -23,17 +37,23 @@ pub fn line_up(ours: Progress, theirs: Progress, allowed: Tolerances) -> List<Sp
   our_guide = guides.positions(ours.bytes, ours.total_bytes)
   their_guide = guides.positions(theirs.bytes, theirs.total_bytes)
   spans = warping.align(our_guide, their_guide, allowed.stretch) else fail Mismatch.too_stretched
+  if has_drifted(spans, our_guide, their_guide, allowed.drift) { fail Mismatch.drifted }
+  spans
+}
 
-  // Where one phase needs more stretching than is allowed, it spills over into its neighbors.
+// Where one phase needs more stretching than is allowed, it spills over into its neighbors.
+fn has_drifted(spans: [Span], ours: [Position], theirs: [Position], drift: Percent) -> Bool {
+  require spans.size == ours.size
+  require every span in spans { 0 <= span.from and span.to <= theirs.size }
+  claim result == not is_in_step(spans, ours, theirs, drift)
+
   for at, span in spans {
     for partner in span.from..span.to {
-      if guides.gap(our_guide, at, their_guide, partner) * 100.0 > F64(allowed.drift) {
-        fail Mismatch.drifted
-      }
+      if guides.gap(ours, at, theirs, partner) * 100.0 > F64(drift) { return true }
     }
   }
 
-  spans
+  false
 }
 
 // A run that stops before a last phase with no bytes has still processed them all, so only its time
@@ -54,4 +74,54 @@ fn is_far_longer(their_samples: Int, our_samples: Int, allowed: Tolerances) -> B
 
 fn samples_near_end(progress: Progress, bytes_left: Int) -> Int {
   progress.bytes.count(done => progress.total_bytes - done <= bytes_left)
+}
+
+spec fn is_same_test(ours: Progress, theirs: Progress, allowed: Tolerances) -> Bool {
+  ours.interval_ms == theirs.interval_ms and has_enough_work(ours, theirs, allowed)
+}
+
+spec fn has_enough_work(ours: Progress, theirs: Progress, allowed: Tolerances) -> Bool {
+  (ours.total_bytes - theirs.total_bytes) * 100 <= ours.total_bytes * allowed.drift
+}
+
+spec fn has_similar_length(ours: Progress, theirs: Progress, allowed: Tolerances) -> Bool {
+  max(ours.bytes.size, theirs.bytes.size)
+    <= min(ours.bytes.size, theirs.bytes.size) * allowed.stretch
+}
+
+spec fn keeps_in_step(ours: Progress, theirs: Progress, allowed: Tolerances) -> Bool {
+  our_guide = guides.positions(ours.bytes, ours.total_bytes)
+  their_guide = guides.positions(theirs.bytes, theirs.total_bytes)
+  warping.align(our_guide, their_guide, allowed.stretch) is some(spans)
+    and is_in_step(spans, our_guide, their_guide, allowed.drift)
+}
+
+// No matched samples have more than `drift` percent of the work between them.
+spec fn is_in_step(spans: [Span], ours: [Position], theirs: [Position], drift: Percent) -> Bool {
+  every at, span in spans {
+    every partner in span.from..span.to {
+      not (guides.gap(ours, at, theirs, partner) * 100.0 > F64(drift))
+    }
+  }
+}
+
+// Our ending is too short for theirs, though the rest of our run is long enough for the rest of it.
+pub spec fn ends_too_soon(ours: Progress, theirs: Progress, allowed: Tolerances) -> Bool {
+  their_ending = theirs.bytes.count(done => done + average_bytes(theirs) >= theirs.total_bytes)
+  our_ending = ending_of(ours, theirs)
+  is_same_test(ours, theirs, allowed)
+    and our_ending < fewest_for(their_ending, allowed)
+    and ours.bytes.size - our_ending >= fewest_for(theirs.bytes.size - their_ending, allowed)
+}
+
+// How many of our samples have no more bytes left than two of theirs process on average.
+pub spec fn ending_of(ours: Progress, theirs: Progress) -> Int {
+  ours.bytes.count(done => done + 2 * average_bytes(theirs) >= ours.total_bytes)
+}
+
+spec fn average_bytes(progress: Progress) -> Int { progress.total_bytes / progress.bytes.size }
+
+// The fewest of our samples that can stand for so many of theirs.
+pub spec fn fewest_for(their_samples: Int, allowed: Tolerances) -> Int {
+  their_samples / allowed.stretch - allowed.slack
 }

@@ -48,6 +48,16 @@ test "each other verdict says why" {
     == "FAIL: new ended early: it processed 7,000,000 bytes, and a processed 100,000,000"
 }
 
+test "each accepted run that's left out is named with its reason" {
+  (quick, slow) = (Phase { seconds: 20 }, Phase { seconds: 200 })
+  uneven = NamedRun { name: "uneven", run: run_of([slow, quick]) }
+  expect report_on(run_of([quick, slow]), [lasting("half", 220), uneven]) == """
+    FAIL: new can't be lined up with any accepted run
+    Left out half: it processed far fewer bytes (see --drift)
+    Left out uneven: part of one run is too much slower than the other (see --stretch and --drift)
+    """
+}
+
 test "a run that skips a quiet ending is told which accepted run had it" {
   whole = NamedRun {
     name: "a",

@@ -1,5 +1,6 @@
 // Judges a run against the accepted ones.
 import ./bands { Band, LeftOut, Range, Side }
+import ./matching
 import ./runs { NamedRun, Resource, Run, Sample }
 import ./stretches
 import ./tolerances { Tolerances }
@@ -38,6 +39,12 @@ pub fn judge(run: Run, accepted: [NamedRun], allowed: Tolerances) -> Verdict {
 
   // Nor does a run that was compared with nothing.
   claim if accepted.is_empty() { not result.passes() }
+
+  // Any other run is compared, so long as one accepted run can be lined up with it.
+  claim (result is :compared(_))
+    == (run.ending is :exited(0)
+      and not (any earlier in accepted { ended_before(run, earlier.run, allowed) })
+      and any earlier in accepted { bands.lines_up(run.progress(), earlier.run, allowed) })
 
   // The band comes from the run's progress alone.
   claim if result is :compared(comparison) {
@@ -111,6 +118,12 @@ fn departures_of(
     at => ranges[at].side_of(samples[at].usage, resource, allowed) == side,
   )
   stretches.find(is_outside).map(span => Departure { resource, span })
+}
+
+// The run falls short of the other's bytes, or of its quiet ending.
+spec fn ended_before(run: Run, other: Run, allowed: Tolerances) -> Bool {
+  (other.total_bytes - run.total_bytes) * 100 > other.total_bytes * allowed.shortfall
+    or matching.ends_too_soon(run.progress(), other.progress(), allowed)
 }
 
 // Each one is above the band for long enough, and every stretch like that lies within one.
