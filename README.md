@@ -52,6 +52,23 @@ The exit code is 1 if the run didn't finish or didn't pass, and 2 for an error.
 Checking three days of one-second samples against two accepted runs takes about 2 s and 160 MB, and
 both grow in step with the length.
 
+## How much of a test can be skipped
+
+A run that exits with 0 can leave out the last `--shortfall` of its bytes and still pass. A last phase
+with no bytes has only its length to go by, and cutting that short looks just like running it faster.
+So **with the defaults, about two thirds of such a phase can be skipped.** If it took an accepted run Q
+samples, a run needs Q / `--stretch` - `--slack` of them, rounded down. After 400 busy samples:
+
+| Quiet samples in the accepted run | `--stretch` | The fewest that pass |
+|-|-|-|
+| 600 | 3 | 198 |
+| 600 | 2 | 298 |
+| 11 | 3 | 0 |
+
+A sample counts toward that if it has no more bytes left than two of the accepted run's samples process
+on average. So a pause that's followed by just a line of log can stand in for the last phase. To close
+both gaps, have the test read or write more than `--shortfall` of its bytes after that phase.
+
 ## What's proved
 
 - An alignment covers every sample of both runs, in order, and matches none with more than
@@ -61,6 +78,9 @@ both grow in step with the length.
   those that the baseline lists, and never against itself.
 - `check` exits with 0 only if the run is recorded as having exited with 0, and its bytes are within
   `--shortfall` of every other accepted run's, or more. With no such run, nothing passes.
+- A run that passes has kept that much of each accepted run's quiet ending. That leaves out one with
+  another interval or over `--drift` fewer bytes, and one that can't be lined up and was too slow, by
+  the same formula, before its ending too.
 - If a run is compared, every stretch that's above the band and its margin for `--sustain` samples
   is found, and fails it. A compared run with no such stretch passes.
 - The top of the band is never above the most that an accepted run used.
@@ -70,7 +90,6 @@ both grow in step with the length.
 - That the alignment is a good one, and which runs are too different to compare. Short runs get the
   cheapest alignment, as a plain version confirms. Long ones get the cheapest that's near a rough one.
 - That the band has the right values at each point, and the wording and figures of the report.
-- Catching a run that skips a last phase in which no bytes are processed.
 - Recording: the readings from /proc, and noticing how the test ended. Real processes have only
   been recorded as root, and what /proc denies to other users is tested with a fake.
 - What `record`, `accept` and `retire` write, and that the baseline survives crashes and commands

@@ -107,21 +107,33 @@ spec fn is_in_step(spans: [Span], ours: [Position], theirs: [Position], drift: P
 
 // Our ending is too short for theirs, though the rest of our run is long enough for the rest of it.
 pub spec fn ends_too_soon(ours: Progress, theirs: Progress, allowed: Tolerances) -> Bool {
-  their_ending = theirs.bytes.count(done => done + average_bytes(theirs) >= theirs.total_bytes)
-  our_ending = ending_of(ours, theirs)
+  their_ending = count_from(theirs.bytes, theirs.total_bytes - average_bytes(theirs))
+  our_ending = count_from(ours.bytes, ours.total_bytes - 2 * average_bytes(theirs))
   is_same_test(ours, theirs, allowed)
     and our_ending < fewest_for(their_ending, allowed)
     and ours.bytes.size - our_ending >= fewest_for(theirs.bytes.size - their_ending, allowed)
 }
 
-// How many of our samples have no more bytes left than two of theirs process on average.
-pub spec fn ending_of(ours: Progress, theirs: Progress) -> Int {
-  ours.bytes.count(done => done + 2 * average_bytes(theirs) >= ours.total_bytes)
+// How many samples there are from the one where `least` bytes have been processed.
+pub spec fn count_from(bytes: [Size], least: Int) -> Int { bytes.count(done => done >= least) }
+
+pub proof fn count_from_is_a_tail(bytes: [Size], least: Int, at: Int) {
+  require bytes.is_sorted() and 0 <= at < bytes.size
+  claim (bytes[at] >= least) == (count_from(bytes, least) >= bytes.size - at)
+
+  prove bytes == bytes[..at] + bytes[at..]
+  prove bytes == bytes[..at + 1] + bytes[at + 1..]
+
+  if bytes[at] >= least {
+    prove count_from(bytes[at..], least) == bytes.size - at
+  } else {
+    prove count_from(bytes[..at + 1], least) == 0
+  }
 }
 
 spec fn average_bytes(progress: Progress) -> Int { progress.total_bytes / progress.bytes.size }
 
 // The fewest of our samples that can stand for so many of theirs.
-pub spec fn fewest_for(their_samples: Int, allowed: Tolerances) -> Int {
+spec fn fewest_for(their_samples: Int, allowed: Tolerances) -> Int {
   their_samples / allowed.stretch - allowed.slack
 }

@@ -50,6 +50,11 @@ pub data Progress { interval_ms: IntervalMs, bytes: List<Size>, total_bytes: Siz
   where bytes.size > 0
 
 pub fn Run.progress(self) -> Progress {
+  claim result.interval_ms == @interval_ms and result.total_bytes == @total_bytes
+  claim result.bytes.size == @samples.size
+  claim every at, sample in @samples { result.bytes[at] == sample.bytes }
+  claim result.bytes.is_sorted()
+
   Progress {
     interval_ms: @interval_ms,
     bytes: @samples.map(sample => sample.bytes),

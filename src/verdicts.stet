@@ -182,3 +182,56 @@ pub proof fn usage_cannot_move_the_band(a: Run, b: Run, accepted: [NamedRun], al
     first.band == second.band
   }
 }
+
+// How much of a last phase with no bytes a run may skip. The accepted run processed nothing after
+// its first `their_busy` samples, and ours was still working for its first `our_busy`.
+pub proof fn quiet_ending_cannot_be_skipped(
+  run: Run,
+  accepted: [NamedRun],
+  allowed: Tolerances,
+  earlier: NamedRun,
+  our_busy: Size,
+  their_busy: Size,
+) {
+  other = earlier.run
+
+  require accepted.has(earlier) and other.interval_ms == run.interval_ms
+  require (run.total_bytes - other.total_bytes) * 100 <= run.total_bytes * allowed.drift
+  require their_busy < other.samples.size and other.samples[their_busy].bytes == other.total_bytes
+  require our_busy <= run.samples.size
+  require our_busy == 0
+    or run.total_bytes - run.samples[our_busy - 1].bytes
+      > 2 * (other.total_bytes / other.samples.size)
+
+  // An accepted run that was far slower before its ending, and can't be lined up, has no say.
+  require our_busy >= their_busy / allowed.stretch - allowed.slack
+    or bands.lines_up(run.progress(), other, allowed)
+
+  claim if judge(run, accepted, allowed).passes() {
+    run.samples.size - our_busy
+      >= (other.samples.size - their_busy) / allowed.stretch - allowed.slack
+  }
+
+  (ours, theirs) = (run.progress(), other.progress())
+  average = other.total_bytes / other.samples.size
+  matching.count_from_is_a_tail(theirs.bytes, other.total_bytes - average, their_busy)
+  if our_busy > 0 {
+    matching.count_from_is_a_tail(ours.bytes, run.total_bytes - 2 * average, our_busy - 1)
+  }
+
+  their_ending = matching.count_from(theirs.bytes, other.total_bytes - average)
+  our_ending = matching.count_from(ours.bytes, run.total_bytes - 2 * average)
+  prove our_ending <= run.samples.size - our_busy
+  prove their_ending / allowed.stretch >= (other.samples.size - their_busy) / allowed.stretch
+  prove (other.samples.size - their_ending) / allowed.stretch <= their_busy / allowed.stretch
+  prove if judge(run, accepted, allowed).passes() {
+    not matching.ends_too_soon(ours, theirs, allowed)
+  }
+
+  prove if bands.lines_up(ours, other, allowed) {
+    other.samples.size <= run.samples.size * allowed.stretch
+  }
+
+  prove their_ending / allowed.stretch + (other.samples.size - their_ending) / allowed.stretch
+    <= other.samples.size / allowed.stretch
+}

@@ -98,6 +98,33 @@ fn ending_quietly(busy: Size, quiet: Size) -> NamedRun {
   }
 }
 
+// These are the figures that README.md gives.
+test "a quiet ending has to keep a third of its length, less a few samples" {
+  (theirs, ours, stretch, passes) = each(
+    (600, 210, 3, true),
+    (600, 198, 3, true),
+    (600, 197, 3, false),
+    (600, 298, 2, true),
+    (600, 297, 2, false),
+    (11, 0, 3, true),
+    (12, 0, 3, false),
+  )
+  allowed = Tolerances { stretch: u8(stretch) }
+  expect judge(ending_quietly(400, ours).run, [ending_quietly(400, theirs)], allowed).passes()
+    == passes
+}
+
+test "a pause counts toward the quiet ending if very few bytes come after it" {
+  (megabytes, passes) = each((1, true), (2, false))
+  before = [
+    Phase { seconds: 400, megabytes: 900 },
+    Phase { seconds: 200, megabytes: 0 },
+    Phase { seconds: 1, megabytes },
+  ]
+  whole = NamedRun { name: "whole", run: run_of(before + [Phase { seconds: 400, megabytes: 0 }]) }
+  expect judge(run_of(before), [whole], Tolerances {}).passes() == passes
+}
+
 test "accepting a run with a short quiet ending doesn't let shorter ones pass" {
   (busy, accepted_quiet, quiet) = each((400, 210, 190), (400, 210, 70), (400, 0, 0), (100, 0, 0))
   accepted = [ending_quietly(busy, accepted_quiet), ending_quietly(busy, 600)]
