@@ -225,3 +225,68 @@ fn margin(resource: Resource, normal: Size, allowed: Tolerances) -> Int {
     :threads | :descriptors => 0
   }
 }
+
+// Whatever the new run or the accepted ones used, the same samples are matched, and the same
+// accepted runs are used or left out.
+pub proof fn usage_cannot_move_an_alignment(
+  a: Run,
+  a_accepted: [NamedRun],
+  b: Run,
+  b_accepted: [NamedRun],
+  allowed: Tolerances,
+) {
+  require progressed_alike(a, b) and a_accepted.size == b_accepted.size
+  require every at, earlier in a_accepted {
+    earlier.name == b_accepted[at].name and progressed_alike(earlier.run, b_accepted[at].run)
+  }
+
+  claim every at, earlier in a_accepted {
+    if matching.line_up(a.progress(), earlier.run.progress(), allowed) returns spans {
+      matching.line_up(b.progress(), b_accepted[at].run.progress(), allowed) == spans
+    }
+  }
+
+  claim if build(a.progress(), a_accepted, allowed) returns first
+      and build(b.progress(), b_accepted, allowed) returns second {
+    first.built_from == second.built_from and every left_out: LeftOut {
+      first.left_out.has(left_out) == second.left_out.has(left_out)
+    }
+  }
+
+  prove a.progress() == b.progress()
+  prove every at, earlier in a_accepted { earlier.run.progress() == b_accepted[at].run.progress() }
+  prove every at, earlier in a_accepted {
+    lines_up(a.progress(), earlier.run, allowed)
+      == lines_up(b.progress(), b_accepted[at].run, allowed)
+  }
+
+  prove every at, earlier in a_accepted {
+    every left_out: LeftOut {
+      is_left_out(left_out, a.progress(), earlier, allowed)
+        == is_left_out(left_out, b.progress(), b_accepted[at], allowed)
+    }
+  }
+
+  same_names_line_up(a.progress(), a_accepted, b_accepted, allowed)
+}
+
+proof fn same_names_line_up(progress: Progress, a: [NamedRun], b: [NamedRun], allowed: Tolerances) {
+  require a.size == b.size
+  require every at, earlier in a {
+    earlier.name == b[at].name
+      and lines_up(progress, earlier.run, allowed) == lines_up(progress, b[at].run, allowed)
+  }
+
+  claim names_lined_up(progress, a, allowed) == names_lined_up(progress, b, allowed)
+
+  if a.size > 0 {
+    same_names_line_up(progress, a[..a.size - 1], b[..b.size - 1], allowed)
+  }
+}
+
+spec fn progressed_alike(a: Run, b: Run) -> Bool {
+  a.interval_ms == b.interval_ms
+    and a.total_bytes == b.total_bytes
+    and a.samples.size == b.samples.size
+    and every at, sample in a.samples { sample.bytes == b.samples[at].bytes }
+}
