@@ -48,6 +48,11 @@ pub fn build(progress: Progress, accepted: [NamedRun], allowed: Tolerances) -> B
   // It's the narrowest band that does, so no other sample has a say at that point.
   claim is_narrowest(result.ranges, progress, accepted, allowed)
 
+  // An accepted run that went just as the new one did is under the band, sample for sample.
+  claim every earlier in accepted {
+    if earlier.run.progress() == progress { is_under(earlier.run.samples, result.ranges) }
+  }
+
   var band = Band {}
   for done, earlier in accepted {
     invariant band.ranges.is_empty() or band.ranges.size == progress.bytes.size
@@ -57,6 +62,9 @@ pub fn build(progress: Progress, accepted: [NamedRun], allowed: Tolerances) -> B
 
     invariant band.built_from == names_lined_up(progress, accepted[..done], allowed)
     invariant is_narrowest(band.ranges, progress, accepted, allowed)
+    invariant every other in accepted[..done] {
+      if other.run.progress() == progress { is_under(other.run.samples, band.ranges) }
+    }
 
     NamedRun { name, run } = earlier
     spans = matching.line_up(progress, run.progress(), allowed) catch reason {
@@ -135,6 +143,11 @@ spec fn stays_inside_near(samples: [Sample], span: Span, slack: Int, limits: Ran
   }
 }
 
+pub spec fn is_under(samples: [Sample], ranges: [Range]) -> Bool {
+  samples.size == ranges.size
+    and every at, sample in samples { is_within(sample.usage, ranges[at].high) }
+}
+
 spec fn is_inside(range: Range, limits: Range) -> Bool {
   is_within(limits.low, range.low) and is_within(range.high, limits.high)
 }
@@ -143,7 +156,7 @@ spec fn stays_within(samples: [Sample], ceiling: Usage) -> Bool {
   every sample in samples { is_within(sample.usage, ceiling) }
 }
 
-spec fn is_within(usage: Usage, ceiling: Usage) -> Bool {
+pub spec fn is_within(usage: Usage, ceiling: Usage) -> Bool {
   usage.memory_kib <= ceiling.memory_kib
     and usage.threads <= ceiling.threads
     and usage.descriptors <= ceiling.descriptors

@@ -19,6 +19,13 @@ pub fn line_up(ours: Progress, theirs: Progress, allowed: Tolerances) -> List<Sp
       and has_similar_length(ours, theirs, allowed)
       and keeps_in_step(ours, theirs, allowed))
 
+  // A run that goes just as the other did is always compared with it, sample for sample.
+  claim if ours == theirs
+      and ours.bytes.is_sorted()
+      and ours.bytes[ours.bytes.size - 1] <= ours.total_bytes {
+    succeeds and warping.is_one_to_one(result)
+  }
+
   // The reason that's given is a true one, and no other hides that ours ended early.
   claim (fails :ended_sooner) == ends_too_soon(ours, theirs, allowed)
   claim if fails :other_interval { ours.interval_ms != theirs.interval_ms }
@@ -36,6 +43,11 @@ pub fn line_up(ours: Progress, theirs: Progress, allowed: Tolerances) -> List<Sp
 
   our_guide = guides.positions(ours.bytes, ours.total_bytes)
   their_guide = guides.positions(theirs.bytes, theirs.total_bytes)
+  prove if ours == theirs { identical(our_guide, their_guide) }
+  prove if ours == theirs and guides.is_guide(our_guide) {
+    warping.are_alike(our_guide, their_guide)
+  }
+
   spans = warping.align(our_guide, their_guide, allowed.stretch) else fail Mismatch.too_stretched
   if has_drifted(spans, our_guide, their_guide, allowed.drift) { fail Mismatch.drifted }
   spans
@@ -46,9 +58,16 @@ fn has_drifted(spans: [Span], ours: [Position], theirs: [Position], drift: Perce
   require spans.size == ours.size
   require every span in spans { 0 <= span.from and span.to <= theirs.size }
   claim result == not is_in_step(spans, ours, theirs, drift)
+  claim if identical(ours, theirs) and guides.is_guide(ours) and warping.is_one_to_one(spans) {
+    not result
+  }
 
   for at, span in spans {
     for partner in span.from..span.to {
+      prove if guides.is_guide(ours) { not (guides.gap(ours, at, ours, at) * 100.0 > 0.0) } by {
+        guides.no_gap_from_itself(ours, at)
+      }
+
       if guides.gap(ours, at, theirs, partner) * 100.0 > F64(drift) { return true }
     }
   }

@@ -46,6 +46,14 @@ pub fn judge(run: Run, accepted: [NamedRun], allowed: Tolerances) -> Verdict {
       and not (any earlier in accepted { ended_before(run, earlier.run, allowed) })
       and any earlier in accepted { bands.lines_up(run.progress(), earlier.run, allowed) })
 
+  // A run that goes just as an accepted one did, and never uses more, can only fail by ending
+  // early.
+  claim if run.ending is :exited(0)
+      and not (any earlier in accepted { ended_before(run, earlier.run, allowed) })
+      and (any earlier in accepted { repeats(run, earlier.run) }) {
+    result.passes()
+  }
+
   // The band comes from the run's progress alone.
   claim if result is :compared(comparison) {
     comparison.band == bands.build(run.progress(), accepted, allowed)
@@ -71,7 +79,20 @@ pub fn judge(run: Run, accepted: [NamedRun], allowed: Tolerances) -> Verdict {
 
   if band.ranges.is_empty() { return :not_compared(band.left_out) }
 
+  prove if any earlier in accepted { repeats(run, earlier.run) } {
+    bands.is_under(run.samples, band.ranges)
+  }
+
   above = departures(run.samples, band.ranges, :above, allowed)
+  prove if bands.is_under(run.samples, band.ranges) and above.first() is some(first) {
+    band.ranges[first.span.from].side_of(
+      run.samples[first.span.from].usage,
+      first.resource,
+      allowed,
+    ) == :above
+  }
+
+  prove if bands.is_under(run.samples, band.ranges) { above.is_empty() }
   below = departures(run.samples, band.ranges, :below, allowed)
   :compared(Comparison {
     band,
@@ -118,6 +139,11 @@ fn departures_of(
     at => ranges[at].side_of(samples[at].usage, resource, allowed) == side,
   )
   stretches.find(is_outside).map(span => Departure { resource, span })
+}
+
+spec fn repeats(run: Run, other: Run) -> Bool {
+  run.progress() == other.progress()
+    and every at, sample in run.samples { bands.is_within(sample.usage, other.samples[at].usage) }
 }
 
 // The run falls short of the other's bytes, or of its quiet ending.

@@ -45,6 +45,16 @@ pub spec fn is_bounded(spans: [Span], stretch: Int) -> Bool {
   }
 }
 
+// It costs nothing to match each sample with the one at the same index.
+pub spec fn are_alike(ours: [Position], theirs: [Position]) -> Bool {
+  ours.size == theirs.size
+    and every at in 0..ours.size { guides.distance(ours[at], theirs[at]) == 0.0 }
+}
+
+pub spec fn is_one_to_one(spans: [Span]) -> Bool {
+  every at, span in spans { span.from == at and span.to == at + 1 }
+}
+
 // Matches our next few samples with their next one, or our next one with their next few.
 data Step { ours: Stretch, theirs: Stretch } where ours == 1 or theirs == 1
 
@@ -54,6 +64,7 @@ pub fn align(ours: [Position], theirs: [Position], stretch: Stretch) -> List<Spa
   require ours.size > 0 and theirs.size > 0
   claim (result is none) == (ours.size > theirs.size * stretch or theirs.size > ours.size * stretch)
   claim if result is some(spans) { is_alignment(spans, ours.size, theirs.size, stretch) }
+  claim if are_alike(ours, theirs) { result is some(spans) and is_one_to_one(spans) }
 
   if ours.size > theirs.size * stretch or theirs.size > ours.size * stretch { return none }
   corridor = corridor_for(ours, theirs, stretch)
@@ -63,6 +74,10 @@ pub fn align(ours: [Position], theirs: [Position], stretch: Stretch) -> List<Spa
 // The samples of theirs that are worth trying for each of ours. Trying every pair would take hours
 // on a long test, so it's first aligned at half the detail, and only pairs near that are tried.
 fn corridor_for(ours: [Position], theirs: [Position], stretch: Stretch) -> List<Span> {
+  claim result.size == ours.size
+  claim if are_alike(ours, theirs) { holds_diagonal(result) }
+
+  prove if are_alike(ours, theirs) { are_alike(every_other(ours), every_other(theirs)) }
   if ours.size + theirs.size <= full_search_size {
     return List.filled(ours.size, Span { from: 0, to: theirs.size })
   }
@@ -74,6 +89,10 @@ fn corridor_for(ours: [Position], theirs: [Position], stretch: Stretch) -> List<
     later = rough[min(at / 2 + corridor_radius, rough.size - 1)]
     Span { from: 2 * earlier.from, to: 2 * later.to }.widened(2 * corridor_radius, theirs.size)
   })
+}
+
+spec fn holds_diagonal(corridor: [Span]) -> Bool {
+  every at, span in corridor { span.from <= at < span.to }
 }
 
 fn every_other(guide: [Position]) -> List<Position> {
@@ -88,18 +107,34 @@ fn cheapest_steps(
   corridor: [Span],
   stretch: Stretch,
 ) -> List<List<Step>> {
+  require corridor.size == ours.size
   claim result.size == ours.size
   claim every row in result {
     every step in row { step.ours <= stretch and step.theirs <= stretch }
   }
 
+  spec is_free = are_alike(ours, theirs) and holds_diagonal(corridor)
+  claim if is_free { steps_along_diagonal(result, corridor, 0) }
+
   var steps = List.filled(ours.size, List<Step>())
   var costs = List.filled(ours.size + 1, CostRow {})
   costs[ours.size] = CostRow { from: theirs.size, to_end: [0.0] }
   for row in reverse 0..ours.size {
+    invariant steps.size == ours.size and costs.size == ours.size + 1
+    invariant every later in costs { later.is_never_negative() }
+    invariant if is_free {
+      costs[row].at(row) == 0.0 and steps_along_diagonal(steps, corridor, row)
+    }
+
     Span { from, to } = corridor[row]
     var row_costs = CostRow { from }, row_steps = List<Step>()
     for column in from..to {
+      invariant row_costs.from == from and row_costs.is_never_negative()
+      invariant row_steps.size == column - from and row_costs.to_end.size == column - from
+      invariant if is_free and column > row {
+        row_costs.to_end[row - from] == 0.0 and row_steps[row - from] == Step { ours: 1, theirs: 1 }
+      }
+
       (step, cost) = cheapest_step(ours[row..], theirs, column, costs[row..], stretch)
       row_steps.push(step)
       row_costs.to_end.push(cost)
@@ -115,11 +150,22 @@ fn cheapest_steps(
   steps
 }
 
+// From the row `first` on, two samples with the same index are matched with just each other.
+spec fn steps_along_diagonal(steps: [List<Step>], corridor: [Span], first: Int) -> Bool {
+  0 <= first and corridor.size == steps.size and every row in first..steps.size {
+    steps[row].get(row - corridor[row].from) == Step { ours: 1, theirs: 1 }
+  }
+}
+
 // The least cost to the end, from one of our samples and each of theirs starting at `from`.
 data CostRow { from: Int = 0, to_end: List<F64> = [] }
 
 // There's no way to the end from outside the corridor.
 fn CostRow.at(self, column: Int) -> F64 { @to_end.get(column - @from) else F64.infinity() }
+
+spec fn CostRow.is_never_negative(self) -> Bool {
+  every cost in @to_end { not (cost < 0.0) }
+}
 
 // `ours` and `costs` both begin at the sample to step from.
 fn cheapest_step(
@@ -129,10 +175,21 @@ fn cheapest_step(
   costs: [CostRow],
   stretch: Stretch,
 ) -> (Step, F64) {
+  proved require every row in costs { row.is_never_negative() }
+  require ours.size > 0 and costs.size > ours.size and 0 <= column < theirs.size
   claim result.0.ours <= stretch and result.0.theirs <= stretch
+
+  // No step can beat one that costs nothing, and the first to be tried wins a tie.
+  spec is_free = guides.distance(ours[0], theirs[column]) == 0.0 and costs[1].at(column + 1) == 0.0
+  claim not (result.1 < 0.0)
+  claim if is_free { result.0 == Step { ours: 1, theirs: 1 } and result.1 == 0.0 }
 
   var best = Step { ours: 1, theirs: 1 }, least = F64.infinity(), matched = 0.0
   for count in 1..=min(Int(stretch), ours.size) {
+    invariant not (matched < 0.0) and not (least < 0.0)
+    invariant if count == 1 { matched == 0.0 and least == F64.infinity() }
+    invariant if is_free and count > 1 { best == Step { ours: 1, theirs: 1 } and least == 0.0 }
+
     matched += guides.distance(ours[count - 1], theirs[column])
     cost = matched + costs[count].at(column + 1)
     if cost < least { (best, least) = (Step { ours: u8(count), theirs: 1 }, cost) }
@@ -140,6 +197,9 @@ fn cheapest_step(
 
   matched = 0.0
   for count in 1..=min(Int(stretch), theirs.size - column) {
+    invariant not (matched < 0.0) and not (least < 0.0)
+    invariant if is_free { best == Step { ours: 1, theirs: 1 } and least == 0.0 }
+
     matched += guides.distance(ours[0], theirs[column + count - 1])
     cost = matched + costs[1].at(column + count)
     if cost < least { (best, least) = (Step { ours: 1, theirs: u8(count) }, cost) }
@@ -156,6 +216,7 @@ fn follow(steps: [List<Step>], corridor: [Span], their_size: Int, stretch: Stret
   }
 
   claim is_alignment(result, steps.size, their_size, stretch)
+  claim if steps_along_diagonal(steps, corridor, 0) { is_one_to_one(result) }
 
   var spans = List<Span>(), column = 0
   while spans.size != steps.size {
@@ -166,6 +227,9 @@ fn follow(steps: [List<Step>], corridor: [Span], their_size: Int, stretch: Stret
     }
 
     invariant every span in spans { span.to <= column }
+    invariant if steps_along_diagonal(steps, corridor, 0) {
+      column == spans.size and is_one_to_one(spans)
+    }
 
     step = steps[spans.size][column - corridor[spans.size].from]
     spans.grow_by(step.ours, Span { from: column, to: column + step.theirs })
