@@ -268,17 +268,6 @@ pub proof fn usage_cannot_move_an_alignment(
 
   prove a.progress() == b.progress()
   prove every at, earlier in a_accepted { earlier.run.progress() == b_accepted[at].run.progress() }
-  prove every at, earlier in a_accepted {
-    lines_up(a.progress(), earlier.run, allowed)
-      == lines_up(b.progress(), b_accepted[at].run, allowed)
-  }
-
-  prove every at, earlier in a_accepted {
-    every left_out: LeftOut {
-      is_left_out(left_out, a.progress(), earlier, allowed)
-        == is_left_out(left_out, b.progress(), b_accepted[at], allowed)
-    }
-  }
 
   same_names_line_up(a.progress(), a_accepted, b_accepted, allowed)
 }

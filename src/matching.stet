@@ -140,14 +140,7 @@ pub proof fn count_from_is_a_tail(bytes: [Size], least: Int, at: Int) {
   require bytes.is_sorted() and 0 <= at < bytes.size
   claim (bytes[at] >= least) == (count_from(bytes, least) >= bytes.size - at)
 
-  prove bytes == bytes[..at] + bytes[at..]
-  prove bytes == bytes[..at + 1] + bytes[at + 1..]
-
-  if bytes[at] >= least {
-    prove count_from(bytes[at..], least) == bytes.size - at
-  } else {
-    prove count_from(bytes[..at + 1], least) == 0
-  }
+  if bytes[at] >= least { prove count_from(bytes[at..], least) == bytes.size - at }
 }
 
 spec fn average_bytes(progress: Progress) -> Int { progress.total_bytes / progress.bytes.size }

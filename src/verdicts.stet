@@ -248,14 +248,9 @@ pub proof fn quiet_ending_cannot_be_skipped(
   their_ending = matching.count_from(theirs.bytes, other.total_bytes - average)
   our_ending = matching.count_from(ours.bytes, run.total_bytes - 2 * average)
   prove our_ending <= run.samples.size - our_busy
-  prove their_ending / allowed.stretch >= (other.samples.size - their_busy) / allowed.stretch
   prove (other.samples.size - their_ending) / allowed.stretch <= their_busy / allowed.stretch
   prove if judge(run, accepted, allowed).passes() {
     not matching.ends_too_soon(ours, theirs, allowed)
-  }
-
-  prove if bands.lines_up(ours, other, allowed) {
-    other.samples.size <= run.samples.size * allowed.stretch
   }
 
   prove their_ending / allowed.stretch + (other.samples.size - their_ending) / allowed.stretch

@@ -77,7 +77,6 @@ fn corridor_for(ours: [Position], theirs: [Position], stretch: Stretch) -> List<
   claim result.size == ours.size
   claim if are_alike(ours, theirs) { holds_diagonal(result) }
 
-  prove if are_alike(ours, theirs) { are_alike(every_other(ours), every_other(theirs)) }
   if ours.size + theirs.size <= full_search_size {
     return List.filled(ours.size, Span { from: 0, to: theirs.size })
   }
@@ -120,7 +119,6 @@ fn cheapest_steps(
   var costs = List.filled(ours.size + 1, CostRow {})
   costs[ours.size] = CostRow { from: theirs.size, to_end: [0.0] }
   for row in reverse 0..ours.size {
-    invariant steps.size == ours.size and costs.size == ours.size + 1
     invariant every later in costs { later.is_never_negative() }
     invariant if is_free {
       costs[row].at(row) == 0.0 and steps_along_diagonal(steps, corridor, row)
@@ -129,8 +127,6 @@ fn cheapest_steps(
     Span { from, to } = corridor[row]
     var row_costs = CostRow { from }, row_steps = List<Step>()
     for column in from..to {
-      invariant row_costs.from == from and row_costs.is_never_negative()
-      invariant row_steps.size == column - from and row_costs.to_end.size == column - from
       invariant if is_free and column > row {
         row_costs.to_end[row - from] == 0.0 and row_steps[row - from] == Step { ours: 1, theirs: 1 }
       }
@@ -227,9 +223,6 @@ fn follow(steps: [List<Step>], corridor: [Span], their_size: Int, stretch: Stret
     }
 
     invariant every span in spans { span.to <= column }
-    invariant if steps_along_diagonal(steps, corridor, 0) {
-      column == spans.size and is_one_to_one(spans)
-    }
 
     step = steps[spans.size][column - corridor[spans.size].from]
     spans.grow_by(step.ours, Span { from: column, to: column + step.theirs })
