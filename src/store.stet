@@ -28,6 +28,10 @@ pub fn Store.run_names(self) -> List<RunName> {
 
 // Saves the run that `record` returns. That may take hours, so the name is reserved beforehand.
 pub fn Store.add_run<E>(self, name: RunName, record: fn() -> Run fails E) -> Run {
+  // It saves only the run that it was given, and only to a new file of that run's own.
+  claim never uses files except [files.read, io.make_folders, io.lock, io.save_new, record]
+  claim before io.save_new(path, _) { path == @run_file(name) }
+
   io.make_folders("{@folder}/runs")
   io.make_folders("{@folder}/locks")
   _lock = io.lock("{@folder}/locks/{name}", 0s) catch io.Error { reason: :busy, .. } {
@@ -103,6 +107,24 @@ fn Store.read_accepted(self, acceptance: Acceptance) -> Run {
 
 // Adds a run to the baseline, in place of any earlier acceptance of that name.
 pub fn Store.accept(self, name: RunName, by: Str, at: Moment) {
+  claim never uses files except [files.read, io.update]
+
+  // The baseline gains this run, as it was read, and no other. Only a run that finished gets in.
+  claim before Baseline.encode(after) {
+    last decode_baseline returned earlier
+      and last Store.read_run_file(_, name) returned saved
+      and every acceptance: Acceptance {
+        after.accepted.has(acceptance)
+          == if acceptance.name == name {
+            acceptance == Acceptance { name, by, at, sha256: hash_of(saved) }
+          } else {
+            earlier.accepted.has(acceptance)
+          }
+      }
+  }
+
+  claim before io.update(_, _) { last decode_run returned run and run.ending is :exited(0) }
+
   saved = @read_run_file(name)
   if not decode_run(name, saved).succeeded() {
     fail error.other("the run {name} ended early, so it can't be accepted")
@@ -117,6 +139,16 @@ pub fn Store.accept(self, name: RunName, by: Str, at: Moment) {
 
 // Takes a run out of the baseline, and keeps its recording.
 pub fn Store.retire(self, name: Str) {
+  claim never uses files except [files.read, io.update]
+
+  // The baseline loses this run, and nothing else changes.
+  claim before Baseline.encode(after) {
+    last decode_baseline returned earlier and every acceptance: Acceptance {
+      after.accepted.has(acceptance)
+        == (earlier.accepted.has(acceptance) and acceptance.name != name)
+    }
+  }
+
   io.update(@baseline_file(), before => {
     baseline = decode_baseline(before)
     if not baseline.accepted.any(acceptance => acceptance.name == name) {
