@@ -94,6 +94,10 @@ fn list(store: Store) {
 }
 
 fn perform(store: Store, action: Action) -> u8 {
+  claim if succeeds and action is :check(name, allowed) {
+    check_run(_, name, allowed) returned result
+  }
+
   match action {
     :record(name, program, arguments, options) =>
       return record_run(store, name, program.setting(), arguments, options)
@@ -109,6 +113,13 @@ fn perform(store: Store, action: Action) -> u8 {
 fn main() -> u8 {
   // A check that failed, or couldn't be made, never exits with 0.
   claim if result == 0 and check_run called { check_run returned 0 }
+
+  // It's the check that the command line asks for, with the tolerances that it gives.
+  claim after cli.read<Options>(_, _, _, _, _) returned options {
+    if result == 0 and options.action is :check(name, allowed) {
+      check_run(_, name, allowed) returned 0
+    }
+  }
 
   options = cli.read<Options>("appetite") catch e { return cli.report(e) }
   store = Store { folder: options.store?.path() else "appetite-runs" }

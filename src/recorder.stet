@@ -16,6 +16,15 @@ const stop_grace = 5s
 const signal_grace = 30s
 
 pub fn record(program: Setting, arguments: [Text], interval: Interval) -> Run {
+  // A run has an exit code only if the test did exit with it, and no signal came meanwhile.
+  claim if succeeds and result.ending is :exited(code) {
+    any exec.wait_for_end returned status { status == :exited(code) }
+  }
+
+  claim if succeeds and result.ending is not :interrupted {
+    last sockets.until_signal<Run> returned (_, none)
+  }
+
   proc.check_support(Process.pid())
 
   // This keeps a daemon that the test starts among the processes that are measured.
@@ -85,6 +94,10 @@ type Recording {
 }
 
 fn Recording.follow(edit self, child: Child, interval: Interval) -> Ending {
+  claim if succeeds and result is :exited(code) {
+    any exec.wait_for_end(waited) returned status { waited == child and status == :exited(code) }
+  }
+
   loop {
     elapsed_ms = @elapsed_ms()
     usage = tasks.uncanceled(forever, () => @measure(child))
