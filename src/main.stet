@@ -77,6 +77,11 @@ fn check_run(store: Store, name: Str, allowed: Tolerances) -> u8 {
       and (result == 0) == verdicts.judge(run, baseline, allowed).passes()
   }
 
+  claim if succeeds {
+    last verdicts.judge(run, _, _) returned verdict
+      and Console.print(reports.of_verdict(name, run, verdict)) called
+  }
+
   run = store.read_run(name)
   verdict = verdicts.judge(run, store.baseline_for(name), allowed)
   Console.print(reports.of_verdict(name, run, verdict))

@@ -6,8 +6,22 @@ import ./verdicts { Comparison, Departure, Verdict }
 
 // The first line says whether the run passed, and the rest say why.
 pub fn of_verdict(name: Str, run: Run, verdict: Verdict) -> Text {
+  claim result.starts_with(if verdict.passes() { "PASS: " } else { "FAIL: " })
+  claim result.ends_with(explanation(run, verdict).join("\n"))
+
   outcome = if verdict.passes() { "PASS" } else { "FAIL" }
-  lines: List<Text> = match verdict {
+  "{outcome}: {name} {explanation(run, verdict).join("\n")}"
+}
+
+fn explanation(run: Run, verdict: Verdict) -> List<Text> {
+  // No stretch that fails a run is left out of its report.
+  claim if verdict is :compared(comparison) {
+    every regression in comparison.regressions {
+      result.has(describe_departure(regression, run, comparison.band.ranges))
+    }
+  }
+
+  match verdict {
     :did_not_finish => ["ended early: it {describe_ending(run.ending)}"]
     :fell_short(other, its_bytes) => [
       "ended early: it processed {run.total_bytes.with_commas()} bytes, "
@@ -19,8 +33,6 @@ pub fn of_verdict(name: Str, run: Run, verdict: Verdict) -> Text {
       ["can't be lined up with any accepted run"] + left_out.map(describe_left_out)
     :compared(comparison) => describe_comparison(run, comparison)
   }
-
-  "{outcome}: {name} {lines.join("\n")}"
 }
 
 // One line about a run.
