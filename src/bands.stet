@@ -225,6 +225,14 @@ pub fn Range.side_of(self, usage: Usage, resource: Resource, allowed: Tolerances
     :threads | :descriptors => excess > 0
   }
 
+  spec saving = @low.amount(resource) - usage.amount(resource)
+  claim if result != :above {
+    (result == :below) == match resource {
+      :memory => saving > allowed.margin_kib and saving * 100 > @low.memory_kib * allowed.margin
+      :threads | :descriptors => saving > 0
+    }
+  }
+
   (amount, low, high) = (usage.amount(resource), @low.amount(resource), @high.amount(resource))
   if amount > high + margin(resource, high, allowed) { return :above }
   if amount < low - margin(resource, low, allowed) { return :below }

@@ -7,6 +7,11 @@ pub type Resource = memory | threads | descriptors
 pub data Usage { memory_kib: Size = 0, threads: Size = 0, descriptors: Size = 0 }
 
 pub fn Usage.amount(self, resource: Resource) -> Size {
+  // The claims about the band use this too, so they wouldn't notice if it mixed two up.
+  claim if resource is :memory { result == @memory_kib }
+  claim if resource is :threads { result == @threads }
+  claim if resource is :descriptors { result == @descriptors }
+
   match resource {
     :memory => @memory_kib
     :threads => @threads

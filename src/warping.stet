@@ -45,6 +45,23 @@ pub spec fn is_bounded(spans: [Span], stretch: Int) -> Bool {
   }
 }
 
+// The same rules from their side, where `is_alignment` only implies them. Each of their samples has
+// a partner, and none has two that are `stretch` or more apart.
+pub proof fn their_samples_have_few_partners(spans: [Span], their_size: Int, stretch: Stretch) {
+  require is_alignment(spans, spans.size, their_size, stretch)
+  claim every partner in 0..their_size {
+    any span in spans { span.from <= partner < span.to }
+  }
+
+  claim every first in 0..spans.size {
+    every later in first..spans.size {
+      spans[first].from <= spans[later].from
+        and spans[first].to <= spans[later].to
+        and (later - first < stretch or spans[first].to <= spans[later].from)
+    }
+  }
+}
+
 // It costs nothing to match each sample with the one at the same index.
 pub spec fn are_alike(ours: [Position], theirs: [Position]) -> Bool {
   ours.size == theirs.size
