@@ -139,8 +139,6 @@ pub spec fn count_from(bytes: [Size], least: Int) -> Int { bytes.count(done => d
 pub proof fn count_from_is_a_tail(bytes: [Size], least: Int, at: Int) {
   require bytes.is_sorted() and 0 <= at < bytes.size
   claim (bytes[at] >= least) == (count_from(bytes, least) >= bytes.size - at)
-
-  if bytes[at] >= least { prove count_from(bytes[at..], least) == bytes.size - at }
 }
 
 spec fn average_bytes(progress: Progress) -> Int { progress.total_bytes / progress.bytes.size }

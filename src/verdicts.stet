@@ -39,6 +39,7 @@ pub fn judge(run: Run, accepted: [NamedRun], allowed: Tolerances) -> Verdict {
 
   // Nor does a run that was compared with nothing.
   claim if accepted.is_empty() { not result.passes() }
+  claim if result.passes() { result is :compared(_) }
 
   // Any other run is compared, so long as one accepted run can be lined up with it.
   claim (result is :compared(_))
@@ -46,8 +47,7 @@ pub fn judge(run: Run, accepted: [NamedRun], allowed: Tolerances) -> Verdict {
       and not (any earlier in accepted { ended_before(run, earlier.run, allowed) })
       and any earlier in accepted { bands.lines_up(run.progress(), earlier.run, allowed) })
 
-  // A run that goes just as an accepted one did, and never uses more, can only fail by ending
-  // early.
+  // A run that goes just as an accepted one did, and uses no more, fails only by ending early.
   claim if run.ending is :exited(0)
       and not (any earlier in accepted { ended_before(run, earlier.run, allowed) })
       and (any earlier in accepted { repeats(run, earlier.run) }) {
@@ -84,12 +84,9 @@ pub fn judge(run: Run, accepted: [NamedRun], allowed: Tolerances) -> Verdict {
   }
 
   above = departures(run.samples, band.ranges, :above, allowed)
-  prove if bands.is_under(run.samples, band.ranges) and above.first() is some(first) {
-    band.ranges[first.span.from].side_of(
-      run.samples[first.span.from].usage,
-      first.resource,
-      allowed,
-    ) == :above
+  prove if above.first() is some(first) {
+    at = first.span.from
+    band.ranges[at].side_of(run.samples[at].usage, first.resource, allowed) == :above
   }
 
   prove if bands.is_under(run.samples, band.ranges) { above.is_empty() }
