@@ -5,9 +5,11 @@
   kernel counts it (`rchar` + `wchar` in /proc/PID/io), so that a test needs no changes. That leaves
   out mapped files, and sockets used through `send` and `recv`.
 - **When has a run that exits with 0 ended early?** Taken to be when it processed over 1% fewer bytes
-  than some accepted run. Logs vary a little, so demanding every byte would fail good runs. One that cuts
-  short a last phase with no bytes looks like a quicker run, and is caught only when that's beyond
-  what `--stretch` and `--slack` allow.
+  than some accepted run. Logs vary a little, so demanding every byte would fail good runs.
+- **How much quicker may a last phase with no bytes be?** Cutting it short looks just like running it
+  faster, so it's given the same `--stretch` and `--slack` as any phase. With the defaults, a run can
+  skip about two thirds of it and pass: 400 busy samples and 210 quiet ones pass against 400 and 600.
+  A tighter limit would catch that, and would also fail a build that made the phase that much quicker.
 
 ## Rules that must always hold
 1. Lining up two runs never goes back in time, and never skips a sample of either.

@@ -71,29 +71,50 @@ both gaps, have the test read or write more than `--shortfall` of its bytes afte
 
 ## What's proved
 
+These hold for every input, unless the program panics. That it doesn't is only tested.
+
+**Lining up**
 - An alignment covers every sample of both runs, in order, and matches none with more than
   `--stretch` samples. That it lands on the last sample of both is checked on every call.
-- Two runs that processed their bytes alike are held to the same band, whatever each of them used.
+- Whatever the new run or the accepted ones used, the same samples are matched, and the same accepted
+  runs are left out. Two runs that processed their bytes alike are held to the same band.
+- An accepted run is left out just if it has another interval or over `--drift` fewer bytes, one run
+  is over `--stretch` times as long as the other, the alignment drifts by over `--drift`, or the new
+  run's quiet ending is too short. The reason that's given is a true one.
+
+**The band**
+- At each point it goes from the least to the most that the accepted runs used in the samples matched
+  with that point, and in `--slack` more on each side. No other sample counts there.
+
+**The verdict**
+- `check` exits with 0 only if the run is recorded as having exited with 0, and its bytes are within
+  `--shortfall` of every other accepted run's, or more. Unless it's compared with one, it fails.
+- A run that passes has kept as much of each accepted run's quiet ending as the section above says.
+  That doesn't cover an accepted run with another interval or over `--drift` fewer bytes, or one that
+  can't be lined up and, by the same formula, was too slow before its ending too.
+- A run that didn't end early in those ways is compared, unless every accepted run is left out. If it
+  processed its bytes just as an accepted run did, and used no more at any sample, it passes.
+- If a run is compared, every stretch that's above the band and its margin for `--sustain` samples
+  is found, fails it, and has an entry in the report. A compared run with no such stretch passes.
+
+**The baseline and the recorder**
 - A run is accepted only when the command line asks for that run to be. A run is judged only against
   those that the baseline lists, and never against itself.
-- `check` exits with 0 only if the run is recorded as having exited with 0, and its bytes are within
-  `--shortfall` of every other accepted run's, or more. With no such run, nothing passes.
-- A run that passes has kept that much of each accepted run's quiet ending. That leaves out one with
-  another interval or over `--drift` fewer bytes, and one that can't be lined up and was too slow, by
-  the same formula, before its ending too.
-- If a run is compared, every stretch that's above the band and its margin for `--sustain` samples
-  is found, and fails it. A compared run with no such stretch passes.
-- The top of the band is never above the most that an accepted run used.
+- In the baseline that they've read, `accept` adds or replaces just the run that's named, and only if
+  it exited with 0, and `retire` removes just that run. `record` saves only its run and a lock.
+- A run is recorded as having exited only with the code that waiting for the test gave, and only if
+  the recorder was told of no signal meanwhile.
 
 ## What's only tested
 
-- That the alignment is a good one, and which runs are too different to compare. Short runs get the
-  cheapest alignment, as a plain version confirms. Long ones get the cheapest that's near a rough one.
-- That the band has the right values at each point, and the wording and figures of the report.
-- Recording: the readings from /proc, and noticing how the test ended. Real processes have only
-  been recorded as root, and what /proc denies to other users is tested with a fake.
-- What `record`, `accept` and `retire` write, and that the baseline survives crashes and commands
-  that run at once.
+- That the alignment is a good one, and so which runs of different speeds drift too far to compare.
+  That includes placing each sample in the work, and measuring the work between two. Short runs get
+  the cheapest alignment, as a plain version confirms. Long ones get the cheapest near a rough one.
+- The wording and figures of the report, and the stretches that it mentions without failing the run.
+- Recording: the readings from /proc, catching SIGINT, SIGTERM and SIGHUP, and stopping the test. Real
+  processes have only been recorded as root, and what /proc denies to other users is tested with a fake.
+- That runs and the baseline are saved and read back as they were, and that the baseline survives
+  crashes and commands that run at once.
 
 Each accepted recording is checked against its hash whenever it's used. NOTES.md has the open
 questions and the smaller rules.

@@ -1,5 +1,5 @@
 #!/usr/bin/env python3
-# Interrupts real recordings. It isn't a shell script, since a shell's & makes a program ignore SIGINT.
+# Interrupts real recordings. A shell script couldn't, since its & makes a program ignore SIGINT.
 import os
 import pty
 import signal
