@@ -24,6 +24,8 @@ pub type Verdict =
   | compared(Comparison)
 
 pub fn Verdict.passes(self) -> Bool {
+  claim if result { self is :compared(_) }
+
   self is :compared(comparison) and comparison.regressions.is_empty()
 }
 
@@ -39,7 +41,6 @@ pub fn judge(run: Run, accepted: [NamedRun], allowed: Tolerances) -> Verdict {
 
   // Nor does a run that was compared with nothing.
   claim if accepted.is_empty() { not result.passes() }
-  claim if result.passes() { result is :compared(_) }
 
   // Any other run is compared, so long as one accepted run can be lined up with it.
   claim (result is :compared(_))
