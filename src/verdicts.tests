@@ -114,6 +114,14 @@ test "a quiet ending has to keep a third of its length, less a few samples" {
     == passes
 }
 
+test "a run that stops before a quiet phase doesn't pass because a summary would have followed" {
+  busy = Phase { seconds: 3600, megabytes: 3600 }
+  ending = [Phase { seconds: 300, megabytes: 0 }, Phase { seconds: 1, megabytes: 10 }]
+  whole = NamedRun { name: "whole", run: run_of([busy] + ending) }
+  expect judge(run_of([busy]), [whole], Tolerances {})
+    == :cut_short(LeftOut { name: "whole", reason: :ended_sooner })
+}
+
 test "a pause counts toward the quiet ending if very few bytes come after it" {
   (megabytes, passes) = each((1, true), (2, false))
   before = [
