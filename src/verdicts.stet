@@ -207,8 +207,8 @@ pub proof fn usage_cannot_move_the_band(a: Run, b: Run, accepted: [NamedRun], al
   }
 }
 
-// How much of a last phase with no bytes a run may skip. The accepted run processed nothing after
-// its first `their_busy` samples, and ours was still working for its first `our_busy`.
+// How much of a quiet ending a run may skip. After its first `their_busy` samples, the accepted run
+// had no more bytes left than a run may leave out. Ours was further from its end for `our_busy`.
 pub proof fn quiet_ending_cannot_be_skipped(
   run: Run,
   accepted: [NamedRun],
@@ -218,14 +218,18 @@ pub proof fn quiet_ending_cannot_be_skipped(
   their_busy: Size,
 ) {
   other = earlier.run
+  average = other.total_bytes / other.samples.size
+  surplus = max(run.total_bytes - other.total_bytes, 0)
 
   require accepted.has(earlier) and other.interval_ms == run.interval_ms
   require (run.total_bytes - other.total_bytes) * 100 <= run.total_bytes * allowed.drift
-  require their_busy < other.samples.size and other.samples[their_busy].bytes == other.total_bytes
-  require our_busy <= run.samples.size
-  require our_busy == 0
-    or run.total_bytes - run.samples[our_busy - 1].bytes
-      > 2 * (other.total_bytes / other.samples.size)
+  require their_busy < other.samples.size and our_busy <= run.samples.size
+
+  left = other.total_bytes - other.samples[their_busy].bytes
+  our_left = if left <= average { 2 * average } else { 2 * left + surplus }
+
+  require left * 100 <= other.total_bytes * allowed.shortfall
+  require our_busy == 0 or run.total_bytes - run.samples[our_busy - 1].bytes > our_left
 
   // An accepted run that was far slower before its ending, and can't be lined up, has no say.
   require our_busy >= their_busy / allowed.stretch - allowed.slack
@@ -237,14 +241,14 @@ pub proof fn quiet_ending_cannot_be_skipped(
   }
 
   (ours, theirs) = (run.progress(), other.progress())
-  average = other.total_bytes / other.samples.size
-  matching.count_from_is_a_tail(theirs.bytes, other.total_bytes - average, their_busy)
+  their_left = max(left, average)
+  matching.count_from_is_a_tail(theirs.bytes, other.total_bytes - their_left, their_busy)
   if our_busy > 0 {
-    matching.count_from_is_a_tail(ours.bytes, run.total_bytes - 2 * average, our_busy - 1)
+    matching.count_from_is_a_tail(ours.bytes, run.total_bytes - our_left, our_busy - 1)
   }
 
-  their_ending = matching.count_from(theirs.bytes, other.total_bytes - average)
-  our_ending = matching.count_from(ours.bytes, run.total_bytes - 2 * average)
+  their_ending = matching.count_from(theirs.bytes, other.total_bytes - their_left)
+  our_ending = matching.count_from(ours.bytes, run.total_bytes - our_left)
   prove our_ending <= run.samples.size - our_busy
   prove (other.samples.size - their_ending) / allowed.stretch <= their_busy / allowed.stretch
   prove if judge(run, accepted, allowed).passes() {

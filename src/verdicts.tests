@@ -122,6 +122,45 @@ test "a run that stops before a quiet phase doesn't pass because a summary would
     == :cut_short(LeftOut { name: "whole", reason: :ended_sooner })
 }
 
+// A slow phase and a summary, which have at most 1% of the bytes between them.
+data Tail { seconds: TailSeconds, megabytes: TailMegabytes, summary_megabytes: SummaryMegabytes }
+
+type TailSeconds = Int where 200 <= it <= 400
+type TailMegabytes = Int where 0 <= it <= 8
+type SummaryMegabytes = Int where 0 <= it <= 22
+
+fn ending_with(tail: Tail) -> Run {
+  run_of([
+    Phase { seconds: 3000, megabytes: 3000 },
+    Phase { seconds: tail.seconds, megabytes: tail.megabytes },
+    Phase { seconds: 1, megabytes: tail.summary_megabytes },
+  ])
+}
+
+type FewSamples = Int where 0 <= it <= 3
+
+test "a run that stops as a slow last phase begins fails, whatever would have followed" (
+  tail: Tail,
+  kept: FewSamples,
+) {
+  whole = ending_with(tail)
+  end = 3000 + kept
+  run = Run { ..whole, samples: whole.samples[..end], total_bytes: whole.samples[end].bytes }
+  expect judge(run, [NamedRun { name: "whole", run: whole }], Tolerances {})
+    == :cut_short(LeftOut { name: "whole", reason: :ended_sooner })
+}
+
+test "a run that finishes that phase passes, at another speed or with a longer summary" (
+  tail: Tail,
+  seconds: TailSeconds,
+  extra: SummaryMegabytes,
+) {
+  // README.md gives the limit on a summary where the accepted run had next to none.
+  longer = tail.summary_megabytes + if tail.summary_megabytes == 0 { 0 } else { extra }
+  run = ending_with(Tail { ..tail, seconds, summary_megabytes: min(longer, 22) })
+  expect judge(run, [NamedRun { name: "whole", run: ending_with(tail) }], Tolerances {}).passes()
+}
+
 test "a pause counts toward the quiet ending if very few bytes come after it" {
   (megabytes, passes) = each((1, true), (2, false))
   before = [
