@@ -32,7 +32,8 @@
   under a thousandth of their average rate, time is stretched evenly.
 - An accepted run is left out of the band, and named in the report, if it can't be lined up, has
   another interval, or processed over `--drift` fewer bytes. If all are left out, the run fails.
-- A run fails if its quiet ending is too short for any accepted run, even if others are like it.
+- A run fails if its quiet ending is too short for any accepted run, even if others are like it. A
+  pause or a stall in an accepted run's last `--shortfall` of bytes counts as part of its ending.
   After a real speed-up, retire the older runs. One that has another interval, far fewer bytes or is
   over `--stretch` times as slow before its ending too is only left out.
 - Using less than the band is reported, and passes.

@@ -66,8 +66,14 @@ samples, a run needs Q / `--stretch` - `--slack` of them, rounded down. After 40
 | 11 | 3 | 0 |
 
 A sample counts toward that if it has no more bytes left than two of the accepted run's samples process
-on average. So a pause that's followed by just a line of log can stand in for the last phase. To close
-both gaps, have the test read or write more than `--shortfall` of its bytes after that phase.
+on average. So a pause that's followed by just a line of log can stand in for the last phase. And a run
+that finished fails if it wrote more than that after the phase, where the accepted run wrote next to none.
+
+The same formula holds from each of the accepted run's samples that has at most `--shortfall` of its
+bytes left, so a slow phase can't be left out because a summary follows it. There a sample counts if it
+has no more than twice those bytes left, plus any that its run processed beyond the accepted run's total.
+
+To close these gaps, have the test read or write more than `--shortfall` of its bytes after that phase.
 
 ## What's proved
 

@@ -52,13 +52,12 @@ pub fn Run.succeeded(self) -> Bool { @ending is :exited(0) }
 
 // A run with its measurements left out. This is all that alignment is given.
 pub data Progress { interval_ms: IntervalMs, bytes: List<Size>, total_bytes: Size }
-  where bytes.size > 0
+  where bytes.size > 0, bytes.is_sorted()
 
 pub fn Run.progress(self) -> Progress {
   claim result.interval_ms == @interval_ms and result.total_bytes == @total_bytes
   claim result.bytes.size == @samples.size
   claim every at, sample in @samples { result.bytes[at] == sample.bytes }
-  claim result.bytes.is_sorted()
 
   Progress {
     interval_ms: @interval_ms,

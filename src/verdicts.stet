@@ -253,6 +253,7 @@ pub proof fn quiet_ending_cannot_be_skipped(
   prove (other.samples.size - their_ending) / allowed.stretch <= their_busy / allowed.stretch
   prove if judge(run, accepted, allowed).passes() {
     not matching.ends_too_soon(ours, theirs, allowed)
+      and not matching.is_too_short_from(left, ours, theirs, allowed)
   }
 
   prove their_ending / allowed.stretch + (other.samples.size - their_ending) / allowed.stretch
