@@ -52,6 +52,13 @@ expect_exit 0 "$PROGRAM" record busy --interval 1ms -- sh -c "
   wait; sleep 0.5"
 expect_work busy 100
 
+# So are workers that nobody waits for, because their parent ignores SIGCHLD.
+expect_exit 0 "$PROGRAM" record unwaited --interval 20ms -- python3 -c "
+import signal, subprocess
+signal.signal(signal.SIGCHLD, signal.SIG_IGN)
+for _ in range(3): subprocess.run('$work; sleep 0.5', shell=True)"
+expect_work unwaited 3
+
 # A daemon is measured while it runs, and is stopped when the test ends.
 expect_exit 0 "$PROGRAM" record daemon --interval 20ms -- sh -c "
   (setsid sh -c '$work; echo \$\$ > daemon.pid; exec sleep 60' &)
