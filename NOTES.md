@@ -21,6 +21,7 @@
 
 ## Other rules
 - A run's usage is the sum over the test and all its descendants, including daemons.
+- A process whose parent ignores SIGCHLD has its bytes counted up to the last sample that saw it.
 - Memory is `RssAnon` + `RssShmem` + `VmSwap`. Mapped files aren't counted, and pages that processes
   share are counted for each of them.
 - A run ends when the test's own process does. Any that it leaves get SIGTERM, and SIGKILL after 5 s.

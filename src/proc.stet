@@ -27,23 +27,73 @@ pub fn bytes_reaped(own_pid: Int, reap: fn()) -> Size {
   bytes_in(after) - bytes_in(before) - before.size
 }
 
-// Adds up these processes and all their descendants.
+// The test's processes, as they were last seen. When a parent waits for its child, the kernel adds
+// the child's bytes to the parent's. If the parent ignores SIGCHLD it drops them, so they're kept
+// here.
+pub type Tree {
+  seen: Map<Int, Seen> = Map(),  // by id, with parents first
+  dropped_bytes: Size = 0,
+}
+
+data Seen { parent: Parent?, bytes: Size }
+data Parent { pid: Int, ignores_children: Bool }
+
+pub fn Tree.new() -> Tree { Tree {} }
+
+// Adds up these processes and all their descendants, and the bytes that the kernel has dropped.
 //
-// When a parent waits for its child, the kernel adds the child's bytes to the parent's. Parents are
-// read first, so that a wait during the walk can hide bytes from this reading but not double them.
-pub fn measure(roots: [Int]) -> Reading {
-  var total = Reading {}, waiting = copy roots, seen = Set<Int>()
-  while waiting.pop() is some(pid) {
+// Parents are read first, so that a wait during the walk can hide bytes from this reading but not
+// double them.
+pub fn Tree.measure(edit self, roots: [Int]) -> Reading {
+  var total = Reading {}, seen = Map<Int, Seen>(), leaving = Set<Int>()
+  var waiting: List<(Int, Parent?)> = roots.map(pid => (pid, none))
+  while waiting.pop() is some((pid, parent)) {
     // A process is listed twice if it gets a new parent during the walk.
     if seen.has(pid) { continue }
-    seen.add(pid)
 
     threads = threads_of(pid)
-    total.add(measure_process(pid, threads))
-    for thread in threads { waiting.append(children_of(pid, thread)) }
+    reading = measure_process(pid, threads)
+    if reading.usage.threads == 0 and parent?.ignores_children == true {
+      leaving.add(pid)
+      continue
+    }
+
+    total.add(reading)
+
+    // One that has exited may read as 0.
+    seen[pid] = Seen { parent, bytes: max(reading.bytes, @seen.get(pid)?.bytes else 0) }
+
+    children = threads.flat_map(thread => children_of(pid, thread))
+    if not children.is_empty() {
+      as_parent = Parent { pid, ignores_children: ignores_children(pid, threads) }
+      for child in children { waiting.push((child, as_parent)) }
+    }
   }
 
+  @dropped_bytes += bytes_dropped(@seen, seen, leaving)
+  @seen = seen
+  total.bytes += @dropped_bytes
   total
+}
+
+// Notes that this program has waited for a process, and so has its bytes already.
+pub fn Tree.forget(edit self, reaped: Int) { @seen.retain((pid, _) => pid != reaped) }
+
+// A process that nobody waited for takes with it the bytes of those that it waited for.
+fn bytes_dropped(before: Map<Int, Seen>, now: Map<Int, Seen>, leaving: Set<Int>) -> Size {
+  var dropped = Set<Int>(), bytes: Size = 0
+  for pid, process in before {
+    parent = process.parent else continue
+    if now.has(pid) or not (parent.ignores_children or dropped.has(parent.pid)) { continue }
+
+    // The walk can miss a process that's getting a new parent.
+    if leaving.has(pid) or threads_of(pid).is_empty() {
+      dropped.add(pid)
+      bytes += process.bytes
+    }
+  }
+
+  bytes
 }
 
 fn Reading.add(edit self, other: Reading) {
@@ -80,6 +130,14 @@ fn usage_of(pid: Int, threads: [Int]) -> Usage? {
   }
 }
 
+// SIGCHLD is signal 17, so it's the lowest bit of the fifth digit from the end of SigIgn.
+fn ignores_children(pid: Int, threads: [Int]) -> Bool {
+  (_, status) = live_thread(pid, threads) else return false
+  last_digits =
+    first_word(status, "SigIgn")?.last_items(5).parse_digits(16) else fail not_reported("SigIgn")
+  last_digits & 0x10000 != 0
+}
+
 // Returns a thread that hasn't exited, and its status file. The main thread may be the first to go,
 // and /proc/PID then shows no memory and no descriptors.
 fn live_thread(pid: Int, threads: [Int]) -> (Int, List<u8>)? {
@@ -113,14 +171,18 @@ fn unless_gone<T: Owned>(fetch: fn() -> T fails io.Error) -> T? {
 
 // Reads the number from a line such as "RssAnon:   112 kB".
 fn field(file: [u8], name: Str) -> Size {
+  number = first_word(file, name)?.to_int() else fail not_reported(name)
+  Size.of(number) else fail not_reported(name)
+}
+
+fn first_word(file: [u8], name: Str) -> [u8]? {
   for line in file.split('\n') {
-    if line.cut(':') is (key, some(value))
-        and key == name.bytes
-        and value.words().first()?.to_int() is some(number)
-        and Size.of(number) is some(amount) {
-      return amount
-    }
+    if line.cut(':') is (key, some(value)) and key == name.bytes { return value.words().first() }
   }
 
-  fail error.other("this kernel doesn't report {name} in /proc")
+  none
+}
+
+fn not_reported(name: Str) -> error.Error {
+  error.other("this kernel doesn't report {name} in /proc")
 }

@@ -10,6 +10,7 @@ const running = """
   RssShmem:\t   20 kB
   VmSwap:\t    3 kB
   Threads:\t2
+  SigIgn:\t8000000000001000
   """
 
 const exited = "Name:\tsoak\nState:\tZ (zombie)\nThreads:\t1\n"
@@ -37,6 +38,11 @@ fn reading_of(processes: Size) -> Reading {
   }
 }
 
+fn measure(roots: [Int]) -> Reading {
+  var tree = Tree.new()
+  tree.measure(roots)
+}
+
 test "each descendant is counted once, and no other process is" {
   put_process(10, children: "20 30 ")
   put_process(20, children: "40 ")
@@ -48,6 +54,42 @@ test "each descendant is counted once, and no other process is" {
 test "a process that has gone counts for nothing" {
   put_process(10, children: "20 ")
   expect measure([10]) == reading_of(1)
+}
+
+fn remove_process(pid: Int) { io.remove_tree("/proc/{pid}") }
+
+// Process 10 ignores SIGCHLD, its child 20 doesn't, and that has the child 30.
+fn measured_family() -> Tree {
+  put_process(10, children: "20 ")
+  put("10/task/10/status", running.replace("8000000000001000", "8000000000011000"))
+  put_process(20, children: "30 ")
+  put_process(30)
+  var tree = Tree.new()
+  expect tree.measure([10]) == reading_of(3)
+  tree
+}
+
+test "the bytes of a process that nobody waits for are kept once, with its children's" {
+  is_still_listed = each(true, false)
+  var tree = measured_family()
+  for pid in [20, 30] { remove_process(pid) }
+  if is_still_listed { _ = tree.measure([10]) }
+  put("10/task/11/children", "")
+  for _ in 0..2 {
+    expect tree.measure([10]) == Reading { ..reading_of(1), bytes: 3150 }
+  }
+}
+
+test "they aren't kept if the process is only missed, or this program has waited for it" {
+  is_reaped = each(true, false)
+  var tree = measured_family()
+  put("10/task/11/children", "")
+  if is_reaped {
+    for pid in [20, 30] { remove_process(pid) }
+    tree.forget(20)
+  }
+
+  expect tree.measure([10]) == reading_of(1)
 }
 
 test "a process holds its resources until its last thread exits" {

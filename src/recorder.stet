@@ -88,6 +88,7 @@ fn stop_everything(child: Child) {
 
 type Recording {
   began: MonotonicTime,
+  tree: proc.Tree = proc.Tree.new(),
   samples: List<Sample> = [],
   bytes: Size = 0,         // all that the test has processed
   reaped_bytes: Size = 0,  // the part of that from processes that this program has waited for
@@ -123,7 +124,7 @@ fn Recording.measure(edit self, child: Child) -> runs.Usage {
 
   // The id is 0 once the test has been waited for.
   if Exec.pid(child) != 0 { roots.push(Exec.pid(child)) }
-  reading = proc.measure(roots)
+  reading = @tree.measure(roots)
 
   // A reading can miss the bytes of a process that's exiting, until its parent has waited for it.
   @bytes = max(@bytes, @reaped_bytes + reading.bytes)
@@ -133,7 +134,7 @@ fn Recording.measure(edit self, child: Child) -> runs.Usage {
 fn Recording.reap_orphans(edit self) {
   if Exec.unreaped() is :ok([]) { return }
   @reaped_bytes += proc.bytes_reaped(Process.pid(), () => {
-    while Exec.reap() is :exited(_, _) | :killed(_, _) {}
+    while Exec.reap() is :exited(pid, _) | :killed(pid, _) { @tree.forget(pid) }
   })
 }
 
