@@ -100,6 +100,12 @@ test "a process holds its resources until its last thread exits" {
   expect measure([10]) == Reading { bytes: 1050 }
 }
 
+test "a thread that exits while it's being read doesn't hide its process" {
+  put_process(10)
+  io.remove_tree("/proc/10/task/10/fd")
+  expect measure([10]) == reading_of(1)
+}
+
 test "a process that can't be read is an error, unless it has exited" {
   put_process(10)
   Fs.denied = ["/proc/10/io"]
