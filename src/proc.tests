@@ -100,10 +100,31 @@ test "a process holds its resources until its last thread exits" {
   expect measure([10]) == Reading { bytes: 1050 }
 }
 
+// Each of its two files may show it before, during or after its exit.
 test "a thread that exits while it's being read doesn't hide its process" {
+  thread = each(10, 11)
+  (status, descriptors) = each(
+    ("running", "gone"),
+    ("exited", "open"),
+    ("exited", "denied"),
+    ("exited", "gone"),
+    ("gone", "open"),
+    ("gone", "denied"),
+    ("gone", "gone"),
+  )
+
   put_process(10)
-  io.remove_tree("/proc/10/task/10/fd")
+  if status == "exited" { put("10/task/{thread}/status", exited) }
+  if status == "gone" { io.remove("/proc/10/task/{thread}/status") }
+  if descriptors == "denied" { Fs.denied = ["/proc/10/task/{thread}/fd"] }
+  if descriptors == "gone" { io.remove_tree("/proc/10/task/{thread}/fd") }
   expect measure([10]) == reading_of(1)
+}
+
+test "a running thread whose descriptors can't be read is an error" {
+  put_process(10)
+  Fs.denied = ["/proc/10/task/10/fd"]
+  expect measure([10]) fails io.Error { reason: :denied, .. }
 }
 
 test "a process that can't be read is an error, unless it has exited" {
