@@ -106,7 +106,7 @@ fn Reading.add(edit self, other: Reading) {
 fn measure_process(pid: Int, threads: [Int]) -> Reading {
   Reading { bytes: bytes_of(pid), usage: usage_of(pid, threads) else Usage {} } catch io.Error(e) {
     // The files of a process that has exited belong to root until it's waited for.
-    if e.reason is :denied and live_thread(pid, threads) is none { Reading {} } else { fail e }
+    if e.reason is :denied and any_live_status(pid, threads) is none { Reading {} } else { fail e }
   }
 }
 
@@ -117,10 +117,25 @@ fn bytes_of(pid: Int) -> Size {
 
 fn bytes_in(counters: [u8]) -> Size { field(counters, "rchar") + field(counters, "wchar") }
 
-// Returns none if the process has exited.
+// Returns none if the process has exited. Any of its running threads can speak for it. The main one
+// may be the first to go, and /proc/PID then shows no memory and no descriptors.
 fn usage_of(pid: Int, threads: [Int]) -> Usage? {
-  (thread, status) = try live_thread(pid, threads)
-  descriptors = try unless_gone(() => io.list_names("/proc/{pid}/task/{thread}/fd"))
+  for thread in threads {
+    if usage_seen_by(pid, thread) is some(usage) { return usage }
+  }
+
+  none
+}
+
+// The status is read last, since it shows that the thread was running for both reads.
+fn usage_seen_by(pid: Int, thread: Int) -> Usage? {
+  listed = unless_gone(() => io.list_names("/proc/{pid}/task/{thread}/fd")) catch e {
+    if e.reason is :denied and live_status(pid, thread) is none { return none }
+    fail e
+  }
+
+  descriptors = try listed
+  status = try live_status(pid, thread)
 
   // Pages of mapped files are left out, since how many are resident depends on the page cache.
   Usage {
@@ -132,18 +147,23 @@ fn usage_of(pid: Int, threads: [Int]) -> Usage? {
 
 // SIGCHLD is signal 17, so it's the lowest bit of the fifth digit from the end of SigIgn.
 fn ignores_children(pid: Int, threads: [Int]) -> Bool {
-  (_, status) = live_thread(pid, threads) else return false
+  status = any_live_status(pid, threads) else return false
   last_digits =
     first_word(status, "SigIgn")?.last_items(5).parse_digits(16) else fail not_reported("SigIgn")
   last_digits & 0x10000 != 0
 }
 
-// Returns a thread that hasn't exited, and its status file. The main thread may be the first to go,
-// and /proc/PID then shows no memory and no descriptors.
-fn live_thread(pid: Int, threads: [Int]) -> (Int, List<u8>)? {
+// Returns the status file of a thread that hasn't exited. If it goes while the kernel is writing
+// the file, that still has its memory, but no threads.
+fn live_status(pid: Int, thread: Int) -> List<u8>? {
+  status = try unless_gone(() => io.read("/proc/{pid}/task/{thread}/status"))
+  if status.contains("\nVmRSS:") and not status.contains("\nThreads:\t0\n") { status } else { none }
+}
+
+// Returns none if the whole process has exited.
+fn any_live_status(pid: Int, threads: [Int]) -> List<u8>? {
   for thread in threads {
-    status = unless_gone(() => io.read("/proc/{pid}/task/{thread}/status")) else continue
-    if status.contains("\nVmRSS:") { return (thread, status) }
+    if live_status(pid, thread) is some(status) { return status }
   }
 
   none

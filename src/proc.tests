@@ -105,6 +105,7 @@ test "a thread that exits while it's being read doesn't hide its process" {
   thread = each(10, 11)
   (status, descriptors) = each(
     ("running", "gone"),
+    ("torn", "open"),
     ("exited", "open"),
     ("exited", "denied"),
     ("exited", "gone"),
@@ -114,6 +115,10 @@ test "a thread that exits while it's being read doesn't hide its process" {
   )
 
   put_process(10)
+  if status == "torn" {
+    put("10/task/{thread}/status", running.replace("\t2\n", "\t0\n"))
+  }
+
   if status == "exited" { put("10/task/{thread}/status", exited) }
   if status == "gone" { io.remove("/proc/10/task/{thread}/status") }
   if descriptors == "denied" { Fs.denied = ["/proc/10/task/{thread}/fd"] }
