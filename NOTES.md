@@ -21,6 +21,8 @@
 
 ## Other rules
 - A run's usage is the sum over the test and all its descendants, including daemons.
+- Children that the recorder had before the test, such as the `tee` of `2> >(tee log)`, aren't counted
+  or stopped. But an orphan that one of them leaves during the test is taken for the test's.
 - A process whose parent ignores SIGCHLD has its bytes counted up to the last sample that saw it.
 - Memory is `RssAnon` + `RssShmem` + `VmSwap`. Mapped files aren't counted, and pages that processes
   share are counted for each of them.

@@ -41,19 +41,20 @@ pub fn record(program: Setting, arguments: [Text], interval: Interval) -> Run {
 }
 
 fn run_test(command: Command, interval: Interval) -> Run {
+  bystanders = own_children()
   started = Clock.now()
   child = start(command)
-  var recording = Recording { began: Clock.monotonic() }
+  var recording = Recording { began: Clock.monotonic(), bystanders }
   ending = recording.follow(child, interval) catch e {
-    stop_everything(child)
+    recording.stop_everything(child)
     fail e
   }
 
   // A second Ctrl-C would end this program at once, with the test running and its run unsaved.
   if ending is :interrupted {
-    sockets.ignore_signals([:int], () => stop_everything(child))
+    sockets.ignore_signals([:int], () => recording.stop_everything(child))
   } else {
-    stop_everything(child)
+    recording.stop_everything(child)
   }
 
   Run {
@@ -66,6 +67,12 @@ fn run_test(command: Command, interval: Interval) -> Run {
   }
 }
 
+fn own_children() -> Set<Int> {
+  (:ok(running), :ok(exited)) =
+    (Exec.adopted(), Exec.unreaped()) else fail error.other("can't list this program's children")
+  Set.of(running + exited)
+}
+
 fn start(command: Command) -> Child {
   options = exec.Start { input: :inherit, output: :inherit, error: :inherit, group: :inherit }
   program = command.words()[0]
@@ -76,18 +83,9 @@ fn start(command: Command) -> Child {
   }
 }
 
-// A process that won't stop is no reason to lose hours of samples, so it's only reported.
-fn stop_everything(child: Child) {
-  tasks.uncanceled(forever, () => {
-    _ = exec.stop(child, :term, stop_grace)
-    exec.stop_adopted(:term, stop_grace) catch reason {
-      Log.line("appetite: some of the test's processes are still running: {reason}")
-    }
-  })
-}
-
 type Recording {
   began: MonotonicTime,
+  bystanders: Set<Int>,  // children that this program had before the test, such as a shell's logger
   tree: proc.Tree = proc.Tree.new(),
   samples: List<Sample> = [],
   bytes: Size = 0,         // all that the test has processed
@@ -117,10 +115,7 @@ fn Recording.elapsed_ms(self) -> Size { (Clock.monotonic() - @began).ms() }
 // Brings the count of bytes up to date, and returns what the test holds now.
 fn Recording.measure(edit self, child: Child) -> runs.Usage {
   @reap_orphans()
-  var roots = match Exec.adopted() {
-    :ok(orphans) => orphans
-    :failed(reason) => fail error.other("can't list the test's orphans: {reason}")
-  }
+  var roots = @orphans()
 
   // The id is 0 once the test has been waited for.
   if Exec.pid(child) != 0 { roots.push(Exec.pid(child)) }
@@ -131,11 +126,35 @@ fn Recording.measure(edit self, child: Child) -> runs.Usage {
   reading.usage
 }
 
+// The running processes of the test that have become this program's children.
+fn Recording.orphans(self) -> List<Int> {
+  match Exec.adopted() {
+    :ok(pids) => pids.filter(pid => not @bystanders.has(pid))
+    :failed(reason) => fail error.other("can't list the test's orphans: {reason}")
+  }
+}
+
 fn Recording.reap_orphans(edit self) {
   if Exec.unreaped() is :ok([]) { return }
-  @reaped_bytes += proc.bytes_reaped(Process.pid(), () => {
-    while Exec.reap() is :exited(pid, _) | :killed(pid, _) { @tree.forget(pid) }
-  })
+  loop {
+    var reaped = Exec.reap.none_exited
+    bytes = proc.bytes_reaped(Process.pid(), () => reaped = Exec.reap())
+    pid = match reaped {
+      :exited(id, _) | :killed(id, _) => id
+      else => 0
+    }
+
+    // A bystander's id may go to one of the test's processes next.
+    if @bystanders.has(pid) {
+      _ = @bystanders.swap_remove(pid)
+      continue
+    }
+
+    // Even if no orphan had exited, that may have waited for the test.
+    @reaped_bytes += bytes
+    if pid == 0 { return }
+    @tree.forget(pid)
+  }
 }
 
 // Waits for the test, which has ended, and counts what it processed after the last sample.
@@ -147,5 +166,40 @@ fn Recording.finish(edit self, child: Child) -> Ending {
     :exited(code) => :exited(code)
     :killed(signal) => :killed(signal)
     :gone | :timed_out => panic("the test has ended, and is waited for only once")
+  }
+}
+
+// A process that won't stop is no reason to lose hours of samples, so it's only reported.
+fn Recording.stop_everything(edit self, child: Child) {
+  tasks.uncanceled(forever, () => {
+    _ = exec.stop(child, :term, stop_grace)
+    @stop_orphans() catch e {
+      Log.line("appetite: some of the test's processes may still be running: {e}")
+    }
+  })
+}
+
+// exec.stop_adopted would stop the bystanders too.
+fn Recording.stop_orphans(self) {
+  began = Clock.monotonic()
+  var told = Set<Int>(), had_none = false
+  loop {
+    // One that exits during a listing may leave orphans that only the next will show.
+    orphans = @orphans()
+    if orphans.is_empty() and had_none { return }
+    had_none = orphans.is_empty()
+
+    waited = Clock.monotonic() - began
+    if waited > 2 * stop_grace { fail error.other("they outlasted SIGKILL") }
+    for pid in orphans {
+      if waited > stop_grace {
+        _ = Exec.signal_adopted(pid, :kill)
+      } else if not told.has(pid) {
+        told.add(pid)
+        _ = Exec.signal_adopted(pid, :term)
+      }
+    }
+
+    if tasks.sleep(10ms) is not :woke { fail error.other("the wait for them was canceled") }
   }
 }

@@ -66,6 +66,13 @@ expect_exit 0 "$PROGRAM" record daemon --interval 20ms -- sh -c "
 expect_work daemon 1
 expect_gone daemon.pid
 
+# A daemon's child is told to stop once the daemon has. One that won't is killed, and so is its own.
+expect_exit 0 "$PROGRAM" record stubborn -- sh -c '
+  (sh -c "trap \"echo > told\" TERM; sleep 60 & echo \$! > stubborn.pid; wait; wait" & wait) &
+  until [ -s stubborn.pid ]; do sleep 0.05; done'
+[ -e told ]
+expect_gone stubborn.pid
+
 expect_exit 1 "$PROGRAM" record failed -- sh -c 'exit 3'
 expect_text err 'exited with 3'
 expect_exit 1 "$PROGRAM" record killed -- sh -c 'kill -9 $$'
