@@ -90,3 +90,13 @@ for number, recorder in recorders.items():
     recorder.send_signal(number)
 for number, recorder in recorders.items():
     expect_interrupted(f"{number.name}-twice", recorder.wait(timeout=20))
+
+# Nor do two while its leftovers are being stopped, when the test itself has finished.
+LEAVES_DAEMON = f"sh -c '{STUBBORN}' \"$0\" & until [ -s $0.pid ]; do sleep 0.05; done"
+recorder = start("finished", LEAVES_DAEMON)
+wait_for_file("finished.told")
+for _ in range(2):
+    recorder.send_signal(signal.SIGINT)
+    time.sleep(0.3)
+assert recorder.wait(timeout=20) == 0 and not is_running("finished")
+assert appetite("accept", "finished", "--by", "Ada").returncode == 0
