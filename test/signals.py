@@ -100,3 +100,21 @@ for _ in range(2):
     time.sleep(0.3)
 assert recorder.wait(timeout=20) == 0 and not is_running("finished")
 assert appetite("accept", "finished", "--by", "Ada").returncode == 0
+
+# However many come, and whenever, the run is saved as it ended, and nothing is left running.
+STAGES = [("polite", POLITE, 1), ("stubborn", STUBBORN, 1), ("done", LEAVES_DAEMON, 0)]
+for stage, script, exit_code in STAGES:
+    recorders = {number: start(f"{number.name}-{stage}", script) for number in SIGNALS}
+    if stage == "done":
+        for number in SIGNALS:
+            wait_for_file(f"{number.name}-done.told")
+    deadline = time.monotonic() + 20
+    while any([recorder.poll() is None for recorder in recorders.values()]):
+        assert time.monotonic() < deadline, stage
+        for number, recorder in recorders.items():
+            recorder.send_signal(number)
+        time.sleep(0.0002)
+    for number, recorder in recorders.items():
+        name = f"{number.name}-{stage}"
+        assert os.path.exists(f"appetite-runs/runs/{name}.json"), f"{name} wasn't saved"
+        assert recorder.returncode == exit_code and not is_running(name), (name, recorder.returncode)
