@@ -28,7 +28,7 @@
   share are counted for each of them.
 - A run ends when the test's own process does. Any that it leaves get SIGTERM, and SIGKILL after 5 s.
 - SIGINT, SIGTERM or SIGHUP stops the test, and the run is saved as interrupted. A second signal
-  doesn't hurry that, and under nohup SIGHUP does nothing.
+  doesn't hurry that, and under nohup SIGHUP does nothing. Once the test has ended, they're ignored.
 - If a process of the test can't be read, as under sudo, the test is stopped and nothing is saved.
 - A run's name can't be used again. A run that didn't exit with 0 can't be accepted.
 - Runs are lined up by the share of their own bytes that they've processed. Where bytes advance at

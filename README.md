@@ -109,7 +109,7 @@ These hold for every input, unless the program panics. That it doesn't is only t
 - In the baseline that they've read, `accept` adds or replaces just the run that's named, and only if
   it exited with 0, and `retire` removes just that run. `record` saves only its run and a lock.
 - A run is recorded as having exited only with the code that waiting for the test gave, and only if
-  the recorder was told of no signal meanwhile.
+  the recorder was told of no signal while the test ran.
 
 ## What's only tested
 

@@ -12,17 +12,20 @@ pub type Interval = Duration where it >= 1ms, "has to be at least 1ms"
 // How long the test, and then what it leaves behind, get between SIGTERM and SIGKILL.
 const stop_grace = 5s
 
-// After a signal, this has to cover both of those waits.
+const stop_signals: List<unix.SignalKind> = [:int, :term, :hup]
+
+// After one of those, the sample that's being taken has this long to finish.
 const signal_grace = 30s
 
 pub fn record(program: Setting, arguments: [Text], interval: Interval) -> Run {
-  // A run has an exit code only if the test did exit with it, and no signal came meanwhile.
+  // A run has an exit code only if the test did exit with it, and no signal came while it ran.
   claim if succeeds and result.ending is :exited(code) {
     any exec.wait_for_end returned status { status == :exited(code) }
   }
 
   claim if succeeds and result.ending is not :interrupted {
-    last sockets.until_signal<Run> returned (_, none)
+    sockets.until_signal<Followed> returned _
+      and every sockets.until_signal<Followed> returned outcome { outcome.1 is none }
   }
 
   proc.check_support(Process.pid())
@@ -33,38 +36,41 @@ pub fn record(program: Setting, arguments: [Text], interval: Interval) -> Run {
   }
 
   command = exec.any_program(program, arguments)
-  (run, signal) =
-    sockets.until_signal([:int, :term, :hup], signal_grace, () => run_test(command, interval))
-
-  // A test may catch Ctrl-C and exit with 0, which doesn't mean that it finished.
-  if signal is none { run } else { Run { ..run, ending: :interrupted } }
-}
-
-fn run_test(command: Command, interval: Interval) -> Run {
-  bystanders = own_children()
   started = Clock.now()
-  child = start(command)
-  var recording = Recording { began: Clock.monotonic(), bystanders }
-  ending = recording.follow(child, interval) catch e {
-    recording.stop_everything(child)
-    fail e
-  }
 
-  // A second Ctrl-C would end this program at once, with the test running and its run unsaved.
-  if ending is :interrupted {
-    sockets.ignore_signals([:int], () => recording.stop_everything(child))
-  } else {
-    recording.stop_everything(child)
-  }
+  // Outside until_signal, these now do nothing until the program exits. They would end it with the
+  // test's processes running, or its run unsaved.
+  _ = Signals.catch(stop_signals, mutes: true, ms: 0)
+  (followed, signal) =
+    sockets.until_signal(stop_signals, signal_grace, () => run_test(command, interval))
+  Followed { child, recording, ending } = take followed
+  recording.stop_everything(child)
 
   Run {
     command: command.words(),
     started,
     interval_ms: interval.ms(),
-    ending,
+
+    // A test may catch Ctrl-C and exit with 0, which doesn't mean that it finished.
+    ending: if signal is none { ending } else { :interrupted },
     total_bytes: recording.bytes,
     samples: recording.samples,
   }
+}
+
+// A test that has ended or been interrupted, and may still have processes running.
+data Followed { child: Child, recording: Recording, ending: Ending }
+
+fn run_test(command: Command, interval: Interval) -> Followed {
+  bystanders = own_children()
+  child = start(command)
+  var recording = Recording { began: Clock.monotonic(), bystanders }
+  ending = recording.follow(child, interval) catch e {
+    sockets.ignore_signals(stop_signals, () => recording.stop_everything(child))
+    fail e
+  }
+
+  Followed { child, recording, ending }
 }
 
 fn own_children() -> Set<Int> {
@@ -170,7 +176,7 @@ fn Recording.finish(edit self, child: Child) -> Ending {
 }
 
 // A process that won't stop is no reason to lose hours of samples, so it's only reported.
-fn Recording.stop_everything(edit self, child: Child) {
+fn Recording.stop_everything(self, child: Child) {
   tasks.uncanceled(forever, () => {
     _ = exec.stop(child, :term, stop_grace)
     @stop_orphans() catch e {
