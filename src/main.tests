@@ -160,3 +160,27 @@ test "a new recording with an accepted one's name isn't shown or checked as if i
     expect run_command("check v1") == refusal("the run v1 has changed since it was accepted")
   })
 }
+
+test "no command takes an accepted run's name for its recording" with scenarios {
+  (is_gone, problem, error) = each(
+    (false, "has changed since", "the run v1 has changed since it was accepted"),
+    (true, "has gone", "there's no run named v1"),
+  )
+  checked = each("v1", "v2", "hungry")
+  with_runs(() => {
+    for name in ["v1", "v2"] { accept(name) }
+    put_run("v1", run_of([Phase { ..usual, seconds: 7 }]))
+    if is_gone {
+      scenarios.main_host()
+        .edit_disk(disk => disk.files.retain((path, _) => not path.ends_with("/v1.json")))
+    }
+
+    expect run_command("check {checked}") == refusal(error)
+
+    listed = run_command("list").stdout
+    expect listed.count("  accepted by Ada on ") == 2 and listed.count(", but ") == 1
+    expect listed.contains(", but that recording {problem}\n")
+    expect run_command("retire v1") == CommandResult {}
+    expect run_command("check hungry").exit_code == 1
+  })
+}

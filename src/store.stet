@@ -86,6 +86,13 @@ pub fn Store.baseline_for(self, judged: Str) -> List<NamedRun> {
     }
   }
 
+  // Every accepted recording has been checked against its hash, even the one that's being judged.
+  claim if succeeds {
+    last Store.acceptances returned acceptances and every acceptance in acceptances {
+      Store.read_accepted(_, acceptance) returned _
+    }
+  }
+
   var baseline = List<NamedRun>()
   for acceptance in @acceptances() {
     if acceptance.name != judged {
@@ -97,6 +104,13 @@ pub fn Store.baseline_for(self, judged: Str) -> List<NamedRun> {
 }
 
 fn Store.read_accepted(self, acceptance: Acceptance) -> Run {
+  // It's the run of that name, and the very recording that was accepted.
+  claim if succeeds {
+    last Store.read_run_file(_, acceptance.name) returned saved
+      and hash_of(saved) == acceptance.sha256
+      and decode_run(_, saved) returned result
+  }
+
   saved = @read_run_file(acceptance.name)
   if hash_of(saved) != acceptance.sha256 {
     fail error.other("the run {acceptance.name} has changed since it was accepted")
