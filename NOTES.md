@@ -30,7 +30,7 @@
 - SIGINT, SIGTERM or SIGHUP stops the test, and the run is saved as interrupted. A second signal
   doesn't hurry that, and under nohup SIGHUP does nothing. Once the test has ended, they're ignored.
 - If a process of the test can't be read, as under sudo, the test is stopped and nothing is saved.
-- A run's name can't be used again. A run that didn't exit with 0 can't be accepted.
+- A run's name can't be used again while its file is there. A run that didn't exit with 0 can't be accepted.
 - Runs are lined up by the share of their own bytes that they've processed. Where bytes advance at
   under a thousandth of their average rate, time is stretched evenly.
 - An accepted run is left out of the band, and named in the report, if it can't be lined up, has
@@ -40,4 +40,5 @@
   After a real speed-up, retire the older runs. One that has another interval, far fewer bytes or is
   over `--stretch` times as slow before its ending too is only left out.
 - Using less than the band is reported, and passes.
-- `check` gives an error if an accepted recording has changed or gone. Retire it, or accept it again.
+- `check` gives an error if an accepted recording has changed or gone, and `list` says so. Retire it,
+  or accept it again.

@@ -105,7 +105,8 @@ These hold for every input, unless the program panics. That it doesn't is only t
 
 **The baseline and the recorder**
 - A run is accepted only when the command line asks for that run to be. A run is judged only against
-  those that the baseline lists, and never against itself.
+  those that the baseline lists, and never against itself. No verdict is given unless each of those
+  recordings has the hash that the baseline gives for it.
 - In the baseline that they've read, `accept` adds or replaces just the run that's named, and only if
   it exited with 0, and `retire` removes just that run. `record` saves only its run and a lock.
 - A run is recorded as having exited only with the code that waiting for the test gave, and only if
@@ -122,5 +123,4 @@ These hold for every input, unless the program panics. That it doesn't is only t
 - That runs and the baseline are saved and read back as they were, and that the baseline survives
   crashes and commands that run at once.
 
-Each accepted recording is checked against its hash whenever it's used. NOTES.md has the open
-questions and the smaller rules.
+NOTES.md has the open questions and the smaller rules.

@@ -5,7 +5,7 @@ import io
 import time
 import ./recorder
 import ./reports
-import ./store { RunName, Store }
+import ./store { Acceptance, RunName, Store }
 import ./tolerances { Tolerances }
 import ./verdicts
 
@@ -90,12 +90,29 @@ fn check_run(store: Store, name: Str, allowed: Tolerances) -> u8 {
 
 fn list(store: Store) {
   acceptances = store.acceptances()
-  for name in store.run_names() {
+  names = store.run_names()
+  for name in names {
     Console.print("{name}: {reports.summary(store.read_run(name))}")
     if acceptances.first_where(each => each.name == name) is some(acceptance) {
-      Console.print("  accepted by {acceptance.by} on {time.date(acceptance.at)}")
+      caveat = if store.has_changed(acceptance) {
+        ", but that recording has changed since"
+      } else {
+        ""
+      }
+
+      Console.print(describe_acceptance(acceptance) + caveat)
     }
   }
+
+  for acceptance in acceptances {
+    if names.has(acceptance.name) { continue }
+    Console.print("{acceptance.name}: missing")
+    Console.print(describe_acceptance(acceptance) + ", but that recording has gone")
+  }
+}
+
+fn describe_acceptance(acceptance: Acceptance) -> Text {
+  "  accepted by {acceptance.by} on {time.date(acceptance.at)}"
 }
 
 fn perform(store: Store, action: Action) -> u8 {

@@ -151,16 +151,6 @@ test "a recording can't take the place of an accepted one" with scenarios {
   })
 }
 
-test "a new recording with an accepted one's name isn't shown or checked as if it were that one"
-    with scenarios {
-  with_runs(() => {
-    for name in ["v1", "v2"] { accept(name) }
-    put_run("v1", run_of([Phase { ..usual, seconds: 7 }]))
-    expect run_command("list").stdout.count(", but that recording has changed since\n") == 1
-    expect run_command("check v1") == refusal("the run v1 has changed since it was accepted")
-  })
-}
-
 test "no command takes an accepted run's name for its recording" with scenarios {
   (is_gone, problem, error) = each(
     (false, "has changed since", "the run v1 has changed since it was accepted"),

@@ -88,16 +88,14 @@ pub fn Store.baseline_for(self, judged: Str) -> List<NamedRun> {
 
   // Every accepted recording has been checked against its hash, even the one that's being judged.
   claim if succeeds {
-    last Store.acceptances returned acceptances and every acceptance in acceptances {
-      Store.read_accepted(_, acceptance) returned _
-    }
+    last Store.acceptances returned acceptances
+      and every acceptance in acceptances { Store.read_accepted(_, acceptance) returned _ }
   }
 
   var baseline = List<NamedRun>()
   for acceptance in @acceptances() {
-    if acceptance.name != judged {
-      baseline.push(NamedRun { name: acceptance.name, run: @read_accepted(acceptance) })
-    }
+    run = @read_accepted(acceptance)
+    if acceptance.name != judged { baseline.push(NamedRun { name: acceptance.name, run }) }
   }
 
   baseline
@@ -117,6 +115,10 @@ fn Store.read_accepted(self, acceptance: Acceptance) -> Run {
   }
 
   decode_run(acceptance.name, saved)
+}
+
+pub fn Store.has_changed(self, acceptance: Acceptance) -> Bool {
+  hash_of(@read_run_file(acceptance.name)) != acceptance.sha256
 }
 
 // Adds a run to the baseline, in place of any earlier acceptance of that name.
