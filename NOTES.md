@@ -3,13 +3,30 @@
 ## Open questions
 - **What are "bytes processed"?** Taken to be all that the test's processes read and write, as the
   kernel counts it (`rchar` + `wchar` in /proc/PID/io), so that a test needs no changes. That leaves
-  out mapped files, and sockets used through `send` and `recv`.
+  out mapped files, sockets used through `send` and `recv`, and the children of a process that sets
+  `SA_NOCLDWAIT`. A test that works that way can skip much of its work unnoticed. The alternative is
+  for the test to report its own progress.
 - **When has a run that exits with 0 ended early?** Taken to be when it processed over 1% fewer bytes
   than some accepted run. Logs vary a little, so demanding every byte would fail good runs.
 - **How much quicker may a last phase with no bytes be?** Cutting it short looks just like running it
   faster, so it's given the same `--stretch` and `--slack` as any phase. With the defaults, a run can
   skip about two thirds of it and pass: 400 busy samples and 210 quiet ones pass against 400 and 600.
   A tighter limit would catch that, and would also fail a build that made the phase that much quicker.
+- **Which of a pause and a last phase is it, when just a line of log tells them apart?** A run can skip
+  a last phase with no bytes if a pause and a few bytes come just before it. And a run that finished
+  fails if it adds a summary after that phase. Closing either gap widens the other. Both close if the
+  test does over `--shortfall` of its I/O after that phase.
+- **Should a trickle of bytes guide the alignment?** It's taken for a heartbeat, and time is stretched
+  evenly. So after a 1 GB load, phases that only log their progress are lined up by time, and a change
+  in their relative speed can hide a regression or report a false one. Following the trickle would
+  mend that, and would let a stray line of log pull a real pause out of line.
+- **Shares of the bytes, or counts?** Shares, so 0.2% more bytes at the end of 10,000 samples move a
+  change in the middle by 10 samples, and fail the run unless `--slack` allows it. Counts would do
+  the same for extra bytes at the start.
+- **Should a run pass on too few samples?** One with fewer than `--sustain` can't fail for its usage.
+  Nor can a stretch that the recorder missed, as when it was stalled for 60 s. Both could fail instead.
+- **Should the quiet ending of a run with another interval count?** It doesn't, so after a change of
+  interval, the first run to be accepted sets that length. It could be compared by time.
 
 ## Rules that must always hold
 1. Lining up two runs never goes back in time, and never skips a sample of either.
@@ -30,7 +47,12 @@
 - SIGINT, SIGTERM or SIGHUP stops the test, and the run is saved as interrupted. A second signal
   doesn't hurry that, and under nohup SIGHUP does nothing. Once the test has ended, they're ignored.
 - If a process of the test can't be read, as under sudo, the test is stopped and nothing is saved.
-- A run's name can't be used again while its file is there. A run that didn't exit with 0 can't be accepted.
+- The test gets standard input, output and error, and no other descriptor, so `<(command)` can't be
+  one of its arguments.
+- A run is saved only when it ends. It's lost if the disk is full or the store has gone by then, or if
+  another signal kills the recorder.
+- A run's name can't be used again while its file is there. A run that didn't exit with 0 can't be
+  accepted.
 - Runs are lined up by the share of their own bytes that they've processed. Where bytes advance at
   under a thousandth of their average rate, time is stretched evenly.
 - An accepted run is left out of the band, and named in the report, if it can't be lined up, has

@@ -38,7 +38,8 @@ The last command prints something like this:
 | `list` | Lists the runs, and who accepted them |
 
 Runs are kept as JSON in appetite-runs/. Give each test a folder of its own with `--store FOLDER`.
-The exit code is 1 if the run didn't finish or didn't pass, and 2 for an error.
+The exit code is 1 if the run didn't finish or didn't pass, and 2 for an error. If the output can't
+be written, it's 101, or 141 for a closed pipe.
 
 | Option of `check` | Default | Meaning |
 |-|-|-|
@@ -70,8 +71,8 @@ on average. So a pause that's followed by just a line of log can stand in for th
 that finished fails if it wrote more than that after the phase, where the accepted run wrote next to none.
 
 The same formula holds from each of the accepted run's samples that has at most `--shortfall` of its
-bytes left, so a slow phase can't be left out because a summary follows it. There a sample counts if it
-has no more than twice those bytes left, plus any that its run processed beyond the accepted run's total.
+bytes left, so a slow phase can't be left out because a summary follows it. There a sample also counts
+if it has no more than twice those bytes left, plus any that its run processed beyond the accepted run's.
 
 To close these gaps, have the test read or write more than `--shortfall` of its bytes after that phase.
 
@@ -118,8 +119,9 @@ These hold for every input, unless the program panics. That it doesn't is only t
   That includes placing each sample in the work, and measuring the work between two. Short runs get
   the cheapest alignment, as a plain version confirms. Long ones get the cheapest near a rough one.
 - The wording and figures of the report, and the stretches that it mentions without failing the run.
-- Recording: the readings from /proc, catching SIGINT, SIGTERM and SIGHUP, and stopping the test. Real
-  processes have only been recorded as root, and what /proc denies to other users is tested with a fake.
+- Recording: the readings from /proc, telling the test's processes from others, catching SIGINT,
+  SIGTERM and SIGHUP, and stopping the test. Real processes have only been recorded as root, and what
+  /proc denies to other users is tested with a fake.
 - That runs and the baseline are saved and read back as they were, and that the baseline survives
   crashes and commands that run at once.
 
