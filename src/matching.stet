@@ -115,8 +115,6 @@ fn samples_near_end(progress: Progress, bytes_left: Int) -> Int {
 
   least = progress.total_bytes - bytes_left
   first = progress.bytes.partition_point(done => done < least)
-  proof if first > 0 { count_from_is_a_tail(progress.bytes, least, first - 1) }
-  proof if first < progress.bytes.size { count_from_is_a_tail(progress.bytes, least, first) }
   progress.bytes.size - first
 }
 
