@@ -4,9 +4,10 @@ import server/scenarios {
   CommandResult, check_all_or_nothing, check_concurrent, read_file, run_command, write_file,
 }
 import ./made_up { Phase, run_of }
-import ./runs { Run }
+import ./runs { Run, Sample, Usage }
 
 const usual = Phase { seconds: 6 }
+const normal = Usage { memory_kib: 10_000, threads: 1, descriptors: 3 }
 
 fn put_run(name: Str, run: Run) {
   write_file("appetite-runs/runs/{name}.json", json.encode(run))
@@ -172,5 +173,46 @@ test "no command takes an accepted run's name for its recording" with scenarios 
     expect listed.contains(", but that recording {problem}\n")
     expect run_command("retire v1") == CommandResult {}
     expect run_command("check hungry").exit_code == 1
+  })
+}
+
+// A run with a sample at each of these times, and 1,000 bytes after each.
+fn sampled_at(times_ms: [Size], usage: Usage = normal) -> Run {
+  Run {
+    ..run_of([usual]),
+    total_bytes: 1000 * times_ms.size,
+    samples: List.filled_by(times_ms.size, at => Sample {
+      elapsed_ms: times_ms[at],
+      bytes: 1000 * at,
+      usage,
+    }),
+  }
+}
+
+// Checks a run, named new, against one accepted run, named old.
+fn check_against(accepted: Run, run: Run, options: Str = "") -> CommandResult {
+  put_run("old", accepted)
+  put_run("new", run)
+  accept("old")
+  run_command("check new {options}")
+}
+
+fn failure(report: Str) -> CommandResult { CommandResult { exit_code: 1, stdout: "{report}\n" } }
+
+test "a run doesn't pass on too few samples to show a regression" with scenarios {
+  with_runs(() => {
+    accepted = sampled_at([0, 1000, 2000])
+    var run = copy accepted
+    for at in 1..3 { run.samples[at].usage.memory_kib = 500_000 }
+    expect check_against(accepted, run) == failure("""
+      FAIL: new wasn't sampled enough to pass
+      Compared with old
+
+      Above it too briefly to count, 1 time. The largest for each resource:
+        memory from 0:00:01 to 0:00:02, 33% to 66% of the work
+          furthest at 0:00:01: 500,000 KiB, where the band is 10,000 KiB to 10,000 KiB
+
+      Only 3 samples, where --sustain 3 needs 4 (record with a shorter --interval)
+      """)
   })
 }
