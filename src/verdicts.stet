@@ -42,6 +42,9 @@ pub fn judge(run: Run, accepted: [NamedRun], allowed: Tolerances) -> Verdict {
   // Nor does a run that was compared with nothing.
   claim if accepted.is_empty() { not result.passes() }
 
+  // A run passes only if it could have failed, by staying above the band once it had started.
+  claim if result.passes() { run.samples[1..].size >= allowed.sustain }
+
   // Any other run is compared, so long as one accepted run can be lined up with it.
   claim (result is :compared(_))
     == (run.ending is :exited(0)
