@@ -44,7 +44,7 @@ be written, it's 101, or 141 for a closed pipe.
 | Option of `check` | Default | Meaning |
 |-|-|-|
 | `--margin`, `--margin-kib` | 2%, 256 | Memory may be above the band by the larger of these. Threads and descriptors have no margin |
-| `--sustain` | 3 | This many samples in a row above the band fail the run. Fewer are only mentioned |
+| `--sustain` | 3 | This many samples in a row above the band fail the run. Fewer are only mentioned. A run needs one more sample than this to pass |
 | `--shortfall` | 1% | A run that falls further short of any accepted run's bytes ended early |
 | `--stretch` | 3 | The most samples that one sample may be matched with |
 | `--slack` | 2 | A change may come this many of an accepted run's samples sooner or later |
@@ -100,9 +100,11 @@ These hold for every input, unless the program panics. That it doesn't is only t
   That doesn't cover an accepted run with another interval or over `--drift` fewer bytes, or one that
   can't be lined up and, by the same formula, was too slow before its ending too.
 - A run that didn't end early in those ways is compared, unless every accepted run is left out. If it
-  processed its bytes just as an accepted run did, and used no more at any sample, it passes.
+  processed its bytes just as an accepted run did, and used no more at any sample, it passes,
+  provided that it was sampled enough.
 - If a run is compared, every stretch that's above the band and its margin for `--sustain` samples
-  is found, fails it, and has an entry in the report. A compared run with no such stretch passes.
+  is found, fails it, and has an entry in the report. A compared run with no such stretch passes
+  just if it was sampled enough: it has more than `--sustain` samples.
 
 **The baseline and the recorder**
 - A run is accepted only when the command line asks for that run to be. A run is judged only against

@@ -13,12 +13,19 @@ fn put_run(name: Str, run: Run) {
   write_file("appetite-runs/runs/{name}.json", json.encode(run))
 }
 
+// It has an extra thread for the last four of its six samples.
+fn hungry_run() -> Run {
+  var run = run_of([usual])
+  for at in 2..6 { run.samples[at].usage.threads += 1 }
+  run
+}
+
 // Runs a test's commands on a machine that has some runs, of which none is accepted.
 fn with_runs(scene: fn()) {
   scenarios.run(main, autostart: false, () => {
     put_run("v1", run_of([usual]))
     put_run("v2", run_of([Phase { ..usual, seconds: 9 }]))
-    put_run("hungry", run_of([Phase { ..usual, threads: 3 }]))
+    put_run("hungry", hungry_run())
     put_run("crashed", Run { ..run_of([usual]), ending: :killed(11) })
     scene()
   })
@@ -115,7 +122,7 @@ test "check exits with 0 for a pass, 1 for a failure and 2 for an error" with sc
     }
 
     expect run_command("check hungry").exit_code == 1
-    expect run_command("check hungry --sustain 7").exit_code == 0
+    expect run_command("check hungry --sustain 5").exit_code == 0
     expect run_command("check v2 --stretch 1").exit_code == 1
     expect run_command("check v2 --stretch 0").exit_code == 2
     expect run_command("check v9") == refusal("there's no run named v9")
@@ -124,9 +131,9 @@ test "check exits with 0 for a pass, 1 for a failure and 2 for an error" with sc
 
 test "only accepting a run changes what's normal" with scenarios {
   with_runs(() => {
-    put_run("next", run_of([Phase { ..usual, threads: 3 }]))
+    put_run("next", hungry_run())
     accept("v1")
-    expect run_command("check hungry --sustain 7").exit_code == 0
+    expect run_command("check hungry --sustain 5").exit_code == 0
     expect run_command("check next").exit_code == 1
     accept("hungry")
     expect run_command("check next").exit_code == 0

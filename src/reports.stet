@@ -2,6 +2,7 @@
 import ./bands { LeftOut, Range }
 import ./matching { Mismatch }
 import ./runs { Ending, Resource, Run }
+import ./sampling { Lapse }
 import ./verdicts { Comparison, Departure, Verdict }
 
 // The first line says whether the run passed, and the rest say why.
@@ -15,13 +16,13 @@ pub fn of_verdict(name: Str, run: Run, verdict: Verdict) -> Text {
 
 fn explanation(run: Run, verdict: Verdict) -> List<Text> {
   // No stretch that fails a run is left out of its report.
-  claim if verdict is :compared(comparison) {
+  claim if verdict.finding is :compared(comparison) {
     every regression in comparison.regressions {
       result.has(describe_departure(regression, run, comparison.band.ranges))
     }
   }
 
-  match verdict {
+  var lines: List<Text> = match verdict.finding {
     :did_not_finish => ["ended early: it {describe_ending(run.ending)}"]
     :fell_short(other, its_bytes) => [
       "ended early: it processed {run.total_bytes.with_commas()} bytes, "
@@ -31,8 +32,11 @@ fn explanation(run: Run, verdict: Verdict) -> List<Text> {
     :not_compared([]) => ["can't be compared: no other run has been accepted"]
     :not_compared(left_out) =>
       ["can't be lined up with any accepted run"] + left_out.map(describe_left_out)
-    :compared(comparison) => describe_comparison(run, comparison)
+    :compared(comparison) => describe_comparison(run, comparison, verdict.lapses)
   }
+
+  if not verdict.lapses.is_empty() { lines.push("") }
+  lines + verdict.lapses.map(lapse => describe_lapse(lapse, run))
 }
 
 // One line about a run.
@@ -49,12 +53,14 @@ pub fn describe_ending(ending: Ending) -> Text {
   }
 }
 
-fn describe_comparison(run: Run, comparison: Comparison) -> List<Text> {
+fn describe_comparison(run: Run, comparison: Comparison, lapses: [Lapse]) -> List<Text> {
   Comparison { band, regressions, blips, savings } = comparison
-  headline = if regressions.is_empty() {
-    "has no stretch where it needs more than it used to"
-  } else {
+  headline = if not regressions.is_empty() {
     "needs more than it used to in {regressions.size.with_noun("stretch", "stretches")}"
+  } else if not lapses.is_empty() {
+    "wasn't sampled enough to pass"
+  } else {
+    "has no stretch where it needs more than it used to"
   }
 
   var lines: List<Text> = [headline, "Compared with {band.built_from.join(", ")}"]
@@ -65,6 +71,13 @@ fn describe_comparison(run: Run, comparison: Comparison) -> List<Text> {
   lines.append(section(title, largest_of_each(blips, run, band.ranges), run, band.ranges))
   lines.append(section("Below the band", savings, run, band.ranges))
   lines
+}
+
+fn describe_lapse(lapse: Lapse, run: Run) -> Text {
+  match lapse {
+    :too_few(sustain) => "Only {run.samples.size.with_noun("sample", "samples")}, "
+      + "where --sustain {sustain} needs {i128(sustain) + 1} (record with a shorter --interval)"
+  }
 }
 
 fn describe_left_out(left_out: LeftOut) -> Text {

@@ -81,3 +81,38 @@ test "times have milliseconds when samples are close together" {
   expect summary(Run { ..lasting("a", 3).run, interval_ms: 20 })
     == "3 samples over 0:00:02.000, 100,000,000 bytes, exited with 0"
 }
+
+test "a run needs one more sample than --sustain" {
+  (samples, sustain, line) = each(
+    (1, 1, "Only 1 sample, where --sustain 1 needs 2"),
+    (3, 3, "Only 3 samples, where --sustain 3 needs 4"),
+    (
+      3,
+      Int.max_value(),
+      "Only 3 samples, where --sustain 9223372036854775807 needs 9223372036854775808",
+    ),
+  )
+  short = lasting("a", samples)
+  expect of_verdict("new", short.run, verdicts.judge(short.run, [short], Tolerances { sustain }))
+    == """
+      FAIL: new wasn't sampled enough to pass
+      Compared with a
+
+      {line} (record with a shorter --interval)
+      """
+}
+
+test "an accepted run needs no more samples than it has" {
+  expect report_on(lasting("new", 4).run, [lasting("a", 2)]).starts_with("PASS")
+}
+
+test "a run that fails anyway is told of its sampling too, if it exited with 0" {
+  short = lasting("a", 3)
+  ending = "\n\nOnly 3 samples, where --sustain 3 needs 4 (record with a shorter --interval)"
+  expect report_on(short.run, [])
+    == "FAIL: new can't be compared: no other run has been accepted{ending}"
+  expect report_on(run_of([Phase { seconds: 3, megabytes: 7 }]), [short])
+    == "FAIL: new ended early: it processed 7,000,000 bytes, and a processed 100,000,000{ending}"
+  expect report_on(Run { ..short.run, ending: :exited(3) }, [short])
+    == "FAIL: new ended early: it exited with 3"
+}

@@ -2,6 +2,7 @@
 import ./bands { Band, LeftOut, Range, Side }
 import ./matching
 import ./runs { NamedRun, Resource, Run, Sample }
+import ./sampling { Lapse }
 import ./stretches
 import ./tolerances { Tolerances }
 import ./warping { Span }
@@ -16,18 +17,23 @@ pub data Comparison {
   savings: List<Departure>,      // below it, for as long as a regression would have to last
 }
 
-pub type Verdict =
+// What a run's samples show, however few of them there are.
+pub type Finding =
   | did_not_finish
   | fell_short(of_run: Text, its_bytes: Size)
   | cut_short(LeftOut)
   | not_compared(List<LeftOut>)
   | compared(Comparison)
 
-pub fn Verdict.passes(self) -> Bool {
+pub fn Finding.is_clear(self) -> Bool {
   claim if result { self is :compared(_) }
 
   self is :compared(comparison) and comparison.regressions.is_empty()
 }
+
+pub data Verdict { finding: Finding, lapses: List<Lapse> }
+
+pub fn Verdict.passes(self) -> Bool { @finding.is_clear() and @lapses.is_empty() }
 
 pub fn judge(run: Run, accepted: [NamedRun], allowed: Tolerances) -> Verdict {
   // A run that ended early never passes.
@@ -45,17 +51,30 @@ pub fn judge(run: Run, accepted: [NamedRun], allowed: Tolerances) -> Verdict {
   // A run passes only if it could have failed, by staying above the band once it had started.
   claim if result.passes() { run.samples[1..].size >= allowed.sustain }
 
-  // Any other run is compared, so long as one accepted run can be lined up with it.
+  // Poor sampling changes no finding, and is held against a run just if it exited with 0.
+  claim result.finding == examine(run, accepted, allowed)
+  claim result.lapses.is_empty()
+    == (run.ending is not :exited(0) or sampling.is_enough(run, allowed))
+  claim result.passes() == (result.finding.is_clear() and sampling.is_enough(run, allowed))
+
+  Verdict {
+    finding: examine(run, accepted, allowed),
+    lapses: if run.succeeded() { sampling.lapses(run, allowed) } else { [] },
+  }
+}
+
+fn examine(run: Run, accepted: [NamedRun], allowed: Tolerances) -> Finding {
+  // A run that didn't end early is compared, so long as one accepted run can be lined up with it.
   claim (result is :compared(_))
     == (run.ending is :exited(0)
       and not (any earlier in accepted { ended_before(run, earlier.run, allowed) })
       and any earlier in accepted { bands.lines_up(run.progress(), earlier.run, allowed) })
 
-  // A run that goes just as an accepted one did, and uses no more, fails only by ending early.
+  // A run that goes just as an accepted one did, and uses no more, is clear unless it ended early.
   claim if run.ending is :exited(0)
       and not (any earlier in accepted { ended_before(run, earlier.run, allowed) })
       and (any earlier in accepted { repeats(run, earlier.run) }) {
-    result.passes()
+    result.is_clear()
   }
 
   // The band comes from the run's progress alone.
@@ -65,7 +84,7 @@ pub fn judge(run: Run, accepted: [NamedRun], allowed: Tolerances) -> Verdict {
 
   claim if result is :compared(comparison) {
     are_the_regressions(comparison.regressions, run.samples, comparison.band.ranges, allowed)
-      and result.passes() == (comparison.regressions.size == 0)
+      and result.is_clear() == (comparison.regressions.size == 0)
   }
 
   if not run.succeeded() { return :did_not_finish }
@@ -204,8 +223,8 @@ spec fn covers(outer: Departure, inner: Departure) -> Bool {
 pub proof fn usage_cannot_move_the_band(a: Run, b: Run, accepted: [NamedRun], allowed: Tolerances) {
   require a.interval_ms == b.interval_ms and a.total_bytes == b.total_bytes
   require a.samples.map(sample => sample.bytes) == b.samples.map(sample => sample.bytes)
-  claim if judge(a, accepted, allowed) is :compared(first)
-      and judge(b, accepted, allowed) is :compared(second) {
+  claim if examine(a, accepted, allowed) is :compared(first)
+      and examine(b, accepted, allowed) is :compared(second) {
     first.band == second.band
   }
 }
@@ -238,7 +257,7 @@ pub proof fn quiet_ending_cannot_be_skipped(
   require our_busy >= their_busy / allowed.stretch - allowed.slack
     or bands.lines_up(run.progress(), other, allowed)
 
-  claim if judge(run, accepted, allowed).passes() {
+  claim if examine(run, accepted, allowed).is_clear() {
     run.samples.size - our_busy
       >= (other.samples.size - their_busy) / allowed.stretch - allowed.slack
   }
@@ -254,7 +273,7 @@ pub proof fn quiet_ending_cannot_be_skipped(
   our_ending = matching.count_from(ours.bytes, run.total_bytes - our_left)
   prove our_ending <= run.samples.size - our_busy
   prove (other.samples.size - their_ending) / allowed.stretch <= their_busy / allowed.stretch
-  prove if judge(run, accepted, allowed).passes() {
+  prove if examine(run, accepted, allowed).is_clear() {
     not matching.ends_too_soon(ours, theirs, allowed)
       and not matching.is_too_short_from(left, ours, theirs, allowed)
   }

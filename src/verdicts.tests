@@ -11,7 +11,7 @@ fn verdict_on(run: Run) -> Verdict {
 }
 
 fn comparison_of(run: Run) -> Comparison {
-  :compared(comparison) = verdict_on(run) else panic("the run is compared")
+  :compared(comparison) = verdict_on(run).finding else panic("the run is compared")
   comparison
 }
 
@@ -69,19 +69,22 @@ test "using less is noted, and passes" {
 
 test "a run that failed, was killed or was interrupted doesn't pass" {
   ending = each(Ending.exited(1), Ending.killed(9), Ending.interrupted)
-  expect verdict_on(Run { ..run_of([start, peak, rest, finish]), ending }) is :did_not_finish
+  expect verdict_on(Run { ..run_of([start, peak, rest, finish]), ending }).finding
+    is :did_not_finish
 }
 
 test "nor does one that exits with 0 before its work is done" {
-  expect verdict_on(run_of([start, peak, rest, Phase { ..finish, megabytes: 96 }]))
+  expect verdict_on(run_of([start, peak, rest, Phase { ..finish, megabytes: 96 }])).finding
     == :fell_short("good", 300_000_000)
-  expect verdict_on(run_of([start, peak, rest, Phase { ..finish, megabytes: 97 }])) is :compared(_)
+  expect verdict_on(run_of([start, peak, rest, Phase { ..finish, megabytes: 97 }])).finding
+    is :compared(_)
 }
 
 test "accepting a short run doesn't let other short runs pass" {
   short = NamedRun { name: "short", run: run_of([start]) }
   whole = NamedRun { name: "whole", run: run_of([start, finish]) }
-  expect judge(short.run, [short, whole], Tolerances {}) == :fell_short("whole", 200_000_000)
+  expect judge(short.run, [short, whole], Tolerances {}).finding
+    == :fell_short("whole", 200_000_000)
 }
 
 test "a run that skips a last phase with no bytes doesn't pass" {
@@ -118,7 +121,7 @@ test "a run that stops before a quiet phase doesn't pass because a summary would
   busy = Phase { seconds: 3600, megabytes: 3600 }
   ending = [Phase { seconds: 300, megabytes: 0 }, Phase { seconds: 1, megabytes: 10 }]
   whole = NamedRun { name: "whole", run: run_of([busy] + ending) }
-  expect judge(run_of([busy]), [whole], Tolerances {})
+  expect judge(run_of([busy]), [whole], Tolerances {}).finding
     == :cut_short(LeftOut { name: "whole", reason: :ended_sooner })
 }
 
@@ -146,7 +149,7 @@ test "a run that stops as a slow last phase begins fails, whatever would have fo
   whole = ending_with(tail)
   end = 3000 + kept
   run = Run { ..whole, samples: whole.samples[..end], total_bytes: whole.samples[end].bytes }
-  expect judge(run, [NamedRun { name: "whole", run: whole }], Tolerances {})
+  expect judge(run, [NamedRun { name: "whole", run: whole }], Tolerances {}).finding
     == :cut_short(LeftOut { name: "whole", reason: :ended_sooner })
 }
 
@@ -175,7 +178,7 @@ test "a pause counts toward the quiet ending if very few bytes come after it" {
 test "accepting a run with a short quiet ending doesn't let shorter ones pass" {
   (busy, accepted_quiet, quiet) = each((400, 210, 190), (400, 210, 70), (400, 0, 0), (100, 0, 0))
   accepted = [ending_quietly(busy, accepted_quiet), ending_quietly(busy, 600)]
-  expect judge(ending_quietly(busy, quiet).run, accepted, Tolerances {})
+  expect judge(ending_quietly(busy, quiet).run, accepted, Tolerances {}).finding
     == :cut_short(LeftOut { name: "{busy}+600", reason: :ended_sooner })
 }
 
@@ -185,5 +188,5 @@ test "an accepted run that's too slow throughout is no sign of ending early" {
 }
 
 test "with no baseline, nothing passes" {
-  expect judge(run_of([start]), [], Tolerances {}) == :not_compared([])
+  expect judge(run_of([start]), [], Tolerances {}).finding == :not_compared([])
 }
