@@ -223,3 +223,45 @@ test "a run doesn't pass on too few samples to show a regression" with scenarios
       """)
   })
 }
+
+const passed = CommandResult {
+  stdout: "PASS: new has no stretch where it needs more than it used to\nCompared with old\n",
+}
+
+test "a run doesn't pass with a hole, and is told of the first of its longest" with scenarios {
+  with_runs(() => {
+    accepted = sampled_at([0, 1000, 2000, 3000, 4000, 5000, 6000, 7000])
+    run = sampled_at([0, 1000, 5000, 6999, 11_000, 12_000, 17_000, 18_000])
+    expect check_against(accepted, run) == failure("""
+      FAIL: new wasn't sampled enough to pass
+      Compared with old
+
+      Missed 4 samples after 0:00:06 (see --missed)
+      """)
+    expect run_command("check new --missed 4") == passed
+  })
+}
+
+test "a run may miss two samples in a row, and an accepted one any number" with scenarios {
+  with_runs(() => {
+    accepted = sampled_at([0, 1000, 20_000, 21_000])
+    expect check_against(accepted, sampled_at([0, 1000, 4999, 5000])) == passed
+  })
+}
+
+test "a run that fails anyway keeps its report, and is told of both lapses" with scenarios {
+  with_runs(() => {
+    run = sampled_at([0, 1000, 5000], Usage { ..normal, descriptors: 4 })
+    expect check_against(sampled_at([0, 1000, 2000]), run) == failure("""
+      FAIL: new needs more than it used to in 1 stretch
+      Compared with old
+
+      Above the band:
+        descriptors from 0:00:00 to 0:00:05, 0% to 66% of the work
+          furthest at 0:00:00: 4, where the band is 3 to 3
+
+      Only 3 samples, where --sustain 3 needs 4 (record with a shorter --interval)
+      Missed 3 samples after 0:00:01 (see --missed)
+      """)
+  })
+}

@@ -1,0 +1,72 @@
+#!/usr/bin/env python3
+# Stops the recorder for a second while a real test goes on, and expects check to report the hole.
+import json
+import os
+import re
+import shutil
+import signal
+import subprocess
+import time
+
+PROGRAM = os.environ["PROGRAM"]
+TEST = 'echo > $0.started; for _ in $(seq 600); do [ -e $0.end ] && break; sleep 0.05; done'
+
+
+def appetite(arguments, exit_code):
+    result = subprocess.run([PROGRAM, *arguments.split()], capture_output=True, text=True)
+    assert result.returncode == exit_code, result
+    return result.stdout
+
+
+def start(name):
+    command = ["record", name, "--store", name, "--interval", "100ms", "--", "sh", "-c", TEST, name]
+    recorder = subprocess.Popen([PROGRAM, *command])
+    deadline = time.monotonic() + 30
+    while not os.path.exists(f"{name}.started"):
+        assert time.monotonic() < deadline, f"{name} didn't start"
+        time.sleep(0.02)
+    time.sleep(1)
+    return recorder
+
+
+def end_test(name):
+    open(f"{name}.end", "w").close()
+
+
+def stop(recorder):
+    recorder.send_signal(signal.SIGSTOP)
+    os.waitpid(recorder.pid, os.WUNTRACED)
+
+
+def sample_times(name):
+    with open(f"{name}/runs/{name}.json") as file:
+        return [sample["elapsed_ms"] for sample in json.load(file)["samples"]]
+
+
+# Returns the time of the sample before the hole. The run is checked against a copy of itself, so
+# nothing else can fail it.
+def expect_hole(name):
+    shutil.copy(f"{name}/runs/{name}.json", f"{name}/runs/twin.json")
+    appetite(f"--store {name} accept twin --by Ada", 0)
+    report = appetite(f"--store {name} check {name}", 1)
+    found = re.fullmatch(
+        rf"FAIL: {name} wasn't sampled enough to pass\nCompared with twin\n\n"
+        r"Missed (\d+) samples after 0:00:(\d\d)\.(\d\d\d) \(see --missed\)\n",
+        report,
+    )
+    assert found and int(found[1]) >= 9, report
+    appetite(f"--store {name} check {name} --missed {found[1]}", 0)
+    return int(found[2] + found[3])
+
+
+# Each sample has the time when it was taken, so the hole lies between two of them.
+recorder = start("middle")
+stop(recorder)
+time.sleep(1)
+recorder.send_signal(signal.SIGCONT)
+time.sleep(1)
+end_test("middle")
+assert recorder.wait() == 0
+before = expect_hole("middle")
+later = [each for each in sample_times("middle") if each > before]
+assert later and later[0] - before >= 1000, (before, later)
