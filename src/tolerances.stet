@@ -3,6 +3,7 @@ import ./warping { Stretch }
 
 pub type Percent = Int where 0 <= it <= 100
 pub type SampleCount = Int where it >= 1
+pub type MissedCount = Int where it >= 0
 
 // How far a run may differ from the accepted ones.
 pub data Tolerances {
@@ -13,6 +14,7 @@ pub data Tolerances {
   stretch: Stretch = 3,      // the most samples that one sample may be matched with
   slack: Size = 2,           // how many samples sooner or later a change may come
   drift: Percent = 5,        // how much of the work may lie between matched samples
+  missed: MissedCount = 2,   // how many samples in a row the recorder may have missed
 }
 
 pub Tolerances is cli.Cli {
@@ -23,4 +25,5 @@ pub Tolerances is cli.Cli {
   stretch as "--stretch SAMPLES"
   slack as "--slack SAMPLES"
   drift as "--drift PERCENT"
+  missed as "--missed SAMPLES"
 }

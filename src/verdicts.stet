@@ -51,6 +51,14 @@ pub fn judge(run: Run, accepted: [NamedRun], allowed: Tolerances) -> Verdict {
   // A run passes only if it could have failed, by staying above the band once it had started.
   claim if result.passes() { run.samples[1..].size >= allowed.sustain }
 
+  // Nor did it go unwatched for long. Two intervals allow for where in its own each sample fell.
+  claim if result.passes() {
+    every at in 1..run.samples.size {
+      run.samples[at].elapsed_ms - run.samples[at - 1].elapsed_ms
+        < (allowed.missed + 2) * run.interval_ms
+    }
+  }
+
   // Poor sampling changes no finding, and is held against a run just if it exited with 0.
   claim result.finding == examine(run, accepted, allowed)
   claim result.lapses.is_empty()
