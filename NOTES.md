@@ -23,7 +23,7 @@
 - **Shares of the bytes, or counts?** Shares, so 0.2% more bytes at the end of 10,000 samples move a
   change in the middle by 10 samples, and fail the run unless `--slack` allows it. Counts would do
   the same for extra bytes at the start.
-- **Should a run pass with a hole?** A stretch that the recorder missed can't fail for its usage.
+- **Should a run pass with a hole at its end?** A recording doesn't say when the test ended.
 - **Should the quiet ending of a run with another interval count?** It doesn't, so after a change of
   interval, the first run to be accepted sets that length. It could be compared by time.
 
@@ -34,7 +34,7 @@
 4. A run is in the baseline only because someone accepted it.
 5. A run that ended early never passes.
 6. A run that stays above the normal band for a stretch never passes, and the stretch is reported.
-7. A run with too few samples never passes.
+7. A run with too few samples, or with a longer hole than `--missed` allows, never passes.
 8. How a run was sampled changes its report only if it breaks rule 7.
 
 ## Other rules

@@ -49,6 +49,11 @@ be written, it's 101, or 141 for a closed pipe.
 | `--stretch` | 3 | The most samples that one sample may be matched with |
 | `--slack` | 2 | A change may come this many of an accepted run's samples sooner or later |
 | `--drift` | 5% | Runs aren't compared if matched samples are further apart than this share of the work |
+| `--missed` | 2 | A run can't pass if the recorder missed more samples than this in a row |
+
+To count missed samples, each sample's time is divided by the interval and rounded down. Where two
+neighbors give 6 and 11, 4 were missed. If a run that exited with 0 has too few samples or too long a
+hole, its report ends by saying so. Those rules apply only to the run that's checked.
 
 Checking three days of one-second samples against two accepted runs takes about 2 s and 160 MB, and
 both grow in step with the length.
@@ -104,7 +109,8 @@ These hold for every input, unless the program panics. That it doesn't is only t
   provided that it was sampled enough.
 - If a run is compared, every stretch that's above the band and its margin for `--sustain` samples
   is found, fails it, and has an entry in the report. A compared run with no such stretch passes
-  just if it was sampled enough: it has more than `--sustain` samples.
+  just if it was sampled enough: it has more than `--sustain` samples, and missed no more than
+  `--missed` in a row. The hole that's found is the longest, and the first on a tie.
 
 **The baseline and the recorder**
 - A run is accepted only when the command line asks for that run to be. A run is judged only against

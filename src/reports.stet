@@ -77,6 +77,7 @@ fn describe_lapse(lapse: Lapse, run: Run) -> Text {
   match lapse {
     :too_few(sustain) => "Only {run.samples.size.with_noun("sample", "samples")}, "
       + "where --sustain {sustain} needs {i128(sustain) + 1} (record with a shorter --interval)"
+    :hole(hole) => "Missed {hole.missed.with_noun("sample", "samples")} after {time_of(run, hole.after)} (see --missed)"
   }
 }
 

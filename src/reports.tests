@@ -40,7 +40,7 @@ test "each other verdict says why" {
   expect report_on(good.run, [good])
     == "PASS: new has no stretch where it needs more than it used to\nCompared with a"
   expect report_on(good.run, []) == "FAIL: new can't be compared: no other run has been accepted"
-  expect report_on(Run { ..good.run, interval_ms: 5 }, [good])
+  expect report_on(Run { ..good.run, interval_ms: 500 }, [good])
     == "FAIL: new can't be lined up with any accepted run\nLeft out a: it was sampled at another interval"
   expect report_on(Run { ..good.run, ending: :killed(9) }, [good])
     == "FAIL: new ended early: it was killed by signal 9"
@@ -115,4 +115,16 @@ test "a run that fails anyway is told of its sampling too, if it exited with 0" 
     == "FAIL: new ended early: it processed 7,000,000 bytes, and a processed 100,000,000{ending}"
   expect report_on(Run { ..short.run, ending: :exited(3) }, [short])
     == "FAIL: new ended early: it exited with 3"
+}
+
+test "a hole is counted in the run's own intervals, and its time has the usual form" {
+  var run = Run { ..lasting("new", 4).run, interval_ms: 100 }
+  for at, elapsed_ms in [0, 199, 300, 400] { run.samples[at].elapsed_ms = elapsed_ms }
+  verdict = verdicts.judge(run, [NamedRun { name: "a", run }], Tolerances { missed: 0 })
+  expect of_verdict("new", run, verdict) == """
+    FAIL: new wasn't sampled enough to pass
+    Compared with a
+
+    Missed 1 sample after 0:00:00.199 (see --missed)
+    """
 }

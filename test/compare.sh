@@ -17,7 +17,8 @@ record hungry 0.7 hungry
 "$PROGRAM" accept good --by Ada
 
 # A busy machine can stall the workload between two phases, so a regression has to last 0.5 s.
-"$PROGRAM" check quick --sustain 10
+# It can stall the recorder for as long.
+"$PROGRAM" check quick --sustain 10 --missed 10
 
 code=0
 "$PROGRAM" check hungry --sustain 10 > report || code=$?
