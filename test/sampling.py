@@ -70,3 +70,13 @@ assert recorder.wait() == 0
 before = expect_hole("middle")
 later = [each for each in sample_times("middle") if each > before]
 assert later and later[0] - before >= 1000, (before, later)
+
+# If the test ends meanwhile, there's no sample after the hole.
+recorder = start("end")
+stop(recorder)
+time.sleep(1)
+end_test("end")
+time.sleep(1)
+recorder.send_signal(signal.SIGCONT)
+assert recorder.wait() == 0
+assert expect_hole("end") in sample_times("end")[-2:]
