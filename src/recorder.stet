@@ -28,6 +28,9 @@ pub fn record(program: Setting, arguments: [Text], interval: Interval) -> Run {
       and every sockets.until_signal<Followed> returned outcome { outcome.1 is none }
   }
 
+  // Without the time of its end, a hole there would go unnoticed.
+  claim if succeeds and result.ending is :exited(_) { result.ended_ms is not none }
+
   proc.check_support(Process.pid())
 
   // This keeps a daemon that the test starts among the processes that are measured.

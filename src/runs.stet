@@ -35,9 +35,11 @@ pub data Run {
   ending: Ending,
   total_bytes: Size,
   samples: List<Sample>,
+  ended_ms: Size? = none,  // when the recorder saw the test end, which older recordings don't say
 }
   where samples.size > 0, "a run needs a sample",
-    is_in_order(samples, total_bytes), "time and bytes processed can't go down"
+    is_in_order(samples, total_bytes), "time and bytes processed can't go down",
+    ends_after(samples, ended_ms), "a run can't end before a sample"
 
 pub Run is Json { is_saved = true }
 
@@ -46,6 +48,11 @@ fn is_in_order(samples: [Sample], total_bytes: Size) -> Bool {
     samples[at - 1].elapsed_ms <= samples[at].elapsed_ms
       and samples[at - 1].bytes <= samples[at].bytes
   }
+}
+
+fn ends_after(samples: [Sample], ended_ms: Size?) -> Bool {
+  end = ended_ms else return true
+  samples.all(sample => sample.elapsed_ms <= end)
 }
 
 pub fn Run.succeeded(self) -> Bool { @ending is :exited(0) }

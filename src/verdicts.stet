@@ -59,6 +59,10 @@ pub fn judge(run: Run, accepted: [NamedRun], allowed: Tolerances) -> Verdict {
     }
   }
 
+  claim if result.passes() and run.ended_ms is some(ended_ms) {
+    ended_ms - run.samples[run.samples.size - 1].elapsed_ms < (allowed.missed + 2) * run.interval_ms
+  }
+
   // Poor sampling changes no finding, and is held against a run just if it exited with 0.
   claim result.finding == examine(run, accepted, allowed)
   claim result.lapses.is_empty()
