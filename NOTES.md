@@ -23,7 +23,6 @@
 - **Shares of the bytes, or counts?** Shares, so 0.2% more bytes at the end of 10,000 samples move a
   change in the middle by 10 samples, and fail the run unless `--slack` allows it. Counts would do
   the same for extra bytes at the start.
-- **Should a run pass with a hole at its end?** A recording doesn't say when the test ended.
 - **Should the quiet ending of a run with another interval count?** It doesn't, so after a change of
   interval, the first run to be accepted sets that length. It could be compared by time.
 

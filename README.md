@@ -52,8 +52,10 @@ be written, it's 101, or 141 for a closed pipe.
 | `--missed` | 2 | A run can't pass if the recorder missed more samples than this in a row |
 
 To count missed samples, each sample's time is divided by the interval and rounded down. Where two
-neighbors give 6 and 11, 4 were missed. If a run that exited with 0 has too few samples or too long a
-hole, its report ends by saying so. Those rules apply only to the run that's checked.
+neighbors give 6 and 11, 4 were missed. The time when the recorder saw the test end counts as a last
+neighbor, except in older recordings, which don't have it. If a run that exited with 0 has too few
+samples or too long a hole, its report ends by saying so. Those rules apply only to the run that's
+checked.
 
 Checking three days of one-second samples against two accepted runs takes about 2 s and 160 MB, and
 both grow in step with the length.
@@ -119,7 +121,7 @@ These hold for every input, unless the program panics. That it doesn't is only t
 - In the baseline that they've read, `accept` adds or replaces just the run that's named, and only if
   it exited with 0, and `retire` removes just that run. `record` saves only its run and a lock.
 - A run is recorded as having exited only with the code that waiting for the test gave, and only if
-  the recorder was told of no signal while the test ran.
+  the recorder was told of no signal while the test ran. Such a run always has a time for its end.
 
 ## What's only tested
 

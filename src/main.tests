@@ -265,3 +265,28 @@ test "a run that fails anyway keeps its report, and is told of both lapses" with
       """)
   })
 }
+
+test "the test's end counts as a sample's time, but not as a sample" with scenarios {
+  (times_ms, ended_ms, line) = each<(List<Size>, Size, Str)>(
+    ([0, 1000, 2000, 3000], 7000, "Missed 3 samples after 0:00:03 (see --missed)"),
+    ([0, 1000, 5000, 6000], 10_000, "Missed 3 samples after 0:00:01 (see --missed)"),
+    (
+      [0, 1000, 2000],
+      3000,
+      "Only 3 samples, where --sustain 3 needs 4 (record with a shorter --interval)",
+    ),
+  )
+  with_runs(() => {
+    run = Run { ..sampled_at(times_ms), ended_ms }
+    expect check_against(run, run)
+      == failure("FAIL: new wasn't sampled enough to pass\nCompared with old\n\n{line}")
+  })
+}
+
+test "a run that ends soon after its last sample passes" with scenarios {
+  ended_ms = each(3000, 6999)
+  with_runs(() => {
+    accepted = sampled_at([0, 1000, 2000, 3000])
+    expect check_against(accepted, Run { ..accepted, ended_ms }) == passed
+  })
+}

@@ -58,6 +58,7 @@ pub fn record(program: Setting, arguments: [Text], interval: Interval) -> Run {
     ending: if signal is none { ending } else { :interrupted },
     total_bytes: recording.bytes,
     samples: recording.samples,
+    ended_ms: recording.ended_ms,
   }
 }
 
@@ -97,6 +98,7 @@ type Recording {
   bystanders: Set<Int>,  // children that this program had before the test, such as a shell's logger
   tree: proc.Tree = proc.Tree.new(),
   samples: List<Sample> = [],
+  ended_ms: Size? = none,
   bytes: Size = 0,         // all that the test has processed
   reaped_bytes: Size = 0,  // the part of that from processes that this program has waited for
 }
@@ -168,6 +170,7 @@ fn Recording.reap_orphans(edit self) {
 
 // Waits for the test, which has ended, and counts what it processed after the last sample.
 fn Recording.finish(edit self, child: Child) -> Ending {
+  @ended_ms = @elapsed_ms()
   var status = exec.StopResult.gone
   @reaped_bytes += proc.bytes_reaped(Process.pid(), () => status = exec.wait_for_end(child))
   _ = @measure(child)

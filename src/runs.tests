@@ -9,7 +9,7 @@ const saved = """
 
 test "a saved run is read" {
   run = json.decode_saved<Run>(saved)
-  expect run.succeeded()
+  expect run.succeeded() and run.ended_ms is none
   expect Resource.all.map(resource => run.samples[1].usage.amount(resource)) == [900, 2, 4]
 }
 
@@ -20,6 +20,7 @@ test "a run that couldn't have been recorded is refused" {
     (`"elapsed_ms":1005`, `"elapsed_ms":4`),
     (`"threads":2`, `"threads":-2`),
     (`"interval_ms":1000`, `"interval_ms":0`),
+    (`"total_bytes":90`, `"total_bytes":90,"ended_ms":1004`),
   )
   expect json.try_decode<Run>(saved.replace(good, bad)) is none
 }

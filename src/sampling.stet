@@ -30,7 +30,9 @@ fn longest_hole(run: Run) -> Hole {
   claim every at in 0..run.samples.size { missed_after(run, at) <= result.missed }
   claim result.missed == 0 or is_first_longest(result, run)
 
-  slots = run.samples.map(sample => sample.elapsed_ms / run.interval_ms)
+  var slots = run.samples.map(sample => sample.elapsed_ms / run.interval_ms)
+  if run.ended_ms is some(ended_ms) { slots.push(ended_ms / run.interval_ms) }
+
   var longest = Hole { after: 0, missed: 0 }
   for after in 0..slots.size - 1 {
     missed = slots[after + 1] - slots[after] - 1
@@ -52,8 +54,9 @@ spec fn is_first_longest(hole: Hole, run: Run) -> Bool {
     and every at in hole.after..run.samples.size { missed_after(run, at) <= hole.missed }
 }
 
+// The test's end counts as a sample's time, if the recording has it.
 spec fn missed_after(run: Run, at: Int) -> Int {
   sample = run.samples.get(at) else return 0
-  next_ms = run.samples.get(at + 1)?.elapsed_ms else return 0
+  next_ms = (run.samples.get(at + 1)?.elapsed_ms else run.ended_ms) else return 0
   next_ms / run.interval_ms - sample.elapsed_ms / run.interval_ms - 1
 }

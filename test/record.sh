@@ -73,6 +73,10 @@ expect_exit 0 "$PROGRAM" record stubborn -- sh -c '
 [ -e told ]
 expect_gone stubborn.pid
 
+# That took 5 s, but the test had ended, so no sample was missed.
+expect_exit 1 "$PROGRAM" check stubborn
+if grep Missed out; then exit 1; fi
+
 expect_exit 1 "$PROGRAM" record failed -- sh -c 'exit 3'
 expect_text err 'exited with 3'
 expect_exit 1 "$PROGRAM" record killed -- sh -c 'kill -9 $$'
