@@ -290,3 +290,60 @@ test "a run that ends soon after its last sample passes" with scenarios {
     expect check_against(accepted, Run { ..accepted, ended_ms }) == passed
   })
 }
+
+// Gives a run one more thread, from this sample on.
+fn growing_at(start: Size) -> Run {
+  var run = run_of([Phase { seconds: 40 }])
+  for at in start..40 { run.samples[at].usage.threads += 1 }
+  run
+}
+
+// Each run fails by default, and this is the least value of the option that lets it pass.
+test "each option of check means what README.md says" with scenarios {
+  six: List<Size> = [0, 1000, 2000, 3000, 4000, 5000]
+  larger = sampled_at(six, Usage { ..normal, memory_kib: 12_000 })
+  (option, least, accepted, run) = each(
+    ("--margin", 20, sampled_at(six), larger),
+    ("--margin-kib", 2000, sampled_at(six), larger),
+    ("--sustain", 5, run_of([usual]), hungry_run()),
+    ("--shortfall", 10, run_of([usual]), run_of([Phase { ..usual, megabytes: 90 }])),
+    ("--stretch", 5, run_of([usual]), run_of([Phase { seconds: 30 }])),
+    // A change that's 8 samples early is then above the band for only 2.
+    ("--slack", 6, growing_at(20), growing_at(12)),
+    ("--drift", 20, run_of([usual]), run_of([Phase { ..usual, megabytes: 125 }])),
+    ("--missed", 4, sampled_at(six), sampled_at([0, 1000, 6000, 7000, 8000, 9000])),
+  )
+  with_runs(() => {
+    expect check_against(accepted, run).exit_code == 1
+    expect run_command("check new {option} {least - 1}").exit_code == 1
+    expect run_command("check new {option} -1").exit_code == 2
+
+    // Two of the options leave a brief stretch above the band, which is mentioned.
+    checked = run_command("check new {option} {least}")
+    expect checked.exit_code == 0
+    if option is "--sustain" | "--slack" {
+      expect checked.stdout.starts_with("{passed.stdout}\nAbove it too briefly to count, 1 time.")
+    } else {
+      expect checked == passed
+    }
+  })
+}
+
+test "each option of check has the default that README.md gives" {
+  expect Tolerances {} == Tolerances {
+    margin: 2,
+    margin_kib: 256,
+    sustain: 3,
+    shortfall: 1,
+    stretch: 3,
+    slack: 2,
+    drift: 5,
+    missed: 2,
+  }
+}
+
+test "--missed may be 0" with scenarios {
+  with_runs(() => {
+    expect check_against(run_of([usual]), run_of([usual]), "--missed 0") == passed
+  })
+}
