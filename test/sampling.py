@@ -1,5 +1,5 @@
 #!/usr/bin/env python3
-# Stops the recorder for a second while a real test goes on, and expects check to report the hole.
+# Checks that real recordings say truly when they were sampled, even if the recorder is stopped.
 import json
 import os
 import re
@@ -80,3 +80,24 @@ time.sleep(1)
 recorder.send_signal(signal.SIGCONT)
 assert recorder.wait() == 0
 assert expect_hole("end") in sample_times("end")[-2:]
+
+# A run has the interval that was asked for, so it isn't compared with one-second samples.
+usage = {"memory_kib": 10_000, "threads": 1, "descriptors": 3}
+old = {
+    "command": ["t"],
+    "started": "2027-01-09T08:00:00Z",
+    "interval_ms": 1000,
+    "ending": {"exited": 0},
+    "total_bytes": 0,
+    "samples": [{"elapsed_ms": 1000 * at, "bytes": 0, "usage": usage} for at in range(6)],
+}
+os.makedirs("appetite-runs/runs")
+with open("appetite-runs/runs/old.json", "w") as file:
+    json.dump(old, file)
+appetite("accept old --by Ada", 0)
+assert appetite("record new --interval 100ms -- sleep 2", 0) == ""
+report = appetite("check new --missed 100", 1)
+assert report == (
+    "FAIL: new can't be lined up with any accepted run\n"
+    "Left out old: it was sampled at another interval\n"
+), report
