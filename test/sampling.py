@@ -101,3 +101,16 @@ assert report == (
     "FAIL: new can't be lined up with any accepted run\n"
     "Left out old: it was sampled at another interval\n"
 ), report
+
+# However soon the recorder is stopped, the hole shows. Only some of these tests stop it before its
+# first sample.
+STOPS_IT = "kill -STOP $PPID; sleep 1; kill -CONT $PPID; sleep 0.3"
+names = [f"start{number}" for number in range(40)]
+recorders = [
+    subprocess.Popen([PROGRAM, "record", name, "--interval", "100ms", "--", "sh", "-c", STOPS_IT])
+    for name in names
+]
+assert all([recorder.wait() == 0 for recorder in recorders])
+for name in names:
+    report = appetite(f"check {name}", 1)
+    assert "\nMissed " in report, report
