@@ -43,6 +43,8 @@
 - A process whose parent ignores SIGCHLD has its bytes counted up to the last sample that saw it.
 - Memory is `RssAnon` + `RssShmem` + `VmSwap`. Mapped files aren't counted, and pages that processes
   share are counted for each of them.
+- Times count from just before the test is started, and the first sample's is 0. So any delay in
+  starting the test, or in taking that sample, counts toward a hole after it.
 - A run ends when the test's own process does. Any that it leaves get SIGTERM, and SIGKILL after 5 s.
 - SIGINT, SIGTERM or SIGHUP stops the test, and the run is saved as interrupted. A second signal
   doesn't hurry that, and under nohup SIGHUP does nothing. Once the test has ended, they're ignored.

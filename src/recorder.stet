@@ -67,8 +67,8 @@ data Followed { child: Child, recording: Recording, ending: Ending }
 
 fn run_test(command: Command, interval: Interval) -> Followed {
   bystanders = own_children()
-  child = start(command)
   var recording = Recording { began: Clock.monotonic(), bystanders }
+  child = start(command)
   ending = recording.follow(child, interval) catch e {
     sockets.ignore_signals(stop_signals, () => recording.stop_everything(child))
     fail e
@@ -108,8 +108,10 @@ fn Recording.follow(edit self, child: Child, interval: Interval) -> Ending {
     any exec.wait_for_end(waited) returned status { waited == child and status == :exited(code) }
   }
 
+  // A sample has the time when work on it began, and the first begins by starting the test. So a
+  // stall at any point leaves a hole between two times.
+  var elapsed_ms: Size = 0
   loop {
-    elapsed_ms = @elapsed_ms()
     usage = tasks.uncanceled(forever, () => @measure(child))
     @samples.push(Sample { elapsed_ms, bytes: @bytes, usage })
 
@@ -118,6 +120,7 @@ fn Recording.follow(edit self, child: Child, interval: Interval) -> Ending {
     _ = tasks.limit_waits(until_next, () => Exec.wait_without_reaping(child))
     if tasks.is_canceled() { return :interrupted }
     if Exec.has_ended(child) { return tasks.uncanceled(forever, () => @finish(child)) }
+    elapsed_ms = @elapsed_ms()
   }
 }
 
