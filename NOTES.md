@@ -1,30 +1,9 @@
 # Notes
 
 ## Open questions
-- **What are "bytes processed"?** Taken to be all that the test's processes read and write, as the
-  kernel counts it (`rchar` + `wchar` in /proc/PID/io), so that a test needs no changes. That leaves
-  out mapped files, sockets used through `send` and `recv`, and the children of a process that sets
-  `SA_NOCLDWAIT`. A test that works that way can skip much of its work unnoticed. The alternative is
-  for the test to report its own progress.
-- **When has a run that exits with 0 ended early?** Taken to be when it processed over 1% fewer bytes
-  than some accepted run. Logs vary a little, so demanding every byte would fail good runs.
-- **How much quicker may a last phase with no bytes be?** Cutting it short looks just like running it
-  faster, so it's given the same `--stretch` and `--slack` as any phase. With the defaults, a run can
-  skip about two thirds of it and pass: 400 busy samples and 210 quiet ones pass against 400 and 600.
-  A tighter limit would catch that, and would also fail a build that made the phase that much quicker.
-- **Which of a pause and a last phase is it, when just a line of log tells them apart?** A run can skip
-  a last phase with no bytes if a pause and a few bytes come just before it. And a run that finished
-  fails if it adds a summary after that phase. Closing either gap widens the other. Both close if the
-  test does over `--shortfall` of its I/O after that phase.
-- **Should a trickle of bytes guide the alignment?** It's taken for a heartbeat, and time is stretched
-  evenly. So after a 1 GB load, phases that only log their progress are lined up by time, and a change
-  in their relative speed can hide a regression or report a false one. Following the trickle would
-  mend that, and would let a stray line of log pull a real pause out of line.
-- **Shares of the bytes, or counts?** Shares, so 0.2% more bytes at the end of 10,000 samples move a
-  change in the middle by 10 samples, and fail the run unless `--slack` allows it. Counts would do
-  the same for extra bytes at the start.
-- **Should the quiet ending of a run with another interval count?** It doesn't, so after a change of
-  interval, the first run to be accepted sets that length. It could be compared by time.
+- **Is there a hole before the first sample?** Holes lie between neighbors, so `check` counts none
+  there. New recordings have their first sample at 0, so a stall at the start shows as a hole after
+  it. In an older recording it may have left no trace.
 
 ## Rules that must always hold
 1. Lining up two runs never goes back in time, and never skips a sample of either.
@@ -34,9 +13,18 @@
 5. A run that ended early never passes.
 6. A run that stays above the normal band for a stretch never passes, and the stretch is reported.
 7. A run with too few samples, or with a longer hole than `--missed` allows, never passes.
-8. How a run was sampled changes its report only if it breaks rule 7.
+8. Rule 7 changes nothing in the report of a run that has enough samples and no such hole.
 
 ## Other rules
+- "Bytes processed" are all that the test's processes read and write, as the kernel counts it
+  (`rchar` + `wchar` in /proc/PID/io). That leaves out mapped files, sockets used through `send` and
+  `recv`, and the children of a process that sets `SA_NOCLDWAIT`.
+- A run that exits with 0 has ended early if it processed over `--shortfall`, 1% by default, fewer
+  bytes than some accepted run.
+- A last phase with no bytes gets the same `--stretch` and `--slack` as any phase. With the defaults,
+  400 busy samples and 210 quiet ones pass against 400 and 600.
+- A pause that's followed by just a few bytes can stand in for that last phase. And a run that
+  finished fails if it adds a summary after that phase.
 - A run's usage is the sum over the test and all its descendants, including daemons.
 - Children that the recorder had before the test, such as the `tee` of `2> >(tee log)`, aren't counted
   or stopped. But an orphan that one of them leaves during the test is taken for the test's.
@@ -55,14 +43,18 @@
   another signal kills the recorder.
 - A run's name can't be used again while its file is there. A run that didn't exit with 0 can't be
   accepted.
-- Runs are lined up by the share of their own bytes that they've processed. Where bytes advance at
-  under a thousandth of their average rate, time is stretched evenly.
+- Runs are lined up by the share of their own bytes that they've processed, and not by the count. So
+  0.2% more bytes at the end of 10,000 samples move a change in the middle by 10 samples.
+- A trickle of bytes, at under a thousandth of their average rate, doesn't guide the alignment. Time
+  is stretched evenly there.
 - An accepted run is left out of the band, and named in the report, if it can't be lined up, has
   another interval, or processed over `--drift` fewer bytes. If all are left out, the run fails.
 - A run fails if its quiet ending is too short for any accepted run, even if others are like it. A
   pause or a stall in an accepted run's last `--shortfall` of bytes counts as part of its ending.
   After a real speed-up, retire the older runs. One that has another interval, far fewer bytes or is
   over `--stretch` times as slow before its ending too is only left out.
+- The quiet ending of an accepted run with another interval doesn't count. So after a change of
+  interval, the first run to be accepted sets that length.
 - Using less than the band is reported, and passes.
 - `check` gives an error if an accepted recording has changed or gone, and `list` says so. Retire it,
   or accept it again.

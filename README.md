@@ -60,6 +60,16 @@ checked.
 Checking three days of one-second samples against two accepted runs takes about 2 s and 160 MB, and
 both grow in step with the length.
 
+## Where bytes can mislead it
+
+- **`send`, `recv` and mapped files aren't counted** as bytes processed. A test that works that way
+  can skip much of its work unnoticed.
+- **Phases that only log are lined up by time,** if the rest of the test processes far more, as after
+  a 1 GB load. A change in their relative speed can then hide a regression, or report a false one.
+- **A little more I/O in one place can fail a good run,** since runs are lined up by shares of their
+  bytes. 0.2% more at the end of 10,000 samples moves a change in the middle by 10 samples, which
+  fails the run unless `--slack` allows it.
+
 ## How much of a test can be skipped
 
 A run that exits with 0 can leave out the last `--shortfall` of its bytes and still pass. A last phase
@@ -128,11 +138,12 @@ These hold for every input, unless the program panics. That it doesn't is only t
 - That the alignment is a good one, and so which runs of different speeds drift too far to compare.
   That includes placing each sample in the work, and measuring the work between two. Short runs get
   the cheapest alignment, as a plain version confirms. Long ones get the cheapest near a rough one.
+- That each option's name sets the tolerance that the table above gives.
 - The wording and figures of the report, and the stretches that it mentions without failing the run.
-- Recording: the readings from /proc, telling the test's processes from others, catching SIGINT,
-  SIGTERM and SIGHUP, and stopping the test. Real processes have only been recorded as root, and what
-  /proc denies to other users is tested with a fake.
+- Recording: the readings from /proc, the interval and the times that are saved, telling the test's
+  processes from others, catching SIGINT, SIGTERM and SIGHUP, and stopping the test. Real processes
+  have only been recorded as root, and what /proc denies to other users is tested with a fake.
 - That runs and the baseline are saved and read back as they were, and that the baseline survives
   crashes and commands that run at once.
 
-NOTES.md has the open questions and the smaller rules.
+NOTES.md has an open question and the smaller rules.
