@@ -282,9 +282,6 @@ pub proof fn quiet_ending_cannot_be_skipped(
   }
 
   their_ending = matching.count_from(theirs.bytes, other.total_bytes - their_left)
-  our_ending = matching.count_from(ours.bytes, run.total_bytes - our_left)
-  prove our_ending <= run.samples.size - our_busy
-  prove (other.samples.size - their_ending) / allowed.stretch <= their_busy / allowed.stretch
   prove if examine(run, accepted, allowed).is_clear() {
     not matching.ends_too_soon(ours, theirs, allowed)
       and not matching.is_too_short_from(left, ours, theirs, allowed)
