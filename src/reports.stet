@@ -22,6 +22,9 @@ fn explanation(run: Run, verdict: Verdict) -> List<Text> {
     }
   }
 
+  // Nor is a lapse in its sampling.
+  claim every lapse in verdict.lapses { result.has(describe_lapse(lapse, run)) }
+
   var lines: List<Text> = match verdict.finding {
     :did_not_finish => ["ended early: it {describe_ending(run.ending)}"]
     :fell_short(other, its_bytes) => [
@@ -77,7 +80,8 @@ fn describe_lapse(lapse: Lapse, run: Run) -> Text {
   match lapse {
     :too_few(sustain) => "Only {run.samples.size.with_noun("sample", "samples")}, "
       + "where --sustain {sustain} needs {i128(sustain) + 1} (record with a shorter --interval)"
-    :hole(hole) => "Missed {hole.missed.with_noun("sample", "samples")} after {time_of(run, hole.after)} (see --missed)"
+    :hole(hole) => "Missed {hole.missed.with_noun("sample", "samples")} "
+      + "after {time_of(run, hole.after)} (see --missed)"
   }
 }
 

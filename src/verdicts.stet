@@ -51,7 +51,7 @@ pub fn judge(run: Run, accepted: [NamedRun], allowed: Tolerances) -> Verdict {
   // A run passes only if it could have failed, by staying above the band once it had started.
   claim if result.passes() { run.samples[1..].size >= allowed.sustain }
 
-  // Nor did it go unwatched for long. Two intervals allow for where in its own each sample fell.
+  // It never went unwatched for long. Each of two neighbors may be anywhere in its own interval.
   claim if result.passes() {
     every at in 1..run.samples.size {
       run.samples[at].elapsed_ms - run.samples[at - 1].elapsed_ms
@@ -65,8 +65,12 @@ pub fn judge(run: Run, accepted: [NamedRun], allowed: Tolerances) -> Verdict {
 
   // Poor sampling changes no finding, and is held against a run just if it exited with 0.
   claim result.finding == examine(run, accepted, allowed)
-  claim result.lapses.is_empty()
-    == (run.ending is not :exited(0) or sampling.is_enough(run, allowed))
+  claim if run.ending is :exited(0) {
+    result.lapses == sampling.lapses(run, allowed)
+  } else {
+    result.lapses.is_empty()
+  }
+
   claim result.passes() == (result.finding.is_clear() and sampling.is_enough(run, allowed))
 
   Verdict {
