@@ -1,9 +1,7 @@
 # Notes
 
 ## Open questions
-- **Is there a hole before the first sample?** Holes lie between neighbors, so `check` counts none
-  there. New recordings have their first sample at 0, so a stall at the start shows as a hole after
-  it. In an older recording it may have left no trace.
+None.
 
 ## Rules that must always hold
 1. Lining up two runs never goes back in time, and never skips a sample of either.
@@ -14,6 +12,10 @@
 6. A run that stays above the normal band for a stretch never passes, and the stretch is reported.
 7. A run with too few samples, or with a longer hole than `--missed` allows, never passes.
 8. Rule 7 changes nothing in the report of a run that has enough samples and no such hole.
+9. A run that lacks a phase that an accepted run named never passes.
+10. Between runs with the same names, a sample is matched only within its own phase, or the one that
+    it was joined to. Rules 1 to 3 hold across phases too.
+11. Where no run has phases, nothing about phases changes a report.
 
 ## Other rules
 - "Bytes processed" are all that the test's processes read and write, as the kernel counts it
@@ -28,11 +30,13 @@
 - A run's usage is the sum over the test and all its descendants, including daemons.
 - Children that the recorder had before the test, such as the `tee` of `2> >(tee log)`, aren't counted
   or stopped. But an orphan that one of them leaves during the test is taken for the test's.
-- A process whose parent ignores SIGCHLD has its bytes counted up to the last sample that saw it.
+- A process whose parent ignores SIGCHLD has its bytes counted up to the last sample or naming
+  that saw it.
 - Memory is `RssAnon` + `RssShmem` + `VmSwap`. Mapped files aren't counted, and pages that processes
   share are counted for each of them.
 - Times count from just before the test is started, and the first sample's is 0. So any delay in
   starting the test, or in taking that sample, counts toward a hole after it.
+- No hole is counted before the first sample. So an older recording that stalled there can pass.
 - A run ends when the test's own process does. Any that it leaves get SIGTERM, and SIGKILL after 5 s.
 - SIGINT, SIGTERM or SIGHUP stops the test, and the run is saved as interrupted. A second signal
   doesn't hurry that, and under nohup SIGHUP does nothing. Once the test has ended, they're ignored.
@@ -41,12 +45,25 @@
   one of its arguments.
 - A run is saved only when it ends. It's lost if the disk is full or the store has gone by then, or if
   another signal kills the recorder.
+- Names are trimmed and may repeat, blank lines are ignored, and bytes that aren't UTF-8 become U+FFFD.
+  A line counts once it's ended, or the test has. Names from processes that outlast the test don't.
+- The first sample is always in the phase "start", however soon the test names another.
+- A recording is damaged if its phases are out of order, among themselves or with its samples.
+- A run that exited with 0 and lacks a phase is told so ahead of any other failure. It's told of the
+  first accepted run whose names it lacks, even one that would be left out, and the first such name.
 - A run's name can't be used again while its file is there. A run that didn't exit with 0 can't be
   accepted.
 - Runs are lined up by the share of their own bytes that they've processed, and not by the count. So
-  0.2% more bytes at the end of 10,000 samples move a change in the middle by 10 samples.
-- A trickle of bytes, at under a thousandth of their average rate, doesn't guide the alignment. Time
-  is stretched evenly there.
+  0.2% more bytes at the end of 10,000 samples move a change in the middle by 10 samples. Between runs
+  with the same names, those are shares of each phase's bytes, and a pause ends with its phase.
+- A trickle of bytes, at under a thousandth of the whole run's average rate, doesn't guide the
+  alignment. Time is stretched evenly there.
+- A phase that doesn't fit, and has at most 5 samples in each run, becomes part of the next one, or of
+  the one before if it's the last. If the whole is too long in one run, the report names the phase
+  that took it in.
+- An accepted run is left out for the first of these: another interval, far fewer bytes, a longer
+  quiet ending, the whole run's length, other names, a phase that doesn't fit, and drift.
+- A stretch that goes from one phase into a later one of the same name is `in phases "a" to "a"`.
 - An accepted run is left out of the band, and named in the report, if it can't be lined up, has
   another interval, or processed over `--drift` fewer bytes. If all are left out, the run fails.
 - A run fails if its quiet ending is too short for any accepted run, even if others are like it. A
