@@ -291,6 +291,13 @@ test "a run that ends soon after its last sample passes" with scenarios {
   })
 }
 
+test "no hole is counted before the first sample" with scenarios {
+  with_runs(() => {
+    late = sampled_at([60_000, 61_000, 62_000, 63_000])
+    expect check_against(sampled_at([0, 1000, 2000, 3000]), late) == passed
+  })
+}
+
 // Gives a run one more thread, from this sample on.
 fn growing_at(start: Size) -> Run {
   var run = run_of([Phase { seconds: 40 }])

@@ -27,6 +27,13 @@ pub type Ending = exited(code: Int) | killed(signal: Int) | interrupted
 
 pub type IntervalMs = Int where it >= 1
 
+// Where the test named a phase. What comes before the first one is the phase "start".
+pub data PhaseStart {
+  name: Text,
+  first_sample: Size,  // how many samples had been taken
+  bytes: Size,         // how many had been processed
+}
+
 // `total_bytes` includes what was processed between the last sample and the end.
 pub data Run {
   command: List<Text>,
@@ -36,10 +43,14 @@ pub data Run {
   total_bytes: Size,
   samples: List<Sample>,
   ended_ms: Size? = none,  // when the recorder saw the test end, which older recordings don't say
+  phases: List<PhaseStart> = [],
 }
   where samples.size > 0, "a run needs a sample",
     is_in_order(samples, total_bytes), "time and bytes processed can't go down",
-    ends_after(samples, ended_ms), "a run can't end before a sample"
+    ends_after(samples, ended_ms), "a run can't end before a sample",
+    are_in_order(phases), "phases have to be in order",
+    phases.all(phase => lies_between_samples(phase, samples, total_bytes)),
+    "a phase has to lie between the samples on each side of it"
 
 pub Run is Json { is_saved = true }
 
@@ -53,6 +64,19 @@ fn is_in_order(samples: [Sample], total_bytes: Size) -> Bool {
 fn ends_after(samples: [Sample], ended_ms: Size?) -> Bool {
   end = ended_ms else return true
   samples.all(sample => sample.elapsed_ms <= end)
+}
+
+fn are_in_order(phases: [PhaseStart]) -> Bool {
+  every at in 1..phases.size {
+    phases[at - 1].first_sample <= phases[at].first_sample
+      and phases[at - 1].bytes <= phases[at].bytes
+  }
+}
+
+fn lies_between_samples(phase: PhaseStart, samples: [Sample], total_bytes: Size) -> Bool {
+  least = samples.get(phase.first_sample - 1)?.bytes else 0
+  most = samples.get(phase.first_sample)?.bytes else total_bytes
+  phase.first_sample <= samples.size and least <= phase.bytes <= most
 }
 
 pub fn Run.succeeded(self) -> Bool { @ending is :exited(0) }
