@@ -3,6 +3,6 @@ stet 55 sha384:26ddffcae810c9e652173bd82c143449b901fbec22662ef3d37be99e9c436ea6b
 // All that this program may access.
 limits src/main.stet
   may edit $--store, appetite-runs
-  may read /proc/*/io, /proc/*/task, /proc/*/task/*/children, /proc/*/task/*/fd, /proc/*/task/*/status
+  may read /proc/*/fdinfo, /proc/*/io, /proc/*/task, /proc/*/task/*/children, /proc/*/task/*/fd, /proc/*/task/*/status
   may run anything
   only src/recorder may use programs

@@ -3,6 +3,7 @@ import cli
 import exec
 import io
 import time
+import ./naming
 import ./recorder
 import ./reports
 import ./store { Acceptance, RunName, Store }
@@ -20,6 +21,7 @@ claim before store.Store.accept(_, name, _, _) {
 claim never uses files except [
   files.read,
   exec.start,
+  naming.NameFile.create,
   store.Store.add_run,
   store.Store.accept,
   store.Store.retire,
@@ -62,7 +64,10 @@ fn record_run(
   arguments: [Text],
   options: Record,
 ) -> u8 {
-  run = store.add_run(name, () => recorder.record(program, arguments, options.interval))
+  run = store.add_run(
+    name,
+    () => recorder.record(program, arguments, options.interval, store.folder),
+  )
 
   // Standard output belongs to the test.
   io.print_error("appetite: recorded {name}: {reports.summary(run)}")

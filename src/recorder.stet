@@ -4,8 +4,9 @@ import exec { Child }
 import sockets
 import tasks
 import unix { Process }
+import ./naming { NameFile }
 import ./proc
-import ./runs { Ending, Run, Sample }
+import ./runs { Ending, PhaseStart, Run, Sample }
 
 pub type Interval = Duration where it >= 1ms, "has to be at least 1ms"
 
@@ -17,7 +18,11 @@ const stop_signals: List<unix.SignalKind> = [:int, :term, :hup]
 // After one of those, the sample that's being taken has this long to finish.
 const signal_grace = 30s
 
-pub fn record(program: Setting, arguments: [Text], interval: Interval) -> Run {
+// How often to look for the names of new phases, whatever the interval between samples.
+const naming_interval_ms = 10
+
+// The names that the test gives its phases are held on the same disk as `folder`.
+pub fn record(program: Setting, arguments: [Text], interval: Interval, folder: Path) -> Run {
   // A run has an exit code only if the test did exit with it, and no signal came while it ran.
   claim if succeeds and result.ending is :exited(code) {
     any exec.wait_for_end returned status { status == :exited(code) }
@@ -45,9 +50,14 @@ pub fn record(program: Setting, arguments: [Text], interval: Interval) -> Run {
   // test's processes running, or its run unsaved.
   _ = Signals.catch(stop_signals, mutes: true, ms: 0)
   (followed, signal) =
-    sockets.until_signal(stop_signals, signal_grace, () => run_test(command, interval))
-  Followed { child, recording, ending } = take followed
+    sockets.until_signal(stop_signals, signal_grace, () => run_test(command, interval, folder))
+  child = take followed.child
+  var recording = take followed.recording
+  ending = followed.ending
   recording.stop_everything(child)
+
+  // An interrupted test may have named more phases as it stopped.
+  if ending is :interrupted { recording.begin_phases(recording.name_file.last_names()) }
 
   Run {
     command: command.words(),
@@ -59,16 +69,18 @@ pub fn record(program: Setting, arguments: [Text], interval: Interval) -> Run {
     total_bytes: recording.bytes,
     samples: recording.samples,
     ended_ms: recording.ended_ms,
+    phases: recording.phases,
   }
 }
 
 // A test that has ended or been interrupted, and may still have processes running.
 data Followed { child: Child, recording: Recording, ending: Ending }
 
-fn run_test(command: Command, interval: Interval) -> Followed {
+fn run_test(command: Command, interval: Interval, folder: Path) -> Followed {
+  name_file = tasks.uncanceled(forever, () => NameFile.create(folder, Process.pid()))
   bystanders = own_children()
-  var recording = Recording { began: Clock.monotonic(), bystanders }
-  child = start(command)
+  var recording = Recording { began: Clock.monotonic(), bystanders, name_file }
+  child = start(command, recording.name_file.path)
   ending = recording.follow(child, interval) catch e {
     sockets.ignore_signals(stop_signals, () => recording.stop_everything(child))
     fail e
@@ -83,8 +95,15 @@ fn own_children() -> Set<Int> {
   Set.of(running + exited)
 }
 
-fn start(command: Command) -> Child {
-  options = exec.Start { input: :inherit, output: :inherit, error: :inherit, group: :inherit }
+fn start(command: Command, phases_path: Str) -> Child {
+  options = exec.Start {
+    input: :inherit,
+    output: :inherit,
+    error: :inherit,
+    group: :inherit,
+    env: [exec.Variable { name: "APPETITE_PHASES", value: phases_path }],
+  }
+
   program = command.words()[0]
   match exec.start(command, options) {
     :started(child) => child
@@ -96,8 +115,10 @@ fn start(command: Command) -> Child {
 type Recording {
   began: MonotonicTime,
   bystanders: Set<Int>,  // children that this program had before the test, such as a shell's logger
+  name_file: NameFile,
   tree: proc.Tree = proc.Tree.new(),
   samples: List<Sample> = [],
+  phases: List<PhaseStart> = [],
   ended_ms: Size? = none,
   bytes: Size = 0,         // all that the test has processed
   reaped_bytes: Size = 0,  // the part of that from processes that this program has waited for
@@ -110,17 +131,49 @@ fn Recording.follow(edit self, child: Child, interval: Interval) -> Ending {
 
   // A sample has the time when work on it began, and the first begins by starting the test. So a
   // stall at any point leaves a hole between two times.
-  var elapsed_ms: Size = 0
+  tasks.uncanceled(forever, () => @take_sample(child, 0, []))
+  var due_ms = @next_sample_ms(interval)
   loop {
-    usage = tasks.uncanceled(forever, () => @measure(child))
-    @samples.push(Sample { elapsed_ms, bytes: @bytes, usage })
+    wait = Duration.from_ms((due_ms - @elapsed_ms()).clamp(0, naming_interval_ms))
+    _ = tasks.limit_waits(wait, () => Exec.wait_without_reaping(child))
+    if tasks.is_canceled() {
+      tasks.uncanceled(forever, () => @look_for_names(child))
+      return :interrupted
+    }
 
-    // Samples keep to a fixed schedule, and any that are missed aren't made up.
-    until_next = Duration.from_ms(interval.ms() - @elapsed_ms() % interval.ms())
-    _ = tasks.limit_waits(until_next, () => Exec.wait_without_reaping(child))
-    if tasks.is_canceled() { return :interrupted }
     if Exec.has_ended(child) { return tasks.uncanceled(forever, () => @finish(child)) }
     elapsed_ms = @elapsed_ms()
+    if elapsed_ms < due_ms {
+      tasks.uncanceled(forever, () => @look_for_names(child))
+    } else {
+      tasks.uncanceled(forever, () => @take_sample(child, elapsed_ms, @name_file.new_names()))
+      due_ms = @next_sample_ms(interval)
+    }
+  }
+}
+
+// Samples keep to a fixed schedule, and any that are missed aren't made up.
+fn Recording.next_sample_ms(self, interval: Interval) -> Int {
+  (@elapsed_ms() / interval.ms() + 1) * interval.ms()
+}
+
+// `names` were given before this sample, so it belongs to the last of them.
+fn Recording.take_sample(edit self, child: Child, elapsed_ms: Size, names: [Text]) {
+  usage = @measure(child)
+  @begin_phases(names)
+  @samples.push(Sample { elapsed_ms, bytes: @bytes, usage })
+}
+
+fn Recording.look_for_names(edit self, child: Child) {
+  names = @name_file.new_names()
+  if names.is_empty() { return }
+  _ = @measure(child)
+  @begin_phases(names)
+}
+
+fn Recording.begin_phases(edit self, names: [Text]) {
+  for name in names {
+    @phases.push(PhaseStart { name, first_sample: @samples.size, bytes: @bytes })
   }
 }
 
@@ -176,7 +229,9 @@ fn Recording.finish(edit self, child: Child) -> Ending {
   @ended_ms = @elapsed_ms()
   var status = exec.StopResult.gone
   @reaped_bytes += proc.bytes_reaped(Process.pid(), () => status = exec.wait_for_end(child))
+  names = @name_file.last_names()
   _ = @measure(child)
+  @begin_phases(names)
   match status {
     :exited(code) => :exited(code)
     :killed(signal) => :killed(signal)

@@ -1,0 +1,52 @@
+// The file that the test appends its phases' names to. Unlike a pipe, it never fills up and blocks
+// the test. It's reached through /proc and has no name of its own, so even a kill leaves nothing.
+import io
+import unicode
+import ./proc
+
+pub type NameFile {
+  pub readonly path: Text,  // where the test finds it
+  file: io.File,
+  lines: Lines = Lines {},
+  read_bytes: Size = 0,
+}
+
+// `folder` only chooses the disk.
+pub fn NameFile.create(folder: Path, own_pid: Int) -> NameFile {
+  // file_changes.create_unnamed would keep a lock on it, which a test that locks it would wait for.
+  temporary: Path = "{folder}/phases-{Random.below(Int.max_value())}"
+  (file, path) = proc.open_with_path(own_pid, () => io.create_new(temporary, replacing: none))
+  io.remove(temporary, durable: false)
+  NameFile { path, file }
+}
+
+// Returns the names that have been added since the last call.
+pub fn NameFile.new_names(edit self) -> List<Text> {
+  var added = List<u8>()
+  while @file.next_at(edit @read_bytes) is some(chunk) { added.extend(chunk) }
+  @lines.add(added)
+}
+
+// The same, for when the test has ended, so its last line needs no newline.
+pub fn NameFile.last_names(edit self) -> List<Text> { @new_names() + @lines.add("\n") }
+
+// A name may be written in several pieces.
+type Lines { unfinished: List<u8> = [] }
+
+// Returns the names in the lines that these bytes finish.
+fn Lines.add(edit self, bytes: [u8]) -> List<Text> {
+  var names = List<Text>()
+  for byte in bytes {
+    if byte != '\n' {
+      @unfinished.push(byte)
+      continue
+    }
+
+    line = @unfinished.utf8_lossy()
+    name = unicode.trim(line)
+    if not name.is_empty() { names.push(name) }
+    @unfinished.clear()
+  }
+
+  names
+}

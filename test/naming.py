@@ -1,0 +1,113 @@
+#!/usr/bin/env python3
+# Records real tests that name their phases.
+import json
+import os
+import signal
+import subprocess
+import sys
+import time
+
+PROGRAM = os.environ["PROGRAM"]
+NAME = 'name() { echo "$1" >> "$APPETITE_PHASES"; }; '
+WORK = "head -c 5000000 /dev/zero > /dev/null"  # This processes 10 MB.
+
+
+def start(run, script, interval="60s", **options):
+    test = ["sh", "-c", NAME + script, run]
+    return subprocess.Popen([PROGRAM, "record", run, "--interval", interval, "--", *test], **options)
+
+
+def read(run):
+    with open(f"appetite-runs/runs/{run}.json") as file:
+        return json.load(file)
+
+
+def record(run, script, interval="60s", **options):
+    assert start(run, script, interval, **options).wait(timeout=30) == 0, run
+    return read(run)
+
+
+def names(recording):
+    return [phase["name"] for phase in recording["phases"]]
+
+
+def wait_for_file(path):
+    deadline = time.monotonic() + 30
+    while not os.path.exists(path):
+        assert time.monotonic() < deadline, f"{path} wasn't written"
+        time.sleep(0.02)
+
+
+assert names(record("unnamed", "true")) == []
+
+# No name is lost just before the test exits, even without its newline.
+script = 'for n in "  load " "" "warm up" load; do name "$n"; done; printf done >> $APPETITE_PHASES'
+quick = record("quick", script)
+assert names(quick) == ["load", "warm up", "load", "done"], quick
+assert all(phase["first_sample"] == 1 for phase in quick["phases"]), quick
+
+# The path works from another folder, with no inherited descriptor, and in place of an outer one.
+script = "cd /; (name daemon &) | cat; exec < /dev/null; name again"
+outer = {**os.environ, "APPETITE_PHASES": os.path.abspath("outer")}
+assert names(record("nested", script, env=outer)) == ["daemon", "again"]
+
+# Bytes are read at each naming, though no sample is due. A name may come in pieces.
+pieces = "printf sa >> $APPETITE_PHASES; sleep 0.2; name ve"
+script = f"{WORK}; name load; sleep 1; {WORK}; {WORK}; {pieces}; sleep 1; {WORK}; name done"
+slow = record("slow", script)
+work = [(phase["name"], phase["bytes"] // 10_000_000) for phase in slow["phases"]]
+assert work == [("load", 1), ("save", 3), ("done", 4)] and len(slow["samples"]) == 1, slow
+
+# They're read promptly. A busy machine can delay the recorder, so this goes by the median.
+script = f"for n in $(seq 21); do name $n; sleep 0.02; {WORK}; sleep 0.05; done"
+phases = record("prompt", script)["phases"]
+late = [phase for done, phase in enumerate(phases) if phase["bytes"] // 10_000_000 != done]
+assert len(phases) == 21 and len(late) <= 10, phases
+
+# A sample that's taken after a naming is in that phase, and the file adds no descriptor.
+HOLDS_A_FILE = """
+import os, time
+def name(phase):
+    with open(os.environ["APPETITE_PHASES"], "a") as file: print(phase, file=file)
+name("idle"); time.sleep(0.5)
+name("open"); files = [open("/dev/null") for _ in range(20)]; time.sleep(0.5); files.clear()
+name("done"); time.sleep(0.5)
+"""
+held = record("held", f"exec {sys.executable} -c '{HOLDS_A_FILE}'", "3ms")
+idle, opened, done = [phase["first_sample"] for phase in held["phases"]]
+counts = [sample["usage"]["descriptors"] for sample in held["samples"]]
+assert counts[(idle + opened) // 2] == 3 and counts[(opened + done) // 2] == 23, counts
+
+# The sample that's being taken as a name is written may see what comes just after it.
+assert max(counts[idle : opened - 1] + counts[done:]) <= 4, (idle, opened, done, counts)
+
+# Naming never blocks, even while the recorder is stopped, or if the test locks the file. Several
+# processes may name phases at once.
+writers = "for w in a b c d; do (for n in $(seq 5000); do name $w-$n; done) & done; wait"
+LOCKS = 'import fcntl, os; fcntl.lockf(open(os.environ["APPETITE_PHASES"], "a"), fcntl.LOCK_EX)'
+script = f"kill -STOP $PPID; {writers}; {sys.executable} -c '{LOCKS}'; kill -CONT $PPID"
+many = names(record("many", script))
+for writer in "abcd":
+    own = [name for name in many if name[0] == writer]
+    assert own == [f"{writer}-{number}" for number in range(1, 5001)], writer
+
+# A process that outlasts the test can't finish its phases for it.
+daemon = "(trap 'name done; exit' TERM; echo > ready; sleep 60 & wait) &"
+script = f"name load; {daemon} until [ -e ready ]; do sleep 0.05; done"
+assert names(record("outlasted", script)) == ["load"]
+
+# An interrupted run keeps its names.
+recorder = start("stopped", "trap 'name tidy; exit' TERM; name load; echo > told; sleep 60 & wait")
+wait_for_file("told")
+recorder.terminate()
+assert recorder.wait() == 1 and names(read("stopped")) == ["load", "tidy"]
+
+# No file is left behind, even if the recorder is killed.
+recorder = start("killed", "name load; echo $APPETITE_PHASES > new; mv new path; exec sleep 60")
+wait_for_file("path")
+recorder.send_signal(signal.SIGKILL)
+recorder.wait()
+with open("path") as path:
+    assert not os.path.exists(path.read().strip())
+assert sorted(os.listdir("appetite-runs")) == ["locks", "runs"]
+assert not os.path.exists("outer")
