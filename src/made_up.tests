@@ -1,8 +1,9 @@
 // Builds runs for the tests of other modules.
-import ./runs { Run, Sample, Usage }
+import ./runs { PhaseStart, Run, Sample, Usage }
 
 // A part of a test, which processes its bytes at a steady rate while it holds the same resources.
 pub data Phase {
+  name: Text? = none,  // Without one, the test doesn't say that it has begun.
   seconds: Size,
   megabytes: Size = 100,
   memory_mib: Size = 50,
@@ -12,8 +13,12 @@ pub data Phase {
 
 // Returns a run that finished, and was sampled once a second.
 pub fn run_of(phases: [Phase]) -> Run {
-  var samples = List<Sample>(), done = 0
+  var samples = List<Sample>(), starts = List<PhaseStart>(), done = 0
   for phase in phases {
+    if phase.name is some(name) {
+      starts.push(PhaseStart { name, first_sample: samples.size, bytes: done })
+    }
+
     bytes = phase.megabytes * 1_000_000
     usage = Usage {
       memory_kib: phase.memory_mib * 1024,
@@ -39,5 +44,6 @@ pub fn run_of(phases: [Phase]) -> Run {
     ending: :exited(0),
     total_bytes: done,
     samples,
+    phases: starts,
   }
 }

@@ -27,6 +27,7 @@ fn explanation(run: Run, verdict: Verdict) -> List<Text> {
 
   var lines: List<Text> = match verdict.finding {
     :did_not_finish => ["ended early: it {describe_ending(run.ending)}"]
+    :lacks_phase(other, name) => ["didn't run phase \"{name}\" where {other} did"]
     :fell_short(other, its_bytes) => [
       "ended early: it processed {run.total_bytes.with_commas()} bytes, "
         + "and {other} processed {its_bytes.with_commas()}",

@@ -128,3 +128,26 @@ test "a hole is counted in the run's own intervals, and its time has the usual f
     Missed 1 sample after 0:00:00.199 (see --missed)
     """
 }
+
+const load = Phase { name: "load", seconds: 40 }
+const soak = Phase { name: "soak", seconds: 60, megabytes: 0 }
+const done = Phase { name: "done", seconds: 0, megabytes: 0 }
+
+fn going_through(name: Str, phases: [Phase]) -> NamedRun { NamedRun { name, run: run_of(phases) } }
+
+test "a run that quits halfway through a quiet last step lacks the phase after it" {
+  run = run_of([load, Phase { ..soak, seconds: 30 }])
+  expect report_on(run, [going_through("old", [load, soak, done])])
+    == `FAIL: new didn't run phase "done" where old did`
+}
+
+test "a missing phase comes ahead of every failure but the test's own" {
+  larger = going_through("a", [Phase { ..load, megabytes: 900 }])
+  other_interval = NamedRun { name: "b", run: Run { ..run_of([load, soak, done]), interval_ms: 5 } }
+  accepted = [larger, other_interval, going_through("c", [load, done])]
+  expect report_on(run_of([load]), accepted) == `FAIL: new didn't run phase "soak" where b did`
+  expect report_on(lasting("new", 40).run, accepted)
+    == `FAIL: new didn't run phase "load" where a did`
+  expect report_on(Run { ..run_of([load]), ending: :exited(3) }, accepted)
+    == "FAIL: new ended early: it exited with 3"
+}

@@ -1,6 +1,7 @@
 // Judges a run against the accepted ones.
 import ./bands { Band, LeftOut, Range, Side }
 import ./matching
+import ./phases
 import ./runs { NamedRun, Resource, Run, Sample }
 import ./sampling { Lapse }
 import ./stretches
@@ -20,6 +21,7 @@ pub data Comparison {
 // What a run's samples show, however few of them there are.
 pub type Finding =
   | did_not_finish
+  | lacks_phase(of_run: Text, name: Text)
   | fell_short(of_run: Text, its_bytes: Size)
   | cut_short(LeftOut)
   | not_compared(List<LeftOut>)
@@ -43,6 +45,11 @@ pub fn judge(run: Run, accepted: [NamedRun], allowed: Tolerances) -> Verdict {
       (earlier.run.total_bytes - run.total_bytes) * 100
         <= earlier.run.total_bytes * allowed.shortfall
     }
+  }
+
+  // Nor does a run that lacks a phase that an accepted run named.
+  claim if result.passes() {
+    every earlier in accepted { phases.has_in_order(run.phases, earlier.run.phases) }
   }
 
   // Nor does a run that was compared with nothing.
@@ -93,6 +100,18 @@ fn examine(run: Run, accepted: [NamedRun], allowed: Tolerances) -> Finding {
     result.is_clear()
   }
 
+  // A missing phase comes ahead of every other failure of a run that exited with 0.
+  claim (result is :lacks_phase(_, _))
+    == (run.ending is :exited(0)
+      and any earlier in accepted { not phases.has_in_order(run.phases, earlier.run.phases) })
+  claim if result is :lacks_phase(of_run, name) {
+    any at, earlier in accepted {
+      earlier.name == of_run
+        and phases.is_first_missing(name, earlier.run.phases, run.phases)
+        and every other in accepted[..at] { phases.has_in_order(run.phases, other.run.phases) }
+    }
+  }
+
   // The band comes from the run's progress alone.
   claim if result is :compared(comparison) {
     comparison.band == bands.build(run.progress(), accepted, allowed)
@@ -104,6 +123,12 @@ fn examine(run: Run, accepted: [NamedRun], allowed: Tolerances) -> Finding {
   }
 
   if not run.succeeded() { return :did_not_finish }
+  for earlier in accepted {
+    if phases.first_missing(earlier.run.phases, run.phases) is some(name) {
+      return :lacks_phase(earlier.name, name)
+    }
+  }
+
   for earlier in accepted {
     expected = earlier.run.total_bytes
     if run.total_bytes * 100 < expected * (100 - allowed.shortfall) {
@@ -182,9 +207,10 @@ spec fn repeats(run: Run, other: Run) -> Bool {
     and every at, sample in run.samples { bands.is_within(sample.usage, other.samples[at].usage) }
 }
 
-// The run falls short of the other's bytes, or of its quiet ending.
+// The run falls short of the other's phases, its bytes or its quiet ending.
 spec fn ended_before(run: Run, other: Run, allowed: Tolerances) -> Bool {
-  (other.total_bytes - run.total_bytes) * 100 > other.total_bytes * allowed.shortfall
+  not phases.has_in_order(run.phases, other.phases)
+    or (other.total_bytes - run.total_bytes) * 100 > other.total_bytes * allowed.shortfall
     or matching.ends_too_soon(run.progress(), other.progress(), allowed)
 }
 

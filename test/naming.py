@@ -46,6 +46,16 @@ quick = record("quick", script)
 assert names(quick) == ["load", "warm up", "load", "done"], quick
 assert all(phase["first_sample"] == 1 for phase in quick["phases"]), quick
 
+# This run lacks one of an accepted run's names, and is told of its sampling too.
+record("old", 'for n in load "warm up" load soak done; do name "$n"; done')
+record("new", 'for n in "  load " "" "warm up" extra load done; do name "$n"; done')
+subprocess.run([PROGRAM, "accept", "old", "--by", "Ada"], check=True)
+checked = subprocess.run([PROGRAM, "check", "new"], capture_output=True, text=True)
+assert checked.returncode == 1 and checked.stdout == (
+    'FAIL: new didn\'t run phase "soak" where old did\n\n'
+    "Only 1 sample, where --sustain 3 needs 4 (record with a shorter --interval)\n"
+), checked
+
 # The path works from another folder, with no inherited descriptor, and in place of an outer one.
 script = "cd /; (name daemon &) | cat; exec < /dev/null; name again"
 outer = {**os.environ, "APPETITE_PHASES": os.path.abspath("outer")}
@@ -109,5 +119,5 @@ recorder.send_signal(signal.SIGKILL)
 recorder.wait()
 with open("path") as path:
     assert not os.path.exists(path.read().strip())
-assert sorted(os.listdir("appetite-runs")) == ["locks", "runs"]
+assert sorted(os.listdir("appetite-runs")) == ["baseline.json", "locks", "runs"]
 assert not os.path.exists("outer")

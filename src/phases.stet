@@ -1,0 +1,32 @@
+// Answers questions about the phases that runs have named.
+import ./runs { PhaseStart }
+
+// Returns the first of the wanted names that can't be found in its turn. Others may come between.
+pub fn first_missing(wanted: [PhaseStart], named: [PhaseStart]) -> Text? {
+  claim (result is none) == has_in_order(named, wanted)
+  claim if result is some(name) { is_first_missing(name, wanted, named) }
+
+  var found = 0
+  for phase in named {
+    if found < wanted.size and phase.name == wanted[found].name { found += 1 }
+  }
+
+  copy wanted.get(found)?.name
+}
+
+// Striking out some of `named` can leave just the wanted names.
+pub spec fn has_in_order(named: [PhaseStart], wanted: [PhaseStart]) -> Bool {
+  last_wanted = wanted.last() else return true
+  last_named = named.last() else return false
+  earlier = named[..named.size - 1]
+  has_in_order(earlier, wanted)
+    or (last_named.name == last_wanted.name and has_in_order(earlier, wanted[..wanted.size - 1]))
+}
+
+pub spec fn is_first_missing(name: Str, wanted: [PhaseStart], named: [PhaseStart]) -> Bool {
+  any at, phase in wanted {
+    phase.name == name
+      and has_in_order(named, wanted[..at])
+      and not has_in_order(named, wanted[..at + 1])
+  }
+}
