@@ -1,6 +1,16 @@
 // Answers questions about the phases that runs have named.
 import ./runs { PhaseStart }
 
+// Phases are numbered from 0, which is the one before the first name.
+pub fn name_of(named: [PhaseStart], number: Int) -> Text {
+  if number == 0 { "start" } else { named[number - 1].name }
+}
+
+// Returns the number of the phase that a sample was taken in.
+pub fn number_at(named: [PhaseStart], sample: Int) -> Int {
+  named.partition_point(phase => phase.first_sample <= sample)
+}
+
 // Returns the first of the wanted names that can't be found in its turn. Others may come between.
 pub fn first_missing(wanted: [PhaseStart], named: [PhaseStart]) -> Text? {
   claim (result is none) == has_in_order(named, wanted)

@@ -1,6 +1,7 @@
 // Words runs and verdicts for the person who reads them.
 import ./bands { LeftOut, Range }
 import ./matching { Mismatch }
+import ./phases
 import ./runs { Ending, Resource, Run }
 import ./sampling { Lapse }
 import ./verdicts { Comparison, Departure, Verdict }
@@ -114,9 +115,18 @@ fn describe_departure(departure: Departure, run: Run, ranges: [Range]) -> Text {
 
   at = furthest_point(departure, run, ranges).at
   [used, low, high] = [run.samples[at].usage, ranges[at].low, ranges[at].high]
-  "  {resource.name} from {time_of(run, first)} to {time_of(run, last)}{work}\n"
+  "  {resource.name} from {time_of(run, first)} to {time_of(run, last)}{work}"
+    + "{describe_phases(run, first, last)}\n"
     + "    furthest at {time_of(run, at)}: {quantity(used, resource)}, "
     + "where the band is {quantity(low, resource)} to {quantity(high, resource)}"
+}
+
+fn describe_phases(run: Run, first_sample: Int, last_sample: Int) -> Text {
+  if run.phases.is_empty() { return "" }
+  first = phases.number_at(run.phases, first_sample)
+  last = phases.number_at(run.phases, last_sample)
+  (from, to) = (phases.name_of(run.phases, first), phases.name_of(run.phases, last))
+  if first == last { ", in phase \"{from}\"" } else { ", in phases \"{from}\" to \"{to}\"" }
 }
 
 // A sample, and how far it is outside the band.

@@ -151,3 +151,24 @@ test "a missing phase comes ahead of every failure but the test's own" {
   expect report_on(Run { ..run_of([load]), ending: :exited(3) }, accepted)
     == "FAIL: new ended early: it exited with 3"
 }
+
+test "every stretch says which phases it's in, by its first and last samples" {
+  empty = Phase { ..done, name: "empty" }
+  var run = run_of([Phase { seconds: 10, megabytes: 0 }, empty, load, load, soak, done])
+  plain = NamedRun { name: "plain", run: Run { ..run, phases: [] } }
+  for at in 0..10 { run.samples[at].usage.threads = 3 }
+  for at in 49..52 { run.samples[at].usage.threads = 3 }
+  run.samples[10].usage.descriptors = 6
+  for at in 89..150 { run.samples[at].usage.descriptors = 4 }
+  expect report_on(run, [plain]).lines().filter(line => line.contains(" from ")) == [
+    `  threads from 0:00:00 to 0:00:09, 0% to 0% of the work, in phase "start"`,
+    `  threads from 0:00:49 to 0:00:51, 48% to 51% of the work, in phases "load" to "load"`,
+    `  descriptors from 0:00:10 to 0:00:10, 0% to 0% of the work, in phase "load"`,
+    `  descriptors from 0:01:29 to 0:02:29, 98% to 100% of the work, in phases "load" to "soak"`,
+  ]
+}
+
+test "so does a stretch of a test with no bytes" {
+  report = report_on(run_of([Phase { ..soak, threads: 3 }]), [going_through("a", [soak])])
+  expect report.contains("threads from 0:00:00 to 0:00:59, in phase \"soak\"\n")
+}
