@@ -297,6 +297,7 @@ proof fn same_names_line_up(progress: Progress, a: [NamedRun], b: [NamedRun], al
 spec fn progressed_alike(a: Run, b: Run) -> Bool {
   a.interval_ms == b.interval_ms
     and a.total_bytes == b.total_bytes
+    and a.phases == b.phases
     and a.samples.size == b.samples.size
     and every at, sample in a.samples { sample.bytes == b.samples[at].bytes }
 }

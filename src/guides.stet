@@ -17,7 +17,20 @@ pub fn positions(bytes: [Size], total_bytes: Size) -> List<Position> {
   claim result.size == bytes.size
   claim if bytes.is_sorted() and bytes[bytes.size - 1] <= total_bytes { is_guide(result) }
 
-  trickle = total_bytes / bytes.size / pause_slowdown
+  positions_with(bytes, total_bytes, trickle_of(bytes.size, total_bytes))
+}
+
+// The most bytes that a run may process between two samples of a pause.
+pub fn trickle_of(samples: Size, total_bytes: Size) -> Size {
+  total_bytes / samples / pause_slowdown
+}
+
+// Like `positions`, but with a given trickle, so that it can place just a part of a run.
+pub fn positions_with(bytes: [Size], total_bytes: Size, trickle: Size) -> List<Position> {
+  require bytes.size > 0
+  claim result.size == bytes.size
+  claim if bytes.is_sorted() and bytes[bytes.size - 1] <= total_bytes { is_guide(result) }
+
   var found = List<Position>()
   while found.size < bytes.size {
     invariant if bytes.is_sorted() and bytes[bytes.size - 1] <= total_bytes {

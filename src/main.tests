@@ -354,3 +354,75 @@ test "--missed may be 0" with scenarios {
     expect check_against(run_of([usual]), run_of([usual]), "--missed 0") == passed
   })
 }
+
+// A phase of a test that holds this many descriptors.
+fn step(name: Text?, seconds: Size, megabytes: Size, descriptors: Size = 4) -> Phase {
+  Phase { name, seconds, megabytes, descriptors }
+}
+
+// A run that has one sample before its first name, and ends as it names "done".
+fn phased(steps: [Phase]) -> Run { run_of([step(none, 1, 0, 3)] + steps + [step("done", 0, 0)]) }
+
+test "quiet phases may change their speeds" with scenarios {
+  with_runs(() => {
+    accepted = phased([step("load", 4, 100), step("pair", 5, 0, 9), step("soak", 14, 0, 5)])
+    run = phased([step("load", 4, 100), step("pair", 13, 0, 9), step("soak", 6, 0, 5)])
+    expect check_against(accepted, run) == passed
+  })
+}
+
+test "what one phase held isn't normal in the next, beyond --slack" with scenarios {
+  with_runs(() => {
+    load = step("load", 4, 100)
+    accepted = phased([load, step("pair", 14, 0, 9), step("soak", 10, 0, 5)])
+    run = phased([load, step("pair", 5, 0, 9), step("soak", 5, 0, 9), step(none, 5, 0, 5)])
+    expect check_against(accepted, run) == failure("""
+      FAIL: new needs more than it used to in 1 stretch
+      Compared with old
+
+      Above the band:
+        descriptors from 0:00:12 to 0:00:14, 100% to 100% of the work, in phase "soak"
+          furthest at 0:00:12: 9, where the band is 5 to 5
+      """)
+  })
+}
+
+test "one phase's bytes may vary without moving another's samples" with scenarios {
+  with_runs(() => {
+    index = [step("index", 5, 5, 5), step(none, 5, 5, 8)]
+    accepted = phased([step("load", 4, 1000)] + index + [step("save", 4, 1000)])
+    run = phased([step("load", 4, 992)] + index + [step("save", 4, 1008)])
+    expect check_against(accepted, run, "--slack 0 --sustain 1") == passed
+  })
+}
+
+test "an accepted run with other names is left out, but not one with none" with scenarios {
+  with_runs(() => {
+    var run = phased([step("load", 4, 50), step("save", 4, 50)])
+    put_run("old", phased([step("load", 8, 100, 9)]))
+    put_run("plain", Run { ..run, phases: [] })
+    for at, descriptors in [6, 6, 7, 6] { run.samples[3 + at].usage.descriptors = descriptors }
+    put_run("new", run)
+    for name in ["old", "plain"] { accept(name) }
+    expect run_command("check new") == failure("""
+      FAIL: new needs more than it used to in 1 stretch
+      Compared with plain
+      Left out old: its phases are different
+
+      Above the band:
+        descriptors from 0:00:03 to 0:00:06, 25% to 62% of the work, in phases "load" to "save"
+          furthest at 0:00:05: 7, where the band is 4 to 4
+      """)
+  })
+}
+
+test "an accepted run is left out if a phase doesn't fit" with scenarios {
+  with_runs(() => {
+    accepted = phased([step("load", 4, 50), step("soak", 6, 0), step("save", 4, 50)])
+    run = phased([step("load", 4, 50), step("soak", 1, 0), step("save", 4, 50)])
+    expect check_against(accepted, run) == failure("""
+      FAIL: new can't be lined up with any accepted run
+      Left out old: phase "soak" took too many times as long in one run (see --stretch)
+      """)
+  })
+}

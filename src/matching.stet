@@ -1,10 +1,19 @@
 // Decides whether two runs can be compared, and if so, which of their samples belong together.
 import ./guides { Position }
+import ./phases
+import ./pieces { Misfit }
 import ./runs { Progress }
 import ./tolerances { Percent, Tolerances }
 import ./warping { Span }
 
-pub type Mismatch = other_interval | more_work | too_stretched | drifted | ended_sooner
+pub type Mismatch =
+  | other_interval
+  | more_work
+  | ended_sooner
+  | too_stretched
+  | other_phases
+  | phase_too_stretched(name: Text)
+  | drifted
 
 // Returns the span of their samples for each of ours, or fails with a Mismatch.
 pub fn line_up(ours: Progress, theirs: Progress, allowed: Tolerances) -> List<Span> {
@@ -39,6 +48,14 @@ pub fn line_up(ours: Progress, theirs: Progress, allowed: Tolerances) -> List<Sp
   // This fails the run, where the other reasons only leave theirs out, so it's tried before them.
   if skips_quiet_ending(ours, theirs, allowed) { fail Mismatch.ended_sooner }
 
+  if not warping.can_align(ours.bytes.size, theirs.bytes.size, allowed.stretch) {
+    fail Mismatch.too_stretched
+  }
+
+  if not theirs.phases.is_empty() and not phases.have_same_names(ours.phases, theirs.phases) {
+    fail Mismatch.other_phases
+  }
+
   our_guide = guides.positions(ours.bytes, ours.total_bytes)
   their_guide = guides.positions(theirs.bytes, theirs.total_bytes)
   prove if ours == theirs { identical(our_guide, their_guide) }
@@ -46,7 +63,15 @@ pub fn line_up(ours: Progress, theirs: Progress, allowed: Tolerances) -> List<Sp
     warping.are_alike(our_guide, their_guide)
   }
 
-  spans = warping.align(our_guide, their_guide, allowed.stretch) else fail Mismatch.too_stretched
+  spans = if theirs.phases.is_empty() {
+    warping.align(our_guide, their_guide, allowed.stretch) else panic("their lengths allow it")
+  } else {
+    pieces.align(ours, theirs, allowed.stretch) catch Misfit { name } {
+      fail Mismatch.phase_too_stretched(name)
+    }
+  }
+
+  // Drift goes by the whole run's bytes, even where each phase was lined up by its own.
   if has_drifted(spans, our_guide, their_guide, allowed.drift) { fail Mismatch.drifted }
   spans
 }

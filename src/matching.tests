@@ -57,3 +57,34 @@ test "a quiet ending may be quicker, but not missing" {
   expect line_up_phases([busy, Phase { ..quiet, seconds: 10 }], [busy, quiet]).size == 1010
   expect line_up_phases([busy], [busy, quiet]) fails :ended_sooner
 }
+
+fn busy(name: Str, seconds: Size, megabytes: Size = 100) -> Phase {
+  Phase { name, seconds, megabytes }
+}
+
+test "an accepted run without phases is lined up as if ours had none" {
+  theirs = [Phase { seconds: 30 }, Phase { seconds: 40, megabytes: 0 }]
+  unnamed = [Phase { seconds: 50 }, Phase { seconds: 20, megabytes: 0 }]
+  expect line_up_phases([busy("a", 50), busy("b", 5, 0), busy("c", 15, 0)], theirs)
+    == line_up_phases(unnamed, theirs)
+}
+
+test "the reasons that concern phases come after all others but drift" {
+  (theirs, reason) = each<(List<Phase>, Mismatch)>(
+    ([busy("x", 20, 50), busy("b", 200)], :more_work),
+    ([busy("x", 20), busy("b", 200), busy("c", 100, 0)], :ended_sooner),
+    ([busy("x", 200), busy("b", 500)], :too_stretched),
+    ([busy("a", 200), busy("b", 501)], :too_stretched),
+    ([busy("x", 200), busy("b", 20)], :other_phases),
+    ([busy("a", 220, 200)], :other_phases),
+    ([busy("a", 200), busy("b", 20)], :phase_too_stretched("a")),
+    ([busy("a", 20, 50), busy("b", 200, 150)], :drifted),
+  )
+  expect line_up_phases([busy("a", 20), busy("b", 200)], theirs) fails found and found == reason
+}
+
+test "drift goes by the whole run's bytes, and not by a phase's" {
+  (slow, quick) = (Phase { seconds: 200, megabytes: 1 }, Phase { seconds: 20, megabytes: 1 })
+  ours = [busy("index", 200, 1), quick, busy("save", 100)]
+  expect line_up_phases(ours, [busy("index", 20, 1), slow, busy("save", 100)]).size == 320
+}

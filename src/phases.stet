@@ -1,14 +1,27 @@
 // Answers questions about the phases that runs have named.
-import ./runs { PhaseStart }
+import ./runs { PhaseStart, Progress }
 
 // Phases are numbered from 0, which is the one before the first name.
 pub fn name_of(named: [PhaseStart], number: Int) -> Text {
   if number == 0 { "start" } else { named[number - 1].name }
 }
 
+// For the number after the last phase, these two give the run's end.
+pub fn first_sample(run: Progress, number: Int) -> Size {
+  if number == 0 { 0 } else { run.phases.get(number - 1)?.first_sample else run.bytes.size }
+}
+
+pub fn bytes_before(run: Progress, number: Int) -> Size {
+  if number == 0 { 0 } else { run.phases.get(number - 1)?.bytes else run.total_bytes }
+}
+
 // Returns the number of the phase that a sample was taken in.
 pub fn number_at(named: [PhaseStart], sample: Int) -> Int {
   named.partition_point(phase => phase.first_sample <= sample)
+}
+
+pub fn have_same_names(ours: [PhaseStart], theirs: [PhaseStart]) -> Bool {
+  ours.size == theirs.size and every at, phase in ours { phase.name == theirs[at].name }
 }
 
 // Returns the first of the wanted names that can't be found in its turn. Others may come between.

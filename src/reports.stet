@@ -91,12 +91,14 @@ fn describe_left_out(left_out: LeftOut) -> Text {
   "Left out {left_out.name}: {explain(left_out.reason)}"
 }
 
-table explain(mismatch: Mismatch) -> Str {
-  :other_interval => "it was sampled at another interval"
-  :more_work      => "it processed far fewer bytes (see --drift)"
-  :too_stretched  => "one run took too many times as long as the other (see --stretch)"
-  :drifted        => "part of one run is too much slower than the other (see --stretch and --drift)"
-  :ended_sooner   => "it went on far longer after its last bytes (see --stretch and --slack)"
+table explain(mismatch: Mismatch) -> Text {
+  :other_interval            => "it was sampled at another interval"
+  :more_work                 => "it processed far fewer bytes (see --drift)"
+  :too_stretched             => "one run took too many times as long as the other (see --stretch)"
+  :other_phases              => "its phases are different"
+  :phase_too_stretched(name) => "phase \"{name}\" took too many times as long in one run (see --stretch)"
+  :drifted                   => "part of one run is too much slower than the other (see --stretch and --drift)"
+  :ended_sooner              => "it went on far longer after its last bytes (see --stretch and --slack)"
 }
 
 fn section(title: Str, departures: [Departure], run: Run, ranges: [Range]) -> List<Text> {

@@ -82,18 +82,23 @@ fn lies_between_samples(phase: PhaseStart, samples: [Sample], total_bytes: Size)
 pub fn Run.succeeded(self) -> Bool { @ending is :exited(0) }
 
 // A run with its measurements left out. This is all that alignment is given.
-pub data Progress { interval_ms: IntervalMs, bytes: List<Size>, total_bytes: Size }
-  where bytes.size > 0, bytes.is_sorted()
+pub data Progress {
+  interval_ms: IntervalMs,
+  bytes: List<Size>,
+  total_bytes: Size,
+  phases: List<PhaseStart>,
+} where bytes.size > 0, bytes.is_sorted()
 
 pub fn Run.progress(self) -> Progress {
   claim result.interval_ms == @interval_ms and result.total_bytes == @total_bytes
-  claim result.bytes.size == @samples.size
+  claim result.bytes.size == @samples.size and result.phases == @phases
   claim every at, sample in @samples { result.bytes[at] == sample.bytes }
 
   Progress {
     interval_ms: @interval_ms,
     bytes: @samples.map(sample => sample.bytes),
     total_bytes: @total_bytes,
+    phases: @phases,
   }
 }
 

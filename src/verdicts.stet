@@ -260,10 +260,11 @@ spec fn covers(outer: Departure, inner: Departure) -> Bool {
     and inner.span.to <= outer.span.to
 }
 
-// The measurements never guide their own alignment: two runs that processed their bytes alike are
-// held to the same band, whatever each of them used.
+// The measurements never guide their own alignment: two runs that processed their bytes and named
+// their phases alike are held to the same band, whatever each of them used.
 pub proof fn usage_cannot_move_the_band(a: Run, b: Run, accepted: [NamedRun], allowed: Tolerances) {
   require a.interval_ms == b.interval_ms and a.total_bytes == b.total_bytes
+  require a.phases == b.phases
   require a.samples.map(sample => sample.bytes) == b.samples.map(sample => sample.bytes)
   claim if examine(a, accepted, allowed) is :compared(first)
       and examine(b, accepted, allowed) is :compared(second) {

@@ -83,9 +83,13 @@ pub fn align(ours: [Position], theirs: [Position], stretch: Stretch) -> List<Spa
   claim if result is some(spans) { is_alignment(spans, ours.size, theirs.size, stretch) }
   claim if are_alike(ours, theirs) { result is some(spans) and is_one_to_one(spans) }
 
-  if ours.size > theirs.size * stretch or theirs.size > ours.size * stretch { return none }
+  if not can_align(ours.size, theirs.size, stretch) { return none }
   corridor = corridor_for(ours, theirs, stretch)
   follow(cheapest_steps(ours, theirs, corridor, stretch), corridor, theirs.size, stretch)
+}
+
+pub fn can_align(our_size: Size, their_size: Size, stretch: Stretch) -> Bool {
+  our_size <= their_size * stretch and their_size <= our_size * stretch
 }
 
 // The samples of theirs that are worth trying for each of ours. Trying every pair would take hours
