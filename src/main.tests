@@ -426,3 +426,29 @@ test "an accepted run is left out if a phase doesn't fit" with scenarios {
       """)
   })
 }
+
+test "brief phases that don't fit are joined to their neighbors" with scenarios {
+  with_runs(() => {
+    (load, save) = (step("load", 4, 50), step("save", 4, 50))
+    accepted = phased([step("mount", 1, 0), load, step("soak", 5, 0), save])
+    run = run_of([
+      step(none, 1, 0, 3),
+      step("mount", 0, 0),
+      load,
+      step("soak", 1, 0),
+      save,
+      step("done", 1, 0),
+    ])
+    expect check_against(accepted, run) == passed
+  })
+}
+
+test "the report goes by the phases as they were named, and not as they were joined"
+    with scenarios {
+  with_runs(() => {
+    accepted = phased([step("mount", 0, 0), step("load", 9, 100)])
+    run = phased([step("mount", 3, 0, 5), step("load", 9, 100)])
+    expect check_against(accepted, run).stdout
+      .contains("0% to 0% of the work, in phase \"mount\"\n")
+  })
+}

@@ -1,8 +1,12 @@
-// Lines up two runs that named the same phases, a piece at a time. Each phase is a piece.
+// Lines up two runs that named the same phases, a piece at a time. A piece is a phase, with any
+// brief ones that were joined to it.
 import ./guides { Position }
 import ./phases
 import ./runs { Progress }
 import ./warping { Span, Stretch }
+
+// A piece that doesn't fit is joined to another if it has at most this many samples in each run.
+const max_brief_samples = 5
 
 // The phase that has too many times as many samples in one run as in the other.
 pub data Misfit { name: Text }
@@ -10,6 +14,7 @@ pub data Misfit { name: Text }
 // Returns the span of their samples for each of ours, or fails with a Misfit.
 pub fn align(ours: Progress, theirs: Progress, stretch: Stretch) -> List<Span> {
   require ours.phases.size == theirs.phases.size
+  require warping.can_align(ours.bytes.size, theirs.bytes.size, stretch)
   claim if succeeds {
     warping.is_alignment(result, ours.bytes.size, theirs.bytes.size, stretch)
   }
@@ -25,19 +30,44 @@ pub fn align(ours: Progress, theirs: Progress, stretch: Stretch) -> List<Span> {
 
 // Returns the number of each piece's first phase, and then the number after the last phase.
 fn choose_cuts(ours: Progress, theirs: Progress, stretch: Stretch) -> List<Int> {
-  var cuts: List<Int> = [0]
-  for phase in 0..=ours.phases.size {
-    if not fits(ours, theirs, phase, phase + 1, stretch) {
-      fail Misfit { name: phases.name_of(ours.phases, phase) }
-    }
+  end = ours.phases.size + 1
 
-    cuts.push(phase + 1)
+  // Phases that have come since the last cut are part of the next one.
+  var cuts: List<Int> = [0]
+  for phase in 0..end {
+    if can_stand(ours, theirs, cuts[cuts.size - 1], phase + 1, phase, stretch) {
+      cuts.push(phase + 1)
+    }
+  }
+
+  // If there's no next one, they're part of the piece before.
+  while cuts[cuts.size - 1] != end {
+    phase = cuts.remove(cuts.size - 1) - 1
+    if can_stand(ours, theirs, cuts[cuts.size - 1], end, phase, stretch) { cuts.push(end) }
   }
 
   cuts
 }
 
-// Here and below, `from..to` are the numbers of the phases in a piece.
+// Here and below, `from..to` are the numbers of the phases in a piece. Returns false if it has to
+// be joined to another. If it's too long for that, it fails with the name of its main phase.
+fn can_stand(
+  ours: Progress,
+  theirs: Progress,
+  from: Int,
+  to: Int,
+  main_phase: Int,
+  stretch: Stretch,
+) -> Bool {
+  if fits(ours, theirs, from, to, stretch) { return true }
+  if is_brief(ours, theirs, from, to) { return false }
+  fail Misfit { name: phases.name_of(ours.phases, main_phase) }
+}
+
+fn is_brief(ours: Progress, theirs: Progress, from: Int, to: Int) -> Bool {
+  max(sample_count(ours, from, to), sample_count(theirs, from, to)) <= max_brief_samples
+}
+
 fn fits(ours: Progress, theirs: Progress, from: Int, to: Int, stretch: Stretch) -> Bool {
   warping.can_align(sample_count(ours, from, to), sample_count(theirs, from, to), stretch)
 }

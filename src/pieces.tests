@@ -37,3 +37,104 @@ test "the first phase that's too many times as long in either run is named" {
     name: "start",
   }
 }
+
+// A run whose phases have these lengths. The first is "start", and the others are named by number.
+fn lasting(lengths: [Size]) -> Progress {
+  run_of(List.filled_by(lengths.size, number => Phase {
+    name: if number == 0 { none } else { "{number}" },
+    seconds: lengths[number],
+    megabytes: number % 3,
+  })).progress()
+}
+
+test "a brief phase that doesn't fit joins the next, or the one before if it's the last" {
+  (ours, theirs, cuts) = each<(List<Size>, List<Size>, List<Int>)>(
+    ([1, 0, 3, 9], [1, 0, 1, 9], [0, 1, 2, 3, 4]),
+    ([1, 1, 9], [1, 0, 9], [0, 1, 3]),
+    ([1, 5, 9], [1, 1, 9], [0, 1, 3]),
+    ([1, 0, 9], [0, 1, 9], [0, 2, 3]),
+    ([1, 0, 1, 9], [0, 0, 0, 9], [0, 4]),
+    ([1, 9, 1], [1, 9, 0], [0, 1, 3]),
+    ([1, 9, 0, 1, 1], [1, 9, 0, 0, 0], [0, 1, 5]),
+    ([1, 9, 3, 1], [1, 9, 1, 0], [0, 1, 4]),
+  )
+  expect choose_cuts(lasting(ours), lasting(theirs), 3) == cuts
+  expect choose_cuts(lasting(theirs), lasting(ours), 3) == cuts
+}
+
+test "joined phases are tried whole, under the name of the one that took the others in" {
+  (ours, theirs, name) = each<(List<Size>, List<Size>, Text)>(
+    ([9, 6, 9], [9, 1, 9], "1"),
+    ([9, 1, 9, 9], [9, 0, 3, 9], "2"),
+    ([9, 3, 3, 9], [9, 0, 0, 9], "2"),
+    ([9, 9, 1], [9, 3, 0], "1"),
+    ([9, 1, 8, 1, 1], [9, 0, 3, 0, 0], "2"),
+  )
+  expect choose_cuts(lasting(ours), lasting(theirs), 3) fails misfit and misfit.name == name
+}
+
+test "joined phases share their bytes and their pauses" {
+  (load, rest) = (Phase { name: "load", seconds: 16, megabytes: 16 }, quiet("rest", 16))
+  mount = Phase { name: "mount", seconds: 4, megabytes: 4 }
+  whole = Phase { ..load, seconds: 20, megabytes: 20 }
+  expect pairs_of(
+    [mount, load, rest, quiet("done", 4)],
+    [quiet("mount", 0), whole, quiet("rest", 20), quiet("done", 0)],
+  ) == one_to_one(40)
+}
+
+data Piece { name: Text, ours: Int, theirs: Int }
+
+// The rule for joining, done slowly: after each join, it starts again from the first phase.
+fn plain_pieces(take left: List<Piece>, stretch: Int) -> List<Piece> {
+  while left.find_where(it => it.ours > stretch * it.theirs or it.theirs > stretch * it.ours)
+      is some(at) {
+    piece = left.remove(at)
+    if piece.ours > 5 or piece.theirs > 5 { fail Misfit { name: piece.name } }
+    edit joined = left[min(at, left.size - 1)]
+    joined.ours += piece.ours
+    joined.theirs += piece.theirs
+  }
+
+  left
+}
+
+type Length = Int where 0 <= it <= 7
+type SmallStretch = u8 where 1 <= it <= 4
+
+// Returns the number of the piece that each sample is in.
+fn piece_numbers(lengths: [Int]) -> List<Int> {
+  var numbers = List<Int>()
+  for number, length in lengths { numbers.grow_by(length, number) }
+  numbers
+}
+
+test "samples are matched within the pieces that the plain rule gives" (
+  lengths: [(Length, Length); 6],
+  stretch: SmallStretch,
+) {
+  (our_size, their_size) = (lengths.sum(pair => Int(pair.0)), lengths.sum(pair => Int(pair.1)))
+  if our_size == 0 or not warping.can_align(our_size, their_size, stretch) { return }
+  ours = lasting(lengths.map(pair => Size(pair.0)))
+  theirs = lasting(lengths.map(pair => Size(pair.1)))
+  named = List.filled_by(lengths.size, at => Piece {
+    name: if at == 0 { "start" } else { "{at}" },
+    ours: lengths[at].0,
+    theirs: lengths[at].1,
+  })
+
+  expected = plain_pieces(named, stretch) catch misfit {
+    expect align(ours, theirs, stretch) fails found and found == misfit
+    return
+  }
+
+  cuts = choose_cuts(ours, theirs, stretch)
+  expect List.filled_by(cuts.size - 1, at => Int(sample_count(ours, cuts[at], cuts[at + 1])))
+    == expected.map(piece => piece.ours)
+
+  our_pieces = piece_numbers(expected.map(piece => piece.ours))
+  their_pieces = piece_numbers(expected.map(piece => piece.theirs))
+  for at, span in align(ours, theirs, stretch) {
+    expect their_pieces[span.from..span.to].all(piece => piece == our_pieces[at])
+  }
+}

@@ -190,3 +190,28 @@ test "an accepted run that's too slow throughout is no sign of ending early" {
 test "with no baseline, nothing passes" {
   expect judge(run_of([start]), [], Tolerances {}).finding == :not_compared([])
 }
+
+type BytePercent = Int where 99 <= it <= 101
+
+// A soak test, whose named steps each take so much of their usual time and bytes.
+fn soak_test(times: [TimePercent; 4], bytes: [BytePercent; 4]) -> Run {
+  steps = [start, peak, Phase { ..rest, seconds: 200, megabytes: 100 }, finish]
+  named = List.filled_by(4, at => Phase {
+    ..steps[at],
+    name: "step {at}",
+    seconds: 4 * steps[at].seconds * times[at] / 100,
+    megabytes: bytes[at] * if at == 2 { 1 } else { 100 },
+  })
+
+  run_of(named + [Phase { name: "done", seconds: 0, megabytes: 0 }])
+}
+
+test "with names, steps whose speeds and bytes vary are no departure" (
+  times: [TimePercent; 4],
+  bytes: [BytePercent; 4],
+) {
+  accepted = NamedRun { name: "good", run: soak_test([100; 4], [100; 4]) }
+  :compared(comparison) = judge(soak_test(times, bytes), [accepted], Tolerances {}).finding
+    else panic("the run is compared")
+  expect comparison.regressions + comparison.blips + comparison.savings == []
+}
