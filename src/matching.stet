@@ -21,11 +21,26 @@ pub fn line_up(ours: Progress, theirs: Progress, allowed: Tolerances) -> List<Sp
     warping.is_alignment(result, ours.bytes.size, theirs.bytes.size, allowed.stretch)
   }
 
+  // Where their run has phases, ours has the same names, and each sample keeps to its own phase.
+  claim if succeeds and not theirs.phases.is_empty() {
+    has_same_names(ours, theirs) and pieces.keeps_to_phases(result, ours, theirs, allowed.stretch)
+  }
+
+  // Where it has none, the runs are lined up whole, whatever ours has named.
+  claim if succeeds and theirs.phases.is_empty() {
+    result == warping.align(
+      guides.positions(ours.bytes, ours.total_bytes),
+      guides.positions(theirs.bytes, theirs.total_bytes),
+      allowed.stretch,
+    )
+  }
+
   // These are all the reasons for not comparing two runs.
   claim succeeds
     == (is_same_test(ours, theirs, allowed)
       and not ends_too_soon(ours, theirs, allowed)
       and has_similar_length(ours, theirs, allowed)
+      and (theirs.phases.is_empty() or has_same_names(ours, theirs))
       and keeps_in_step(ours, theirs, allowed))
 
   // A run that goes just as the other did is always compared with it, sample for sample.
@@ -38,6 +53,16 @@ pub fn line_up(ours: Progress, theirs: Progress, allowed: Tolerances) -> List<Sp
   claim if fails :other_interval { ours.interval_ms != theirs.interval_ms }
   claim if fails :more_work { not has_enough_work(ours, theirs, allowed) }
   claim if fails :too_stretched { not has_similar_length(ours, theirs, allowed) }
+  claim if fails :other_phases {
+    not theirs.phases.is_empty() and not has_same_names(ours, theirs)
+  }
+
+  claim if fails :phase_too_stretched(name) {
+    not theirs.phases.is_empty()
+      and has_same_names(ours, theirs)
+      and pieces.is_misfit(name, ours, theirs, allowed.stretch)
+  }
+
   claim if fails :drifted { not keeps_in_step(ours, theirs, allowed) }
 
   if ours.interval_ms != theirs.interval_ms { fail Mismatch.other_interval }
@@ -156,11 +181,21 @@ spec fn has_similar_length(ours: Progress, theirs: Progress, allowed: Tolerances
     <= min(ours.bytes.size, theirs.bytes.size) * allowed.stretch
 }
 
+spec fn has_same_names(ours: Progress, theirs: Progress) -> Bool {
+  ours.phases.size == theirs.phases.size
+    and every at, phase in theirs.phases { ours.phases[at].name == phase.name }
+}
+
 spec fn keeps_in_step(ours: Progress, theirs: Progress, allowed: Tolerances) -> Bool {
   our_guide = guides.positions(ours.bytes, ours.total_bytes)
   their_guide = guides.positions(theirs.bytes, theirs.total_bytes)
-  warping.align(our_guide, their_guide, allowed.stretch) is some(spans)
-    and is_in_step(spans, our_guide, their_guide, allowed.drift)
+  if theirs.phases.is_empty() {
+    warping.align(our_guide, their_guide, allowed.stretch) is some(spans)
+      and is_in_step(spans, our_guide, their_guide, allowed.drift)
+  } else {
+    pieces.align(ours, theirs, allowed.stretch) returns spans
+      and is_in_step(spans, our_guide, their_guide, allowed.drift)
+  }
 }
 
 // No matched samples have more than `drift` percent of the work between them.

@@ -30,7 +30,12 @@ pub fn first_missing(wanted: [PhaseStart], named: [PhaseStart]) -> Text? {
   claim if result is some(name) { is_first_missing(name, wanted, named) }
 
   var found = 0
-  for phase in named {
+  for at, phase in named {
+    invariant 0 <= found <= wanted.size
+    invariant every count in 0..=wanted.size {
+      has_in_order(named[..at], wanted[..count]) == (count <= found)
+    }
+
     if found < wanted.size and phase.name == wanted[found].name { found += 1 }
   }
 

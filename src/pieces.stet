@@ -17,24 +17,85 @@ pub fn align(ours: Progress, theirs: Progress, stretch: Stretch) -> List<Span> {
   require warping.can_align(ours.bytes.size, theirs.bytes.size, stretch)
   claim if succeeds {
     warping.is_alignment(result, ours.bytes.size, theirs.bytes.size, stretch)
+      and keeps_to_phases(result, ours, theirs, stretch)
   }
+
+  claim if fails Misfit { name } { is_misfit(name, ours, theirs, stretch) }
+  claim if ours == theirs { succeeds and warping.is_one_to_one(result) }
 
   cuts = choose_cuts(ours, theirs, stretch)
   var spans = List<Span>()
   for at in 1..cuts.size {
-    spans.append(align_piece(ours, theirs, cuts[at - 1], cuts[at], stretch))
+    invariant spans.size == phases.first_sample(ours, cuts[at - 1])
+    invariant is_aligned(spans, phases.first_sample(theirs, cuts[at - 1]), stretch)
+    invariant every cut in cuts[..at] {
+      phases.first_sample(ours, cut) <= spans.size
+        and phases.first_sample(theirs, cut) <= phases.first_sample(theirs, cuts[at - 1])
+        and warping.is_cut_at(
+          spans,
+          phases.first_sample(ours, cut),
+          phases.first_sample(theirs, cut),
+        )
+    }
+
+    invariant if ours == theirs { warping.is_one_to_one(spans) }
+
+    (from, to) = (cuts[at - 1], cuts[at])
+    piece = align_piece(ours, theirs, from, to, stretch)
+    append_piece(edit spans, piece, phases.first_sample(theirs, from))
   }
 
   spans
 }
 
+// The piece's spans count from their sample `first`.
+fn append_piece(edit spans: List<Span>, piece: [Span], first: Size) {
+  claim every stretch: Stretch {
+    every size: Size {
+      if is_aligned(old spans, first, stretch) and is_aligned(piece, size, stretch) {
+        is_aligned(spans, first + size, stretch)
+      }
+    }
+  }
+
+  claim spans.size == (old spans).size + piece.size
+  claim every at, span in spans {
+    if at < (old spans).size {
+      span == (old spans)[at]
+    } else {
+      span.from == first + piece[at - (old spans).size].from
+        and span.to == first + piece[at - (old spans).size].to
+    }
+  }
+
+  spans.append(piece.map(span => Span { from: first + span.from, to: first + span.to }))
+}
+
 // Returns the number of each piece's first phase, and then the number after the last phase.
 fn choose_cuts(ours: Progress, theirs: Progress, stretch: Stretch) -> List<Int> {
+  require ours.phases.size == theirs.phases.size
+  claim if succeeds {
+    result.first() == 0
+      and result.last() == ours.phases.size + 1
+      and every number in 1..=ours.phases.size {
+        result.has(number) or may_be_joined_at(number, ours, theirs, stretch)
+      }
+  }
+
+  claim if fails Misfit { name } { is_misfit(name, ours, theirs, stretch) }
+
   end = ours.phases.size + 1
 
   // Phases that have come since the last cut are part of the next one.
   var cuts: List<Int> = [0]
   for phase in 0..end {
+    invariant cuts.first() == 0 and are_rising(cuts) and cuts[cuts.size - 1] <= phase
+    invariant cuts[cuts.size - 1] == phase
+      or 0 < misfit_size(cuts[cuts.size - 1], phase, ours, theirs, stretch) <= 5
+    invariant every number in 1..=phase {
+      cuts.has(number) or may_be_joined_at(number, ours, theirs, stretch)
+    }
+
     if can_stand(ours, theirs, cuts[cuts.size - 1], phase + 1, phase, stretch) {
       cuts.push(phase + 1)
     }
@@ -42,6 +103,13 @@ fn choose_cuts(ours: Progress, theirs: Progress, stretch: Stretch) -> List<Int> 
 
   // If there's no next one, they're part of the piece before.
   while cuts[cuts.size - 1] != end {
+    invariant cuts.first() == 0 and are_rising(cuts) and cuts[cuts.size - 1] <= end
+    invariant cuts[cuts.size - 1] == end
+      or 0 < misfit_size(cuts[cuts.size - 1], end, ours, theirs, stretch) <= 5
+    invariant every number in 1..end {
+      cuts.has(number) or may_be_joined_at(number, ours, theirs, stretch)
+    }
+
     phase = cuts.remove(cuts.size - 1) - 1
     if can_stand(ours, theirs, cuts[cuts.size - 1], end, phase, stretch) { cuts.push(end) }
   }
@@ -59,6 +127,15 @@ fn can_stand(
   main_phase: Int,
   stretch: Stretch,
 ) -> Bool {
+  require 0 <= from <= main_phase < to <= ours.phases.size + 1
+  claim if succeeds and not result { 0 < misfit_size(from, to, ours, theirs, stretch) <= 5 }
+  claim if fails Misfit { name } {
+    name == phases.name_of(ours.phases, main_phase)
+      and misfit_size(from, to, ours, theirs, stretch) > 5
+  }
+
+  claim if misfit_size(from, to, ours, theirs, stretch) == 0 { succeeds and result }
+
   if fits(ours, theirs, from, to, stretch) { return true }
   if is_brief(ours, theirs, from, to) { return false }
   fail Misfit { name: phases.name_of(ours.phases, main_phase) }
@@ -84,16 +161,24 @@ fn align_piece(
   stretch: Stretch,
 ) -> List<Span> {
   require fits(ours, theirs, from, to, stretch)
+  claim result.size == sample_count(ours, from, to)
+  claim is_aligned(result, sample_count(theirs, from, to), stretch)
+  claim if ours == theirs { warping.is_one_to_one(result) }
 
   if sample_count(ours, from, to) == 0 { return [] }
-  spans = warping.align(guide_of(ours, from, to), guide_of(theirs, from, to), stretch)
-    else panic("the piece fits")
-  first = phases.first_sample(theirs, from)
-  spans.map(span => Span { from: first + span.from, to: first + span.to })
+  (our_guide, their_guide) = (guide_of(ours, from, to), guide_of(theirs, from, to))
+  prove if ours == theirs { identical(our_guide, their_guide) }
+  prove if ours == theirs { warping.are_alike(our_guide, their_guide) }
+  spans = warping.align(our_guide, their_guide, stretch) else panic("the piece fits")
+  proof warping.their_samples_have_few_partners(spans, their_guide.size, stretch)
+  spans
 }
 
 // Places a piece's samples by its own bytes. What's a trickle still goes by the whole run.
 fn guide_of(run: Progress, from: Int, to: Int) -> List<Position> {
+  require run.bytes[phases.first_sample(run, to) - 1] <= phases.bytes_before(run, to)
+  claim result.size == sample_count(run, from, to) and guides.is_guide(result)
+
   before = phases.bytes_before(run, from)
   samples = run.bytes[phases.first_sample(run, from)..phases.first_sample(run, to)]
   guides.positions_with(
@@ -101,4 +186,56 @@ fn guide_of(run: Progress, from: Int, to: Int) -> List<Position> {
     phases.bytes_before(run, to) - before,
     guides.trickle_of(run.bytes.size, run.total_bytes),
   )
+}
+
+// No sample is matched across the start of a phase, unless two phases were joined there.
+pub spec fn keeps_to_phases(spans: [Span], ours: Progress, theirs: Progress, stretch: Int) -> Bool {
+  ours.phases.size == theirs.phases.size and every at, phase in ours.phases {
+    warping.is_cut_at(spans, phase.first_sample, theirs.phases[at].first_sample)
+      or may_be_joined_at(at + 1, ours, theirs, stretch)
+  }
+}
+
+// Some phases just before this one, or all those from it on, are brief and don't fit.
+spec fn may_be_joined_at(number: Int, ours: Progress, theirs: Progress, stretch: Int) -> Bool {
+  (any from in 0..number { 0 < misfit_size(from, number, ours, theirs, stretch) <= 5 })
+    or 0 < misfit_size(number, ours.phases.size + 1, ours, theirs, stretch) <= 5
+}
+
+// The phase with this name is in a piece that doesn't fit, and isn't brief.
+pub spec fn is_misfit(name: Str, ours: Progress, theirs: Progress, stretch: Int) -> Bool {
+  end = ours.phases.size + 1
+  any number in 0..end {
+    phases.name_of(ours.phases, number) == name and any from in 0..=number {
+      misfit_size(from, number + 1, ours, theirs, stretch) > 5
+        or misfit_size(from, end, ours, theirs, stretch) > 5
+    }
+  }
+}
+
+// How many samples these phases have in the run where they're longer, or 0 if they fit.
+spec fn misfit_size(from: Int, to: Int, ours: Progress, theirs: Progress, stretch: Int) -> Int {
+  our_count = start_of(ours, to) - start_of(ours, from)
+  their_count = start_of(theirs, to) - start_of(theirs, from)
+  if our_count > their_count * stretch or their_count > our_count * stretch {
+    max(our_count, their_count)
+  } else {
+    0
+  }
+}
+
+spec fn start_of(run: Progress, number: Int) -> Int {
+  if number <= 0 { return 0 }
+  if number > run.phases.size { run.bytes.size } else { run.phases[number - 1].first_sample }
+}
+
+// Like `warping.is_alignment`, but there may be no samples.
+spec fn is_aligned(spans: [Span], their_size: Int, stretch: Int) -> Bool {
+  if spans.is_empty() { return their_size == 0 }
+  warping.is_alignment(spans, spans.size, their_size, stretch)
+    and every span in spans { 0 <= span.from and span.to <= their_size }
+}
+
+spec fn are_rising(cuts: [Int]) -> Bool {
+  (every cut in cuts { cut >= 0 }) and every at in 1..cuts.size { cuts[at - 1] < cuts[at] }
 }

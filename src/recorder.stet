@@ -51,13 +51,7 @@ pub fn record(program: Setting, arguments: [Text], interval: Interval, folder: P
   _ = Signals.catch(stop_signals, mutes: true, ms: 0)
   (followed, signal) =
     sockets.until_signal(stop_signals, signal_grace, () => run_test(command, interval, folder))
-  child = take followed.child
-  var recording = take followed.recording
-  ending = followed.ending
-  recording.stop_everything(child)
-
-  // An interrupted test may have named more phases as it stopped.
-  if ending is :interrupted { recording.begin_phases(recording.name_file.last_names()) }
+  Followed { recording, ending, .. } = wind_up(followed)
 
   Run {
     command: command.words(),
@@ -77,6 +71,11 @@ pub fn record(program: Setting, arguments: [Text], interval: Interval, folder: P
 data Followed { child: Child, recording: Recording, ending: Ending }
 
 fn run_test(command: Command, interval: Interval, folder: Path) -> Followed {
+  claim if succeeds and result.ending is :exited(_) { result.recording.ended_ms is not none }
+  claim if succeeds and result.ending is :exited(code) {
+    any exec.wait_for_end returned status { status == :exited(code) }
+  }
+
   name_file = tasks.uncanceled(forever, () => NameFile.create(folder, Process.pid()))
   bystanders = own_children()
   var recording = Recording { began: Clock.monotonic(), bystanders, name_file }
@@ -87,6 +86,23 @@ fn run_test(command: Command, interval: Interval, folder: Path) -> Followed {
   }
 
   Followed { child, recording, ending }
+}
+
+// Stops whatever the test has left running.
+fn wind_up(take followed: Followed) -> Followed {
+  claim if succeeds {
+    result.ending == (old followed).ending
+      and result.recording.ended_ms == (old followed).recording.ended_ms
+  }
+
+  followed.recording.stop_everything(followed.child)
+
+  // An interrupted test may have named more phases as it stopped.
+  if followed.ending is :interrupted {
+    followed.recording.begin_phases(followed.recording.name_file.last_names())
+  }
+
+  followed
 }
 
 fn own_children() -> Set<Int> {
@@ -128,6 +144,8 @@ fn Recording.follow(edit self, child: Child, interval: Interval) -> Ending {
   claim if succeeds and result is :exited(code) {
     any exec.wait_for_end(waited) returned status { waited == child and status == :exited(code) }
   }
+
+  claim if succeeds and result is :exited(_) { @ended_ms is not none }
 
   // A sample has the time when work on it began, and the first begins by starting the test. So a
   // stall at any point leaves a hole between two times.

@@ -62,6 +62,14 @@ pub proof fn their_samples_have_few_partners(spans: [Span], their_size: Int, str
   }
 }
 
+// Our samples before `our_first` are matched only with theirs before `their_first`, and the rest
+// only with the rest.
+pub spec fn is_cut_at(spans: [Span], our_first: Int, their_first: Int) -> Bool {
+  every at, span in spans {
+    if at < our_first { span.to <= their_first } else { their_first <= span.from }
+  }
+}
+
 // It costs nothing to match each sample with the one at the same index.
 pub spec fn are_alike(ours: [Position], theirs: [Position]) -> Bool {
   ours.size == theirs.size
