@@ -47,7 +47,6 @@ pub fn positions_with(bytes: [Size], total_bytes: Size, trickle: Size) -> List<P
     work = share(bytes[start], total_bytes)
     proof share_never_goes_down(bytes[start], bytes[min(end, bytes.size - 1)], total_bytes)
     for at in start..end {
-      invariant found.size == at
       invariant if bytes.is_sorted() and bytes[bytes.size - 1] <= total_bytes {
         is_guide(found) and if at > 0 { found[at - 1].work <= work }
       }

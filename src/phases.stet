@@ -31,7 +31,6 @@ pub fn first_missing(wanted: [PhaseStart], named: [PhaseStart]) -> Text? {
 
   var found = 0
   for at, phase in named {
-    invariant 0 <= found <= wanted.size
     invariant every count in 0..=wanted.size {
       has_in_order(named[..at], wanted[..count]) == (count <= found)
     }

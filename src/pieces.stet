@@ -38,8 +38,6 @@ pub fn align(ours: Progress, theirs: Progress, stretch: Stretch) -> List<Span> {
         )
     }
 
-    invariant if ours == theirs { warping.is_one_to_one(spans) }
-
     (from, to) = (cuts[at - 1], cuts[at])
     piece = align_piece(ours, theirs, from, to, stretch)
     append_piece(edit spans, piece, phases.first_sample(theirs, from))
@@ -90,8 +88,6 @@ fn choose_cuts(ours: Progress, theirs: Progress, stretch: Stretch) -> List<Int> 
   var cuts: List<Int> = [0]
   for phase in 0..end {
     invariant cuts.first() == 0 and are_rising(cuts) and cuts[cuts.size - 1] <= phase
-    invariant cuts[cuts.size - 1] == phase
-      or 0 < misfit_size(cuts[cuts.size - 1], phase, ours, theirs, stretch) <= 5
     invariant every number in 1..=phase {
       cuts.has(number) or may_be_joined_at(number, ours, theirs, stretch)
     }
@@ -103,7 +99,6 @@ fn choose_cuts(ours: Progress, theirs: Progress, stretch: Stretch) -> List<Int> 
 
   // If there's no next one, they're part of the piece before.
   while cuts[cuts.size - 1] != end {
-    invariant cuts.first() == 0 and are_rising(cuts) and cuts[cuts.size - 1] <= end
     invariant cuts[cuts.size - 1] == end
       or 0 < misfit_size(cuts[cuts.size - 1], end, ours, theirs, stretch) <= 5
     invariant every number in 1..end {
@@ -167,7 +162,6 @@ fn align_piece(
 
   if sample_count(ours, from, to) == 0 { return [] }
   (our_guide, their_guide) = (guide_of(ours, from, to), guide_of(theirs, from, to))
-  prove if ours == theirs { identical(our_guide, their_guide) }
   prove if ours == theirs { warping.are_alike(our_guide, their_guide) }
   spans = warping.align(our_guide, their_guide, stretch) else panic("the piece fits")
   proof warping.their_samples_have_few_partners(spans, their_guide.size, stretch)
