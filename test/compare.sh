@@ -30,3 +30,18 @@ grep -q 'needs more than it used to in 3 stretches' report
 for resource in memory threads descriptors; do
   grep -Eq "$resource from .*, [67][0-9]% to (9[0-9]|100)% of the work" report
 done
+
+# Once the test names its phases, the report says which one needs more. Python may take several
+# times as long to start on a busy machine, which --stretch has to allow.
+record named-good 1 named
+record named-hungry 1.5 named hungry
+"$PROGRAM" retire good
+"$PROGRAM" accept named-good --by Ada
+code=0
+"$PROGRAM" check named-hungry --sustain 10 --stretch 20 > report || code=$?
+cat report
+[ "$code" = 1 ]
+grep -q 'needs more than it used to in 3 stretches' report
+for resource in memory threads descriptors; do
+  grep -q "$resource from .* of the work, in phase \"soak\"\$" report
+done

@@ -1,10 +1,17 @@
-# A small test to record: python3 workload.py SPEED [hungry]
+# A small test to record: python3 workload.py SPEED [hungry] [named]
 #
 # It has three phases, and peaks in the second. A hungry build needs a little more in the third,
 # which leaves its peaks as they were.
+import os
 import sys
 import threading
 import time
+
+
+def name(phase_name):
+    if "named" in sys.argv:
+        with open(os.environ["APPETITE_PHASES"], "a") as names:
+            print(phase_name, file=names)
 
 
 def phase(seconds, mebibytes, threads, descriptors):
@@ -29,6 +36,10 @@ def phase(seconds, mebibytes, threads, descriptors):
 
 speed = float(sys.argv[1])
 extra = 1 if "hungry" in sys.argv else 0
+name("load")
 phase(2 / speed, mebibytes=2, threads=1, descriptors=1)
+name("peak")
 phase(2, mebibytes=40, threads=6, descriptors=10)
+name("soak")
 phase(2 / speed, mebibytes=10 + 4 * extra, threads=2 + extra, descriptors=2 + extra)
+name("done")
