@@ -1,7 +1,9 @@
 # Notes
 
 ## Open questions
-None.
+- **Must a process that runs as another user be able to name a phase?** The path leads through the
+  recorder's /proc entry, so even a killed recorder leaves no file. But a process that has dropped
+  root, or has its own /proc, can't open it. A file that anyone may write would reverse that trade.
 
 ## Rules that must always hold
 1. Lining up two runs never goes back in time, and never skips a sample of either.
@@ -46,7 +48,7 @@ None.
 - A run is saved only when it ends. It's lost if the disk is full or the store has gone by then, or if
   another signal kills the recorder.
 - Names are trimmed and may repeat, blank lines are ignored, and bytes that aren't UTF-8 become U+FFFD.
-  A line counts once it's ended, or the test has. Names from processes that outlast the test don't.
+  A line counts once it's ended, or the test has. Once the test has ended by itself, later names don't.
 - The first sample is always in the phase "start", however soon the test names another.
 - A recording is damaged if its phases are out of order, among themselves or with its samples.
 - A run that exited with 0 and lacks a phase is told so ahead of any other failure. It's told of the

@@ -4,8 +4,8 @@ Finds the stretches of a long test where a new build needs more memory, threads 
 accepted builds did, even if it runs at another speed and its peaks haven't changed.
 
 It records each run through Linux's /proc. To check a run, it lines it up with each accepted one by
-dynamic time warping on bytes processed. The least and the most that they used at each point make
-the normal band, and it reports where the new run leaves that.
+dynamic time warping on bytes processed, a phase at a time if the test names its phases. The least and
+the most that they used at each point make the normal band, and it reports where the new run leaves that.
 
 ## Using it
 
@@ -60,7 +60,47 @@ checked.
 Checking three days of one-second samples against two accepted runs takes about 2 s and 160 MB, and
 both grow in step with the length.
 
+## Naming the test's phases
+
+Bytes alone are a poor guide, so have the test say when each of its steps begins. `record` gives it a
+path in `APPETITE_PHASES`, and any of its processes begins a phase by appending a line:
+
+    echo load >> "$APPETITE_PHASES"
+    ./load-catalog
+    echo soak >> "$APPETITE_PHASES"
+    ./idle-for 8h
+    echo done >> "$APPETITE_PHASES"
+
+**Name a last phase such as "done",** once all the work is over. A run that quits partway through its
+last step then lacks that name, and fails:
+
+    FAIL: v2 didn't run phase "done" where v1 did
+
+A run needs each accepted run's names, in their order, though others may come between. Whatever precedes
+the first name is the phase "start". Each stretch in the report says where it is, as you'll see if you
+add `named` to the workload's arguments in the example above:
+
+    memory from 0:00:05.400 to 0:00:08.000, 70% to 99% of the work, in phase "soak"
+
+| If an accepted run has | It is |
+|-|-|
+| The same names | Lined up a phase at a time, by shares of each phase's own bytes |
+| No phases, as older recordings do | Lined up whole, by shares of all its bytes |
+| Only some of the new run's names | Left out. After you add a name, accept a run that has it |
+
+A phase doesn't fit if it has over `--stretch` times as many samples in one run as in the other. If it
+has at most 5 in each, it becomes part of the next phase, or of the one before if it's the last, and
+they're tried as one. Otherwise that accepted run is left out. `--drift`, `--shortfall` and quiet endings
+go by the whole run, and `--slack` reaches into neighboring phases.
+
+- Append with `>>`, since overwriting the file loses or garbles names.
+- The path leads through the recorder's entry in /proc, so that no file is ever left behind. A process
+  that runs as another user, or has its own /proc as in a container, can't open it.
+- Names are noticed within about 20 ms, so a phase's bytes may include that much of the next one's.
+
 ## Where bytes can mislead it
+
+Naming phases confines the last two of these to a single phase.
 
 - **`send`, `recv` and mapped files aren't counted** as bytes processed. A test that works that way
   can skip much of its work unnoticed.
@@ -91,7 +131,8 @@ The same formula holds from each of the accepted run's samples that has at most 
 bytes left, so a slow phase can't be left out because a summary follows it. There a sample also counts
 if it has no more than twice those bytes left, plus any that its run processed beyond the accepted run's.
 
-To close these gaps, have the test read or write more than `--shortfall` of its bytes after that phase.
+To close these gaps, have the test name a phase such as "done" after that one, or read or write more
+than `--shortfall` of its bytes after it.
 
 ## What's proved
 
@@ -99,12 +140,18 @@ These hold for every input, unless the program panics. That it doesn't is only t
 
 **Lining up**
 - An alignment covers every sample of both runs, in order, and matches none with more than
-  `--stretch` samples. That it lands on the last sample of both is checked on every call.
+  `--stretch` samples. That holds across phases too. That it lands on the last sample of both is
+  checked on every call.
+- An accepted run with phases is lined up only with a run that has the same names. No sample is then
+  matched across the start of a phase, unless some phases just before it, or all those from it on,
+  don't fit and have at most 5 samples between them in each run.
+- An accepted run without phases is lined up whole, whatever the new run named.
 - Whatever the new run or the accepted ones used, the same samples are matched, and the same accepted
-  runs are left out. Two runs that processed their bytes alike are held to the same band.
+  runs are left out. Two runs with the same bytes and phases are held to the same band.
 - An accepted run is left out just if it has another interval or over `--drift` fewer bytes, one run
-  is over `--stretch` times as long as the other, the alignment drifts by over `--drift`, or the new
-  run's quiet ending is too short. The reason that's given is a true one.
+  is over `--stretch` times as long as the other, it has other names, lining up its phases stops at one
+  that doesn't fit, the alignment drifts by over `--drift`, or the new run's quiet ending is too short.
+  The reason that's given is a true one.
 
 **The band**
 - At each point it goes from the least to the most that the accepted runs used in the samples matched
@@ -113,12 +160,14 @@ These hold for every input, unless the program panics. That it doesn't is only t
 **The verdict**
 - `check` exits with 0 only if the run is recorded as having exited with 0, and its bytes are within
   `--shortfall` of every other accepted run's, or more. Unless it's compared with one, it fails.
+- A run that passes has every other accepted run's names, in their order. One that exited with 0 and
+  lacks a name fails for that reason, which gives the first such accepted run and its first such name.
 - A run that passes has kept as much of each accepted run's quiet ending as the section above says.
   That doesn't cover an accepted run with another interval or over `--drift` fewer bytes, or one that
   can't be lined up and, by the same formula, was too slow before its ending too.
 - A run that didn't end early in those ways is compared, unless every accepted run is left out. If it
-  processed its bytes just as an accepted run did, and used no more at any sample, it passes,
-  provided that it was sampled enough.
+  processed its bytes and named its phases just as an accepted run did, and used no more at any sample,
+  it passes, provided that it was sampled enough.
 - If a run is compared, every stretch that's above the band and its margin for `--sustain` samples
   is found, fails it, and has an entry in the report. A compared run with no such stretch passes
   just if it was sampled enough: it has more than `--sustain` samples, and missed no more than
@@ -138,12 +187,15 @@ These hold for every input, unless the program panics. That it doesn't is only t
 - That the alignment is a good one, and so which runs of different speeds drift too far to compare.
   That includes placing each sample in the work, and measuring the work between two. Short runs get
   the cheapest alignment, as a plain version confirms. Long ones get the cheapest near a rough one.
+- Exactly which phases are joined, which a plain version confirms, and which reason is given for
+  leaving a run out when several are true.
 - That each option's name sets the tolerance that the table above gives.
-- The wording and figures of the report, and the stretches that it mentions without failing the run.
-- Recording: the readings from /proc, the interval and the times that are saved, telling the test's
+- The wording and figures of the report, the phases that it gives for a stretch, and the stretches that
+  it mentions without failing the run.
+- Recording: the readings from /proc, the interval, times and phases that are saved, telling the test's
   processes from others, catching SIGINT, SIGTERM and SIGHUP, and stopping the test. Real processes
   have only been recorded as root, and what /proc denies to other users is tested with a fake.
 - That runs and the baseline are saved and read back as they were, and that the baseline survives
   crashes and commands that run at once.
 
-NOTES.md has the smaller rules.
+NOTES.md has an open question and the smaller rules.
