@@ -151,7 +151,7 @@ These hold for every input, unless the program panics. That it doesn't is only t
 - An accepted run is left out just if it has another interval or over `--drift` fewer bytes, one run
   is over `--stretch` times as long as the other, it has other names, lining up its phases stops at one
   that doesn't fit, the alignment drifts by over `--drift`, or the new run's quiet ending is too short.
-  The reason that's given is a true one.
+  The reason that's given is a true one. A phase that it names is in a series that doesn't fit.
 
 **The band**
 - At each point it goes from the least to the most that the accepted runs used in the samples matched
@@ -187,8 +187,8 @@ These hold for every input, unless the program panics. That it doesn't is only t
 - That the alignment is a good one, and so which runs of different speeds drift too far to compare.
   That includes placing each sample in the work, and measuring the work between two. Short runs get
   the cheapest alignment, as a plain version confirms. Long ones get the cheapest near a rough one.
-- Exactly which phases are joined, which a plain version confirms, and which reason is given for
-  leaving a run out when several are true.
+- Exactly which phases are joined, and which one is named when they don't fit, as a plain version
+  confirms. So is which reason is given for leaving a run out, when several are true.
 - That each option's name sets the tolerance that the table above gives.
 - The wording and figures of the report, the phases that it gives for a stretch, and the stretches that
   it mentions without failing the run.
