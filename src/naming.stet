@@ -15,9 +15,9 @@ pub type NameFile {
 pub fn NameFile.create(folder: Path, own_pid: Int) -> NameFile {
   // file_changes.create_unnamed would keep a lock on it, which a test that locks it would wait for.
   temporary: Path = "{folder}/phases-{Random.below(Int.max_value())}"
-  (file, path) = proc.open_with_path(own_pid, () => io.create_new(temporary, replacing: none))
+  file = io.create_new(temporary, replacing: none)
   io.remove(temporary, durable: false)
-  NameFile { path, file }
+  NameFile { path: proc.path_to(own_pid, file), file }
 }
 
 // Returns the names that have been added since the last call.

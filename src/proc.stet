@@ -27,25 +27,25 @@ pub fn bytes_reaped(own_pid: Int, reap: fn()) -> Size {
   bytes_in(after) - bytes_in(before) - before.size
 }
 
-// Returns the file that `open` opens, and a path to it that works for other processes as long as
-// it's open, even if it has been removed.
-pub fn open_with_path(own_pid: Int, open: fn() -> io.File fails io.Error) -> (io.File, Text) {
-  before = own_descriptors(own_pid)
-  file = open()
-  added = own_descriptors(own_pid).filter(descriptor => not before.has(descriptor))
+// Returns a path to an open file that works for other processes, even if the file has been removed.
+// Its descriptor is told apart by a brief lock, since the runtime may open others at any time.
+pub fn path_to(own_pid: Int, file: io.File) -> Text {
+  before = locked_descriptors(own_pid)
+  file.lock()
+  added = locked_descriptors(own_pid).filter(descriptor => not before.has(descriptor))
+  file.unlock()
   [descriptor] = added else fail error.other("can't find this program's own file in /proc")
-  (file, "/proc/{own_pid}/fd/{descriptor}")
+  "/proc/{own_pid}/fd/{descriptor}"
 }
 
-// A listing includes the descriptor that it was read through, which has gone by the next read.
-fn own_descriptors(own_pid: Int) -> List<Text> {
-  var still_open = List<Text>()
+fn locked_descriptors(own_pid: Int) -> List<Text> {
+  var locked = List<Text>()
   for name in io.list_names("/proc/{own_pid}/fdinfo") {
-    info = unless_gone(() => io.read("/proc/{own_pid}/fdinfo/{name}"))
-    if info is not none { still_open.push(name) }
+    info = unless_gone(() => io.read("/proc/{own_pid}/fdinfo/{name}")) else continue
+    if first_word(info, "lock") is not none { locked.push(name) }
   }
 
-  still_open
+  locked
 }
 
 // The test's processes, as they were last seen. When a parent waits for its child, the kernel adds

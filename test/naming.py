@@ -1,5 +1,6 @@
 #!/usr/bin/env python3
 # Records real tests that name their phases.
+import concurrent.futures
 import json
 import os
 import signal
@@ -111,6 +112,11 @@ recorder = start("stopped", "trap 'name tidy; exit' TERM; name load; echo > told
 wait_for_file("told")
 recorder.terminate()
 assert recorder.wait() == 1 and names(read("stopped")) == ["load", "tidy"]
+
+# The path is found even on a busy machine, where the recorder opens more descriptors of its own.
+with concurrent.futures.ThreadPoolExecutor(16) as pool:
+    crowd = pool.map(lambda n: record(f"crowd{n}", f"name {n}", stderr=subprocess.DEVNULL), range(600))
+    assert [names(recording) for recording in crowd] == [[str(n)] for n in range(600)]
 
 # No file is left behind, even if the recorder is killed.
 recorder = start("killed", "name load; echo $APPETITE_PHASES > new; mv new path; exec sleep 60")
