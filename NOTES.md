@@ -1,16 +1,16 @@
 # Notes
 
 ## Open questions
-- **Must a process that runs as another user be able to name a phase?** The path leads through the
-  recorder's /proc entry, so even a killed recorder leaves no file. But a process that has dropped
-  root, or has its own /proc, can't open it. A file that anyone may write would reverse that trade.
+- **Should a test that times out, and then exits with 0, be told apart?** The ticket has it saved with
+  how it ended, but rule 5 says that it can't pass. So it "exited with 0 after it timed out", and
+  everything else treats it as a run that didn't exit with 0. Older builds can't read such a recording.
 
 ## Rules that must always hold
 1. Lining up two runs never goes back in time, and never skips a sample of either.
 2. No sample is stretched over more of the other run's samples than the limit allows.
 3. What a run used has no say in how it's lined up, so a regression can't hide itself.
 4. A run is in the baseline only because someone accepted it.
-5. A run that ended early never passes.
+5. A run that ended early never passes. That includes one that timed out, whatever it exited with.
 6. A run that stays above the normal band for a stretch never passes, and the stretch is reported.
 7. A run with too few samples, or with a longer hole than `--missed` allows, never passes.
 8. Rule 7 changes nothing in the report of a run that has enough samples and no such hole.
@@ -18,6 +18,8 @@
 10. Between runs with the same names, a sample is matched only within its own phase, or the one that
     it was joined to. Rules 1 to 3 hold across phases too.
 11. Where no run has phases, nothing about phases changes a report.
+12. A test that outlasts its limit is always stopped, and its samples are saved.
+13. A test that ends within its limit is recorded just as it would be without one.
 
 ## Other rules
 - "Bytes processed" are all that the test's processes read and write, as the kernel counts it
@@ -42,6 +44,11 @@
 - A run ends when the test's own process does. Any that it leaves get SIGTERM, and SIGKILL after 5 s.
 - SIGINT, SIGTERM or SIGHUP stops the test, and the run is saved as interrupted. A second signal
   doesn't hurry that, and under nohup SIGHUP does nothing. Once the test has ended, they're ignored.
+- `--timeout` counts from the same moment as the samples' times. The first sample is always taken, and
+  none is taken once the time is up. A test that's found to have ended by then hasn't timed out, even if
+  the recorder was stalled past its limit.
+- A signal to the recorder while a test that timed out is stopping doesn't hurry it, and the run is
+  saved as interrupted.
 - If a process of the test can't be read, as under sudo, the test is stopped and nothing is saved.
 - The test gets standard input, output and error, and no other descriptor, so `<(command)` can't be
   one of its arguments.
@@ -49,6 +56,7 @@
   another signal kills the recorder.
 - Names are trimmed and may repeat, blank lines are ignored, and bytes that aren't UTF-8 become U+FFFD.
   A line counts once it's ended, or the test has. Once the test has ended by itself, later names don't.
+- A process that runs as another user, or has its own /proc, needn't be able to name a phase.
 - The first sample is always in the phase "start", however soon the test names another.
 - A recording is damaged if its phases are out of order, among themselves or with its samples.
 - A run that exited with 0 and lacks a phase is told so ahead of any other failure. It's told of the

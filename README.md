@@ -95,7 +95,8 @@ go by the whole run, and `--slack` reaches into neighboring phases.
 
 - Append with `>>`, since overwriting the file loses or garbles names.
 - The path leads through the recorder's entry in /proc, so that no file is ever left behind. A process
-  that runs as another user, or has its own /proc as in a container, can't open it.
+  that runs as another user, or has its own /proc as in a container, can't open it. Name its phases
+  from the script that starts it.
 - Names are noticed within about 20 ms, so a phase's bytes may include that much of the next one's.
 
 ## Where bytes can mislead it
