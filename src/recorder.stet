@@ -107,8 +107,16 @@ fn wind_up(take followed: Followed) -> Followed {
 
 fn own_children() -> Set<Int> {
   (:ok(running), :ok(exited)) =
-    (Exec.adopted(), Exec.unreaped()) else fail error.other("can't list this program's children")
+    (adopted(), Exec.unreaped()) else fail error.other("can't list this program's children")
   Set.of(running + exited)
+}
+
+// The listing gives up as busy after a second, even if this program was only paused for that long.
+fn adopted() -> Exec.adopted {
+  loop {
+    listed = Exec.adopted()
+    if listed is not :failed(:busy) { return listed }
+  }
 }
 
 fn start(command: Command, phases_path: Str) -> Child {
@@ -213,7 +221,7 @@ fn Recording.measure(edit self, child: Child) -> runs.Usage {
 
 // The running processes of the test that have become this program's children.
 fn Recording.orphans(self) -> List<Int> {
-  match Exec.adopted() {
+  match adopted() {
     :ok(pids) => pids.filter(pid => not @bystanders.has(pid))
     :failed(reason) => fail error.other("can't list the test's orphans: {reason}")
   }
