@@ -179,7 +179,9 @@ These hold for every input, unless the program panics. That it doesn't is only t
   those that the baseline lists, and never against itself. No verdict is given unless each of those
   recordings has the hash that the baseline gives for it.
 - In the baseline that they've read, `accept` adds or replaces just the run that's named, and only if
-  it exited with 0, and `retire` removes just that run. `record` saves only its run and a lock.
+  it exited with 0, and `retire` removes just that run.
+- `record` saves only its run and a lock. The step that makes the file of names creates one new file,
+  and removes and locks only that one. It changes no other file.
 - A run is recorded as having exited only with the code that waiting for the test gave, and only if
   the recorder was told of no signal while the test ran. Such a run always has a time for its end.
 

@@ -64,6 +64,9 @@ fn record_run(
   arguments: [Text],
   options: Record,
 ) -> u8 {
+  // It can't reach the baseline by way of the commands that may change it.
+  claim never uses files except [files.read, exec.start, naming.NameFile.create, Store.add_run]
+
   run = store.add_run(
     name,
     () => recorder.record(program, arguments, options.interval, store.folder),

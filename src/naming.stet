@@ -13,6 +13,21 @@ pub type NameFile {
 
 // `folder` only chooses the disk.
 pub fn NameFile.create(folder: Path, own_pid: Int) -> NameFile {
+  // It touches just one file, which it has made itself. Creating it fails if the name is taken.
+  claim never uses files except [files.read, io.create_new, io.remove, io.File.lock, io.File.unlock]
+  claim io.create_new.calls.size <= 1
+  claim before io.remove(path, _) { io.create_new(path) returned _ }
+  claim before io.File.lock(locked) {
+    any io.create_new returned made { locked.name == made.name }
+  }
+
+  claim before io.File.unlock(unlocked) {
+    any io.create_new returned made { unlocked.name == made.name }
+  }
+
+  // That file isn't left behind.
+  claim if succeeds { io.remove returned _ }
+
   // file_changes.create_unnamed would keep a lock on it, which a test that locks it would wait for.
   temporary: Path = "{folder}/phases-{Random.below(Int.max_value())}"
   file = io.create_new(temporary, replacing: none)

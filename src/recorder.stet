@@ -120,6 +120,11 @@ fn adopted() -> Exec.adopted {
 }
 
 fn start(command: Command, phases_path: Str) -> Child {
+  // Starting the test opens no file for it.
+  claim before exec.start(_, given) {
+    given.input is :inherit and given.output is :inherit and given.error is :inherit
+  }
+
   options = exec.Start {
     input: :inherit,
     output: :inherit,
