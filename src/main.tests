@@ -84,6 +84,18 @@ test "only a finished run can be accepted, and only by someone" with scenarios {
   })
 }
 
+test "a run that timed out can't pass or be accepted, even if it exited with 0" with scenarios {
+  with_runs(() => {
+    accept("v1")
+    put_run("late", Run { ..run_of([usual]), ending: :exited_after_timeout })
+    expect run_command("check late")
+      == failure("FAIL: late ended early: it exited with 0 after it timed out")
+    expect run_command("accept late --by Ada")
+      == refusal("the run late ended early, so it can't be accepted")
+    expect run_command("list").stdout.contains(" bytes, exited with 0 after it timed out\n")
+  })
+}
+
 test "a damaged baseline isn't overwritten" with scenarios {
   with_runs(() => {
     write_file("appetite-runs/baseline.json", "[")

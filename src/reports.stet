@@ -55,6 +55,7 @@ pub fn describe_ending(ending: Ending) -> Text {
     :exited(code) => "exited with {code}"
     :killed(signal) => "was killed by signal {signal}"
     :interrupted => "was interrupted"
+    :exited_after_timeout => "exited with 0 after it timed out"
   }
 }
 

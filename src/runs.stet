@@ -22,8 +22,11 @@ pub fn Usage.amount(self, resource: Resource) -> Size {
 // `bytes` counts all that the test has read and written since it started.
 pub data Sample { elapsed_ms: Size, bytes: Size, usage: Usage }
 
-// A run is `interrupted` if the recorder was told to stop, whatever the test then exited with.
-pub type Ending = exited(code: Int) | killed(signal: Int) | interrupted
+pub type Ending =
+  | exited(code: Int)
+  | killed(signal: Int)
+  | interrupted           // the recorder was told to stop, whatever the test then exited with
+  | exited_after_timeout  // with 0, which then doesn't mean that it finished
 
 pub type IntervalMs = Int where it >= 1
 

@@ -68,7 +68,7 @@ test "using less is noted, and passes" {
 }
 
 test "a run that failed, was killed or was interrupted doesn't pass" {
-  ending = each(Ending.exited(1), Ending.killed(9), Ending.interrupted)
+  ending = each(Ending.exited(1), Ending.killed(9), Ending.interrupted, Ending.exited_after_timeout)
   expect verdict_on(Run { ..run_of([start, peak, rest, finish]), ending }).finding
     is :did_not_finish
 }
