@@ -46,6 +46,7 @@ type Action =
 
 data Record {
   interval: recorder.Interval = 1s,  // the time between samples
+  timeout: recorder.Interval?,       // stop the test if it runs for this long (default: no limit)
 }
 
 data Accept {
@@ -69,7 +70,7 @@ fn record_run(
 
   run = store.add_run(
     name,
-    () => recorder.record(program, arguments, options.interval, store.folder),
+    () => recorder.record(program, arguments, options.interval, options.timeout, store.folder),
   )
 
   // Standard output belongs to the test.

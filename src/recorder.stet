@@ -1,6 +1,7 @@
 // Runs the test, and samples its processes until it ends.
 import error
 import exec { Child }
+import io
 import sockets
 import tasks
 import unix { Process }
@@ -13,6 +14,8 @@ pub type Interval = Duration where it >= 1ms, "has to be at least 1ms"
 // How long the test, and then what it leaves behind, get between SIGTERM and SIGKILL.
 const stop_grace = 5s
 
+const sigkill = 9
+
 const stop_signals: List<unix.SignalKind> = [:int, :term, :hup]
 
 // After one of those, the sample that's being taken has this long to finish.
@@ -22,7 +25,13 @@ const signal_grace = 30s
 const naming_interval_ms = 10
 
 // The names that the test gives its phases are held on the same disk as `folder`.
-pub fn record(program: Setting, arguments: [Text], interval: Interval, folder: Path) -> Run {
+pub fn record(
+  program: Setting,
+  arguments: [Text],
+  interval: Interval,
+  timeout: Interval?,
+  folder: Path,
+) -> Run {
   // A run has an exit code only if the test did exit with it, and no signal came while it ran.
   claim if succeeds and result.ending is :exited(code) {
     any exec.wait_for_end returned status { status == :exited(code) }
@@ -49,9 +58,12 @@ pub fn record(program: Setting, arguments: [Text], interval: Interval, folder: P
   // Outside until_signal, these now do nothing until the program exits. They would end it with the
   // test's processes running, or its run unsaved.
   _ = Signals.catch(stop_signals, mutes: true, ms: 0)
-  (followed, signal) =
-    sockets.until_signal(stop_signals, signal_grace, () => run_test(command, interval, folder))
-  Followed { recording, ending, .. } = wind_up(followed)
+  (followed, signal) = sockets.until_signal(
+    stop_signals,
+    signal_grace,
+    () => run_test(command, interval, timeout, folder),
+  )
+  (recording, ending) = wind_up(followed)
 
   Run {
     command: command.words(),
@@ -67,18 +79,18 @@ pub fn record(program: Setting, arguments: [Text], interval: Interval, folder: P
   }
 }
 
-// A test that has ended or been interrupted, and may still have processes running.
-data Followed { child: Child, recording: Recording, ending: Ending }
+// A test that may still have processes running. It has no ending yet if it has timed out.
+data Followed { child: Child, recording: Recording, ending: Ending? }
 
-fn run_test(command: Command, interval: Interval, folder: Path) -> Followed {
-  claim if succeeds and result.ending is :exited(_) { result.recording.ended_ms is not none }
-  claim if succeeds and result.ending is :exited(code) {
+fn run_test(command: Command, interval: Interval, timeout: Interval?, folder: Path) -> Followed {
+  claim if succeeds and result.ending is some(:exited(_)) { result.recording.ended_ms is not none }
+  claim if succeeds and result.ending is some(:exited(code)) {
     any exec.wait_for_end returned status { status == :exited(code) }
   }
 
   name_file = tasks.uncanceled(forever, () => NameFile.create(folder, Process.pid()))
   bystanders = own_children()
-  var recording = Recording { began: Clock.monotonic(), bystanders, name_file }
+  var recording = Recording { began: Clock.monotonic(), timeout, bystanders, name_file }
   child = start(command, recording.name_file.path)
   ending = recording.follow(child, interval) catch e {
     sockets.ignore_signals(stop_signals, () => recording.stop_everything(child))
@@ -88,21 +100,21 @@ fn run_test(command: Command, interval: Interval, folder: Path) -> Followed {
   Followed { child, recording, ending }
 }
 
-// Stops whatever the test has left running.
-fn wind_up(take followed: Followed) -> Followed {
-  claim if succeeds {
-    result.ending == (old followed).ending
-      and result.recording.ended_ms == (old followed).recording.ended_ms
+// Stops the test if it has timed out, and then whatever it has left running.
+fn wind_up(take followed: Followed) -> (Recording, Ending) {
+  claim if succeeds and (old followed).ending is some(ending) {
+    result.1 == ending and result.0.ended_ms == (old followed).recording.ended_ms
   }
 
+  ending = followed.ending else followed.recording.stop_overdue(followed.child)
   followed.recording.stop_everything(followed.child)
 
-  // An interrupted test may have named more phases as it stopped.
-  if followed.ending is :interrupted {
+  // A test that didn't end by itself may have named more phases as its processes stopped.
+  if followed.ending is none | some(:interrupted) {
     followed.recording.begin_phases(followed.recording.name_file.last_names())
   }
 
-  followed
+  (take followed.recording, ending)
 }
 
 fn own_children() -> Set<Int> {
@@ -143,6 +155,7 @@ fn start(command: Command, phases_path: Str) -> Child {
 
 type Recording {
   began: MonotonicTime,
+  timeout: Interval?,
   bystanders: Set<Int>,  // children that this program had before the test, such as a shell's logger
   name_file: NameFile,
   tree: proc.Tree = proc.Tree.new(),
@@ -153,12 +166,13 @@ type Recording {
   reaped_bytes: Size = 0,  // the part of that from processes that this program has waited for
 }
 
-fn Recording.follow(edit self, child: Child, interval: Interval) -> Ending {
-  claim if succeeds and result is :exited(code) {
+// Returns none if the test is still running when its time is up.
+fn Recording.follow(edit self, child: Child, interval: Interval) -> Ending? {
+  claim if succeeds and result is some(:exited(code)) {
     any exec.wait_for_end(waited) returned status { waited == child and status == :exited(code) }
   }
 
-  claim if succeeds and result is :exited(_) { @ended_ms is not none }
+  claim if succeeds and result is some(:exited(_)) { @ended_ms is not none }
 
   // A sample has the time when work on it began, and the first begins by starting the test. So a
   // stall at any point leaves a hole between two times.
@@ -166,7 +180,7 @@ fn Recording.follow(edit self, child: Child, interval: Interval) -> Ending {
   var due_ms = @next_sample_ms(interval)
   loop {
     wait = Duration.from_ms((due_ms - @elapsed_ms()).clamp(0, naming_interval_ms))
-    _ = tasks.limit_waits(wait, () => Exec.wait_without_reaping(child))
+    _ = tasks.limit_waits(@time_left().clamp(0s, wait), () => Exec.wait_without_reaping(child))
     if tasks.is_canceled() {
       tasks.uncanceled(forever, () => @look_for_names(child))
       return :interrupted
@@ -174,6 +188,7 @@ fn Recording.follow(edit self, child: Child, interval: Interval) -> Ending {
 
     if Exec.has_ended(child) { return tasks.uncanceled(forever, () => @finish(child)) }
     elapsed_ms = @elapsed_ms()
+    if @has_timed_out(child) { return none }
     if elapsed_ms < due_ms {
       tasks.uncanceled(forever, () => @look_for_names(child))
     } else {
@@ -181,6 +196,42 @@ fn Recording.follow(edit self, child: Child, interval: Interval) -> Ending {
       due_ms = @next_sample_ms(interval)
     }
   }
+}
+
+fn Recording.time_left(self) -> Duration {
+  timeout = @timeout else return forever
+  timeout - (Clock.monotonic() - @began)
+}
+
+// The clock is read first, so that a pause here can't count against a test that ends in time.
+fn Recording.has_timed_out(self, child: Child) -> Bool {
+  @time_left() <= 0s and not Exec.has_ended(child)
+}
+
+// Stops a test that has timed out. Unlike exec.stop, this goes on counting its bytes and phases.
+fn Recording.stop_overdue(edit self, child: Child) -> Ending {
+  io.print_error("appetite: the test timed out, so it's being stopped")
+  if not @ends_on(:term, child) and not @ends_on(:kill, child) {
+    // It's stuck in the kernel, and can end in no other way if it ever gets out.
+    Log.line("appetite: the test may still be running: it outlasted SIGKILL")
+    return :killed(sigkill)
+  }
+
+  ending = @finish(child)
+  if ending is :exited(0) { :exited_after_timeout } else { ending }
+}
+
+// Sends the test a signal, and returns whether it ends within the grace.
+fn Recording.ends_on(edit self, signal: unix.SignalKind, child: Child) -> Bool {
+  _ = Exec.signal(child, signal, group: false)
+  sent = Clock.monotonic()
+  while not Exec.has_ended(child) {
+    if Clock.monotonic() - sent >= stop_grace { return false }
+    @look_for_names(child)
+    _ = tasks.limit_waits(naming_interval_ms * 1ms, () => Exec.wait_without_reaping(child))
+  }
+
+  true
 }
 
 // Samples keep to a fixed schedule, and any that are missed aren't made up.

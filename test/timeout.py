@@ -1,0 +1,171 @@
+#!/usr/bin/env python3
+# Records real tests that have a time limit. Some take 5 s to stop, so the cases run side by side.
+import concurrent.futures
+import json
+import os
+import signal
+import statistics
+import subprocess
+import sys
+import time
+
+PROGRAM = os.environ["PROGRAM"]
+NOTICE = "appetite: the test timed out, so it's being stopped\n"
+NAME = 'name() { echo "$1" >> "$APPETITE_PHASES"; }; '
+WORK = "head -c 5000000 /dev/zero > /dev/null"  # This processes 10 MB.
+CASES = []
+
+
+def case(function):
+    CASES.append(function)
+
+
+def appetite(*arguments):
+    return subprocess.run([PROGRAM, *arguments], capture_output=True, text=True, timeout=60)
+
+
+def shell(run, options, script):
+    return ["record", run, *options.split(), "--", "sh", "-c", NAME + script, run]
+
+
+def read(run):
+    with open(f"appetite-runs/runs/{run}.json") as file:
+        return json.load(file)
+
+
+def wait_for_file(path):
+    deadline = time.monotonic() + 30
+    while not os.path.exists(path):
+        assert time.monotonic() < deadline, f"{path} wasn't written"
+        time.sleep(0.02)
+
+
+def is_running(run):
+    try:
+        with open(f"{run}.pid") as pid, open(f"/proc/{int(pid.read())}/status") as status:
+            return "VmRSS" in status.read()
+    except (FileNotFoundError, ProcessLookupError):
+        return False
+
+
+def expect_ended_early(run, ending):
+    checked = appetite("check", run)
+    assert (checked.returncode, checked.stdout) == (1, f"FAIL: {run} ended early: it {ending}\n"), checked
+    assert appetite("accept", run, "--by", "Ada").returncode == 2, run
+
+
+def expect_timed_out(run, recorded, ending, output=""):
+    assert (recorded.returncode, recorded.stdout) == (1, output), recorded
+    assert recorded.stderr.startswith(NOTICE) and recorded.stderr.count(NOTICE) == 1, recorded
+    assert recorded.stderr.endswith(f" bytes, {ending}\n"), recorded
+    expect_ended_early(run, ending)
+    return read(run)
+
+
+def time_out(run, options, script, ending, output=""):
+    return expect_timed_out(run, appetite(*shell(run, options, script)), ending, output)
+
+
+@case
+def a_hung_test_is_stopped():
+    recorded = appetite(*"record hung --interval 100ms --timeout 500ms -- sleep 30".split())
+    hung = expect_timed_out("hung", recorded, "was killed by signal 15")
+    assert hung["samples"][-1]["elapsed_ms"] < 500 <= hung["ended_ms"] < 5000, hung
+
+
+@case
+def it_may_shut_down_by_itself():
+    script = 'trap "echo closing; exit 3" TERM; sleep 30 & echo $! > $0.pid; wait'
+    time_out("slow", "--interval 60s --timeout 1s", script, "exited with 3", "closing\n")
+    assert not is_running("slow")
+
+
+@case
+def exiting_with_0_is_not_finishing():
+    script = 'trap "exit 0" TERM; sleep 30 & wait'
+    time_out("polite", "--interval 50ms --timeout 1s", script, "exited with 0 after it timed out")
+
+
+@case
+def one_that_ignores_sigterm_is_killed_and_not_sampled_meanwhile():
+    script = 'trap "" TERM; exec sleep 30'
+    deaf = time_out("deaf", "--timeout 500ms", script, "was killed by signal 9")
+    assert len(deaf["samples"]) == 1 and 5500 <= deaf["ended_ms"] < 6500, deaf
+
+
+@case
+def so_is_one_that_is_paused():
+    time_out("paused", "--timeout 500ms", "trap exit TERM; kill -STOP $$", "was killed by signal 9")
+
+
+@case
+def the_shortest_limit_leaves_a_sample():
+    brief = time_out("brief", "--timeout 1ms", "exec sleep 30", "was killed by signal 15")
+    assert len(brief["samples"]) == 1, brief
+
+
+@case
+def bytes_and_names_count_while_it_stops():
+    tidy = f"name tidy; sleep 1; {WORK}; name flush; sleep 1; {WORK}; name closed; exit 3"
+    script = f"trap '{tidy}' TERM; {WORK}; name load; sleep 30 & wait"
+    run = time_out("tidy", "--interval 60s --timeout 2s", script, "exited with 3")
+    work = [(phase["name"], phase["bytes"] // 10_000_000) for phase in run["phases"]]
+    assert work == [("load", 1), ("tidy", 1), ("flush", 2), ("closed", 3)], run
+    assert run["total_bytes"] // 10_000_000 == 3 and len(run["samples"]) == 1, run
+
+
+@case
+def so_do_names_from_the_processes_that_it_leaves():
+    script = "(trap 'name tidy; exit' TERM; sleep 30 & wait) & wait"
+    run = time_out("leaves", "--timeout 1s", script, "was killed by signal 15")
+    assert [phase["name"] for phase in run["phases"]] == ["tidy"], run
+
+
+# A busy machine can delay the recorder, so this goes by the median.
+@case
+def it_is_stopped_promptly_whatever_the_interval():
+    for interval in ["1ms", "60s"]:
+        late_ms = []
+        for number in range(9):
+            name, options = f"prompt-{interval}-{number}", f"--interval {interval} --timeout 205ms"
+            run = time_out(name, options, "exec sleep 30", "was killed by signal 15")
+            assert run["samples"][-1]["elapsed_ms"] < 205 <= run["ended_ms"], run
+            late_ms.append(run["ended_ms"] - 205)
+        assert statistics.median(late_ms) <= 20, late_ms
+
+
+@case
+def a_test_that_ends_in_time_can_be_accepted():
+    recorded = appetite(*"record quick --timeout 1h30m -- echo ok".split())
+    assert (recorded.returncode, recorded.stdout) == (0, "ok\n"), recorded
+    assert recorded.stderr.endswith("exited with 0\n") and NOTICE not in recorded.stderr, recorded
+    accepted = appetite("accept", "quick", "--by", "Ada")
+    assert (accepted.returncode, accepted.stdout) == (0, ""), accepted
+
+
+# The limit passes while the test's daemon is being stopped, or while the recorder is paused.
+@case
+def it_is_recorded_as_it_would_be_without_a_limit():
+    daemon = "(trap 'name late' TERM; echo > $0.up; sleep 30 & wait; wait) & "
+    scripts = {
+        "daemon": daemon + "until [ -e $0.up ]; do sleep 0.02; done",
+        "stalled": "kill -STOP $PPID; (sleep 3; kill -CONT $PPID) &",
+    }
+    for run, script in scripts.items():
+        recorded = appetite(*shell(run, "--timeout 2s", f"name load; {script}"))
+        assert recorded.returncode == 0 and NOTICE not in recorded.stderr, recorded
+        assert [phase["name"] for phase in read(run)["phases"]] == ["load"], read(run)
+
+
+@case
+def a_wrong_limit_starts_nothing():
+    for limit in ["0ms", "999us", "-1s", "5", "soon", ""]:
+        recorded = appetite("record", "none", "--timeout", limit, "--", "echo", "started")
+        assert (recorded.returncode, recorded.stdout) == (2, ""), recorded
+        assert limit not in ["0ms", "999us"] or "at least 1ms" in recorded.stderr, recorded
+    assert not os.path.exists("appetite-runs/runs/none.json")
+
+
+with concurrent.futures.ThreadPoolExecutor(len(CASES)) as pool:
+    for outcome in [pool.submit(each) for each in CASES]:
+        outcome.result()
