@@ -57,13 +57,17 @@ pub fn record(
 
   // Outside until_signal, these now do nothing until the program exits. They would end it with the
   // test's processes running, or its run unsaved.
-  _ = Signals.catch(stop_signals, mutes: true, ms: 0)
+  caught: List<unix.SignalKind> = match Signals.catch(stop_signals, mutes: true, ms: 0) {
+    :held(_, signals) => signals  // without any that this program was started to ignore
+    :failed(_) => []
+  }
+
   (followed, signal) = sockets.until_signal(
     stop_signals,
     signal_grace,
     () => run_test(command, interval, timeout, folder),
   )
-  (recording, ending) = wind_up(followed)
+  (recording, ending) = wind_up(followed, caught)
 
   Run {
     command: command.words(),
@@ -101,12 +105,17 @@ fn run_test(command: Command, interval: Interval, timeout: Interval?, folder: Pa
 }
 
 // Stops the test if it has timed out, and then whatever it has left running.
-fn wind_up(take followed: Followed) -> (Recording, Ending) {
+fn wind_up(take followed: Followed, caught: [unix.SignalKind]) -> (Recording, Ending) {
   claim if succeeds and (old followed).ending is some(ending) {
     result.1 == ending and result.0.ended_ms == (old followed).recording.ended_ms
   }
 
-  ending = followed.ending else followed.recording.stop_overdue(followed.child)
+  // Unlike until_signal, this lets no signal cut the test's grace short, not even a second Ctrl-C.
+  ending = followed.ending else sockets.receive_signals(caught, signals => {
+    stopped = followed.recording.stop_overdue(followed.child)
+    if signals.next(wait: 0s) is none { stopped } else { :interrupted }
+  })
+
   followed.recording.stop_everything(followed.child)
 
   // A test that didn't end by itself may have named more phases as its processes stopped.

@@ -157,6 +157,62 @@ def it_is_recorded_as_it_would_be_without_a_limit():
         assert [phase["name"] for phase in read(run)["phases"]] == ["load"], read(run)
 
 
+def start(run, script, wrapper=()):
+    command = [*wrapper, PROGRAM, *shell(run, "--timeout 1s", script)]
+    streams = {"stdin": subprocess.DEVNULL, "stdout": subprocess.DEVNULL, "stderr": subprocess.DEVNULL}
+    recorder = subprocess.Popen(command, start_new_session=True, **streams)
+    wait_for_file(f"{run}.told")
+    return recorder
+
+
+SIGNALS = [signal.SIGINT, signal.SIGTERM, signal.SIGHUP]
+STUBBORN = 'trap "echo >> $0.told" TERM; for _ in $(seq 300); do sleep 0.1; done'
+
+
+@case
+def signals_do_not_hurry_it():
+    def interrupt(number):
+        run = f"unhurried-{number.name}"
+        recorder = start(run, STUBBORN)
+        for _ in range(3):
+            recorder.send_signal(number)
+            time.sleep(0.3)
+        assert recorder.wait(timeout=20) == 1, run
+        expect_ended_early(run, "was interrupted")
+        assert 6000 <= read(run)["ended_ms"] < 7000 and os.path.getsize(f"{run}.told") == 1, run
+
+    with concurrent.futures.ThreadPoolExecutor() as signalers:
+        list(signalers.map(interrupt, SIGNALS))
+
+
+# The test may then exit before the recorder has noticed it.
+@case
+def a_signal_to_the_whole_group_interrupts_it():
+    for number in SIGNALS:
+        run = f"group-{number.name}"
+        recorder = start(run, "trap 'trap - TERM; echo > $0.told' TERM; sleep 30 & wait; wait")
+        os.killpg(recorder.pid, number)
+        assert recorder.wait(timeout=20) == 1, run
+        expect_ended_early(run, "was interrupted")
+
+
+@case
+def signals_that_were_ignored_still_are():
+    recorder = start("ignored", STUBBORN, ["sh", "-c", 'trap "" INT HUP; exec "$@"', "sh"])
+    for number in [signal.SIGINT, signal.SIGHUP]:
+        recorder.send_signal(number)
+    assert recorder.wait(timeout=20) == 1
+    expect_ended_early("ignored", "was killed by signal 9")
+
+
+@case
+def so_are_those_that_come_once_it_has_ended():
+    recorder = start("ended", f"({STUBBORN}) & wait")
+    recorder.send_signal(signal.SIGINT)
+    assert recorder.wait(timeout=20) == 1
+    expect_ended_early("ended", "was killed by signal 15")
+
+
 @case
 def a_wrong_limit_starts_nothing():
     for limit in ["0ms", "999us", "-1s", "5", "soon", ""]:
@@ -165,6 +221,10 @@ def a_wrong_limit_starts_nothing():
         assert limit not in ["0ms", "999us"] or "at least 1ms" in recorded.stderr, recorded
     assert not os.path.exists("appetite-runs/runs/none.json")
 
+
+# Whatever started this script may have been ignoring some of them.
+for number in SIGNALS:
+    signal.signal(number, signal.SIG_DFL)
 
 with concurrent.futures.ThreadPoolExecutor(len(CASES)) as pool:
     for outcome in [pool.submit(each) for each in CASES]:
