@@ -68,12 +68,21 @@ fn record_run(
   // It can't reach the baseline by way of the commands that may change it.
   claim never uses files except [files.read, exec.start, naming.NameFile.create, Store.add_run]
 
+  var notice = recorder.Notice.new()
   run = store.add_run(
     name,
-    () => recorder.record(program, arguments, options.interval, options.timeout, store.folder),
+    () => recorder.record(
+      program,
+      arguments,
+      options.interval,
+      options.timeout,
+      store.folder,
+      edit notice,
+    ),
   )
 
   // Standard output belongs to the test.
+  notice.finish()
   io.print_error("appetite: recorded {name}: {reports.summary(run)}")
   if run.succeeded() { 0 } else { failed_code }
 }

@@ -1,10 +1,10 @@
 // Runs the test, and samples its processes until it ends.
 import error
 import exec { Child }
-import io
+import net
 import sockets
 import tasks
-import unix { Process }
+import unix { Process, Stderr }
 import ./naming { NameFile }
 import ./proc
 import ./runs { Ending, PhaseStart, Run, Sample }
@@ -31,6 +31,7 @@ pub fn record(
   interval: Interval,
   timeout: Interval?,
   folder: Path,
+  edit notice: Notice,
 ) -> Run {
   // A run has an exit code only if the test did exit with it, and no signal came while it ran.
   claim if succeeds and result.ending is :exited(code) {
@@ -67,7 +68,7 @@ pub fn record(
     signal_grace,
     () => run_test(command, interval, timeout, folder),
   )
-  (recording, ending) = wind_up(followed, caught)
+  (recording, ending) = wind_up(followed, caught, edit notice)
 
   Run {
     command: command.words(),
@@ -105,13 +106,18 @@ fn run_test(command: Command, interval: Interval, timeout: Interval?, folder: Pa
 }
 
 // Stops the test if it has timed out, and then whatever it has left running.
-fn wind_up(take followed: Followed, caught: [unix.SignalKind]) -> (Recording, Ending) {
+fn wind_up(
+  take followed: Followed,
+  caught: [unix.SignalKind],
+  edit notice: Notice,
+) -> (Recording, Ending) {
   claim if succeeds and (old followed).ending is some(ending) {
     result.1 == ending and result.0.ended_ms == (old followed).recording.ended_ms
   }
 
   // Unlike until_signal, this lets no signal cut the test's grace short, not even a second Ctrl-C.
   ending = followed.ending else sockets.receive_signals(caught, signals => {
+    notice.begin("appetite: the test timed out, so it's being stopped")
     stopped = followed.recording.stop_overdue(followed.child)
     if signals.next(wait: 0s) is none { stopped } else { :interrupted }
   })
@@ -219,7 +225,6 @@ fn Recording.has_timed_out(self, child: Child) -> Bool {
 
 // Stops a test that has timed out. Unlike exec.stop, this goes on counting its bytes and phases.
 fn Recording.stop_overdue(edit self, child: Child) -> Ending {
-  io.print_error("appetite: the test timed out, so it's being stopped")
   if not @ends_on(:term, child) and not @ends_on(:kill, child) {
     // It's stuck in the kernel, and can end in no other way if it ever gets out.
     Log.line("appetite: the test may still be running: it outlasted SIGKILL")
@@ -363,4 +368,27 @@ fn Recording.stop_orphans(self) {
 
     if tasks.sleep(10ms) is not :woke { fail error.other("the wait for them was canceled") }
   }
+}
+
+// A line for standard error. The test shares that, and may have hung just because nobody is reading
+// it. An ordinary print would then hang this program too, with the test running and its run
+// unsaved.
+pub type Notice { unprinted: List<u8> = [] }
+
+pub fn Notice.new() -> Notice { Notice {} }
+
+// Prints as much of the line as there's soon room for, and keeps the rest for `finish`.
+fn Notice.begin(edit self, line: Str) {
+  bytes = concat([line, "\n"])
+  printed = match Exec.standard_stream(:error) {
+    :ok(stream) => tasks.limit_waits(10ms, () => net.write_counted(stream, bytes, forever)).1
+    :failed(_) => 0
+  }
+
+  @unprinted.extend(bytes[printed..])
+}
+
+// This may block. If it fails, there's nowhere left to say so.
+pub fn Notice.finish(self) {
+  if not @unprinted.is_empty() { _ = Stderr.write(@unprinted) }
 }

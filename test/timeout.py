@@ -157,6 +157,34 @@ def it_is_recorded_as_it_would_be_without_a_limit():
         assert [phase["name"] for phase in read(run)["phases"]] == ["load"], read(run)
 
 
+@case
+def it_is_stopped_and_saved_though_nobody_reads_standard_error():
+    command = [PROGRAM, *shell("unread", "--timeout 1s", 'trap "" TERM; exec yes >&2')]
+    recorder = subprocess.Popen(command, stderr=subprocess.PIPE, text=True)
+    wait_for_file("appetite-runs/runs/unread.json")
+    printed = recorder.communicate()[1]
+    assert recorder.returncode == 1 and printed.count(NOTICE) == 1, printed[-200:]
+    expect_ended_early("unread", "was killed by signal 9")
+
+
+@case
+def or_though_its_reader_has_gone():
+    reader, writer = os.pipe()
+    os.close(reader)
+    command = [PROGRAM, *shell("closed", "--timeout 100ms", "exec sleep 30")]
+    assert subprocess.run(command, stderr=writer).returncode == 1
+    expect_ended_early("closed", "was killed by signal 15")
+
+
+@case
+def the_notice_takes_its_turn_in_a_log():
+    script = "echo before; trap 'echo after; exit 3' TERM; sleep 30 & wait"
+    with open("log", "w") as log:
+        subprocess.run([PROGRAM, *shell("logged", "--timeout 1s", script)], stdout=log, stderr=log)
+    with open("log") as log:
+        assert log.read().startswith(f"before\n{NOTICE}after\nappetite: recorded logged: ")
+
+
 def start(run, script, wrapper=()):
     command = [*wrapper, PROGRAM, *shell(run, "--timeout 1s", script)]
     streams = {"stdin": subprocess.DEVNULL, "stdout": subprocess.DEVNULL, "stderr": subprocess.DEVNULL}
