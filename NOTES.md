@@ -47,6 +47,8 @@
 - `--timeout` counts from the same moment as the samples' times. The first sample is always taken, and
   none is taken once the time is up. A test that's found to have ended by then hasn't timed out, even if
   the recorder was stalled past its limit.
+- A sample that's under way when the time is up is dropped, and a name that was just noticed gets the
+  last count of bytes.
 - If standard error has no room for the line about timing out, that's printed once the run is saved.
 - A signal to the recorder while a test that timed out is stopping doesn't hurry it, and the run is
   saved as interrupted.

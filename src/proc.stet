@@ -65,7 +65,9 @@ pub fn Tree.new() -> Tree { Tree {} }
 //
 // Parents are read first, so that a wait during the walk can hide bytes from this reading but not
 // double them.
-pub fn Tree.measure(edit self, roots: [Int]) -> Reading {
+//
+// A large tree is slow to walk, so `check` is called for each thread. If it fails, nothing changes.
+pub fn Tree.measure<E>(edit self, roots: [Int], check: fn() fails E) -> Reading {
   var total = Reading {}, seen = Map<Int, Seen>(), leaving = Set<Int>()
   var waiting: List<(Int, Parent?)> = roots.map(pid => (pid, none))
   while waiting.pop() is some((pid, parent)) {
@@ -84,7 +86,11 @@ pub fn Tree.measure(edit self, roots: [Int]) -> Reading {
     // One that has exited may read as 0.
     seen[pid] = Seen { parent, bytes: max(reading.bytes, @seen.get(pid)?.bytes else 0) }
 
-    children = threads.flat_map(thread => children_of(pid, thread))
+    children = threads.flat_map(thread => {
+      check()
+      children_of(pid, thread)
+    })
+
     if not children.is_empty() {
       as_parent = Parent { pid, ignores_children: ignores_children(pid, threads) }
       for child in children { waiting.push((child, as_parent)) }

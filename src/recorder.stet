@@ -95,9 +95,10 @@ fn run_test(command: Command, interval: Interval, timeout: Interval?, folder: Pa
 
   name_file = tasks.uncanceled(forever, () => NameFile.create(folder, Process.pid()))
   bystanders = own_children()
-  var recording = Recording { began: Clock.monotonic(), timeout, bystanders, name_file }
+  var recording = Recording { began: Clock.monotonic(), bystanders, name_file }
+  deadline = timeout.map(length => recording.began + length)
   child = start(command, recording.name_file.path)
-  ending = recording.follow(child, interval) catch e {
+  ending = recording.follow(child, interval, deadline) catch e {
     sockets.ignore_signals(stop_signals, () => recording.stop_everything(child))
     fail e
   }
@@ -170,7 +171,6 @@ fn start(command: Command, phases_path: Str) -> Child {
 
 type Recording {
   began: MonotonicTime,
-  timeout: Interval?,
   bystanders: Set<Int>,  // children that this program had before the test, such as a shell's logger
   name_file: NameFile,
   tree: proc.Tree = proc.Tree.new(),
@@ -182,7 +182,12 @@ type Recording {
 }
 
 // Returns none if the test is still running when its time is up.
-fn Recording.follow(edit self, child: Child, interval: Interval) -> Ending? {
+fn Recording.follow(
+  edit self,
+  child: Child,
+  interval: Interval,
+  deadline: MonotonicTime?,
+) -> Ending? {
   claim if succeeds and result is some(:exited(code)) {
     any exec.wait_for_end(waited) returned status { waited == child and status == :exited(code) }
   }
@@ -195,7 +200,10 @@ fn Recording.follow(edit self, child: Child, interval: Interval) -> Ending? {
   var due_ms = @next_sample_ms(interval)
   loop {
     wait = Duration.from_ms((due_ms - @elapsed_ms()).clamp(0, naming_interval_ms))
-    _ = tasks.limit_waits(@time_left().clamp(0s, wait), () => Exec.wait_without_reaping(child))
+    _ = tasks.limit_waits(
+      time_left(deadline).clamp(0s, wait),
+      () => Exec.wait_without_reaping(child),
+    )
     if tasks.is_canceled() {
       tasks.uncanceled(forever, () => @look_for_names(child))
       return :interrupted
@@ -203,24 +211,26 @@ fn Recording.follow(edit self, child: Child, interval: Interval) -> Ending? {
 
     if Exec.has_ended(child) { return tasks.uncanceled(forever, () => @finish(child)) }
     elapsed_ms = @elapsed_ms()
-    if @has_timed_out(child) { return none }
+    if has_timed_out(child, deadline) { return none }
     if elapsed_ms < due_ms {
-      tasks.uncanceled(forever, () => @look_for_names(child))
+      tasks.uncanceled(forever, () => @look_for_names(child, deadline))
     } else {
-      tasks.uncanceled(forever, () => @take_sample(child, elapsed_ms, @name_file.new_names()))
+      tasks.uncanceled(
+        forever,
+        () => @take_sample(child, elapsed_ms, @name_file.new_names(), deadline),
+      )
       due_ms = @next_sample_ms(interval)
     }
   }
 }
 
-fn Recording.time_left(self) -> Duration {
-  timeout = @timeout else return forever
-  timeout - (Clock.monotonic() - @began)
+fn time_left(deadline: MonotonicTime?) -> Duration {
+  if deadline is some(time) { time - Clock.monotonic() } else { forever }
 }
 
 // The clock is read first, so that a pause here can't count against a test that ends in time.
-fn Recording.has_timed_out(self, child: Child) -> Bool {
-  @time_left() <= 0s and not Exec.has_ended(child)
+fn has_timed_out(child: Child, deadline: MonotonicTime?) -> Bool {
+  time_left(deadline) <= 0s and not Exec.has_ended(child)
 }
 
 // Stops a test that has timed out. Unlike exec.stop, this goes on counting its bytes and phases.
@@ -254,16 +264,22 @@ fn Recording.next_sample_ms(self, interval: Interval) -> Int {
 }
 
 // `names` were given before this sample, so it belongs to the last of them.
-fn Recording.take_sample(edit self, child: Child, elapsed_ms: Size, names: [Text]) {
-  usage = @measure(child)
+fn Recording.take_sample(
+  edit self,
+  child: Child,
+  elapsed_ms: Size,
+  names: [Text],
+  deadline: MonotonicTime? = none,
+) {
+  measured = @measure(child, deadline)
   @begin_phases(names)
-  @samples.push(Sample { elapsed_ms, bytes: @bytes, usage })
+  if measured is some(usage) { @samples.push(Sample { elapsed_ms, bytes: @bytes, usage }) }
 }
 
-fn Recording.look_for_names(edit self, child: Child) {
+fn Recording.look_for_names(edit self, child: Child, deadline: MonotonicTime? = none) {
   names = @name_file.new_names()
   if names.is_empty() { return }
-  _ = @measure(child)
+  _ = @measure(child, deadline)
   @begin_phases(names)
 }
 
@@ -275,14 +291,21 @@ fn Recording.begin_phases(edit self, names: [Text]) {
 
 fn Recording.elapsed_ms(self) -> Size { (Clock.monotonic() - @began).ms() }
 
-// Brings the count of bytes up to date, and returns what the test holds now.
-fn Recording.measure(edit self, child: Child) -> runs.Usage {
+type TimedOut {}
+
+// Brings the count of bytes up to date, and returns what the test holds now. If the test times out
+// meanwhile, it gives up and returns none.
+fn Recording.measure(edit self, child: Child, deadline: MonotonicTime? = none) -> runs.Usage? {
   @reap_orphans()
   var roots = @orphans()
 
   // The id is 0 once the test has been waited for.
   if Exec.pid(child) != 0 { roots.push(Exec.pid(child)) }
-  reading = @tree.measure(roots)
+  reading = @tree.measure(roots, () => {
+    if has_timed_out(child, deadline) { fail TimedOut {} }
+  }) catch TimedOut(_) {
+    return none
+  }
 
   // A reading can miss the bytes of a process that's exiting, until its parent has waited for it.
   @bytes = max(@bytes, @reaped_bytes + reading.bytes)
