@@ -53,6 +53,7 @@
 - A signal to the recorder while a test that timed out is stopping doesn't hurry it, and the run is
   saved as interrupted.
 - If a process of the test can't be read, as under sudo, the test is stopped and nothing is saved.
+  But once the test has timed out, the run is saved without the bytes that can't be read.
 - The test gets standard input, output and error, and no other descriptor, so `<(command)` can't be
   one of its arguments.
 - A run is saved only when it ends. It's lost if the disk is full or the store has gone by then, or if

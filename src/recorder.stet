@@ -177,6 +177,7 @@ type Recording {
   samples: List<Sample> = [],
   phases: List<PhaseStart> = [],
   ended_ms: Size? = none,
+  is_overdue: Bool = false,
   bytes: Size = 0,         // all that the test has processed
   reaped_bytes: Size = 0,  // the part of that from processes that this program has waited for
 }
@@ -235,6 +236,7 @@ fn has_timed_out(child: Child, deadline: MonotonicTime?) -> Bool {
 
 // Stops a test that has timed out. Unlike exec.stop, this goes on counting its bytes and phases.
 fn Recording.stop_overdue(edit self, child: Child) -> Ending {
+  @is_overdue = true
   if not @ends_on(:term, child) and not @ends_on(:kill, child) {
     // It's stuck in the kernel, and can end in no other way if it ever gets out.
     Log.line("appetite: the test may still be running: it outlasted SIGKILL")
@@ -279,7 +281,7 @@ fn Recording.take_sample(
 fn Recording.look_for_names(edit self, child: Child, deadline: MonotonicTime? = none) {
   names = @name_file.new_names()
   if names.is_empty() { return }
-  _ = @measure(child, deadline)
+  @count_bytes(child, deadline)
   @begin_phases(names)
 }
 
@@ -290,6 +292,14 @@ fn Recording.begin_phases(edit self, names: [Text]) {
 }
 
 fn Recording.elapsed_ms(self) -> Size { (Clock.monotonic() - @began).ms() }
+
+// A test that has timed out keeps its samples, even if it shuts down in a way that can't be read.
+fn Recording.count_bytes(edit self, child: Child, deadline: MonotonicTime? = none) {
+  _ = @measure(child, deadline) catch e {
+    if not @is_overdue { fail e }
+    @bytes = max(@bytes, @reaped_bytes)
+  }
+}
 
 type TimedOut {}
 
@@ -349,7 +359,7 @@ fn Recording.finish(edit self, child: Child) -> Ending {
   var status = exec.StopResult.gone
   @reaped_bytes += proc.bytes_reaped(Process.pid(), () => status = exec.wait_for_end(child))
   names = @name_file.last_names()
-  _ = @measure(child)
+  @count_bytes(child)
   @begin_phases(names)
   match status {
     :exited(code) => :exited(code)

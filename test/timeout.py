@@ -121,6 +121,28 @@ def so_do_names_from_the_processes_that_it_leaves():
     assert [phase["name"] for phase in run["phases"]] == ["tidy"], run
 
 
+# It might shut down through sudo. Root can read any process, so this takes the recorder's descriptors.
+BLINDS_THE_RECORDER = """
+import os, resource, signal, time
+def shut_down(*_):
+    limits = resource.prlimit(os.getppid(), resource.RLIMIT_NOFILE)
+    resource.prlimit(os.getppid(), resource.RLIMIT_NOFILE, (3, limits[1]))
+    with open(os.environ["APPETITE_PHASES"], "a") as file: print("tidy", file=file)
+    time.sleep(1)
+    resource.prlimit(os.getppid(), resource.RLIMIT_NOFILE, limits)
+    os._exit(3)
+signal.signal(signal.SIGTERM, shut_down)
+time.sleep(30)
+"""
+
+
+@case
+def it_is_saved_though_it_cannot_be_read_while_it_stops():
+    script = f"exec {sys.executable} -c '{BLINDS_THE_RECORDER}'"
+    run = time_out("blind", "--timeout 3s", script, "exited with 3")
+    assert [phase["name"] for phase in run["phases"]] == ["tidy"], run
+
+
 # A busy machine can delay the recorder, so this goes by the median.
 @case
 def it_is_stopped_promptly_whatever_the_interval():
