@@ -38,13 +38,29 @@ pub fn record(
     any exec.wait_for_end returned status { status == :exited(code) }
   }
 
+  claim if succeeds and result.ending is :exited_after_timeout {
+    any exec.wait_for_end returned status { status == :exited(0) }
+  }
+
   claim if succeeds and result.ending is not :interrupted {
     sockets.until_signal<Followed> returned _
       and every sockets.until_signal<Followed> returned outcome { outcome.1 is none }
   }
 
+  claim if succeeds and result.ending is not :interrupted {
+    every sockets.SignalQueue.next returned signal { signal is none }
+  }
+
+  // A test that was stopped for timing out is never recorded as having finished.
+  claim if succeeds and result.succeeded() { Recording.ends_on never called }
+
+  // It's stopped for that only if it has a limit, and has been seen running past it.
+  claim before Recording.ends_on(_, _, _) { timeout is not none and has_timed_out returned true }
+
   // Without the time of its end, a hole there would go unnoticed.
-  claim if succeeds and result.ending is :exited(_) { result.ended_ms is not none }
+  claim if succeeds and result.ending is :exited(_) | :exited_after_timeout {
+    result.ended_ms is not none
+  }
 
   proc.check_support(Process.pid())
 
@@ -115,6 +131,8 @@ fn wind_up(
   claim if succeeds and (old followed).ending is some(ending) {
     result.1 == ending and result.0.ended_ms == (old followed).recording.ended_ms
   }
+
+  claim if succeeds and (old followed).ending is none { Recording.stop_overdue returned _ }
 
   // Unlike until_signal, this lets no signal cut the test's grace short, not even a second Ctrl-C.
   ending = followed.ending else sockets.receive_signals(caught, signals => {
@@ -231,11 +249,24 @@ fn time_left(deadline: MonotonicTime?) -> Duration {
 
 // The clock is read first, so that a pause here can't count against a test that ends in time.
 fn has_timed_out(child: Child, deadline: MonotonicTime?) -> Bool {
+  claim result == (Exec.has_ended(child) returned false)
+  claim Exec.has_ended called
+    == (deadline is some(time) and any Clock.monotonic returned now { now >= time })
+
   time_left(deadline) <= 0s and not Exec.has_ended(child)
 }
 
 // Stops a test that has timed out. Unlike exec.stop, this goes on counting its bytes and phases.
 fn Recording.stop_overdue(edit self, child: Child) -> Ending {
+  // It gets SIGTERM, and then SIGKILL unless it's seen to end.
+  claim Exec.signal(child, :term) called
+  claim if succeeds {
+    Exec.has_ended(child) returned true or Exec.signal(child, :kill) called
+  }
+
+  // No sample is added or lost meanwhile.
+  claim @samples == old @samples
+
   @is_overdue = true
   if not @ends_on(:term, child) and not @ends_on(:kill, child) {
     // It's stuck in the kernel, and can end in no other way if it ever gets out.
