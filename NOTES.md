@@ -51,7 +51,8 @@
   last count of bytes.
 - If standard error has no room for the line about timing out, that's printed once the run is saved.
 - A signal to the recorder while a test that timed out is stopping doesn't hurry it, and the run is
-  saved as interrupted.
+  saved as interrupted. A test that was interrupted first doesn't time out as it stops.
+- A test that timed out and is still there 5 s after SIGKILL is reported, and saved as killed by signal 9.
 - If a process of the test can't be read, as under sudo, the test is stopped and nothing is saved.
   But once the test has timed out, the run is saved without the bytes that can't be read.
 - The test gets standard input, output and error, and no other descriptor, so `<(command)` can't be

@@ -31,7 +31,7 @@ The last command prints something like this:
 
 | Command | What it does |
 |-|-|
-| `record NAME -- PROGRAM ARGUMENTS...` | Runs the test, and samples all its processes each second, or each `--interval` |
+| `record NAME -- PROGRAM ARGUMENTS...` | Runs the test, and samples all its processes each second, or each `--interval`. Stops it after any `--timeout` |
 | `check NAME` | Compares a run with the other accepted runs |
 | `accept NAME --by PERSON` | Adds a run to the baseline. Accept several, so that the band shows how good runs vary |
 | `retire NAME` | Takes a run out of the baseline |
@@ -59,6 +59,24 @@ checked.
 
 Checking three days of one-second samples against two accepted runs takes about 2 s and 160 MB, and
 both grow in step with the length.
+
+## Giving the test a time limit
+
+By default a test may run forever. So that a build that hangs doesn't hold the rig, give it a limit:
+
+    out/appetite record v3 --timeout 9h -- ./soak-test
+
+That's a length of time such as `500ms` or `1h30m`, as for `--interval`, and at least 1ms. If the test is
+still running then, within about 20 ms `record` says so, takes no more samples and sends it SIGTERM.
+SIGKILL follows if it's still running 5 s later, and any processes that it leaves are stopped next.
+
+The run is saved with its samples, bytes and phases, including those named while it stops. How it ended
+shows whether the build could still shut down:
+
+    FAIL: v3 ended early: it was killed by signal 9
+
+Such a run never passes and can't be accepted, even if it `exited with 0 after it timed out`. Ctrl-C
+during those 5 s doesn't hurry it, and the run is saved as interrupted.
 
 ## Naming the test's phases
 
@@ -184,6 +202,9 @@ These hold for every input, unless the program panics. That it doesn't is only t
   and removes and locks only that one. It changes no other file.
 - A run is recorded as having exited only with the code that waiting for the test gave, and only if
   the recorder was told of no signal while the test ran. Such a run always has a time for its end.
+- A test is stopped for timing out only if it has a limit, and was seen running after its deadline. Its
+  run is then never recorded as a plain exit with 0, so it can't pass or be accepted. Stopping it
+  sends SIGTERM, and SIGKILL unless it's seen to end, and leaves its samples as they were.
 
 ## What's only tested
 
@@ -198,6 +219,9 @@ These hold for every input, unless the program panics. That it doesn't is only t
 - Recording: the readings from /proc, the interval, times and phases that are saved, telling the test's
   processes from others, catching SIGINT, SIGTERM and SIGHUP, and stopping the test. Real processes
   have only been recorded as root, and what /proc denies to other users is tested with a fake.
+- The time limit: working out the deadline, noticing it promptly, the 5 s before SIGKILL, and saving the
+  run. So is that a test that ends within its limit is recorded as it would be without one. A test
+  that outlasts SIGKILL was only tried by hand. slow/crowd.py times the stop with 3,000 processes.
 - That runs and the baseline are saved and read back as they were, and that the baseline survives
   crashes and commands that run at once.
 
