@@ -109,6 +109,11 @@ fn run_test(command: Command, interval: Interval, timeout: Interval?, folder: Pa
     any exec.wait_for_end returned status { status == :exited(code) }
   }
 
+  claim if succeeds { result.ending is not some(:exited_after_timeout) }
+  claim if succeeds and result.ending is none {
+    timeout is not none and has_timed_out returned true
+  }
+
   name_file = tasks.uncanceled(forever, () => NameFile.create(folder, Process.pid()))
   bystanders = own_children()
   var recording = Recording { began: Clock.monotonic(), bystanders, name_file }
@@ -132,7 +137,15 @@ fn wind_up(
     result.1 == ending and result.0.ended_ms == (old followed).recording.ended_ms
   }
 
-  claim if succeeds and (old followed).ending is none { Recording.stop_overdue returned _ }
+  claim if succeeds and (old followed).ending is none {
+    Recording.stop_overdue returned _
+      and (result.1 is :interrupted or is_how_it_stopped(result.1, result.0))
+  }
+
+  claim if (old followed).ending is not none { Recording.ends_on never called }
+  claim if succeeds and result.1 is not :interrupted {
+    every sockets.SignalQueue.next returned signal { signal is none }
+  }
 
   // Unlike until_signal, this lets no signal cut the test's grace short, not even a second Ctrl-C.
   ending = followed.ending else sockets.receive_signals(caught, signals => {
@@ -212,6 +225,8 @@ fn Recording.follow(
   }
 
   claim if succeeds and result is some(:exited(_)) { @ended_ms is not none }
+  claim if succeeds { result is not some(:exited_after_timeout) }
+  claim if succeeds and result is none { deadline is not none and has_timed_out returned true }
 
   // A sample has the time when work on it began, and the first begins by starting the test. So a
   // stall at any point leaves a hole between two times.
@@ -264,6 +279,8 @@ fn Recording.stop_overdue(edit self, child: Child) -> Ending {
     Exec.has_ended(child) returned true or Exec.signal(child, :kill) called
   }
 
+  claim if succeeds { is_how_it_stopped(result, self) }
+
   // No sample is added or lost meanwhile.
   claim @samples == old @samples
 
@@ -276,6 +293,20 @@ fn Recording.stop_overdue(edit self, child: Child) -> Ending {
 
   ending = @finish(child)
   if ending is :exited(0) { :exited_after_timeout } else { ending }
+}
+
+spec fn is_how_it_stopped(ending: Ending, recording: Recording) -> Bool {
+  match ending {
+    :exited(code) => code != 0 and has_exited_with(code, recording)
+    :exited_after_timeout => has_exited_with(0, recording)
+    :killed(_) => true
+    :interrupted => false
+  }
+}
+
+spec fn has_exited_with(code: Int, recording: Recording) -> Bool {
+  recording.ended_ms is not none
+    and any exec.wait_for_end returned status { status == :exited(code) }
 }
 
 // Sends the test a signal, and returns whether it ends within the grace.
