@@ -1,0 +1,100 @@
+# Reviews
+
+## 2027-01-09, at c2c6ab8
+
+Tried on the built program, as root: odd and huge limits and tolerances; standard error closed, full, a
+socket or a stopped terminal; blocked and ignored signals; daemons, wrappers and thousands of orphans; a
+recorder inside another; odd names of runs and phases; stores that are linked, cut short or removed; 20
+commands at once; real runs of one build against each other; and 3,400 made-up pairs of runs. Nothing
+panicked. No other user or full disk could be tried.
+
+### Bugs, worst first
+
+**1. With named phases, a regression can pass and an unchanged build can fail, at random.** Save this as
+w.py. Its first argument is the step at which it takes one more descriptor.
+
+    import os, sys, time
+    def name(n):
+        if "plain" not in sys.argv:
+            with open(os.environ["APPETITE_PHASES"], "a") as f: print(n, file=f)
+    zero, held = open("/dev/zero", "rb", buffering=0), []
+    name("soak")
+    for step in range(600):
+        zero.read(20_000); time.sleep(0.01)
+        if step == int(sys.argv[1]): held.append(open("/dev/null"))
+    name("verify")
+    for _ in range(20_000): zero.read(65_536)
+    name("done")
+
+Record six good runs with `record gN --interval 100ms -- python3 w.py 300`, and six hungry ones with
+`220`. Accept one good run at a time, and check the rest against it.
+
+- Right: every good run passes. Every hungry one fails, since it holds an extra descriptor for 8 samples
+  at the same speed. With `plain` added, so that no phase is named, all 66 checks say just that.
+- Seen: **25 of 36 checks of a hungry run passed, and 12 of 30 of a good run failed.** With three good
+  runs accepted together, all six hungry ones passed. "soak" reads 12 MB, and was saved with 53 to 487 MB.
+
+README.md says that a phase's bytes may include 20 ms of the next one's, but offers naming as the cure
+for bad alignments, and here it causes them. With "verify" slowed to 200 MB/s, 30 of 30 good checks passed.
+
+**2. A timed-out test that stops its daemon and waits for it is killed, though it can shut down.**
+
+    record a --timeout 1s -- sh -c 'pid=$(sleep 100 >/dev/null & echo $!)
+      trap "kill $pid; while kill -0 $pid; do sleep 0.05; done; exit 3" TERM
+      sleep 30 & wait'
+
+- Right: `exited with 3`, as it does on SIGTERM without the recorder. The ticket wants the ending to say
+  "whether the build could still shut down", and stop scripts often wait like this.
+- Seen, every time: the daemon never seems to go, and 5 s later the run `was killed by signal 9`.
+
+The same wait in a test's ordinary course lasts until the next sample. A test that stopped its daemon
+after 0.2 s took 10 s at `--interval 10s`, and with `--timeout 3s` as well it timed out and was killed.
+
+**3. A process that the test leaves can get SIGKILL and no SIGTERM.**
+
+    echo "trap 'echo clean; exit' TERM; while :; do sleep 0.1; done" > service.sh
+    echo "trap 'echo bye' TERM; sh service.sh" > wrapper.sh
+    record a -- sh -c 'sh wrapper.sh & sleep 0.5'
+
+- Right: it prints `clean` and `bye` at once. NOTES.md: "Any that it leaves get SIGTERM, and SIGKILL
+  after 5 s."
+- Seen: neither is printed, and both are killed after 5 s, so the service can't tidy up. It's the same
+  after a `--timeout`. Without the wrapper, the service does get SIGTERM.
+
+**4. One damaged recording stops `list`.** Record and accept a, b and c, and then
+`truncate -s 100 appetite-runs/runs/a.json`.
+
+- Right: it says that a has changed since it was accepted, as NOTES.md promises, and lists b and c.
+- Seen: only `the run a is damaged: must be JSON, but ends too soon`, and exit code 2. That goes on after
+  `retire a`.
+
+**5. The time limit can be far more than 20 ms late if many orphans have exited.**
+
+    record a --interval 5s --timeout 5005ms -- sh -c 'for i in $(seq 5000); do (true &); done; sleep 30'
+
+- Right: `ended_ms` is at most about 5025, "whatever the interval".
+- Seen: 5056 to 5093. With 16 such loops at once, the default interval and `--timeout 1100ms`, it was
+  1668. With two endless ones, `--interval 10s` and `--timeout 10005ms`, it was 11647.
+
+**6. A run is sometimes given 128 bytes that its test didn't process.** Run
+`record aN --interval 20ms -- sleep 0.1` 200 times.
+
+- Right: 6,976 bytes each time, which is what the kernel counted for `sleep` in 200 runs of 200.
+- Seen: 7,104 in 43 of them. Against one of those, the same test fails with `ended early: it processed
+  6,976 bytes, and b processed 7,104`. That can only fail a test that processes under about 13 KB.
+
+### Known gaps, for the owner to decide
+
+README.md or NOTES.md names each of these, and each could hurt a user.
+
+- **A run can skip much of its work and pass.** One that did 90 of 200 rounds through `send` and `recv`
+  passed. So did one that kept 1.2 s of a 3 s quiet ending. Neither report gave a hint.
+- **Naming phases with `>` loses names silently.** Of load, soak and done, only load was saved. Once
+  that run is accepted, "done" protects nothing.
+- **A whole run is lost if its one save fails,** even after a timeout, where rule 12 says that its samples
+  are saved. I saw that with a limit on file size, and without a timeout when the store was removed or
+  its link was pointed elsewhere. It's also lost at SIGQUIT (`Ctrl-\`), or if /proc can't be read for 0.3 s.
+- **A test that overruns while the recorder is stalled hasn't timed out.** One that ran for 1.5 s with
+  `--timeout 500ms` was saved as `exited with 0`.
+- **A test's own `trap "kill 0" EXIT` signals the recorder too.** So when it times out, it's saved as
+  `was interrupted`, and how it ended is lost.
