@@ -161,16 +161,19 @@ These hold for every input, unless the program panics. That it doesn't is only t
 - An alignment covers every sample of both runs, in order, and matches none with more than
   `--stretch` samples. That holds across phases too. That it lands on the last sample of both is
   checked on every call.
-- An accepted run with phases is lined up only with a run that has the same names. No sample is then
-  matched across the start of a phase, unless some phases just before it, or all those from it on,
-  don't fit and have at most 5 samples between them in each run.
+- An accepted run with phases is lined up only with a run that has the same names. Samples are then
+  matched only within their own phase, except that brief phases that don't fit may be joined to a
+  neighbor. Brief means at most 5 samples between them, in each run.
 - An accepted run without phases is lined up whole, whatever the new run named.
 - Whatever the new run or the accepted ones used, the same samples are matched, and the same accepted
   runs are left out. Two runs with the same bytes and phases are held to the same band.
-- An accepted run is left out just if it has another interval or over `--drift` fewer bytes, one run
-  is over `--stretch` times as long as the other, it has other names, lining up its phases stops at one
-  that doesn't fit, the alignment drifts by over `--drift`, or the new run's quiet ending is too short.
-  The reason that's given is a true one. A phase that it names is in a series that doesn't fit.
+- An accepted run is left out only for one of these reasons, and the reason that's given is true:
+  - It has another interval, or over `--drift` fewer bytes.
+  - One run is over `--stretch` times as long as the other.
+  - It has phases, and their names differ from the new run's.
+  - A phase doesn't fit, alone or with some of its neighbors.
+  - The alignment drifts by over `--drift`.
+  - The new run's quiet ending is too short for it.
 
 **The band**
 - At each point it goes from the least to the most that the accepted runs used in the samples matched
@@ -182,8 +185,8 @@ These hold for every input, unless the program panics. That it doesn't is only t
 - A run that passes has every other accepted run's names, in their order. One that exited with 0 and
   lacks a name fails for that reason, which gives the first such accepted run and its first such name.
 - A run that passes has kept as much of each accepted run's quiet ending as the section above says.
-  That doesn't cover an accepted run with another interval or over `--drift` fewer bytes, or one that
-  can't be lined up and, by the same formula, was too slow before its ending too.
+  That doesn't cover an accepted run that's left out and has another interval, has over `--drift` fewer
+  bytes, or was too slow before its ending as well.
 - A run that didn't end early in those ways is compared, unless every accepted run is left out. If it
   processed its bytes and named its phases just as an accepted run did, and used no more at any sample,
   it passes, provided that it was sampled enough.
@@ -193,18 +196,20 @@ These hold for every input, unless the program panics. That it doesn't is only t
   `--missed` in a row. The hole that's found is the longest, and the first on a tie.
 
 **The baseline and the recorder**
-- A run is accepted only when the command line asks for that run to be. A run is judged only against
-  those that the baseline lists, and never against itself. No verdict is given unless each of those
-  recordings has the hash that the baseline gives for it.
+- A run is accepted only when the command line asks for that run to be.
+- `check` picks the names that the baseline lists, apart from the run's own. It gives no verdict if an
+  accepted recording has changed or gone. That it then compares the run with those very recordings,
+  and so never with itself, is only tested.
 - In the baseline that they've read, `accept` adds or replaces just the run that's named, and only if
   it exited with 0, and `retire` removes just that run.
-- `record` saves only its run and a lock. The step that makes the file of names creates one new file,
-  and removes and locks only that one. It changes no other file.
+- `record` saves only its run and a lock. It also makes one new file for the phases' names, and removes
+  it. It changes no other file, though a program that it starts can.
 - A run is recorded as having exited only with the code that waiting for the test gave, and only if
   the recorder was told of no signal while the test ran. Such a run always has a time for its end.
-- A test is stopped for timing out only if it has a limit, and was seen running after its deadline. Its
-  run is then never recorded as a plain exit with 0, so it can't pass or be accepted. Stopping it
-  sends SIGTERM, and SIGKILL unless it's seen to end, and leaves its samples as they were.
+- A test is stopped for timing out only if it has a limit, and was seen running after its deadline. It
+  then gets SIGTERM, and SIGKILL unless it's seen to end. Its run can't pass or be accepted, even if it
+  exits with 0. That a test which outlasts its limit is stopped at all, and that its samples are kept,
+  is only tested.
 
 ## What's only tested
 
@@ -219,10 +224,10 @@ These hold for every input, unless the program panics. That it doesn't is only t
 - Recording: the readings from /proc, the interval, times and phases that are saved, telling the test's
   processes from others, catching SIGINT, SIGTERM and SIGHUP, and stopping the test. Real processes
   have only been recorded as root, and what /proc denies to other users is tested with a fake.
-- The time limit: working out the deadline, noticing it promptly, the 5 s before SIGKILL, and saving the
-  run. So is that a test that ends within its limit is recorded as it would be without one. A test
-  that outlasts SIGKILL was only tried by hand. slow/crowd.py times the stop with 3,000 processes.
+- The time limit's timing: the deadline, the 20 ms and the 5 s before SIGKILL. So is that a test that
+  ends within its limit is recorded as it would be without one. A test that outlasts SIGKILL was only
+  tried by hand. slow/crowd.py times the stop with 3,000 processes.
 - That runs and the baseline are saved and read back as they were, and that the baseline survives
   crashes and commands that run at once.
 
-NOTES.md has an open question and the smaller rules.
+NOTES.md has an open question and the smaller rules, and REVIEWS.md has the known bugs.
