@@ -98,3 +98,88 @@ README.md or NOTES.md names each of these, and each could hurt a user.
   `--timeout 500ms` was saved as `exited with 0`.
 - **A test's own `trap "kill 0" EXIT` signals the recorder too.** So when it times out, it's saved as
   `was interrupted`, and how it ended is lost.
+
+## 2027-01-09, at f84696d
+
+The code is as it was, so the bugs above stand, and the numbers go on from them. This review looked
+elsewhere, on the release build, as root. It tried quiet phases that log; tests that stop their own workers;
+what the test inherits; odd programs, arguments and process names; a daemon whose main thread has gone;
+4,000 signals that race the test's exit; a recording of 450,000 samples, for leaks; an emptied or linked
+baseline; 1,500 made-up runs at other speeds; and 500 more with a `--stretch` of up to 255. No other user or
+full disk was tried.
+
+### Bugs, worst first
+
+**7. If a quiet phase logs a little, a regression can pass and an unchanged build can fail, at random.**
+Save this as w.py. Its arguments are the size of a log line, and the step at which it takes one more
+descriptor. It logs at the same steps in every run.
+
+    import os, random, sys, time
+    line, leak_at = b"x" * int(sys.argv[1]), int(sys.argv[2])
+    zero, log, held = os.open("/dev/zero", 0), os.open("/dev/null", 1), []
+    for _ in range(200): os.read(zero, 250_000); time.sleep(0.01)
+    random.seed(1)
+    for step in range(3000):
+        time.sleep(0.01)
+        if random.random() < 0.03: os.write(log, line)
+        if step == leak_at: held.append(os.dup(zero))
+    for _ in range(200): os.read(zero, 250_000); time.sleep(0.01)
+
+Record six good runs with `record gN --interval 100ms -- python3 w.py 100 1500`, and six hungry ones with
+`100 1400`. I started them 0.2 s apart. Accept one good run at a time, and check the rest against it.
+
+- Right: every good run passes, and every hungry one fails, since it holds an extra descriptor for 10
+  samples. They have the same bytes and the same speed. The log is a ten-thousandth of the average rate,
+  and NOTES.md says that under a thousandth "doesn't guide the alignment. Time is stretched evenly there."
+  With lines of 0, 20, 200 or 1,000 bytes, all 264 checks were right.
+- Seen, over two batches: **14 of 72 checks of a hungry run passed, and 13 of 60 of a good run failed,**
+  as with `descriptors from 0:00:17.300 to 0:00:22.500`, which is 53 samples.
+
+Naming the phase doesn't help. With a steady 200 bytes every 98 ms in a named phase, 5 of 36 hungry checks
+passed and 8 of 30 good ones failed. With 100 bytes, all were right. README.md warns of phases that only
+log, but only where their speed changes.
+
+**8. A worker that the test stops as it ends sometimes has its bytes left out.** Save this as t.sh, and run
+`record rN -- sh t.sh` some hundreds of times.
+
+    sleep 3.2
+    for i in 1 2 3 4 5 6 7 8; do
+      sh -c 'head -c 5000000 /dev/zero >/dev/null; exec sleep 100' & pids="$pids $!"
+    done
+    sleep 0.5; kill $pids
+
+- Right: about 80 MB each time, which is "all that the test's processes read and write". Each worker
+  finished its I/O well before the end. With `wait` after the `kill`, 600 runs of 600 had that.
+- Seen: 1 run of 600 got `FAIL: r203 ended early: it processed 70,143,603 bytes, and r1 processed
+  80,161,663`. With no first line and `sleep 0.2`, 3 runs of 400 had 60 or 70 MB, where the kernel
+  counted 80 MB in 300 of 300. With just one worker, 4 runs of 1,400 had 20 KB in place of 10 MB.
+
+No run had fewer bytes than its last sample, so this fails a test only if over `--shortfall` of its bytes
+come after that.
+
+**9. An empty program name panics.** Run `record a -- "$TEST"` with TEST unset.
+
+- Right: `can't run`, and exit code 2, as for any other program that isn't there.
+- Seen: `stopped: Index at src/recorder.stet:195`, a stack trace, and exit code 101, which README.md gives
+  for output that can't be written.
+
+### Known gaps, for the owner to decide
+
+README.md or NOTES.md allows each of these, and the first review didn't list them.
+
+- **A run with a hole can be accepted with no warning, and then hides regressions there.** I paused a
+  recorder for 22 samples, and accepted its run. A build that took a descriptor 12 samples early, inside
+  that hole, passed against it, and failed against a whole recording. The report didn't mention the hole.
+- **Without names, a quiet phase in the middle can be skipped whole.** A run that left out all 60 quiet
+  samples between two busy phases of 200 passed, with no hint. With names, it failed. README.md's section
+  on skipping covers only a last phase.
+- **A test's own logger is stopped before it has finished.** After `record a -- bash -c 'exec > >(gzip >
+  log.gz); seq 100000'`, log.gz was empty in 20 runs of 20, and `record` gave no warning. Without the
+  recorder, it has every line.
+- **One process that can't be read loses the whole run, and that needs no sudo.** `eval $(ssh-agent)` in
+  the test was enough: `"/proc/23171/io": access is denied`, and nothing was saved. To stand in for an
+  ordinary user, I took away the recorder's `CAP_SYS_PTRACE`, `CAP_DAC_OVERRIDE` and `CAP_DAC_READ_SEARCH`.
+- **If a parent ignores SIGCHLD, its brief workers' bytes are counted by chance.** Four runs of one test
+  that read 100 MB were saved with 2 to 22 MB. Against the largest, the other three `ended early`.
+- **Memory in a file that isn't mapped goes unseen.** A build that took 400 MB more RAM through
+  `memfd_create` passed.
