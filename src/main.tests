@@ -4,7 +4,7 @@ import server/scenarios {
   CommandResult, check_all_or_nothing, check_concurrent, read_file, run_command, write_file,
 }
 import ./made_up { Phase, run_of }
-import ./runs { Run, Sample, Usage }
+import ./runs { PhaseStart, Run, Sample, Usage }
 
 const usual = Phase { seconds: 6 }
 const normal = Usage { memory_kib: 10_000, threads: 1, descriptors: 3 }
@@ -462,5 +462,42 @@ test "the report goes by the phases as they were named, and not as they were joi
     run = phased([step("mount", 3, 0, 5), step("load", 9, 100)])
     expect check_against(accepted, run).stdout
       .contains("0% to 0% of the work, in phase \"mount\"\n")
+  })
+}
+
+// A run that has processed these bytes at its samples, and takes a descriptor at one of them.
+fn counting(bytes: [Size], total_bytes: Size, phases: [PhaseStart], takes_at: Size) -> Run {
+  samples = List.filled_by(bytes.size, at => Sample {
+    elapsed_ms: 1000 * at,
+    bytes: bytes[at],
+    usage: Usage { ..normal, descriptors: if at < takes_at { 4 } else { 5 } },
+  })
+
+  Run { ..run_of([usual]), total_bytes, samples, phases }
+}
+
+// It reads 8 MB slowly, and then the rest of 1.3 GB at once.
+fn soak_then_verify(noticed_at: Size, takes_at: Size) -> Run {
+  phases = [
+    PhaseStart { name: "soak", first_sample: 1, bytes: 0 },
+    PhaseStart { name: "verify", first_sample: 41, bytes: noticed_at },
+    PhaseStart { name: "done", first_sample: 41, bytes: 1_300_000_000 },
+  ]
+  counting(List.filled_by(41, at => Size(200_000 * at)), 1_300_000_000, phases, takes_at)
+}
+
+test "a slow phase is judged alike, however late the fast one after it was noticed" with scenarios {
+  (theirs, ours) = each((150_000_000, 880_000_000), (880_000_000, 150_000_000))
+  with_runs(() => {
+    accepted = soak_then_verify(theirs, 20)
+    expect check_against(accepted, soak_then_verify(ours, 20)) == passed
+    expect check_against(accepted, soak_then_verify(ours, 12)) == failure("""
+      FAIL: new needs more than it used to in 1 stretch
+      Compared with old
+
+      Above the band:
+        descriptors from 0:00:12 to 0:00:17, 0% to 0% of the work, in phase "soak"
+          furthest at 0:00:12: 5, where the band is 4 to 4
+      """)
   })
 }
