@@ -1,4 +1,5 @@
 import ./made_up { Phase, run_of }
+import ./runs { PhaseStart }
 
 fn pairs_of(ours: [Phase], theirs: [Phase]) -> List<(Int, Int)> {
   align(run_of(ours).progress(), run_of(theirs).progress(), 3).map(span => (span.from, span.to))
@@ -136,5 +137,75 @@ test "samples are matched within the pieces that the plain rule gives" (
   their_pieces = piece_numbers(expected.map(piece => piece.theirs))
   for at, span in align(ours, theirs, stretch) {
     expect their_pieces[span.from..span.to].all(piece => piece == our_pieces[at])
+  }
+}
+
+type HalfLength = Int where 10 <= it <= 25
+type SurplusPercent = Int where 0 <= it <= 20
+type BurstPercent = Int where 0 <= it <= 30
+
+// How one run of a test happened to go. It has a slow phase between two bursts of 2 GB.
+data Timing {
+  halves: [HalfLength; 2],  // how many samples each half of the slow bytes took
+  surplus: SurplusPercent,  // how many more of those there were than usual
+  before: Burst,
+  after: Burst,
+}
+
+// A name is noticed during a burst, and samples may be taken in it too. Each of those comes a share
+// of the burst later than the last.
+data Burst { early_sample: BurstPercent?, name: BurstPercent, late_sample: BurstPercent? }
+
+// Returns the count of bytes once the burst is over.
+fn add_burst(
+  edit bytes: List<Size>,
+  edit named: List<PhaseStart>,
+  burst: Burst,
+  from: Size,
+) -> Size {
+  var done = from
+  if burst.early_sample is some(percent) {
+    done += percent * 20_000_000
+    bytes.push(done)
+  }
+
+  done += burst.name * 20_000_000
+  named.push(PhaseStart { name: "{named.size}", first_sample: bytes.size, bytes: done })
+  if burst.late_sample is some(percent) { bytes.push(done + percent * 20_000_000) }
+  from + 2_000_000_000
+}
+
+// Also returns how far through the slow bytes each sample is, if it's among them.
+fn timed(timing: Timing) -> (Progress, List<F64?>) {
+  var bytes: List<Size> = [0], named = List<PhaseStart>(), shares = List<F64?>()
+  from = add_burst(edit bytes, edit named, timing.before, 0)
+  half_bytes = 100_000 * (100 + timing.surplus)
+  shares.grow_to(bytes.size, none)
+  for half, length in timing.halves {
+    for at in 0..length {
+      done = half * half_bytes + half_bytes * at / length
+      bytes.push(from + done)
+      shares.push(F64(done) / F64(2 * half_bytes))
+    }
+  }
+
+  total_bytes = add_burst(edit bytes, edit named, timing.after, from + 2 * half_bytes)
+  shares.grow_to(bytes.size, none)
+  (Progress { interval_ms: 1000, bytes, total_bytes, phases: named }, shares)
+}
+
+test "slow samples meet at the same work, however the bursts around them were caught" (
+  our_timing: Timing,
+  their_timing: Timing,
+) {
+  ((ours, our_shares), (theirs, their_shares)) = (timed(our_timing), timed(their_timing))
+  for at, span in align(ours, theirs, 3) {
+    share = our_shares[at] else continue
+
+    // A sample takes up to a twentieth of the slow bytes.
+    nearby = span.widened(1, their_shares.size)
+    expect their_shares[nearby.from..nearby.to].any(
+      other => other is some(found) and (found - share).abs() < 0.06
+    )
   }
 }
