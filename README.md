@@ -117,6 +117,14 @@ go by the whole run, and `--slack` reaches into neighboring phases.
   from the script that starts it.
 - Names are noticed within about 20 ms, so a phase's bytes may include that much of the next one's.
 
+So that this can't upset a slow phase, **a burst at either end of a phase is left out of its bytes.** A
+burst comes within three samples of the end, and has over twice the bytes of a typical sample just further
+in. It's kept only if that halves the difference between the two runs' bytes for the phase.
+
+That has a limit. Either end can still be off by about two samples' bytes at the pace there, and a fast
+part of three or four samples may be left out in just one run. That matters if another part of the same
+phase is far slower, so give such a part a name of its own.
+
 ## Where bytes can mislead it
 
 Naming phases confines the last two of these to a single phase.

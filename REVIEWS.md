@@ -10,33 +10,6 @@ panicked. No other user or full disk could be tried.
 
 ### Bugs, worst first
 
-**1. With named phases, a regression can pass and an unchanged build can fail, at random.** Save this as
-w.py. Its first argument is the step at which it takes one more descriptor.
-
-    import os, sys, time
-    def name(n):
-        if "plain" not in sys.argv:
-            with open(os.environ["APPETITE_PHASES"], "a") as f: print(n, file=f)
-    zero, held = open("/dev/zero", "rb", buffering=0), []
-    name("soak")
-    for step in range(600):
-        zero.read(20_000); time.sleep(0.01)
-        if step == int(sys.argv[1]): held.append(open("/dev/null"))
-    name("verify")
-    for _ in range(20_000): zero.read(65_536)
-    name("done")
-
-Record six good runs with `record gN --interval 100ms -- python3 w.py 300`, and six hungry ones with
-`220`. Accept one good run at a time, and check the rest against it.
-
-- Right: every good run passes. Every hungry one fails, since it holds an extra descriptor for 8 samples
-  at the same speed. With `plain` added, so that no phase is named, all 66 checks say just that.
-- Seen: **25 of 36 checks of a hungry run passed, and 12 of 30 of a good run failed.** With three good
-  runs accepted together, all six hungry ones passed. "soak" reads 12 MB, and was saved with 53 to 487 MB.
-
-README.md says that a phase's bytes may include 20 ms of the next one's, but offers naming as the cure
-for bad alignments, and here it causes them. With "verify" slowed to 200 MB/s, 30 of 30 good checks passed.
-
 **2. A timed-out test that stops its daemon and waits for it is killed, though it can shut down.**
 
     record a --timeout 1s -- sh -c 'pid=$(sleep 100 >/dev/null & echo $!)

@@ -1,5 +1,6 @@
 // Lines up two runs that named the same phases, a piece at a time. A piece is a phase, with any
 // brief ones that were joined to it.
+import ./bursts
 import ./guides { Position }
 import ./phases
 import ./runs { Progress }
@@ -161,25 +162,33 @@ fn align_piece(
   claim if ours == theirs { warping.is_one_to_one(result) }
 
   if sample_count(ours, from, to) == 0 { return [] }
-  (our_guide, their_guide) = (guide_of(ours, from, to), guide_of(theirs, from, to))
+  (our_guide, their_guide) = (guide_of(ours, theirs, from, to), guide_of(theirs, ours, from, to))
   prove if ours == theirs { warping.are_alike(our_guide, their_guide) }
   spans = warping.align(our_guide, their_guide, stretch) else panic("the piece fits")
   proof warping.their_samples_have_few_partners(spans, their_guide.size, stretch)
   spans
 }
 
-// Places a piece's samples by its own bytes. What's a trickle still goes by the whole run.
-fn guide_of(run: Progress, from: Int, to: Int) -> List<Position> {
-  require run.bytes[phases.first_sample(run, to) - 1] <= phases.bytes_before(run, to)
-  claim result.size == sample_count(run, from, to) and guides.is_guide(result)
+// Places our samples by the piece's own bytes. What's a trickle still goes by the whole run.
+fn guide_of(ours: Progress, theirs: Progress, from: Int, to: Int) -> List<Position> {
+  require ours.bytes[phases.first_sample(ours, to) - 1] <= phases.bytes_before(ours, to)
+  claim result.size == sample_count(ours, from, to) and guides.is_guide(result)
 
-  before = phases.bytes_before(run, from)
-  samples = run.bytes[phases.first_sample(run, from)..phases.first_sample(run, to)]
+  bounds = bursts.bounds(counts_in(ours, from, to), counts_in(theirs, from, to))
   guides.positions_with(
-    samples.map(done => Size(done - before)),
-    phases.bytes_before(run, to) - before,
-    guides.trickle_of(run.bytes.size, run.total_bytes),
+    samples_in(ours, from, to).map(done => Size(done.clamp(bounds.from, bounds.to) - bounds.from)),
+    bounds.to - bounds.from,
+    guides.trickle_of(ours.bytes.size, ours.total_bytes),
   )
+}
+
+// The bytes that a run had processed at a piece's start, at each of its samples, and at its end.
+fn counts_in(run: Progress, from: Int, to: Int) -> List<Size> {
+  [phases.bytes_before(run, from)] + samples_in(run, from, to) + [phases.bytes_before(run, to)]
+}
+
+fn samples_in(run: Progress, from: Int, to: Int) -> [Size] {
+  run.bytes[phases.first_sample(run, from)..phases.first_sample(run, to)]
 }
 
 // No sample is matched across the start of a phase, unless two phases were joined there.

@@ -175,12 +175,12 @@ fn add_burst(
   from + 2_000_000_000
 }
 
-// Also returns how far through the slow bytes each sample is, if it's among them.
-fn timed(timing: Timing) -> (Progress, List<F64?>) {
-  var bytes: List<Size> = [0], named = List<PhaseStart>(), shares = List<F64?>()
+// Also returns how far through the slow bytes each sample is.
+fn timed(timing: Timing) -> (Progress, List<F64>) {
+  var bytes: List<Size> = [0], named = List<PhaseStart>(), shares = List<F64>()
   from = add_burst(edit bytes, edit named, timing.before, 0)
   half_bytes = 100_000 * (100 + timing.surplus)
-  shares.grow_to(bytes.size, none)
+  shares.grow_to(bytes.size, 0.0)
   for half, length in timing.halves {
     for at in 0..length {
       done = half * half_bytes + half_bytes * at / length
@@ -190,7 +190,7 @@ fn timed(timing: Timing) -> (Progress, List<F64?>) {
   }
 
   total_bytes = add_burst(edit bytes, edit named, timing.after, from + 2 * half_bytes)
-  shares.grow_to(bytes.size, none)
+  shares.grow_to(bytes.size, 1.0)
   (Progress { interval_ms: 1000, bytes, total_bytes, phases: named }, shares)
 }
 
@@ -200,12 +200,8 @@ test "slow samples meet at the same work, however the bursts around them were ca
 ) {
   ((ours, our_shares), (theirs, their_shares)) = (timed(our_timing), timed(their_timing))
   for at, span in align(ours, theirs, 3) {
-    share = our_shares[at] else continue
-
     // A sample takes up to a twentieth of the slow bytes.
     nearby = span.widened(1, their_shares.size)
-    expect their_shares[nearby.from..nearby.to].any(
-      other => other is some(found) and (found - share).abs() < 0.06
-    )
+    expect their_shares[nearby.from..nearby.to].any(share => (share - our_shares[at]).abs() < 0.06)
   }
 }
