@@ -501,3 +501,37 @@ test "a slow phase is judged alike, however late the fast one after it was notic
       """)
   })
 }
+
+// Between two busy phases it logs a line for each sample, and one sample catches two.
+fn logging(is_named: Bool, two_lines_at: Size, takes_at: Size) -> Run {
+  var bytes: List<Size> = [0]
+  for at in 1..72 {
+    step = if at < 6 or at >= 66 { 2_000_000 } else if at == two_lines_at { 400 } else { 200 }
+    bytes.push(bytes[at - 1] + step)
+  }
+
+  phases = [("load", 1), ("soak", 6), ("save", 66), ("done", 72)].map(((name, at)) => PhaseStart {
+    name,
+    first_sample: at,
+    bytes: bytes[at - 1],
+  })
+
+  counting(bytes, bytes[71], if is_named { phases } else { [] }, takes_at)
+}
+
+test "a quiet phase is judged alike, whichever sample caught two lines of its log" with scenarios {
+  (is_named, place) = each((true, `, in phase "soak"`), (false, ""))
+  (theirs, ours) = each((48, 62), (55, 37))
+  with_runs(() => {
+    accepted = logging(is_named, theirs, 30)
+    expect check_against(accepted, logging(is_named, ours, 30)) == passed
+    expect check_against(accepted, logging(is_named, ours, 22)) == failure("""
+      FAIL: new needs more than it used to in 1 stretch
+      Compared with old
+
+      Above the band:
+        descriptors from 0:00:22 to 0:00:27, 45% to 45% of the work{place}
+          furthest at 0:00:22: 5, where the band is 4 to 4
+      """)
+  })
+}
