@@ -1,4 +1,6 @@
+import random
 import ./made_up { Phase, run_of }
+import ./runs { PhaseStart }
 
 fn line_up_phases(
   ours: [Phase],
@@ -87,4 +89,72 @@ test "drift goes by the whole run's bytes, and not by a phase's" {
   (slow, quick) = (Phase { seconds: 200, megabytes: 1 }, Phase { seconds: 20, megabytes: 1 })
   ours = [busy("index", 200, 1), quick, busy("save", 100)]
   expect line_up_phases(ours, [busy("index", 20, 1), slow, busy("save", 100)]).size == 320
+}
+
+type Offset = Int where 0 <= it < 100
+
+// A run that's busy for 10 samples, writes this log, and is busy for 10 more. The log has the bytes
+// of each hundredth of a sample. In 100 samples, a thousandth of its average is 1,000 bytes.
+fn logging(log: [Size], offset: Offset, is_named: Bool) -> Progress {
+  busy = List.filled(1000, Size(50_000))
+  var bytes: List<Size> = [0], named = List<PhaseStart>(), done = 0
+  for number, part in [busy[..], log, busy[..]] {
+    if is_named {
+      named.push(PhaseStart { name: "{number}", first_sample: bytes.size, bytes: done })
+    }
+
+    for tick, amount in part {
+      done += amount
+      if tick % 100 == offset { bytes.push(done) }
+    }
+  }
+
+  Progress { interval_ms: 1000, bytes, total_bytes: done, phases: named }
+}
+
+// The samples of the log are matched with those that are as far through it, give or take two.
+fn expect_even(ours: Progress, theirs: Progress) {
+  (our_length, their_length) = (ours.bytes.size - 21, theirs.bytes.size - 21)
+  for at, span in line_up(ours, theirs, Tolerances {})[11..11 + our_length] {
+    expect span.from - 2 <= 11 + at * their_length / our_length < span.to + 2
+  }
+}
+
+type LogLength = Int where 40 <= it <= 79
+type LogRate = Int where 0 <= it <= 700
+type LinePeriod = Int where 50 <= it <= 2000
+
+// Its lines come on a timer. The rate is in bytes for each sample, and the period in hundredths.
+data Log { samples: LogLength, rate: LogRate, period: LinePeriod, delay: u16, offset: Offset }
+
+fn with_log(log: Log, is_named: Bool) -> Progress {
+  line = log.rate * log.period / 100
+  ticks = List.filled_by(
+    100 * log.samples,
+    tick => Size(if (tick + log.delay) % log.period == 0 { line } else { 0 }),
+  )
+  logging(ticks, log.offset, is_named)
+}
+
+test "time is stretched evenly where a log is under a thousandth of the average rate" (
+  ours: Log,
+  theirs: Log,
+  is_named: Bool,
+) {
+  expect_even(with_log(ours, is_named), with_log(theirs, is_named))
+}
+
+type LineSize = Int where 1 <= it <= 20_000
+type LineGap = Int where 10 <= it <= 1000
+
+test "whatever a test logs, it doesn't matter which samples catch the lines" (
+  seed: u32,
+  line: LineSize,
+  mean_gap: LineGap,
+  offsets: [Offset; 2],
+  is_named: Bool,
+) {
+  var rng = random.new(seed)
+  log = List.filled_by(7900, _ => Size(if rng.below(mean_gap) == 0 { line } else { 0 }))
+  expect_even(logging(log, offsets[0], is_named), logging(log, offsets[1], is_named))
 }
