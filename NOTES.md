@@ -71,8 +71,7 @@
 - Runs are lined up by the share of their own bytes that they've processed, and not by the count. So
   0.2% more bytes at the end of 10,000 samples move a change in the middle by 10 samples. Between runs
   with the same names, those are shares of each phase's bytes, and a pause ends with its phase.
-- A trickle of bytes, at under a thousandth of the whole run's average rate, doesn't guide the
-  alignment. Time is stretched evenly there.
+- A pause takes in at most one sample of the steady, slow work on each side of it.
 - A phase that doesn't fit, and has at most 5 samples in each run, becomes part of the next one, or of
   the one before if it's the last. If the whole is too long in one run, the report names the phase
   that took it in.

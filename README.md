@@ -118,12 +118,21 @@ go by the whole run, and `--slack` reaches into neighboring phases.
 - Names are noticed within about 20 ms, so a phase's bytes may include that much of the next one's.
 
 So that this can't upset a slow phase, **a burst at either end of a phase is left out of its bytes.** A
-burst comes within three samples of the end, and has over twice the bytes of a typical sample just further
-in. It's kept only if that halves the difference between the two runs' bytes for the phase.
+burst comes within three samples of the end, and has over twice the bytes of each of the next five samples
+further in that have any. It's kept only if that halves the difference between the two runs' bytes.
 
-That has a limit. Either end can still be off by about two samples' bytes at the pace there, and a fast
-part of three or four samples may be left out in just one run. That matters if another part of the same
+That has a limit. Either end can still be off by about two such samples' bytes, and a fast part that lasts
+about three samples may be left out in just one run. That matters if another part of the same
 phase is far slower, so give such a part a name of its own.
+
+## Pauses and logs
+
+A trickle of bytes, such as a log's, doesn't guide the alignment. **Time is stretched evenly where up to 30
+samples in a row average under a thousandth of the run's rate,** in either of the two runs.
+
+That has a limit. One write of over 30 samples' worth of such a trickle counts as work, and so does a log
+that's over that rate in both runs. Those guide the alignment, which misleads it if they come on a timer
+and the test's speed has changed. A smaller write can't mark a step of the test, so name a phase there.
 
 ## Where bytes can mislead it
 

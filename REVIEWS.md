@@ -83,35 +83,6 @@ full disk was tried.
 
 ### Bugs, worst first
 
-**7. If a quiet phase logs a little, a regression can pass and an unchanged build can fail, at random.**
-Save this as w.py. Its arguments are the size of a log line, and the step at which it takes one more
-descriptor. It logs at the same steps in every run.
-
-    import os, random, sys, time
-    line, leak_at = b"x" * int(sys.argv[1]), int(sys.argv[2])
-    zero, log, held = os.open("/dev/zero", 0), os.open("/dev/null", 1), []
-    for _ in range(200): os.read(zero, 250_000); time.sleep(0.01)
-    random.seed(1)
-    for step in range(3000):
-        time.sleep(0.01)
-        if random.random() < 0.03: os.write(log, line)
-        if step == leak_at: held.append(os.dup(zero))
-    for _ in range(200): os.read(zero, 250_000); time.sleep(0.01)
-
-Record six good runs with `record gN --interval 100ms -- python3 w.py 100 1500`, and six hungry ones with
-`100 1400`. I started them 0.2 s apart. Accept one good run at a time, and check the rest against it.
-
-- Right: every good run passes, and every hungry one fails, since it holds an extra descriptor for 10
-  samples. They have the same bytes and the same speed. The log is a ten-thousandth of the average rate,
-  and NOTES.md says that under a thousandth "doesn't guide the alignment. Time is stretched evenly there."
-  With lines of 0, 20, 200 or 1,000 bytes, all 264 checks were right.
-- Seen, over two batches: **14 of 72 checks of a hungry run passed, and 13 of 60 of a good run failed,**
-  as with `descriptors from 0:00:17.300 to 0:00:22.500`, which is 53 samples.
-
-Naming the phase doesn't help. With a steady 200 bytes every 98 ms in a named phase, 5 of 36 hungry checks
-passed and 8 of 30 good ones failed. With 100 bytes, all were right. README.md warns of phases that only
-log, but only where their speed changes.
-
 **8. A worker that the test stops as it ends sometimes has its bytes left out.** Save this as t.sh, and run
 `record rN -- sh t.sh` some hundreds of times.
 

@@ -5,7 +5,7 @@
 // A step is the bytes between two counts. A burst is looked for in this many at each end.
 const max_burst_steps = 3
 
-// It's a step that's over twice the median of the five that come further in.
+// It's a step that's over twice each of the five nearest ones further in that have any bytes.
 const burst_speedup = 2
 const pace_steps = 5
 
@@ -55,11 +55,9 @@ fn without_bursts(counts: [Size]) -> Bounds {
 
 // How many steps a burst takes up at the start of these. That's always under half of them.
 fn burst_length(steps: [Int]) -> Int {
-  var length = 0
-  for at in 0..min(max_burst_steps, (steps.size - 1) / 2) {
-    pace = steps[at + 1..].first_items(pace_steps).sorted()
-    if steps[at] > burst_speedup * pace[pace.size / 2] { length = at + 1 }
-  }
-
-  length
+  edge = min(max_burst_steps, (steps.size - 1) / 2)
+  pace =
+    steps[edge..steps.size - edge].filter(step => step > 0).first_items(pace_steps).max() else 0
+  innermost = steps[..edge].find_last_where(step => step > burst_speedup * pace) else return 0
+  innermost + 1
 }

@@ -16,6 +16,7 @@ test "a burst is over twice the pace, and takes up to three steps" {
     ([500, 10, 500], 1010),
     ([10, 10, 10, 500], 0),
     (List.filled(6, 500), 0),
+    ([0, 500, 0, 0, 0, 0, 0, 0, 0, 0, 500], 0),
   )
   end = 1100 + edge.sum()
   expect without_bursts(counts_of(edge + steady(10))) == Bounds { from: 1000 + left_out, to: end }

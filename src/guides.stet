@@ -1,4 +1,5 @@
 // Where each sample lies in the test, worked out from bytes processed and nothing else.
+import ./stretches
 
 // `work` is the share of the run's bytes that had been processed, from 0 to 1. It can't tell the
 // samples of a pause apart, so `pause` says how far through one the sample is, also from 0 to 1.
@@ -8,29 +9,39 @@ pub data Position { work: F64, pause: F64 = 0.0 }
 // trickle, such as a heartbeat in a log, be part of a pause.
 const pause_slowdown = 1000
 
+// A log comes in lines, so its rate is taken over as many as this many samples.
+const max_trickle_samples = 30
+
 // Small enough that `pause` only breaks the ties that `work` leaves.
 const pause_weight = 1e-6
 
-// Returns a position for each count of the bytes processed so far.
-pub fn positions(bytes: [Size], total_bytes: Size) -> List<Position> {
-  require bytes.size > 0
-  claim result.size == bytes.size
-  claim if bytes.is_sorted() and bytes[bytes.size - 1] <= total_bytes { is_guide(result) }
-
-  positions_with(bytes, total_bytes, trickle_of(bytes.size, total_bytes))
+// How a run, or a part of one, got through its bytes.
+pub data Course {
+  bytes: List<Size>,  // how many had been processed at each sample
+  total_bytes: Size,
+  trickle: Size,  // the most that a pause may average for each sample
 }
 
-// The most bytes that a run may process between two samples of a pause.
+pub fn course_of(bytes: [Size], total_bytes: Size) -> Course {
+  require bytes.size > 0
+
+  Course { bytes, total_bytes, trickle: trickle_of(bytes.size, total_bytes) }
+}
+
 pub fn trickle_of(samples: Size, total_bytes: Size) -> Size {
   total_bytes / samples / pause_slowdown
 }
 
-// Like `positions`, but with a given trickle, so that it can place just a part of a run.
-pub fn positions_with(bytes: [Size], total_bytes: Size, trickle: Size) -> List<Position> {
-  require bytes.size > 0
-  claim result.size == bytes.size
-  claim if bytes.is_sorted() and bytes[bytes.size - 1] <= total_bytes { is_guide(result) }
+// Returns a position for each of our samples, for lining them up with theirs.
+pub fn positions(ours: Course, theirs: Course) -> List<Position> {
+  require ours.bytes.size > 0 and theirs.bytes.size > 0
+  claim result.size == ours.bytes.size
+  claim if ours.bytes.is_sorted() and ours.bytes[ours.bytes.size - 1] <= ours.total_bytes {
+    is_guide(result)
+  }
 
+  Course { bytes, total_bytes, .. } = ours
+  is_paused = paused_steps(ours, theirs)
   var found = List<Position>()
   while found.size < bytes.size {
     invariant if bytes.is_sorted() and bytes[bytes.size - 1] <= total_bytes {
@@ -42,7 +53,7 @@ pub fn positions_with(bytes: [Size], total_bytes: Size, trickle: Size) -> List<P
 
     start = found.size
     var end = start + 1
-    while end < bytes.size and bytes[end] - bytes[end - 1] <= trickle { end += 1 }
+    while end < bytes.size and is_paused[end - 1] { end += 1 }
 
     work = share(bytes[start], total_bytes)
     proof share_never_goes_down(bytes[start], bytes[min(end, bytes.size - 1)], total_bytes)
@@ -57,6 +68,56 @@ pub fn positions_with(bytes: [Size], total_bytes: Size, trickle: Size) -> List<P
 
   found
 }
+
+// Says of each step from one of our samples to the next whether it's part of a pause. Near the
+// limit for a trickle, that depends on when the samples fell. So that the runs can't disagree, work
+// that either of them did in a pause is part of a pause in both.
+fn paused_steps(ours: Course, theirs: Course) -> List<Bool> {
+  require ours.bytes.size > 0 and theirs.bytes.size > 0
+  claim result.size == ours.bytes.size - 1
+
+  their_pauses = stretches.find(theirs.trickling_steps())
+  var is_paused = ours.trickling_steps()
+  for at in 0..is_paused.size {
+    nearest = their_pauses.partition_point(pause => theirs.work_at(pause.to) < ours.work_at(at + 1))
+    if their_pauses.get(nearest) is some(pause) and theirs.work_at(pause.from) <= ours.work_at(at) {
+      is_paused[at] = true
+    }
+  }
+
+  is_paused
+}
+
+// Marks the steps of each stretch that averages no more than a trickle. Each of its ends has to be
+// at or beside a step that's as small, or it would reach into slow work on either side.
+fn Course.trickling_steps(self) -> List<Bool> {
+  require @bytes.size > 0
+  claim result.size == @bytes.size - 1
+
+  is_small = List.filled_by(@bytes.size - 1, at => @trickles(at, at + 1))
+  may_end = List.filled_by(
+    is_small.size,
+    at => is_small[max(at - 1, 0)..min(at + 2, is_small.size)].has(true),
+  )
+  var marked = List.filled(is_small.size, false)
+  for first in 0..marked.size {
+    if not may_end[first] { continue }
+    for last in reverse first..min(first + max_trickle_samples, marked.size) {
+      if may_end[last] and @trickles(first, last + 1) {
+        marked[first..last + 1].fill(true)
+        break
+      }
+    }
+  }
+
+  marked
+}
+
+fn Course.trickles(self, from: Int, to: Int) -> Bool {
+  @bytes[to] - @bytes[from] <= @trickle * (to - from)
+}
+
+fn Course.work_at(self, sample: Int) -> F64 { share(@bytes[sample], @total_bytes) }
 
 fn share(part: Size, whole: Size) -> F64 {
   claim if part <= whole { 0.0 <= result <= 1.0 }

@@ -1,4 +1,5 @@
 // Builds runs for the tests of other modules.
+import ./guides { Position }
 import ./runs { PhaseStart, Run, Sample, Usage }
 
 // A part of a test, which processes its bytes at a steady rate while it holds the same resources.
@@ -46,4 +47,10 @@ pub fn run_of(phases: [Phase]) -> Run {
     samples,
     phases: starts,
   }
+}
+
+// The positions of a run that's lined up with one just like it.
+pub fn guide_alone(bytes: [Size], total_bytes: Size) -> List<Position> {
+  course = guides.course_of(bytes, total_bytes)
+  guides.positions(course, course)
 }

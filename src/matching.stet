@@ -28,11 +28,7 @@ pub fn line_up(ours: Progress, theirs: Progress, allowed: Tolerances) -> List<Sp
 
   // Where it has none, the runs are lined up whole, whatever ours has named.
   claim if succeeds and theirs.phases.is_empty() {
-    result == warping.align(
-      guides.positions(ours.bytes, ours.total_bytes),
-      guides.positions(theirs.bytes, theirs.total_bytes),
-      allowed.stretch,
-    )
+    result == warping.align(whole_guide(ours, theirs), whole_guide(theirs, ours), allowed.stretch)
   }
 
   // These are all the reasons for not comparing two runs.
@@ -81,8 +77,8 @@ pub fn line_up(ours: Progress, theirs: Progress, allowed: Tolerances) -> List<Sp
     fail Mismatch.other_phases
   }
 
-  our_guide = guides.positions(ours.bytes, ours.total_bytes)
-  their_guide = guides.positions(theirs.bytes, theirs.total_bytes)
+  our_guide = whole_guide(ours, theirs)
+  their_guide = whole_guide(theirs, ours)
   prove if ours == theirs { identical(our_guide, their_guide) }
   prove if ours == theirs and guides.is_guide(our_guide) {
     warping.are_alike(our_guide, their_guide)
@@ -99,6 +95,14 @@ pub fn line_up(ours: Progress, theirs: Progress, allowed: Tolerances) -> List<Sp
   // Drift goes by the whole run's bytes, even where each phase was lined up by its own.
   if has_drifted(spans, our_guide, their_guide, allowed.drift) { fail Mismatch.drifted }
   spans
+}
+
+// Places our samples by all of the run's bytes, whatever its phases.
+fn whole_guide(ours: Progress, theirs: Progress) -> List<Position> {
+  guides.positions(
+    guides.course_of(ours.bytes, ours.total_bytes),
+    guides.course_of(theirs.bytes, theirs.total_bytes),
+  )
 }
 
 // Where one phase needs more stretching than is allowed, it spills over into its neighbors.
@@ -187,8 +191,8 @@ spec fn has_same_names(ours: Progress, theirs: Progress) -> Bool {
 }
 
 spec fn keeps_in_step(ours: Progress, theirs: Progress, allowed: Tolerances) -> Bool {
-  our_guide = guides.positions(ours.bytes, ours.total_bytes)
-  their_guide = guides.positions(theirs.bytes, theirs.total_bytes)
+  our_guide = whole_guide(ours, theirs)
+  their_guide = whole_guide(theirs, ours)
   if theirs.phases.is_empty() {
     warping.align(our_guide, their_guide, allowed.stretch) is some(spans)
       and is_in_step(spans, our_guide, their_guide, allowed.drift)

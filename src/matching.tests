@@ -113,10 +113,12 @@ fn logging(log: [Size], offset: Offset, is_named: Bool) -> Progress {
 }
 
 // The samples of the log are matched with those that are as far through it, give or take two.
-fn expect_even(ours: Progress, theirs: Progress) {
+fn expect_even(ours: Progress, theirs: Progress, offsets: [Offset; 2]) {
   (our_length, their_length) = (ours.bytes.size - 21, theirs.bytes.size - 21)
   for at, span in line_up(ours, theirs, Tolerances {})[11..11 + our_length] {
-    expect span.from - 2 <= 11 + at * their_length / our_length < span.to + 2
+    their_tick = (100 * at + offsets[0]) * their_length / our_length
+    nearest = 11 + (their_tick - offsets[1] + 50).floor_div(100)
+    expect span.from - 2 <= nearest < span.to + 2
   }
 }
 
@@ -125,9 +127,9 @@ type LogRate = Int where 0 <= it <= 700
 type LinePeriod = Int where 50 <= it <= 2000
 
 // Its lines come on a timer. The rate is in bytes for each sample, and the period in hundredths.
-data Log { samples: LogLength, rate: LogRate, period: LinePeriod, delay: u16, offset: Offset }
+data TimedLog { samples: LogLength, rate: LogRate, period: LinePeriod, delay: u16, offset: Offset }
 
-fn with_log(log: Log, is_named: Bool) -> Progress {
+fn with_log(log: TimedLog, is_named: Bool) -> Progress {
   line = log.rate * log.period / 100
   ticks = List.filled_by(
     100 * log.samples,
@@ -137,11 +139,11 @@ fn with_log(log: Log, is_named: Bool) -> Progress {
 }
 
 test "time is stretched evenly where a log is under a thousandth of the average rate" (
-  ours: Log,
-  theirs: Log,
+  ours: TimedLog,
+  theirs: TimedLog,
   is_named: Bool,
 ) {
-  expect_even(with_log(ours, is_named), with_log(theirs, is_named))
+  expect_even(with_log(ours, is_named), with_log(theirs, is_named), [ours.offset, theirs.offset])
 }
 
 type LineSize = Int where 1 <= it <= 20_000
@@ -156,5 +158,5 @@ test "whatever a test logs, it doesn't matter which samples catch the lines" (
 ) {
   var rng = random.new(seed)
   log = List.filled_by(7900, _ => Size(if rng.below(mean_gap) == 0 { line } else { 0 }))
-  expect_even(logging(log, offsets[0], is_named), logging(log, offsets[1], is_named))
+  expect_even(logging(log, offsets[0], is_named), logging(log, offsets[1], is_named), offsets)
 }

@@ -1,7 +1,7 @@
 // Lines up two runs that named the same phases, a piece at a time. A piece is a phase, with any
 // brief ones that were joined to it.
 import ./bursts
-import ./guides { Position }
+import ./guides { Course }
 import ./phases
 import ./runs { Progress }
 import ./warping { Span, Stretch }
@@ -162,24 +162,25 @@ fn align_piece(
   claim if ours == theirs { warping.is_one_to_one(result) }
 
   if sample_count(ours, from, to) == 0 { return [] }
-  (our_guide, their_guide) = (guide_of(ours, theirs, from, to), guide_of(theirs, ours, from, to))
+  (our_course, their_course) =
+    (course_in(ours, theirs, from, to), course_in(theirs, ours, from, to))
+  our_guide = guides.positions(our_course, their_course)
+  their_guide = guides.positions(their_course, our_course)
   prove if ours == theirs { warping.are_alike(our_guide, their_guide) }
   spans = warping.align(our_guide, their_guide, stretch) else panic("the piece fits")
   proof warping.their_samples_have_few_partners(spans, their_guide.size, stretch)
   spans
 }
 
-// Places our samples by the piece's own bytes. What's a trickle still goes by the whole run.
-fn guide_of(ours: Progress, theirs: Progress, from: Int, to: Int) -> List<Position> {
-  require ours.bytes[phases.first_sample(ours, to) - 1] <= phases.bytes_before(ours, to)
-  claim result.size == sample_count(ours, from, to) and guides.is_guide(result)
-
+// Our course through the piece's own bytes. What's a trickle still goes by the whole run.
+fn course_in(ours: Progress, theirs: Progress, from: Int, to: Int) -> Course {
   bounds = bursts.bounds(counts_in(ours, from, to), counts_in(theirs, from, to))
-  guides.positions_with(
-    samples_in(ours, from, to).map(done => Size(done.clamp(bounds.from, bounds.to) - bounds.from)),
-    bounds.to - bounds.from,
-    guides.trickle_of(ours.bytes.size, ours.total_bytes),
-  )
+  Course {
+    bytes: samples_in(ours, from, to)
+      .map(done => Size(done.clamp(bounds.from, bounds.to) - bounds.from)),
+    total_bytes: bounds.to - bounds.from,
+    trickle: guides.trickle_of(ours.bytes.size, ours.total_bytes),
+  }
 }
 
 // The bytes that a run had processed at a piece's start, at each of its samples, and at its end.

@@ -1,8 +1,10 @@
+import ./made_up { guide_alone }
+
 // The guide of a run that processes these amounts between its samples.
 fn guide_of(amounts: [u8]) -> List<Position> {
   var bytes: List<Size> = [0]
   for amount in amounts { bytes.push(bytes[bytes.size - 1] + amount) }
-  guides.positions(bytes, bytes[bytes.size - 1])
+  guide_alone(bytes, bytes[bytes.size - 1])
 }
 
 fn cost_of(spans: [Span], ours: [Position], theirs: [Position]) -> F64 {
@@ -83,7 +85,7 @@ fn guide_through(phases: [Phase], length: fn(Phase) -> Int) -> List<Position> {
     done += size
   }
 
-  guides.positions(bytes, done)
+  guide_alone(bytes, done)
 }
 
 test "long runs always align when their lengths allow it" (
