@@ -57,6 +57,12 @@ assert checked.returncode == 1 and checked.stdout == (
     "Only 1 sample, where --sustain 3 needs 4 (record with a shorter --interval)\n"
 ), checked
 
+# A name that overwrites the file counts too, whether it's shorter or longer, or follows an append.
+script = 'for n in load soak cooldown; do echo $n > "$APPETITE_PHASES"; sleep 0.3; done; '
+script += 'name save; sleep 0.3; echo done > "$APPETITE_PHASES"'
+overwritten = record("overwritten", script)
+assert names(overwritten) == ["load", "soak", "cooldown", "save", "done"], overwritten
+
 # The path works from another folder, with no inherited descriptor, and in place of an outer one.
 script = "cd /; (name daemon &) | cat; exec < /dev/null; name again"
 outer = {**os.environ, "APPETITE_PHASES": os.path.abspath("outer")}
