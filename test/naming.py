@@ -119,6 +119,29 @@ wait_for_file("told")
 recorder.terminate()
 assert recorder.wait() == 1 and names(read("stopped")) == ["load", "tidy"]
 
+# However the test is stopped, names that overwrite each other meanwhile are all kept.
+TIDY = "for n in flush close exit; do echo $n > $APPETITE_PHASES; sleep 0.3; done; exit"
+TIDIES = f"trap '{TIDY}' TERM; echo > $0.up; sleep 60 & wait"
+for run, script in {"tidy-test": TIDIES, "tidy-daemon": f"({TIDIES}) & wait"}.items():
+    recorder = start(run, script)
+    wait_for_file(f"{run}.up")
+    recorder.terminate()
+    assert recorder.wait() == 1 and names(read(run)) == ["flush", "close", "exit"], read(run)
+
+# Names that come too quickly may be lost, but none is saved twice, in part or out of order.
+RACES = """
+import os, time
+end, number = time.monotonic() + 2, 0
+while time.monotonic() < end:
+    number += 1
+    with open(os.environ["APPETITE_PHASES"], "w" if number % 3 else "a") as file:
+        print(f"{number}:" + "x" * (number % 7 * 900), file=file)
+    for _ in range(number % 5 * 1000): pass
+"""
+raced = names(record("raced", f"exec {sys.executable} -c '{RACES}'", "1ms"))
+numbers = [int(name.split(":")[0]) for name in raced]
+assert raced == [f"{number}:" + "x" * (number % 7 * 900) for number in sorted(set(numbers))] != []
+
 # The path is found even on a busy machine, where the recorder opens more descriptors of its own.
 with concurrent.futures.ThreadPoolExecutor(16) as pool:
     crowd = pool.map(lambda n: record(f"crowd{n}", f"name {n}", stderr=subprocess.DEVNULL), range(600))
