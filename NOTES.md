@@ -61,6 +61,8 @@
   another signal kills the recorder.
 - Names are trimmed and may repeat, blank lines are ignored, and bytes that aren't UTF-8 become U+FFFD.
   A line counts once it's ended, or the test has. Once the test has ended by itself, later names don't.
+- A line that's overwritten before it's ended isn't a name. If the file still begins with the text that
+  it had, only the rest is new. Otherwise each of its lines is.
 - A process that runs as another user, or has its own /proc, needn't be able to name a phase.
 - The first sample is always in the phase "start", however soon the test names another.
 - A recording is damaged if its phases are out of order, among themselves or with its samples.

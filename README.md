@@ -111,7 +111,9 @@ has at most 5 in each, it becomes part of the next phase, or of the one before i
 they're tried as one. Otherwise that accepted run is left out. `--drift`, `--shortfall` and quiet endings
 go by the whole run, and `--slack` reaches into neighboring phases.
 
-- Append with `>>`, since overwriting the file loses or garbles names.
+- Append with `>>`. Overwriting with `>` begins a phase too, but a name may then be lost if it's
+  overwritten within about 20 ms, or if the overwriting leaves the text as it was. And two processes that
+  have the file open at once with `>` write over each other, as in any file.
 - The path leads through the recorder's entry in /proc, so that no file is ever left behind. A process
   that runs as another user, or has its own /proc as in a container, can't open it. Name its phases
   from the script that starts it.

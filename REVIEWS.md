@@ -62,8 +62,6 @@ README.md or NOTES.md names each of these, and each could hurt a user.
 
 - **A run can skip much of its work and pass.** One that did 90 of 200 rounds through `send` and `recv`
   passed. So did one that kept 1.2 s of a 3 s quiet ending. Neither report gave a hint.
-- **Naming phases with `>` loses names silently.** Of load, soak and done, only load was saved. Once
-  that run is accepted, "done" protects nothing.
 - **A whole run is lost if its one save fails,** even after a timeout, where rule 12 says that its samples
   are saved. I saw that with a limit on file size, and without a timeout when the store was removed or
   its link was pointed elsewhere. It's also lost at SIGQUIT (`Ctrl-\`), or if /proc can't be read for 0.3 s.

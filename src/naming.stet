@@ -1,4 +1,4 @@
-// The file that the test appends its phases' names to. Unlike a pipe, it never fills up and blocks
+// The file that the test writes its phases' names to. Unlike a pipe, it never fills up and blocks
 // the test. It's reached through /proc and has no name of its own, so even a kill leaves nothing.
 import io
 import unicode
@@ -7,8 +7,9 @@ import ./proc
 pub type NameFile {
   pub readonly path: Text,  // where the test finds it
   file: io.File,
+  text: List<u8> = [],  // what it held at the last look
   lines: Lines = Lines {},
-  read_bytes: Size = 0,
+  noticed: List<Text> = [],  // the names that `new_names` has yet to return
 }
 
 // `folder` only chooses the disk.
@@ -35,11 +36,23 @@ pub fn NameFile.create(folder: Path, own_pid: Int) -> NameFile {
   NameFile { path: proc.path_to(own_pid, file), file }
 }
 
-// Returns the names that have been added since the last call.
+// Notices any new names. This has to be called often, since the next one may overwrite them.
+pub fn NameFile.look(edit self) {
+  // If it's overwritten too quickly to be read whole, the next look will do.
+  text = @file.read_all() catch io.Error { reason: :changed | :busy, .. } { return }
+  if not text.starts_with(@text) {
+    @text.clear()
+    @lines = Lines {}
+  }
+
+  @noticed.append(@lines.add(text[@text.size..]))
+  @text = text
+}
+
+// Returns the names that have been written since the last call.
 pub fn NameFile.new_names(edit self) -> List<Text> {
-  var added = List<u8>()
-  while @file.next_at(edit @read_bytes) is some(chunk) { added.extend(chunk) }
-  @lines.add(added)
+  @look()
+  replace(edit @noticed, [])
 }
 
 // The same, for when the test has ended, so its last line needs no newline.

@@ -53,3 +53,13 @@ test "each name is noticed once and whole, however it's written" (namings: List<
 
   expect name_file.last_names().is_empty()
 }
+
+test "a line that's overwritten before it's ended isn't a name" {
+  writer = io.open_to_write("names")
+  var name_file = NameFile { path: "", file: io.open("names") }
+  writer.add("load\nso")
+  name_file.look()
+  writer.resize(0)
+  writer.add("done")
+  expect name_file.last_names() == ["load", "done"]
+}

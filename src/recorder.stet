@@ -311,11 +311,15 @@ spec fn has_exited_with(code: Int, recording: Recording) -> Bool {
 
 // Sends the test a signal, and returns whether it ends within the grace.
 fn Recording.ends_on(edit self, signal: unix.SignalKind, child: Child) -> Bool {
+  signal_and_wait(child, signal, () => @look_for_names(child))
+}
+
+fn signal_and_wait<E>(child: Child, signal: unix.SignalKind, meanwhile: fn() fails E) -> Bool {
   _ = Exec.signal(child, signal, group: false)
   sent = Clock.monotonic()
   while not Exec.has_ended(child) {
     if Clock.monotonic() - sent >= stop_grace { return false }
-    @look_for_names(child)
+    meanwhile()
     _ = tasks.limit_waits(naming_interval_ms * 1ms, () => Exec.wait_without_reaping(child))
   }
 
@@ -373,8 +377,15 @@ fn Recording.measure(edit self, child: Child, deadline: MonotonicTime? = none) -
 
   // The id is 0 once the test has been waited for.
   if Exec.pid(child) != 0 { roots.push(Exec.pid(child)) }
+  var looked = Clock.monotonic()
   reading = @tree.measure(roots, () => {
     if has_timed_out(child, deadline) { fail TimedOut {} }
+
+    // A large tree takes longer to walk than a name may last.
+    if Clock.monotonic() - looked >= naming_interval_ms * 1ms {
+      @name_file.look()
+      looked = Clock.monotonic()
+    }
   }) catch TimedOut(_) {
     return none
   }
@@ -431,17 +442,26 @@ fn Recording.finish(edit self, child: Child) -> Ending {
 }
 
 // A process that won't stop is no reason to lose hours of samples, so it's only reported.
-fn Recording.stop_everything(self, child: Child) {
+fn Recording.stop_everything(edit self, child: Child) {
   tasks.uncanceled(forever, () => {
-    _ = exec.stop(child, :term, stop_grace)
+    for signal in [unix.SignalKind.term, :kill] {
+      if Exec.has_ended(child) { break }
+      _ = signal_and_wait(child, signal, () => @tend_while_stopping())
+    }
+
     @stop_orphans() catch e {
       Log.line("appetite: some of the test's processes may still be running: {e}")
     }
   })
 }
 
+// Nothing that fails here may keep the test's processes from being stopped.
+fn Recording.tend_while_stopping(edit self) {
+  @name_file.look() catch _ {}
+}
+
 // exec.stop_adopted would stop the bystanders too.
-fn Recording.stop_orphans(self) {
+fn Recording.stop_orphans(edit self) {
   began = Clock.monotonic()
   var told = Set<Int>(), had_none = false
   loop {
@@ -461,6 +481,7 @@ fn Recording.stop_orphans(self) {
       }
     }
 
+    @tend_while_stopping()
     if tasks.sleep(10ms) is not :woke { fail error.other("the wait for them was canceled") }
   }
 }
