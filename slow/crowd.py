@@ -19,3 +19,24 @@ for limit_ms in range(3000, 3100, 20):
     # The sample that was given up isn't saved in part.
     threads = [sample["usage"]["threads"] for sample in run["samples"]]
     assert threads[-1] == max(threads), threads
+
+# Nor does such a sample lose a name that's overwritten, or keep a daemon from going.
+BUSY = """
+import os, signal, statistics, subprocess, time
+subprocess.run("for _ in $(seq 3000); do sleep 60 & done", shell=True)
+waits = []
+for number in range(40):
+    pid = int(subprocess.check_output("sleep 60 > /dev/null & echo $!", shell=True))
+    with open(os.environ["APPETITE_PHASES"], "w") as names: print(number, file=names)
+    began = time.monotonic()
+    os.kill(pid, signal.SIGKILL)
+    while os.path.exists(f"/proc/{pid}"): time.sleep(0.001)
+    waits.append(time.monotonic() - began)
+    time.sleep(0.04)
+assert statistics.median(waits) <= 0.02, waits
+"""
+command = [os.environ["PROGRAM"], "record", "busy", "--interval", "1ms", "--", "python3", "-c", BUSY]
+subprocess.run(command, check=True)
+with open("appetite-runs/runs/busy.json") as file:
+    names = [phase["name"] for phase in json.load(file)["phases"]]
+assert names == [str(number) for number in range(40)], names
