@@ -32,6 +32,8 @@
 - A pause that's followed by just a few bytes can stand in for that last phase. And a run that
   finished fails if it adds a summary after that phase.
 - A run's usage is the sum over the test and all its descendants, including daemons.
+- A daemon that exits is gone within about 20 ms, whatever the interval, and also while the test or what
+  it leaves is being stopped.
 - Children that the recorder had before the test, such as the `tee` of `2> >(tee log)`, aren't counted
   or stopped. But an orphan that one of them leaves during the test is taken for the test's.
 - A process whose parent ignores SIGCHLD has its bytes counted up to the last sample or naming

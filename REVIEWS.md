@@ -10,19 +10,6 @@ panicked. No other user or full disk could be tried.
 
 ### Bugs, worst first
 
-**2. A timed-out test that stops its daemon and waits for it is killed, though it can shut down.**
-
-    record a --timeout 1s -- sh -c 'pid=$(sleep 100 >/dev/null & echo $!)
-      trap "kill $pid; while kill -0 $pid; do sleep 0.05; done; exit 3" TERM
-      sleep 30 & wait'
-
-- Right: `exited with 3`, as it does on SIGTERM without the recorder. The ticket wants the ending to say
-  "whether the build could still shut down", and stop scripts often wait like this.
-- Seen, every time: the daemon never seems to go, and 5 s later the run `was killed by signal 9`.
-
-The same wait in a test's ordinary course lasts until the next sample. A test that stopped its daemon
-after 0.2 s took 10 s at `--interval 10s`, and with `--timeout 3s` as well it timed out and was killed.
-
 **3. A process that the test leaves can get SIGKILL and no SIGTERM.**
 
     echo "trap 'echo clean; exit' TERM; while :; do sleep 0.1; done" > service.sh
@@ -40,14 +27,6 @@ after 0.2 s took 10 s at `--interval 10s`, and with `--timeout 3s` as well it ti
 - Right: it says that a has changed since it was accepted, as NOTES.md promises, and lists b and c.
 - Seen: only `the run a is damaged: must be JSON, but ends too soon`, and exit code 2. That goes on after
   `retire a`.
-
-**5. The time limit can be far more than 20 ms late if many orphans have exited.**
-
-    record a --interval 5s --timeout 5005ms -- sh -c 'for i in $(seq 5000); do (true &); done; sleep 30'
-
-- Right: `ended_ms` is at most about 5025, "whatever the interval".
-- Seen: 5056 to 5093. With 16 such loops at once, the default interval and `--timeout 1100ms`, it was
-  1668. With two endless ones, `--interval 10s` and `--timeout 10005ms`, it was 11647.
 
 **6. A run is sometimes given 128 bytes that its test didn't process.** Run
 `record aN --interval 20ms -- sleep 0.1` 200 times.

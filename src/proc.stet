@@ -66,9 +66,10 @@ pub fn Tree.new() -> Tree { Tree {} }
 // Parents are read first, so that a wait during the walk can hide bytes from this reading but not
 // double them.
 //
-// A large tree is slow to walk, so `check` is called for each thread. If it fails, nothing changes.
-pub fn Tree.measure<E>(edit self, roots: [Int], check: fn() fails E) -> Reading {
-  var total = Reading {}, seen = Map<Int, Seen>(), leaving = Set<Int>()
+// A large tree is slow to walk, so `meanwhile` is called for each thread. It returns the processes
+// that it has waited for, which are forgotten. If it fails, nothing else changes.
+pub fn Tree.measure<E>(edit self, roots: [Int], meanwhile: fn() -> List<Int> fails E) -> Reading {
+  var total = Reading {}, seen = Map<Int, Seen>(), leaving = Set<Int>(), reaped = List<Int>()
   var waiting: List<(Int, Parent?)> = roots.map(pid => (pid, none))
   while waiting.pop() is some((pid, parent)) {
     // A process is listed twice if it gets a new parent during the walk.
@@ -87,7 +88,9 @@ pub fn Tree.measure<E>(edit self, roots: [Int], check: fn() fails E) -> Reading 
     seen[pid] = Seen { parent, bytes: max(reading.bytes, @seen.get(pid)?.bytes else 0) }
 
     children = threads.flat_map(thread => {
-      check()
+      just_reaped = meanwhile()
+      @forget(just_reaped)
+      reaped.extend(just_reaped)
       children_of(pid, thread)
     })
 
@@ -99,12 +102,17 @@ pub fn Tree.measure<E>(edit self, roots: [Int], check: fn() fails E) -> Reading 
 
   @dropped_bytes += bytes_dropped(@seen, seen, leaving)
   @seen = seen
+  @forget(reaped)
   total.bytes += @dropped_bytes
   total
 }
 
-// Notes that this program has waited for a process, and so has its bytes already.
-pub fn Tree.forget(edit self, reaped: Int) { @seen.retain((pid, _) => pid != reaped) }
+// Notes that this program has waited for these processes, and so has their bytes already.
+pub fn Tree.forget(edit self, reaped: [Int]) {
+  if reaped.is_empty() { return }
+  gone = Set.of(reaped)
+  @seen.retain((pid, _) => not gone.has(pid))
+}
 
 // A process that nobody waited for takes with it the bytes of those that it waited for.
 fn bytes_dropped(before: Map<Int, Seen>, now: Map<Int, Seen>, leaving: Set<Int>) -> Size {

@@ -40,7 +40,7 @@ fn reading_of(processes: Size) -> Reading {
 
 fn measure(roots: [Int]) -> Reading {
   var tree = Tree.new()
-  tree.measure(roots, () => {})
+  tree.measure(roots, () => [])
 }
 
 test "each descendant is counted once, and no other process is" {
@@ -65,7 +65,7 @@ fn measured_family() -> Tree {
   put_process(20, children: "30 ")
   put_process(30)
   var tree = Tree.new()
-  expect tree.measure([10], () => {}) == reading_of(3)
+  expect tree.measure([10], () => []) == reading_of(3)
   tree
 }
 
@@ -73,13 +73,11 @@ test "the bytes of a process that nobody waits for are kept once, with its child
   is_still_listed = each(true, false)
   var tree = measured_family()
   for pid in [20, 30] { remove_process(pid) }
-  if is_still_listed {
-    _ = tree.measure([10], () => {})
-  }
+  if is_still_listed { _ = tree.measure([10], () => []) }
 
   put("10/task/11/children", "")
   for _ in 0..2 {
-    expect tree.measure([10], () => {}) == Reading { ..reading_of(1), bytes: 3150 }
+    expect tree.measure([10], () => []) == Reading { ..reading_of(1), bytes: 3150 }
   }
 }
 
@@ -89,10 +87,23 @@ test "they aren't kept if the process is only missed, or this program has waited
   put("10/task/11/children", "")
   if is_reaped {
     for pid in [20, 30] { remove_process(pid) }
-    tree.forget(20)
+    tree.forget([20])
   }
 
-  expect tree.measure([10], () => {}) == reading_of(1)
+  expect tree.measure([10], () => []) == reading_of(1)
+}
+
+test "nor if it waits for one during a walk, before or after that reaches it" {
+  var tree = measured_family(), threads_left = each(0..6)
+  _ = tree.measure([10], () => {
+    threads_left -= 1
+    if threads_left != -1 { return [] }
+    for pid in [20, 30] { remove_process(pid) }
+    put("10/task/11/children", "")
+    [20]
+  })
+
+  expect tree.measure([10], () => []) == reading_of(1)
 }
 
 type GaveUp {}
@@ -104,6 +115,7 @@ test "a walk can be given up at any thread, and the tree is then as it was" {
   expect tree.measure([10], () => {
     if threads_left == 0 { fail GaveUp {} }
     threads_left -= 1
+    []
   }) fails GaveUp {}
 
   expect tree == Tree.new()

@@ -21,8 +21,9 @@ const stop_signals: List<unix.SignalKind> = [:int, :term, :hup]
 // After one of those, the sample that's being taken has this long to finish.
 const signal_grace = 30s
 
-// How often to look for the names of new phases, whatever the interval between samples.
-const naming_interval_ms = 10
+// How often to look for new names and for orphans that have exited, whatever the interval between
+// samples. A name can be overwritten, and an orphan seems to be running until it's waited for.
+const tending_interval_ms = 10
 
 // The names that the test gives its phases are held on the same disk as `folder`.
 pub fn record(
@@ -115,8 +116,8 @@ fn run_test(command: Command, interval: Interval, timeout: Interval?, folder: Pa
   }
 
   name_file = tasks.uncanceled(forever, () => NameFile.create(folder, Process.pid()))
-  bystanders = own_children()
-  var recording = Recording { began: Clock.monotonic(), bystanders, name_file }
+  orphans = Orphans { bystanders: own_children() }
+  var recording = Recording { began: Clock.monotonic(), orphans, name_file }
   deadline = timeout.map(length => recording.began + length)
   child = start(command, recording.name_file.path)
   ending = recording.follow(child, interval, deadline) catch e {
@@ -202,15 +203,14 @@ fn start(command: Command, phases_path: Str) -> Child {
 
 type Recording {
   began: MonotonicTime,
-  bystanders: Set<Int>,  // children that this program had before the test, such as a shell's logger
+  orphans: Orphans,
   name_file: NameFile,
   tree: proc.Tree = proc.Tree.new(),
   samples: List<Sample> = [],
   phases: List<PhaseStart> = [],
   ended_ms: Size? = none,
   is_overdue: Bool = false,
-  bytes: Size = 0,         // all that the test has processed
-  reaped_bytes: Size = 0,  // the part of that from processes that this program has waited for
+  bytes: Size = 0,  // all that the test has processed
 }
 
 // Returns none if the test is still running when its time is up.
@@ -233,7 +233,7 @@ fn Recording.follow(
   tasks.uncanceled(forever, () => @take_sample(child, 0, []))
   var due_ms = @next_sample_ms(interval)
   loop {
-    wait = Duration.from_ms((due_ms - @elapsed_ms()).clamp(0, naming_interval_ms))
+    wait = Duration.from_ms((due_ms - @elapsed_ms()).clamp(0, tending_interval_ms))
     _ = tasks.limit_waits(
       time_left(deadline).clamp(0s, wait),
       () => Exec.wait_without_reaping(child),
@@ -247,7 +247,7 @@ fn Recording.follow(
     elapsed_ms = @elapsed_ms()
     if has_timed_out(child, deadline) { return none }
     if elapsed_ms < due_ms {
-      tasks.uncanceled(forever, () => @look_for_names(child, deadline))
+      tasks.uncanceled(forever, () => @tend(child, deadline))
     } else {
       tasks.uncanceled(
         forever,
@@ -311,7 +311,7 @@ spec fn has_exited_with(code: Int, recording: Recording) -> Bool {
 
 // Sends the test a signal, and returns whether it ends within the grace.
 fn Recording.ends_on(edit self, signal: unix.SignalKind, child: Child) -> Bool {
-  signal_and_wait(child, signal, () => @look_for_names(child))
+  signal_and_wait(child, signal, () => @tend(child))
 }
 
 fn signal_and_wait<E>(child: Child, signal: unix.SignalKind, meanwhile: fn() fails E) -> Bool {
@@ -320,7 +320,7 @@ fn signal_and_wait<E>(child: Child, signal: unix.SignalKind, meanwhile: fn() fai
   while not Exec.has_ended(child) {
     if Clock.monotonic() - sent >= stop_grace { return false }
     meanwhile()
-    _ = tasks.limit_waits(naming_interval_ms * 1ms, () => Exec.wait_without_reaping(child))
+    _ = tasks.limit_waits(tending_interval_ms * 1ms, () => Exec.wait_without_reaping(child))
   }
 
   true
@@ -344,6 +344,13 @@ fn Recording.take_sample(
   if measured is some(usage) { @samples.push(Sample { elapsed_ms, bytes: @bytes, usage }) }
 }
 
+// Does what can't wait for the next sample.
+fn Recording.tend(edit self, child: Child, deadline: MonotonicTime? = none) {
+  // If this keeps failing, so will the next count of bytes, which decides what that means.
+  @tree.forget(@orphans.reap()) catch _ {}
+  @look_for_names(child, deadline)
+}
+
 fn Recording.look_for_names(edit self, child: Child, deadline: MonotonicTime? = none) {
   names = @name_file.new_names()
   if names.is_empty() { return }
@@ -363,7 +370,7 @@ fn Recording.elapsed_ms(self) -> Size { (Clock.monotonic() - @began).ms() }
 fn Recording.count_bytes(edit self, child: Child, deadline: MonotonicTime? = none) {
   _ = @measure(child, deadline) catch e {
     if not @is_overdue { fail e }
-    @bytes = max(@bytes, @reaped_bytes)
+    @bytes = max(@bytes, @orphans.reaped_bytes)
   }
 }
 
@@ -372,39 +379,49 @@ type TimedOut {}
 // Brings the count of bytes up to date, and returns what the test holds now. If the test times out
 // meanwhile, it gives up and returns none.
 fn Recording.measure(edit self, child: Child, deadline: MonotonicTime? = none) -> runs.Usage? {
-  @reap_orphans()
-  var roots = @orphans()
+  @tree.forget(@orphans.reap())
+  var roots = @orphans.running()
 
   // The id is 0 once the test has been waited for.
   if Exec.pid(child) != 0 { roots.push(Exec.pid(child)) }
-  var looked = Clock.monotonic()
+
+  // One that's waited for during the walk may be in the reading too.
+  reaped_bytes = @orphans.reaped_bytes
+  var tended = Clock.monotonic()
   reading = @tree.measure(roots, () => {
     if has_timed_out(child, deadline) { fail TimedOut {} }
+    if Clock.monotonic() - tended < tending_interval_ms * 1ms { return [] }
+    tended = Clock.monotonic()
+    @name_file.look()
 
-    // A large tree takes longer to walk than a name may last.
-    if Clock.monotonic() - looked >= naming_interval_ms * 1ms {
-      @name_file.look()
-      looked = Clock.monotonic()
-    }
+    // Or it may not be, and the last count has no later one to make up for that.
+    if Exec.has_ended(child) { [] } else { @orphans.reap() }
   }) catch TimedOut(_) {
     return none
   }
 
   // A reading can miss the bytes of a process that's exiting, until its parent has waited for it.
-  @bytes = max(@bytes, @reaped_bytes + reading.bytes)
+  @bytes = max(@bytes, reaped_bytes + reading.bytes)
   reading.usage
 }
 
-// The running processes of the test that have become this program's children.
-fn Recording.orphans(self) -> List<Int> {
+// The processes of the test that have become this program's children.
+type Orphans {
+  bystanders: Set<Int>,    // children that it had before the test, such as a shell's logger
+  reaped_bytes: Size = 0,  // from the processes that it has waited for, including the test's own
+}
+
+fn Orphans.running(self) -> List<Int> {
   match adopted() {
     :ok(pids) => pids.filter(pid => not @bystanders.has(pid))
     :failed(reason) => fail error.other("can't list the test's orphans: {reason}")
   }
 }
 
-fn Recording.reap_orphans(edit self) {
-  if Exec.unreaped() is :ok([]) { return }
+// Waits for those that have exited, and returns their ids.
+fn Orphans.reap(edit self) -> List<Int> {
+  var pids = List<Int>()
+  if Exec.unreaped() is :ok([]) { return pids }
   loop {
     var reaped = Exec.reap.none_exited
     bytes = proc.bytes_reaped(Process.pid(), () => reaped = Exec.reap())
@@ -421,8 +438,8 @@ fn Recording.reap_orphans(edit self) {
 
     // Even if no orphan had exited, that may have waited for the test.
     @reaped_bytes += bytes
-    if pid == 0 { return }
-    @tree.forget(pid)
+    if pid == 0 { return pids }
+    pids.push(pid)
   }
 }
 
@@ -430,7 +447,7 @@ fn Recording.reap_orphans(edit self) {
 fn Recording.finish(edit self, child: Child) -> Ending {
   @ended_ms = @elapsed_ms()
   var status = exec.StopResult.gone
-  @reaped_bytes += proc.bytes_reaped(Process.pid(), () => status = exec.wait_for_end(child))
+  @orphans.reaped_bytes += proc.bytes_reaped(Process.pid(), () => status = exec.wait_for_end(child))
   names = @name_file.last_names()
   @count_bytes(child)
   @begin_phases(names)
@@ -458,6 +475,7 @@ fn Recording.stop_everything(edit self, child: Child) {
 // Nothing that fails here may keep the test's processes from being stopped.
 fn Recording.tend_while_stopping(edit self) {
   @name_file.look() catch _ {}
+  @tree.forget(@orphans.reap()) catch _ {}
 }
 
 // exec.stop_adopted would stop the bystanders too.
@@ -466,7 +484,7 @@ fn Recording.stop_orphans(edit self) {
   var told = Set<Int>(), had_none = false
   loop {
     // One that exits during a listing may leave orphans that only the next will show.
-    orphans = @orphans()
+    orphans = @orphans.running()
     if orphans.is_empty() and had_none { return }
     had_none = orphans.is_empty()
 
