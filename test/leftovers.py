@@ -1,16 +1,145 @@
 #!/usr/bin/env python3
 # Records real tests that leave processes running.
+import ctypes
 import os
+import random
+import signal
 import subprocess
+import sys
+import threading
+import time
+
+# A process waits for its children when it's told to stop, unless it "leaves". It starts them from
+# its main thread, unless it's "threaded", or "headless" since that thread has exited.
+KINDS = ["waits", "leaves", "session", "threaded", "headless", "paused"]
+
+
+def say(line):
+    os.write(1, f"{line}\n".encode())
+
+
+def draw_tree(rng, name, depth):
+    count = rng.choice([1, 1, 2]) if depth > 0 else 0
+    return name, rng.choice(KINDS), [draw_tree(rng, f"{name}.{n}", depth - 1) for n in range(count)]
+
+
+def names_in(tree):
+    name, _, children = tree
+    return [name] + [each for child in children for each in names_in(child)]
+
+
+# Returns the process's id, once it and all its descendants are ready.
+def start(tree):
+    is_ready, ready = os.pipe()
+    pid = os.fork()
+    if pid == 0:
+        kind = tree[1]
+        if kind == "session":
+            os.setsid()
+        if kind not in ("threaded", "headless"):
+            serve(tree, ready)
+        threading.Thread(target=serve, args=(tree, ready)).start()
+        if kind == "headless":
+            ctypes.CDLL(None).pthread_exit(None)
+        time.sleep(60)
+    os.read(is_ready, 1)
+    if tree[1] == "paused":
+        os.kill(pid, signal.SIGSTOP)
+    return pid
+
+
+def hears_sigterm(seconds):
+    return signal.sigtimedwait([signal.SIGTERM], seconds) is not None
+
+
+def serve(tree, ready):
+    name, kind, children = tree
+    pids = [start(child) for child in children]
+    os.write(ready, b".")
+    signal.sigwait([signal.SIGTERM])
+    say(f"{name} was told")
+    tidier = os.fork()
+    if tidier == 0:
+        say(f"{name} was cut short" if hears_sigterm(0.4) else f"{name} tidied up")
+        os._exit(0)
+    if hears_sigterm(0.2):
+        say(f"{name} was told twice")
+    if kind != "leaves":
+        for pid in [*pids, tidier]:
+            os.waitpid(pid, 0)
+    os._exit(0)
+
+
+def drawn_trees(seed):
+    rng = random.Random(seed)
+    return [draw_tree(rng, name, rng.randrange(5)) for name in "ab"]
+
+
+def be_the_test(seed, ending):
+    signal.pthread_sigmask(signal.SIG_BLOCK, [signal.SIGTERM])
+    for tree in drawn_trees(seed):
+        start(tree)
+    if ending == "interrupted":
+        os.kill(os.getppid(), signal.SIGTERM)
+    if ending != "finished":
+        signal.sigwait([signal.SIGTERM])
+        time.sleep(0.2)
+    say("the test ended")
+
+
+if len(sys.argv) > 1:
+    be_the_test(int(sys.argv[1]), sys.argv[2])
+    sys.exit()
 
 PROGRAM = os.environ["PROGRAM"]
+
+
+def record(run, test, *options):
+    command = [PROGRAM, "record", run, *options, "--", *test]
+    return subprocess.run(command, capture_output=True, text=True)
+
 
 # A service hears SIGTERM though its wrapper traps it, and may run a command to tidy up.
 with open("service.sh", "w") as file:
     file.write("trap 'sleep 0.3 && echo clean; exit' TERM\nwhile :; do sleep 0.1; done\n")
 with open("wrapper.sh", "w") as file:
     file.write("trap 'echo bye' TERM\nsh service.sh\n")
-command = [PROGRAM, "record", "wrapped", "--", "sh", "-c", "sh wrapper.sh & sleep 1"]
-recorded = subprocess.run(command, capture_output=True, text=True)
+recorded = record("wrapped", ["sh", "-c", "sh wrapper.sh & sleep 1"])
 assert (recorded.returncode, recorded.stdout) == (0, "clean\nbye\n"), recorded
 assert recorded.stderr.endswith(" exited with 0\n"), recorded
+
+# However the test ends, each process that it leaves is then told just once, and gets to tidy up.
+for seed, ending in enumerate(["finished"] * 8 + ["interrupted"] * 2 + ["timed-out"]):
+    limit = "3s" if ending == "timed-out" else "60s"
+    recorded = record(f"tree{seed}", [sys.executable, __file__, str(seed), ending], "--timeout", limit)
+    names = [name for tree in drawn_trees(seed) for name in names_in(tree)]
+    expected = [f"{name} {event}" for name in names for event in ["was told", "tidied up"]]
+    first, *rest = recorded.stdout.splitlines()
+    assert first == "the test ended" and sorted(rest) == sorted(expected), (seed, recorded)
+
+# So is one that's started just as the test ends. Any that was missed would last until SIGKILL.
+SPAWNS = "for _ in 1 2 3; do (for _ in $(seq 300); do (sleep 60 &); done) & done; sleep 0.0$0"
+for number in range(10):
+    began = time.monotonic()
+    recorded = record(f"spawns{number}", ["sh", "-c", SPAWNS, str(number)])
+    assert recorded.returncode == 0 and time.monotonic() - began < 5, recorded
+
+# A child that the recorder had before the test gets no signal of any kind, and nor do its own.
+LISTENS = """
+import os, signal
+signals = signal.valid_signals() - {signal.SIGCHLD}
+signal.pthread_sigmask(signal.SIG_BLOCK, signals)
+for _ in range(2):
+    if os.fork() != 0: break
+else:
+    open("listening", "w").close()
+while not os.path.exists("recorded"):
+    if heard := signal.sigtimedwait(signals, 0.02): print("heard", heard.si_signo)
+print("finished", flush=True)
+"""
+BESIDE = '"$0" -c "$1" & shift; until [ -e listening ]; do sleep 0.02; done; exec "$@"'
+command = ["sh", "-c", BESIDE, sys.executable, LISTENS, PROGRAM, "record", "beside", "--"]
+recorder = subprocess.Popen([*command, "sh", "-c", "(sleep 60 & wait) & sleep 0.2"], stdout=subprocess.PIPE)
+exit_code = recorder.wait()
+open("recorded", "w").close()
+assert (exit_code, recorder.stdout.read()) == (0, b"finished\n" * 3)
