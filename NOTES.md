@@ -43,7 +43,9 @@
 - Times count from just before the test is started, and the first sample's is 0. So any delay in
   starting the test, or in taking that sample, counts toward a hole after it.
 - No hole is counted before the first sample. So an older recording that stalled there can pass.
-- A run ends when the test's own process does. Any that it leaves get SIGTERM, and SIGKILL after 5 s.
+- A run ends when the test's own process does. Those that it leaves are held with SIGSTOP for a moment,
+  so that none is missed, and get SIGCONT after their SIGTERM. So one that was paused tidies up too. If
+  they can't all be held within 1 s, those that were found are signaled.
 - SIGINT, SIGTERM or SIGHUP stops the test, and the run is saved as interrupted. A second signal
   doesn't hurry that, and under nohup SIGHUP does nothing. Once the test has ended, they're ignored.
 - `--timeout` counts from the same moment as the samples' times. The first sample is always taken, and

@@ -70,6 +70,9 @@ That's a length of time such as `500ms` or `1h30m`, as for `--interval`, and at 
 still running then, within about 20 ms `record` says so, takes no more samples and sends it SIGTERM.
 SIGKILL follows if it's still running 5 s later, and any processes that it leaves are stopped next.
 
+Only the test's own process gets that first SIGTERM, and a shell doesn't run its trap while it waits for a
+command in the foreground. So **have a script start its long command with `exec`, or with `&` and `wait`.**
+
 The run is saved with its samples, bytes and phases, including those named while it stops. How it ended
 shows whether the build could still shut down:
 
@@ -77,6 +80,12 @@ shows whether the build could still shut down:
 
 Such a run never passes and can't be accepted, even if it `exited with 0 after it timed out`. Ctrl-C
 during those 5 s doesn't hurry it, and the run is saved as interrupted.
+
+## What the test leaves running
+
+Once the test's own process has ended, every process that it leaves gets SIGTERM at once, however deep,
+and only once. Commands that those then run to tidy up are left to finish. Whatever is still running 5 s
+later gets SIGKILL.
 
 ## Naming the test's phases
 

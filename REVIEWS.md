@@ -10,17 +10,6 @@ panicked. No other user or full disk could be tried.
 
 ### Bugs, worst first
 
-**3. A process that the test leaves can get SIGKILL and no SIGTERM.**
-
-    echo "trap 'echo clean; exit' TERM; while :; do sleep 0.1; done" > service.sh
-    echo "trap 'echo bye' TERM; sh service.sh" > wrapper.sh
-    record a -- sh -c 'sh wrapper.sh & sleep 0.5'
-
-- Right: it prints `clean` and `bye` at once. NOTES.md: "Any that it leaves get SIGTERM, and SIGKILL
-  after 5 s."
-- Seen: neither is printed, and both are killed after 5 s, so the service can't tidy up. It's the same
-  after a `--timeout`. Without the wrapper, the service does get SIGTERM.
-
 **4. One damaged recording stops `list`.** Record and accept a, b and c, and then
 `truncate -s 100 appetite-runs/runs/a.json`.
 

@@ -131,6 +131,37 @@ fn bytes_dropped(before: Map<Int, Seen>, now: Map<Int, Seen>, leaving: Set<Int>)
   bytes
 }
 
+// A process, with the state of each of its threads, such as R for running or T for stopped.
+pub data Member { pid: Int, states: List<u8> }
+
+pub fn Member.is_running(self) -> Bool { @states.has('R') }
+
+// Lists these processes and all their descendants, with parents first. What can't be read is left
+// out, since that's no reason to leave the rest running.
+pub fn family(roots: [Int]) -> List<Member> {
+  var found = List<Member>(), waiting = copy roots
+  while waiting.pop() is some(pid) {
+    var states = List<u8>()
+    {
+      for thread in threads_of(pid) {
+        // A thread that wasn't running can't have added a child since.
+        states.extend(state_of(pid, thread))
+        waiting.append(children_of(pid, thread))
+      }
+    } catch _ {}
+
+    found.push(Member { pid, states })
+  }
+
+  found
+}
+
+// It's empty if the thread has gone.
+fn state_of(pid: Int, thread: Int) -> List<u8> {
+  status = unless_gone(() => io.read("/proc/{pid}/task/{thread}/status")) else return []
+  copy (first_word(status, "State") else fail not_reported("State"))
+}
+
 fn Reading.add(edit self, other: Reading) {
   @bytes += other.bytes
   @usage.memory_kib += other.usage.memory_kib

@@ -4,6 +4,7 @@ with Fs, Disk, FileInfo, FileControl = FakeDisk.new()
 
 const running = """
   Name:\tsoak
+  State:\tS (sleeping)
   VmRSS:\t 1020 kB
   RssAnon:\t  100 kB
   RssFile:\t  900 kB
@@ -119,6 +120,16 @@ test "a walk can be given up at any thread, and the tree is then as it was" {
   }) fails GaveUp {}
 
   expect tree == Tree.new()
+}
+
+test "a family has parents first, and goes on past a process that can't be read" {
+  put_process(10, children: "20 30 ")
+  put_process(20, children: "40 ")
+  for pid in [30, 40] { put_process(pid) }
+  put("20/task/21/status", running.replace("S (sleeping)", "R (running)"))
+  Fs.denied = ["/proc/30/task"]
+  expect family([10]).map(member => (member.pid, member.is_running()))
+    == [(10, false), (30, false), (20, true), (40, false)]
 }
 
 test "a process holds its resources until its last thread exits" {

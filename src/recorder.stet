@@ -4,7 +4,7 @@ import exec { Child }
 import net
 import sockets
 import tasks
-import unix { Process, Stderr }
+import unix { Machine, Process, ProcessControl, Stderr }
 import ./naming { NameFile }
 import ./proc
 import ./runs { Ending, PhaseStart, Run, Sample }
@@ -13,6 +13,9 @@ pub type Interval = Duration where it >= 1ms, "has to be at least 1ms"
 
 // How long the test, and then what it leaves behind, get between SIGTERM and SIGKILL.
 const stop_grace = 5s
+
+// How long to try to hold the processes that a test leaves still, if some of them won't be held.
+const hold_limit = 1s
 
 const sigkill = 9
 
@@ -480,8 +483,9 @@ fn Recording.tend_while_stopping(edit self) {
 
 // exec.stop_adopted would stop the bystanders too.
 fn Recording.stop_orphans(edit self) {
+  @orphans.terminate_families()
   began = Clock.monotonic()
-  var told = Set<Int>(), had_none = false
+  var had_none = false
   loop {
     // One that exits during a listing may leave orphans that only the next will show.
     orphans = @orphans.running()
@@ -490,17 +494,75 @@ fn Recording.stop_orphans(edit self) {
 
     waited = Clock.monotonic() - began
     if waited > 2 * stop_grace { fail error.other("they outlasted SIGKILL") }
-    for pid in orphans {
-      if waited > stop_grace {
-        _ = Exec.signal_adopted(pid, :kill)
-      } else if not told.has(pid) {
-        told.add(pid)
-        _ = Exec.signal_adopted(pid, :term)
-      }
+    if waited > stop_grace {
+      for pid in orphans { _ = Exec.signal_adopted(pid, :kill) }
     }
 
     @tend_while_stopping()
     if tasks.sleep(10ms) is not :woke { fail error.other("the wait for them was canceled") }
+  }
+}
+
+// Sends SIGTERM to the orphans and all their descendants. They're held still meanwhile, since a
+// process that was just being started couldn't otherwise be told from one that's run to tidy up.
+fn Orphans.terminate_families(self) {
+  var held = Map<Int, Leftover>()
+
+  // Those that were held have to be let go. stop_orphans lists the orphans next, and reports that.
+  @hold_families(edit held) catch _ {}
+  for _, leftover in held { leftover.signal(:term) }
+
+  // Children go first, so that no parent finds its child stopped.
+  for leftover in reverse held.values() { leftover.signal(:cont) }
+}
+
+// Adds each process to `held` after its parent, until none is running that could start another.
+fn Orphans.hold_families(self, edit held: Map<Int, Leftover>) {
+  began = Clock.monotonic()
+  var before = List<proc.Member>()
+  loop {
+    roots = Set.of(@running())
+    members = proc.family(roots.keys())
+    for member in members {
+      if held.has(member.pid) { continue }
+      leftover = identify(member.pid, roots, held) else continue
+      leftover.signal(:stop)
+      held[member.pid] = leftover
+    }
+
+    is_still = members == before and not members.any(member => member.is_running())
+    if is_still or Clock.monotonic() - began > hold_limit { return }
+    before = members
+    _ = tasks.sleep(1ms)
+  }
+}
+
+// A process of the test, named so that a signal can't reach another that has taken its id.
+type Leftover = orphan(pid: Int) | descendant(pid: Int, start_time: Int)
+
+// Returns none unless the process that has this id now is the test's.
+fn identify(pid: Int, orphans: Set<Int>, known: Map<Int, Leftover>) -> Leftover? {
+  claim if result is some(:orphan(found)) { found == pid and orphans.has(pid) }
+  claim if result is some(:descendant(found, start_time)) {
+    found == pid
+      and any Machine.process(asked) returned answer {
+        asked == pid
+          and answer is :ok(info)
+          and known.has(info.parent)
+          and info.start_time == start_time
+      }
+  }
+
+  if orphans.has(pid) { return :orphan(pid) }
+  :ok(info) = Machine.process(pid) else return none
+  if known.has(info.parent) { :descendant(pid, try info.start_time) } else { none }
+}
+
+// One that has exited needs no signal, and one that's denied it is reported if it stays.
+fn Leftover.signal(self, signal: unix.SignalKind) {
+  match self {
+    :orphan(pid) => _ = Exec.signal_adopted(pid, signal)
+    :descendant(pid, start_time) => _ = ProcessControl.signal_exact(pid, start_time, signal)
   }
 }
 

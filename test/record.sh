@@ -66,9 +66,9 @@ expect_exit 0 "$PROGRAM" record daemon --interval 20ms -- sh -c "
 expect_work daemon 1
 expect_gone daemon.pid
 
-# A daemon's child is told to stop once the daemon has. One that won't is killed, and so is its own.
+# A daemon's child is told to stop too. One that won't is killed, and so is its own.
 expect_exit 0 "$PROGRAM" record stubborn -- sh -c '
-  (sh -c "trap \"echo > told\" TERM; sleep 60 & echo \$! > stubborn.pid; wait; wait" & wait) &
+  (sh -c "trap \"\" TERM; sleep 60 & trap \"echo > told\" TERM; echo \$! > stubborn.pid; wait; wait" & wait) &
   until [ -s stubborn.pid ]; do sleep 0.05; done'
 [ -e told ]
 expect_gone stubborn.pid

@@ -168,7 +168,7 @@ def a_test_that_ends_in_time_can_be_accepted():
 # The limit passes while the test's daemon is being stopped, or while the recorder is paused.
 @case
 def it_is_recorded_as_it_would_be_without_a_limit():
-    daemon = "(trap 'name late' TERM; echo > $0.up; sleep 30 & wait; wait) & "
+    daemon = "(trap 'name late; sleep 30' TERM; echo > $0.up; sleep 30 & wait) & "
     scripts = {
         "daemon": daemon + "until [ -e $0.up ]; do sleep 0.02; done",
         "stalled": "kill -STOP $PPID; (sleep 3; kill -CONT $PPID) &",
