@@ -42,6 +42,10 @@ BYSTANDERS = {
     "outlasts": f"{AWAIT_TEST}; {WORK}; {AWAIT_END}",
     "has-a-child": f"sh -c '{WORK}; {AWAIT_END}' $0 & wait",
 }
+
+# What one of them had started may become the recorder's child during the test.
+BYSTANDERS["leaves-a-child"] = f"({WORK}; {AWAIT_END}; echo > $0.finished) & {AWAIT_TEST}; exit"
+BYSTANDERS["leaves-a-grandchild"] = f"({BYSTANDERS['leaves-a-child']}) & wait; exit"
 TEST = "(sleep 60 & echo $! > $0.daemon); echo > $0.started; exec sleep 1"
 SHELL = 'sh -c "$2" "$1" & sleep 0.3; exec "$0" record "$1" --interval 50ms -- sh -c "$3" "$1"'
 
