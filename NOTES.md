@@ -1,9 +1,10 @@
 # Notes
 
 ## Open questions
-- **Should a test that times out, and then exits with 0, be told apart?** The ticket has it saved with
-  how it ended, but rule 5 says that it can't pass. So it "exited with 0 after it timed out", and
-  everything else treats it as a run that didn't exit with 0. Older builds can't read such a recording.
+- **Is it enough that a bystander's new orphan is taken for the test's?** A child that the recorder had
+  before the test may start a process during the test, and leave it an orphan. The kernel doesn't say whose
+  an orphan was, so that one is counted and stopped, against rule 15. Telling them apart would take a
+  second process between the recorder and the test.
 
 ## Rules that must always hold
 1. Lining up two runs never goes back in time, and never skips a sample of either.
@@ -20,6 +21,8 @@
 11. Where no run has phases, nothing about phases changes a report.
 12. A test that outlasts its limit is always stopped, and its samples are saved.
 13. A test that ends within its limit is recorded just as it would be without one.
+14. Older recordings still open, and stay accepted.
+15. No process but the test's is ever signaled.
 
 ## Other rules
 - "Bytes processed" are all that the test's processes read and write, as the kernel counts it
@@ -35,7 +38,8 @@
 - A daemon that exits is gone within about 20 ms, whatever the interval, and also while the test or what
   it leaves is being stopped.
 - Children that the recorder had before the test, such as the `tee` of `2> >(tee log)`, aren't counted
-  or stopped. But an orphan that one of them leaves during the test is taken for the test's.
+  or stopped, and nor are their descendants, apart from the open question above. If one that was orphaned
+  exits before a sample has seen that, its bytes are counted.
 - A process whose parent ignores SIGCHLD has its bytes counted up to the last sample or naming
   that saw it.
 - Memory is `RssAnon` + `RssShmem` + `VmSwap`. Mapped files aren't counted, and pages that processes
@@ -56,6 +60,7 @@
 - If standard error has no room for the line about timing out, that's printed once the run is saved.
 - A signal to the recorder while a test that timed out is stopping doesn't hurry it, and the run is
   saved as interrupted. A test that was interrupted first doesn't time out as it stops.
+- Older builds needn't read a run that "exited with 0 after it timed out".
 - A test that timed out and is still there 5 s after SIGKILL is reported, and saved as killed by signal 9.
 - If a process of the test can't be read, as under sudo, the test is stopped and nothing is saved.
   But once the test has timed out, the run is saved without the bytes that can't be read.

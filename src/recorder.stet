@@ -119,7 +119,7 @@ fn run_test(command: Command, interval: Interval, timeout: Interval?, folder: Pa
   }
 
   name_file = tasks.uncanceled(forever, () => NameFile.create(folder, Process.pid()))
-  orphans = Orphans { bystanders: own_children() }
+  orphans = Orphans.before_the_test()
   var recording = Recording { began: Clock.monotonic(), orphans, name_file }
   deadline = timeout.map(length => recording.began + length)
   child = start(command, recording.name_file.path)
@@ -410,15 +410,40 @@ fn Recording.measure(edit self, child: Child, deadline: MonotonicTime? = none) -
 
 // The processes of the test that have become this program's children.
 type Orphans {
-  bystanders: Set<Int>,    // children that it had before the test, such as a shell's logger
+  bystanders: Set<Int>,  // children that it had before the test, such as a shell's logger
+  their_families: Map<Int, Int>,  // the start time of each process below those then, by its id
   reaped_bytes: Size = 0,  // from the processes that it has waited for, including the test's own
 }
 
-fn Orphans.running(self) -> List<Int> {
-  match adopted() {
-    :ok(pids) => pids.filter(pid => not @bystanders.has(pid))
+fn Orphans.before_the_test() -> Orphans {
+  bystanders = own_children()
+  var their_families = Map<Int, Int>()
+  for member in proc.family(bystanders.keys()) {
+    if start_time_of(member.pid) is some(time) { their_families[member.pid] = time }
+  }
+
+  Orphans { bystanders, their_families }
+}
+
+fn start_time_of(pid: Int) -> Int? {
+  :ok(info) = Machine.process(pid) else return none
+  info.start_time
+}
+
+fn Orphans.running(edit self) -> List<Int> {
+  pids = match adopted() {
+    :ok(listed) => listed
     :failed(reason) => fail error.other("can't list the test's orphans: {reason}")
   }
+
+  // A bystander's orphans come here too.
+  for pid in pids {
+    if @their_families.get(pid) is some(time) and start_time_of(pid) == time {
+      @bystanders.add(pid)
+    }
+  }
+
+  pids.filter(pid => not @bystanders.has(pid))
 }
 
 // Waits for those that have exited, and returns their ids.
@@ -505,7 +530,7 @@ fn Recording.stop_orphans(edit self) {
 
 // Sends SIGTERM to the orphans and all their descendants. They're held still meanwhile, since a
 // process that was just being started couldn't otherwise be told from one that's run to tidy up.
-fn Orphans.terminate_families(self) {
+fn Orphans.terminate_families(edit self) {
   var held = Map<Int, Leftover>()
 
   // Those that were held have to be let go. stop_orphans lists the orphans next, and reports that.
@@ -517,7 +542,7 @@ fn Orphans.terminate_families(self) {
 }
 
 // Adds each process to `held` after its parent, until none is running that could start another.
-fn Orphans.hold_families(self, edit held: Map<Int, Leftover>) {
+fn Orphans.hold_families(edit self, edit held: Map<Int, Leftover>) {
   began = Clock.monotonic()
   var before = List<proc.Member>()
   loop {
