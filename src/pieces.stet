@@ -166,6 +166,9 @@ fn align_piece(
     (course_in(ours, theirs, from, to), course_in(theirs, ours, from, to))
   our_guide = guides.positions(our_course, their_course)
   their_guide = guides.positions(their_course, our_course)
+  prove if ours == theirs { identical(our_course, their_course) }
+  prove if ours == theirs { identical(our_guide, their_guide) }
+  prove guides.is_guide(our_guide)
   prove if ours == theirs { warping.are_alike(our_guide, their_guide) }
   spans = warping.align(our_guide, their_guide, stretch) else panic("the piece fits")
   proof warping.their_samples_have_few_partners(spans, their_guide.size, stretch)
@@ -174,6 +177,9 @@ fn align_piece(
 
 // Our course through the piece's own bytes. What's a trickle still goes by the whole run.
 fn course_in(ours: Progress, theirs: Progress, from: Int, to: Int) -> Course {
+  claim result.bytes.size == sample_count(ours, from, to) and result.bytes.is_sorted()
+  claim every done in result.bytes { done <= result.total_bytes }
+
   bounds = bursts.bounds(counts_in(ours, from, to), counts_in(theirs, from, to))
   Course {
     bytes: samples_in(ours, from, to)
