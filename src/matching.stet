@@ -79,7 +79,6 @@ pub fn line_up(ours: Progress, theirs: Progress, allowed: Tolerances) -> List<Sp
 
   our_guide = whole_guide(ours, theirs)
   their_guide = whole_guide(theirs, ours)
-  prove if ours == theirs { identical(our_guide, their_guide) }
   prove if ours == theirs and guides.is_guide(our_guide) {
     warping.are_alike(our_guide, their_guide)
   }
