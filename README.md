@@ -133,8 +133,8 @@ burst comes within three samples of the end, and has over twice the bytes of eac
 further in that have any. It's kept only if that halves the difference between the two runs' bytes.
 
 That has a limit. Either end can still be off by about two such samples' bytes, and a fast part that lasts
-about three samples may be left out in just one run. That matters if another part of the same
-phase is far slower, so give such a part a name of its own.
+about three samples may be left out in just one run. That matters if another part of the same phase is far
+slower, so give such a part a name of its own.
 
 ## Pauses and logs
 
@@ -143,7 +143,7 @@ samples in a row average under a thousandth of the run's rate,** in either of th
 
 That has a limit. One write of over 30 samples' worth of such a trickle counts as work, and so does a log
 that's over that rate in both runs. Those guide the alignment, which misleads it if they come on a timer
-and the test's speed has changed. A smaller write can't mark a step of the test, so name a phase there.
+and the test's speed has changed. A smaller write in a pause doesn't mark a step, so name a phase there.
 
 ## Where bytes can mislead it
 
@@ -242,8 +242,9 @@ These hold for every input, unless the program panics. That it doesn't is only t
 ## What's only tested
 
 - That the alignment is a good one, and so which runs of different speeds drift too far to compare.
-  That includes placing each sample in the work, and measuring the work between two. Short runs get
-  the cheapest alignment, as a plain version confirms. Long ones get the cheapest near a rough one.
+  That includes placing each sample in the work, finding bursts and pauses, and measuring the work
+  between two samples. Short runs get the cheapest alignment, as a plain version confirms. Long ones get
+  the cheapest near a rough one.
 - Exactly which phases are joined, and which one is named when they don't fit, as a plain version
   confirms. So is which reason is given for leaving a run out, when several are true.
 - That each option's name sets the tolerance that the table above gives.
@@ -252,6 +253,9 @@ These hold for every input, unless the program panics. That it doesn't is only t
 - Recording: the readings from /proc, the interval, times and phases that are saved, telling the test's
   processes from others, catching SIGINT, SIGTERM and SIGHUP, and stopping the test. Real processes
   have only been recorded as root, and what /proc denies to other users is tested with a fake.
+- That names written with `>` are kept, that a daemon is soon gone once it exits, and that each process
+  that the test leaves gets SIGTERM once, while the recorder's other children don't. slow/crowd.py tries
+  the first two with 3,000 processes.
 - The time limit's timing: the deadline, the 20 ms and the 5 s before SIGKILL. So is that a test that
   ends within its limit is recorded as it would be without one. A test that outlasts SIGKILL was only
   tried by hand. slow/crowd.py times the stop with 3,000 processes.

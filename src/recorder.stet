@@ -388,7 +388,7 @@ fn Recording.measure(edit self, child: Child, deadline: MonotonicTime? = none) -
   // The id is 0 once the test has been waited for.
   if Exec.pid(child) != 0 { roots.push(Exec.pid(child)) }
 
-  // One that's waited for during the walk may be in the reading too.
+  // An orphan that's reaped during the walk may have been read already, so it isn't added again.
   reaped_bytes = @orphans.reaped_bytes
   var tended = Clock.monotonic()
   reading = @tree.measure(roots, () => {
@@ -397,7 +397,7 @@ fn Recording.measure(edit self, child: Child, deadline: MonotonicTime? = none) -
     tended = Clock.monotonic()
     @name_file.look()
 
-    // Or it may not be, and the last count has no later one to make up for that.
+    // Reaping can also hide an orphan from this reading, which won't do for the run's last one.
     if Exec.has_ended(child) { [] } else { @orphans.reap() }
   }) catch TimedOut(_) {
     return none
@@ -411,7 +411,7 @@ fn Recording.measure(edit self, child: Child, deadline: MonotonicTime? = none) -
 // The processes of the test that have become this program's children.
 type Orphans {
   bystanders: Set<Int>,  // children that it had before the test, such as a shell's logger
-  their_families: Map<Int, Int>,  // the start time of each process below those then, by its id
+  their_families: Map<Int, Int>,  // the ids and start times of those and their descendants then
   reaped_bytes: Size = 0,  // from the processes that it has waited for, including the test's own
 }
 
@@ -533,7 +533,8 @@ fn Recording.stop_orphans(edit self) {
 fn Orphans.terminate_families(edit self) {
   var held = Map<Int, Leftover>()
 
-  // Those that were held have to be let go. stop_orphans lists the orphans next, and reports that.
+  // Even if the orphans can't be listed, those that are held have to be let go. stop_orphans lists
+  // them again next, and reports it.
   @hold_families(edit held) catch _ {}
   for _, leftover in held { leftover.signal(:term) }
 
