@@ -1,11 +1,5 @@
 # Notes
 
-## Open questions
-- **Is it enough that a bystander's new orphan is taken for the test's?** A child that the recorder had
-  before the test may start a process during the test, and leave it an orphan. The kernel doesn't say whose
-  an orphan was, so that one is counted and stopped, against rule 15. Telling them apart would take a
-  second process between the recorder and the test.
-
 ## Rules that must always hold
 1. Lining up two runs never goes back in time, and never skips a sample of either.
 2. No sample is stretched over more of the other run's samples than the limit allows.
@@ -22,7 +16,9 @@
 12. A test that outlasts its limit is always stopped, and its samples are saved.
 13. A test that ends within its limit is recorded just as it would be without one.
 14. Older recordings still open, and stay accepted.
-15. No process but the test's is ever signaled.
+15. No process but the test's is ever signaled, with one exception. A bystander is a child that the
+    recorder had before the test, or a descendant of one. A process that a bystander both starts and
+    orphans during the test is taken for the test's, since the kernel doesn't say whose an orphan was.
 
 ## Other rules
 - "Bytes processed" are all that the test's processes read and write, as the kernel counts it
@@ -38,7 +34,7 @@
 - A daemon that exits is gone within about 20 ms, whatever the interval, and also while the test or what
   it leaves is being stopped.
 - Children that the recorder had before the test, such as the `tee` of `2> >(tee log)`, aren't counted
-  or stopped, and nor are their descendants, apart from the open question above. If one that was orphaned
+  or stopped, and nor are their descendants, apart from the exception in rule 15. If one that was orphaned
   exits before a sample has seen that, its bytes are counted.
 - A process whose parent ignores SIGCHLD has its bytes counted up to the last sample or naming
   that saw it.

@@ -262,4 +262,4 @@ These hold for every input, unless the program panics. That it doesn't is only t
 - That runs and the baseline are saved and read back as they were, and that the baseline survives
   crashes and commands that run at once.
 
-NOTES.md has an open question and the smaller rules, and REVIEWS.md has the known bugs.
+NOTES.md has the smaller rules, and REVIEWS.md has the known bugs.
