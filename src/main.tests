@@ -535,3 +535,86 @@ test "a quiet phase is judged alike, whichever sample caught two lines of its lo
       """)
   })
 }
+
+// A run with a sample each second, and 1,000 bytes after each.
+fn steady(samples: Size, usage: Usage = normal) -> Run {
+  sampled_at(List.filled_by(samples, at => Size(1000 * at)), usage)
+}
+
+test "list says how each run ended, and last which accepted ones have gone" with scenarios {
+  scenarios.run(main, autostart: false, () => {
+    for name in ["a", "gone"] {
+      put_run(name, steady(6))
+      accept(name)
+    }
+
+    put_run("b", Run { ..steady(4), ending: :killed(11) })
+    put_run("late", Run { ..steady(6), ending: :exited_after_timeout })
+    scenarios.main_host()
+      .edit_disk(disk => disk.files.retain((path, _) => not path.ends_with("/gone.json")))
+
+    today = time.date(Clock.now())
+    expect run_command("list") == CommandResult {
+      stdout: """
+        a: 6 samples over 0:00:05, 6,000 bytes, exited with 0
+          accepted by Ada on {today}
+        b: 4 samples over 0:00:03, 4,000 bytes, was killed by signal 11
+        late: 6 samples over 0:00:05, 6,000 bytes, exited with 0 after it timed out
+        gone: missing
+          accepted by Ada on {today}, but that recording has gone
+
+        """,
+    }
+  })
+}
+
+test "the band narrows when a run is retired" with scenarios {
+  scenarios.run(main, autostart: false, () => {
+    put_run("a", steady(8, Usage { memory_kib: 10_000, threads: 2, descriptors: 4 }))
+    put_run("b", steady(8, Usage { memory_kib: 12_000, threads: 3, descriptors: 4 }))
+    put_run("new", steady(8, Usage { memory_kib: 8000, threads: 3, descriptors: 4 }))
+    for name in ["a", "b"] { accept(name) }
+    expect run_command("check new") == CommandResult {
+      stdout: """
+        PASS: new has no stretch where it needs more than it used to
+        Compared with a, b
+
+        Below the band:
+          memory from 0:00:00 to 0:00:07, 0% to 87% of the work
+            furthest at 0:00:00: 8,000 KiB, where the band is 10,000 KiB to 12,000 KiB
+
+        """,
+    }
+
+    expect run_command("retire b") == CommandResult {}
+    expect run_command("check new") == failure("""
+      FAIL: new needs more than it used to in 1 stretch
+      Compared with a
+
+      Above the band:
+        threads from 0:00:00 to 0:00:07, 0% to 87% of the work
+          furthest at 0:00:00: 3, where the band is 2 to 2
+
+      Below the band:
+        memory from 0:00:00 to 0:00:07, 0% to 87% of the work
+          furthest at 0:00:00: 8,000 KiB, where the band is 10,000 KiB to 10,000 KiB
+      """)
+  })
+}
+
+test "a run that's just over --shortfall short of the bytes ended early" with scenarios {
+  scenarios.run(main, autostart: false, () => {
+    expect check_against(steady(10), Run { ..steady(10), total_bytes: 9899 })
+      == failure("FAIL: new ended early: it processed 9,899 bytes, and old processed 10,000")
+  })
+}
+
+test "a run that skips a quiet ending seems to have ended early" with scenarios {
+  scenarios.run(main, autostart: false, () => {
+    bytes = List.filled_by(40, at => Size(1000 * min(at, 10)))
+    expect check_against(counting(bytes, 10_000, [], 40), steady(10)) == failure("""
+      FAIL: new seems to have ended early
+      Left out old: it went on far longer after its last bytes (see --stretch and --slack)
+      """)
+  })
+}
