@@ -5,4 +5,5 @@ limits src/main.stet
   may edit $--store, appetite-runs
   may read /proc/*/fdinfo, /proc/*/io, /proc/*/task, /proc/*/task/*/children, /proc/*/task/*/fd, /proc/*/task/*/status
   may run anything
-  only src/recorder may use programs
+  only src/recorder may use programs except Exec.standard_stream
+  only src/notices may use Exec.standard_stream

@@ -4,6 +4,7 @@ import exec
 import io
 import time
 import ./naming
+import ./notices { Notice }
 import ./recorder
 import ./reports
 import ./store { Acceptance, RunName, Store }
@@ -68,7 +69,7 @@ fn record_run(
   // It can't reach the baseline by way of the commands that may change it.
   claim never uses files except [files.read, exec.start, naming.NameFile.create, Store.add_run]
 
-  var notice = recorder.Notice.new()
+  var notice = Notice.new()
   run = store.add_run(
     name,
     () => recorder.record(

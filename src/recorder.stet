@@ -1,11 +1,11 @@
 // Runs the test, and samples its processes until it ends.
 import error
 import exec { Child }
-import net
 import sockets
 import tasks
-import unix { Machine, Process, ProcessControl, Stderr }
+import unix { Machine, Process, ProcessControl }
 import ./naming { NameFile }
+import ./notices { Notice }
 import ./proc
 import ./runs { Ending, PhaseStart, Run, Sample }
 
@@ -590,27 +590,4 @@ fn Leftover.signal(self, signal: unix.SignalKind) {
     :orphan(pid) => _ = Exec.signal_adopted(pid, signal)
     :descendant(pid, start_time) => _ = ProcessControl.signal_exact(pid, start_time, signal)
   }
-}
-
-// A line for standard error. The test shares that, and may have hung just because nobody is reading
-// it. An ordinary print would then hang this program too, with the test running and its run
-// unsaved.
-pub type Notice { unprinted: List<u8> = [] }
-
-pub fn Notice.new() -> Notice { Notice {} }
-
-// Prints as much of the line as there's soon room for, and keeps the rest for `finish`.
-fn Notice.begin(edit self, line: Str) {
-  bytes = concat([line, "\n"])
-  printed = match Exec.standard_stream(:error) {
-    :ok(stream) => tasks.limit_waits(10ms, () => net.write_counted(stream, bytes, forever)).1
-    :failed(_) => 0
-  }
-
-  @unprinted.extend(bytes[printed..])
-}
-
-// This may block. If it fails, there's nowhere left to say so.
-pub fn Notice.finish(self) {
-  if not @unprinted.is_empty() { _ = Stderr.write(@unprinted) }
 }
