@@ -5,5 +5,9 @@ limits src/main.stet
   may edit $--store, appetite-runs
   may read /proc/*/fdinfo, /proc/*/io, /proc/*/task, /proc/*/task/*/children, /proc/*/task/*/fd, /proc/*/task/*/status
   may run anything
-  only src/recorder may use programs except Exec.standard_stream
+  only src/recorder, src/orphans, src/leftovers may use programs except Exec.standard_stream
   only src/notices may use Exec.standard_stream
+
+  // The recorder alone starts a program, and no other module reaches one through its helpers.
+  only src/recorder may use Exec.spawn
+  only src/recorder, src/leftovers may use src/orphans.stet, src/leftovers.stet

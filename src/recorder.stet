@@ -3,9 +3,11 @@ import error
 import exec { Child }
 import sockets
 import tasks
-import unix { Machine, Process, ProcessControl }
+import unix { Process }
+import ./leftovers
 import ./naming { NameFile }
 import ./notices { Notice }
+import ./orphans { Orphans }
 import ./proc
 import ./runs { Ending, PhaseStart, Run, Sample }
 
@@ -13,9 +15,6 @@ pub type Interval = Duration where it >= 1ms, "has to be at least 1ms"
 
 // How long the test, and then what it leaves behind, get between SIGTERM and SIGKILL.
 const stop_grace = 5s
-
-// How long to try to hold the processes that a test leaves still, if some of them won't be held.
-const hold_limit = 1s
 
 const sigkill = 9
 
@@ -166,20 +165,6 @@ fn wind_up(
   }
 
   (take followed.recording, ending)
-}
-
-fn own_children() -> Set<Int> {
-  (:ok(running), :ok(exited)) =
-    (adopted(), Exec.unreaped()) else fail error.other("can't list this program's children")
-  Set.of(running + exited)
-}
-
-// The listing gives up as busy after a second, even if this program was only paused for that long.
-fn adopted() -> Exec.adopted {
-  loop {
-    listed = Exec.adopted()
-    if listed is not :failed(:busy) { return listed }
-  }
 }
 
 fn start(command: Command, phases_path: Str) -> Child {
@@ -408,74 +393,11 @@ fn Recording.measure(edit self, child: Child, deadline: MonotonicTime? = none) -
   reading.usage
 }
 
-// The processes of the test that have become this program's children.
-type Orphans {
-  bystanders: Set<Int>,  // children that it had before the test, such as a shell's logger
-  their_families: Map<Int, Int>,  // the ids and start times of those and their descendants then
-  reaped_bytes: Size = 0,  // from the processes that it has waited for, including the test's own
-}
-
-fn Orphans.before_the_test() -> Orphans {
-  bystanders = own_children()
-  var their_families = Map<Int, Int>()
-  for member in proc.family(bystanders.keys()) {
-    if start_time_of(member.pid) is some(time) { their_families[member.pid] = time }
-  }
-
-  Orphans { bystanders, their_families }
-}
-
-fn start_time_of(pid: Int) -> Int? {
-  :ok(info) = Machine.process(pid) else return none
-  info.start_time
-}
-
-fn Orphans.running(edit self) -> List<Int> {
-  pids = match adopted() {
-    :ok(listed) => listed
-    :failed(reason) => fail error.other("can't list the test's orphans: {reason}")
-  }
-
-  // A bystander's orphans come here too.
-  for pid in pids {
-    if @their_families.get(pid) is some(time) and start_time_of(pid) == time {
-      @bystanders.add(pid)
-    }
-  }
-
-  pids.filter(pid => not @bystanders.has(pid))
-}
-
-// Waits for those that have exited, and returns their ids.
-fn Orphans.reap(edit self) -> List<Int> {
-  var pids = List<Int>()
-  if Exec.unreaped() is :ok([]) { return pids }
-  loop {
-    var reaped = Exec.reap.none_exited
-    bytes = proc.bytes_reaped(Process.pid(), () => reaped = Exec.reap())
-    pid = match reaped {
-      :exited(id, _) | :killed(id, _) => id
-      else => 0
-    }
-
-    // A bystander's id may go to one of the test's processes next.
-    if @bystanders.has(pid) {
-      _ = @bystanders.swap_remove(pid)
-      continue
-    }
-
-    // Even if no orphan had exited, that may have waited for the test.
-    @reaped_bytes += bytes
-    if pid == 0 { return pids }
-    pids.push(pid)
-  }
-}
-
 // Waits for the test, which has ended, and counts what it processed after the last sample.
 fn Recording.finish(edit self, child: Child) -> Ending {
   @ended_ms = @elapsed_ms()
   var status = exec.StopResult.gone
-  @orphans.reaped_bytes += proc.bytes_reaped(Process.pid(), () => status = exec.wait_for_end(child))
+  @orphans.count_reaping(() => status = exec.wait_for_end(child))
   names = @name_file.last_names()
   @count_bytes(child)
   @begin_phases(names)
@@ -508,7 +430,7 @@ fn Recording.tend_while_stopping(edit self) {
 
 // exec.stop_adopted would stop the bystanders too.
 fn Recording.stop_orphans(edit self) {
-  @orphans.terminate_families()
+  leftovers.terminate(edit @orphans)
   began = Clock.monotonic()
   var had_none = false
   loop {
@@ -525,69 +447,5 @@ fn Recording.stop_orphans(edit self) {
 
     @tend_while_stopping()
     if tasks.sleep(10ms) is not :woke { fail error.other("the wait for them was canceled") }
-  }
-}
-
-// Sends SIGTERM to the orphans and all their descendants. They're held still meanwhile, since a
-// process that was just being started couldn't otherwise be told from one that's run to tidy up.
-fn Orphans.terminate_families(edit self) {
-  var held = Map<Int, Leftover>()
-
-  // Even if the orphans can't be listed, those that are held have to be let go. stop_orphans lists
-  // them again next, and reports it.
-  @hold_families(edit held) catch _ {}
-  for _, leftover in held { leftover.signal(:term) }
-
-  // Children go first, so that no parent finds its child stopped.
-  for leftover in reverse held.values() { leftover.signal(:cont) }
-}
-
-// Adds each process to `held` after its parent, until none is running that could start another.
-fn Orphans.hold_families(edit self, edit held: Map<Int, Leftover>) {
-  began = Clock.monotonic()
-  var before = List<proc.Member>()
-  loop {
-    roots = Set.of(@running())
-    members = proc.family(roots.keys())
-    for member in members {
-      if held.has(member.pid) { continue }
-      leftover = identify(member.pid, roots, held) else continue
-      leftover.signal(:stop)
-      held[member.pid] = leftover
-    }
-
-    is_still = members == before and not members.any(member => member.is_running())
-    if is_still or Clock.monotonic() - began > hold_limit { return }
-    before = members
-    _ = tasks.sleep(1ms)
-  }
-}
-
-// A process of the test, named so that a signal can't reach another that has taken its id.
-type Leftover = orphan(pid: Int) | descendant(pid: Int, start_time: Int)
-
-// Returns none unless the process that has this id now is the test's.
-fn identify(pid: Int, orphans: Set<Int>, known: Map<Int, Leftover>) -> Leftover? {
-  claim if result is some(:orphan(found)) { found == pid and orphans.has(pid) }
-  claim if result is some(:descendant(found, start_time)) {
-    found == pid
-      and any Machine.process(asked) returned answer {
-        asked == pid
-          and answer is :ok(info)
-          and known.has(info.parent)
-          and info.start_time == start_time
-      }
-  }
-
-  if orphans.has(pid) { return :orphan(pid) }
-  :ok(info) = Machine.process(pid) else return none
-  if known.has(info.parent) { :descendant(pid, try info.start_time) } else { none }
-}
-
-// One that has exited needs no signal, and one that's denied it is reported if it stays.
-fn Leftover.signal(self, signal: unix.SignalKind) {
-  match self {
-    :orphan(pid) => _ = Exec.signal_adopted(pid, signal)
-    :descendant(pid, start_time) => _ = ProcessControl.signal_exact(pid, start_time, signal)
   }
 }

@@ -1,13 +1,4 @@
-import exec { FakeExec }
 import unix { FakeMachine, FakeProcess, ProcessInfo }
-
-test "listing the orphans is tried again after a pause, but not after an error"
-    with Exec = FakeExec.new() {
-  answer = each<Exec.adopted>(:ok([7]), :failed(:denied))
-  Exec.adopted.answer_next(:failed(:busy))
-  Exec.adopted.answer_next(answer)
-  expect adopted() == answer
-}
 
 test "a listed id isn't the test's if it has gone, or a stranger has taken it"
     with Process = FakeProcess.new(), Machine = FakeMachine.new() {
