@@ -10,4 +10,5 @@ limits src/main.stet
 
   // The recorder alone starts a program, and no other module reaches one through its helpers.
   only src/recorder may use Exec.spawn
-  only src/recorder, src/leftovers may use src/orphans.stet, src/leftovers.stet
+  only src/recorder, src/chores, src/leftovers may use src/orphans.stet
+  only src/recorder may use src/chores.stet, src/leftovers.stet

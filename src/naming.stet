@@ -9,7 +9,7 @@ pub type NameFile {
   file: io.File,
   text: List<u8> = [],  // what it held at the last look
   lines: Lines = Lines {},
-  noticed: List<Text> = [],  // the names that `new_names` has yet to return
+  noticed: List<Text> = [],  // the names that `take_names` has yet to return
 }
 
 // `folder` only chooses the disk.
@@ -49,10 +49,13 @@ pub fn NameFile.look(edit self) {
   @text = text
 }
 
-// Returns the names that have been written since the last call.
+// Returns the names that have been noticed since the last call.
+pub fn NameFile.take_names(edit self) -> List<Text> { replace(edit @noticed, []) }
+
+// The same, after a fresh look.
 pub fn NameFile.new_names(edit self) -> List<Text> {
   @look()
-  replace(edit @noticed, [])
+  @take_names()
 }
 
 // The same, for when the test has ended, so its last line needs no newline.

@@ -4,6 +4,7 @@ import exec { Child }
 import sockets
 import tasks
 import unix { Process }
+import ./chores { Occasion }
 import ./leftovers
 import ./naming { NameFile }
 import ./notices { Notice }
@@ -22,10 +23,6 @@ const stop_signals: List<unix.SignalKind> = [:int, :term, :hup]
 
 // After one of those, the sample that's being taken has this long to finish.
 const signal_grace = 30s
-
-// How often to look for new names and for orphans that have exited, whatever the interval between
-// samples. A name can be overwritten, and an orphan seems to be running until it's waited for.
-const tending_interval_ms = 10
 
 // The names that the test gives its phases are held on the same disk as `folder`.
 pub fn record(
@@ -221,13 +218,13 @@ fn Recording.follow(
   tasks.uncanceled(forever, () => @take_sample(child, 0, []))
   var due_ms = @next_sample_ms(interval)
   loop {
-    wait = Duration.from_ms((due_ms - @elapsed_ms()).clamp(0, tending_interval_ms))
+    wait = Duration.from_ms((due_ms - @elapsed_ms()).clamp(0, chores.interval.ms()))
     _ = tasks.limit_waits(
       time_left(deadline).clamp(0s, wait),
       () => Exec.wait_without_reaping(child),
     )
     if tasks.is_canceled() {
-      tasks.uncanceled(forever, () => @look_for_names(child))
+      tasks.uncanceled(forever, () => @count_and_begin_phases(child, @name_file.new_names()))
       return :interrupted
     }
 
@@ -308,7 +305,7 @@ fn signal_and_wait<E>(child: Child, signal: unix.SignalKind, meanwhile: fn() fai
   while not Exec.has_ended(child) {
     if Clock.monotonic() - sent >= stop_grace { return false }
     meanwhile()
-    _ = tasks.limit_waits(tending_interval_ms * 1ms, () => Exec.wait_without_reaping(child))
+    _ = tasks.limit_waits(chores.interval, () => Exec.wait_without_reaping(child))
   }
 
   true
@@ -332,15 +329,17 @@ fn Recording.take_sample(
   if measured is some(usage) { @samples.push(Sample { elapsed_ms, bytes: @bytes, usage }) }
 }
 
-// Does what can't wait for the next sample.
 fn Recording.tend(edit self, child: Child, deadline: MonotonicTime? = none) {
-  // If this keeps failing, so will the next count of bytes, which decides what that means.
-  @tree.forget(@orphans.reap()) catch _ {}
-  @look_for_names(child, deadline)
+  @tree.forget(chores.tend(edit @name_file, edit @orphans, :between_readings))
+  @count_and_begin_phases(child, @name_file.take_names(), deadline)
 }
 
-fn Recording.look_for_names(edit self, child: Child, deadline: MonotonicTime? = none) {
-  names = @name_file.new_names()
+fn Recording.count_and_begin_phases(
+  edit self,
+  child: Child,
+  names: [Text],
+  deadline: MonotonicTime? = none,
+) {
   if names.is_empty() { return }
   @count_bytes(child, deadline)
   @begin_phases(names)
@@ -378,12 +377,10 @@ fn Recording.measure(edit self, child: Child, deadline: MonotonicTime? = none) -
   var tended = Clock.monotonic()
   reading = @tree.measure(roots, () => {
     if has_timed_out(child, deadline) { fail TimedOut {} }
-    if Clock.monotonic() - tended < tending_interval_ms * 1ms { return [] }
+    if Clock.monotonic() - tended < chores.interval { return [] }
     tended = Clock.monotonic()
-    @name_file.look()
-
-    // Reaping can also hide an orphan from this reading, which won't do for the run's last one.
-    if Exec.has_ended(child) { [] } else { @orphans.reap() }
+    occasion: Occasion = if Exec.has_ended(child) { :in_last_reading } else { :in_reading }
+    chores.tend(edit @name_file, edit @orphans, occasion)
   }) catch TimedOut(_) {
     return none
   }
@@ -413,19 +410,15 @@ fn Recording.stop_everything(edit self, child: Child) {
   tasks.uncanceled(forever, () => {
     for signal in [unix.SignalKind.term, :kill] {
       if Exec.has_ended(child) { break }
-      _ = signal_and_wait(child, signal, () => @tend_while_stopping())
+      _ = signal_and_wait(child, signal, () => {
+        _ = chores.tend(edit @name_file, edit @orphans, :after_readings)
+      })
     }
 
     @stop_orphans() catch e {
       Log.line("appetite: some of the test's processes may still be running: {e}")
     }
   })
-}
-
-// Nothing that fails here may keep the test's processes from being stopped.
-fn Recording.tend_while_stopping(edit self) {
-  @name_file.look() catch _ {}
-  @tree.forget(@orphans.reap()) catch _ {}
 }
 
 // exec.stop_adopted would stop the bystanders too.
@@ -445,7 +438,9 @@ fn Recording.stop_orphans(edit self) {
       for pid in orphans { _ = Exec.signal_adopted(pid, :kill) }
     }
 
-    @tend_while_stopping()
-    if tasks.sleep(10ms) is not :woke { fail error.other("the wait for them was canceled") }
+    _ = chores.tend(edit @name_file, edit @orphans, :after_readings)
+    if tasks.sleep(chores.interval) is not :woke {
+      fail error.other("the wait for them was canceled")
+    }
   }
 }
