@@ -5,10 +5,9 @@ limits src/main.stet
   may edit $--store, appetite-runs
   may read /proc/*/fdinfo, /proc/*/io, /proc/*/task, /proc/*/task/*/children, /proc/*/task/*/fd, /proc/*/task/*/status
   may run anything
-  only src/recorder, src/orphans, src/leftovers may use programs except Exec.standard_stream
+  only src/recorder, src/orphans, src/stopping, src/leftovers may use programs except Exec.standard_stream
   only src/notices may use Exec.standard_stream
 
   // The recorder alone starts a program, and no other module reaches one through its helpers.
   only src/recorder may use Exec.spawn
-  only src/recorder, src/chores, src/leftovers may use src/orphans.stet
-  only src/recorder may use src/chores.stet, src/leftovers.stet
+  only src/recorder, src/chores, src/stopping, src/leftovers may use src/chores.stet, src/leftovers.stet, src/notices.Notice.begin, src/orphans.stet, src/stopping.stet

@@ -5,17 +5,14 @@ import sockets
 import tasks
 import unix { Process }
 import ./chores { Occasion }
-import ./leftovers
 import ./naming { NameFile }
 import ./notices { Notice }
 import ./orphans { Orphans }
 import ./proc
 import ./runs { Ending, PhaseStart, Run, Sample }
+import ./stopping
 
 pub type Interval = Duration where it >= 1ms, "has to be at least 1ms"
-
-// How long the test, and then what it leaves behind, get between SIGTERM and SIGKILL.
-const stop_grace = 5s
 
 const sigkill = 9
 
@@ -52,10 +49,10 @@ pub fn record(
   }
 
   // A test that was stopped for timing out is never recorded as having finished.
-  claim if succeeds and result.succeeded() { Recording.ends_on never called }
+  claim if succeeds and result.succeeded() { Recording.stop_overdue never called }
 
   // It's stopped for that only if it has a limit, and has been seen running past it.
-  claim before Recording.ends_on(_, _, _) { timeout is not none and has_timed_out returned true }
+  claim before Recording.stop_overdue(_, _) { timeout is not none and has_timed_out returned true }
 
   // Without the time of its end, a hole there would go unnoticed.
   claim if succeeds and result.ending is :exited(_) | :exited_after_timeout {
@@ -142,7 +139,7 @@ fn wind_up(
       and (result.1 is :interrupted or is_how_it_stopped(result.1, result.0))
   }
 
-  claim if (old followed).ending is not none { Recording.ends_on never called }
+  claim if (old followed).ending is not none { Recording.stop_overdue never called }
   claim if succeeds and result.1 is not :interrupted {
     every sockets.SignalQueue.next returned signal { signal is none }
   }
@@ -270,7 +267,7 @@ fn Recording.stop_overdue(edit self, child: Child) -> Ending {
   claim @samples == old @samples
 
   @is_overdue = true
-  if not @ends_on(:term, child) and not @ends_on(:kill, child) {
+  if not stopping.stop_test(child, () => @tend(child)) {
     // It's stuck in the kernel, and can end in no other way if it ever gets out.
     Log.line("appetite: the test may still be running: it outlasted SIGKILL")
     return :killed(sigkill)
@@ -292,23 +289,6 @@ spec fn is_how_it_stopped(ending: Ending, recording: Recording) -> Bool {
 spec fn has_exited_with(code: Int, recording: Recording) -> Bool {
   recording.ended_ms is not none
     and any exec.wait_for_end returned status { status == :exited(code) }
-}
-
-// Sends the test a signal, and returns whether it ends within the grace.
-fn Recording.ends_on(edit self, signal: unix.SignalKind, child: Child) -> Bool {
-  signal_and_wait(child, signal, () => @tend(child))
-}
-
-fn signal_and_wait<E>(child: Child, signal: unix.SignalKind, meanwhile: fn() fails E) -> Bool {
-  _ = Exec.signal(child, signal, group: false)
-  sent = Clock.monotonic()
-  while not Exec.has_ended(child) {
-    if Clock.monotonic() - sent >= stop_grace { return false }
-    meanwhile()
-    _ = tasks.limit_waits(chores.interval, () => Exec.wait_without_reaping(child))
-  }
-
-  true
 }
 
 // Samples keep to a fixed schedule, and any that are missed aren't made up.
@@ -405,42 +385,6 @@ fn Recording.finish(edit self, child: Child) -> Ending {
   }
 }
 
-// A process that won't stop is no reason to lose hours of samples, so it's only reported.
 fn Recording.stop_everything(edit self, child: Child) {
-  tasks.uncanceled(forever, () => {
-    for signal in [unix.SignalKind.term, :kill] {
-      if Exec.has_ended(child) { break }
-      _ = signal_and_wait(child, signal, () => {
-        _ = chores.tend(edit @name_file, edit @orphans, :after_readings)
-      })
-    }
-
-    @stop_orphans() catch e {
-      Log.line("appetite: some of the test's processes may still be running: {e}")
-    }
-  })
-}
-
-// exec.stop_adopted would stop the bystanders too.
-fn Recording.stop_orphans(edit self) {
-  leftovers.terminate(edit @orphans)
-  began = Clock.monotonic()
-  var had_none = false
-  loop {
-    // One that exits during a listing may leave orphans that only the next will show.
-    orphans = @orphans.running()
-    if orphans.is_empty() and had_none { return }
-    had_none = orphans.is_empty()
-
-    waited = Clock.monotonic() - began
-    if waited > 2 * stop_grace { fail error.other("they outlasted SIGKILL") }
-    if waited > stop_grace {
-      for pid in orphans { _ = Exec.signal_adopted(pid, :kill) }
-    }
-
-    _ = chores.tend(edit @name_file, edit @orphans, :after_readings)
-    if tasks.sleep(chores.interval) is not :woke {
-      fail error.other("the wait for them was canceled")
-    }
-  }
+  stopping.stop_everything(child, edit @name_file, edit @orphans)
 }
