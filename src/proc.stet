@@ -67,8 +67,9 @@ pub fn Tree.new() -> Tree { Tree {} }
 // double them.
 //
 // A large tree is slow to walk, so `meanwhile` is called for each thread. It returns the processes
-// that it has waited for, which are forgotten. If it fails, nothing else changes.
-pub fn Tree.measure<E>(edit self, roots: [Int], meanwhile: fn() -> List<Int> fails E) -> Reading {
+// that it has waited for, which are forgotten, or none to give up the walk. If it gives up or
+// fails, nothing else changes.
+pub fn Tree.measure<E>(edit self, roots: [Int], meanwhile: fn() -> List<Int>? fails E) -> Reading? {
   var total = Reading {}, seen = Map<Int, Seen>(), leaving = Set<Int>(), reaped = List<Int>()
   var waiting: List<(Int, Parent?)> = roots.map(pid => (pid, none))
   while waiting.pop() is some((pid, parent)) {
@@ -87,12 +88,13 @@ pub fn Tree.measure<E>(edit self, roots: [Int], meanwhile: fn() -> List<Int> fai
     // One that has exited may read as 0.
     seen[pid] = Seen { parent, bytes: max(reading.bytes, @seen.get(pid)?.bytes else 0) }
 
-    children = threads.flat_map(thread => {
-      just_reaped = meanwhile()
+    var children = List<Int>()
+    for thread in threads {
+      just_reaped = try meanwhile()
       @forget(just_reaped)
       reaped.extend(just_reaped)
-      children_of(pid, thread)
-    })
+      children.append(children_of(pid, thread))
+    }
 
     if not children.is_empty() {
       as_parent = Parent { pid, ignores_children: ignores_children(pid, threads) }

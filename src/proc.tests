@@ -39,7 +39,7 @@ fn reading_of(processes: Size) -> Reading {
   }
 }
 
-fn measure(roots: [Int]) -> Reading {
+fn measure(roots: [Int]) -> Reading? {
   var tree = Tree.new()
   tree.measure(roots, () => [])
 }
@@ -107,19 +107,24 @@ test "nor if it waits for one during a walk, before or after that reaches it" {
   expect tree.measure([10], () => []) == reading_of(1)
 }
 
-type GaveUp {}
+type ChoreFailed {}
 
-test "a walk can be given up at any thread, and the tree is then as it was" {
+test "a walk can be given up or fail at any thread, and the tree is then as it was" {
   put_process(10, children: "20 30 ")
   for pid in [20, 30] { put_process(pid) }
   var tree = Tree.new(), threads_left = each(0..6)
-  expect tree.measure([10], () => {
-    if threads_left == 0 { fail GaveUp {} }
+  is_failing = each(true, false)
+  reading = tree.measure([10], () => {
     threads_left -= 1
-    []
-  }) fails GaveUp {}
+    if threads_left != -1 { return [] }
+    if is_failing { fail ChoreFailed {} }
+    none
+  }) catch ChoreFailed {} {
+    expect is_failing and tree == Tree.new()
+    return
+  }
 
-  expect tree == Tree.new()
+  expect not is_failing and reading is none and tree == Tree.new()
 }
 
 test "a family has parents first, and goes on past a process that can't be read" {

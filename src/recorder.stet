@@ -97,17 +97,19 @@ pub fn record(
   }
 }
 
-// A test that may still have processes running. It has no ending yet if it has timed out.
-data Followed { child: Child, recording: Recording, ending: Ending? }
+// A test that may still have processes running.
+data Followed { child: Child, recording: Recording }
 
 fn run_test(command: Command, interval: Interval, timeout: Interval?, folder: Path) -> Followed {
-  claim if succeeds and result.ending is some(:exited(_)) { result.recording.ended_ms is not none }
-  claim if succeeds and result.ending is some(:exited(code)) {
-    any exec.wait_for_end returned status { status == :exited(code) }
+  claim if succeeds and result.recording.status is :ended(:exited(code)) {
+    has_exited_with(code, result.recording)
   }
 
-  claim if succeeds { result.ending is not some(:exited_after_timeout) }
-  claim if succeeds and result.ending is none {
+  claim if succeeds {
+    result.recording.status is not :running(_) | :ended(:exited_after_timeout)
+  }
+
+  claim if succeeds and result.recording.status is :timed_out {
     timeout is not none and has_timed_out returned true
   }
 
@@ -116,12 +118,12 @@ fn run_test(command: Command, interval: Interval, timeout: Interval?, folder: Pa
   var recording = Recording { began: Clock.monotonic(), orphans, name_file }
   deadline = timeout.map(length => recording.began + length)
   child = start(command, recording.name_file.path)
-  ending = recording.follow(child, interval, deadline) catch e {
+  recording.follow(child, interval, deadline) catch e {
     sockets.ignore_signals(stop_signals, () => recording.stop_everything(child))
     fail e
   }
 
-  Followed { child, recording, ending }
+  Followed { child, recording }
 }
 
 // Stops the test if it has timed out, and then whatever it has left running.
@@ -130,32 +132,40 @@ fn wind_up(
   caught: [unix.SignalKind],
   edit notice: Notice,
 ) -> (Recording, Ending) {
-  claim if succeeds and (old followed).ending is some(ending) {
-    result.1 == ending and result.0.ended_ms == (old followed).recording.ended_ms
+  spec before = (old followed).recording
+  claim if succeeds and before.status is :ended(ending) {
+    result.1 == ending and result.0.ended_ms == before.ended_ms
   }
 
-  claim if succeeds and (old followed).ending is none {
+  claim if succeeds and before.status is :timed_out {
     Recording.stop_overdue returned _
       and (result.1 is :interrupted or is_how_it_stopped(result.1, result.0))
   }
 
-  claim if (old followed).ending is not none { Recording.stop_overdue never called }
+  claim if before.status is not :timed_out { Recording.stop_overdue never called }
   claim if succeeds and result.1 is not :interrupted {
     every sockets.SignalQueue.next returned signal { signal is none }
   }
 
-  // Unlike until_signal, this lets no signal cut the test's grace short, not even a second Ctrl-C.
-  ending = followed.ending else sockets.receive_signals(caught, signals => {
-    notice.begin("appetite: the test timed out, so it's being stopped")
-    stopped = followed.recording.stop_overdue(followed.child)
-    if signals.next(wait: 0s) is none { stopped } else { :interrupted }
-  })
+  edit recording = followed.recording
+  ending = match recording.status {
+    :running(_) => panic("the test is followed until it ends or times out")
+    :ended(as_it_ended) => as_it_ended
 
-  followed.recording.stop_everything(followed.child)
+    // Unlike until_signal, this lets no signal cut the test's grace short, not even a second
+    // Ctrl-C.
+    :timed_out => sockets.receive_signals(caught, signals => {
+      notice.begin("appetite: the test timed out, so it's being stopped")
+      stopped = recording.stop_overdue(followed.child)
+      if signals.next(wait: 0s) is none { stopped } else { :interrupted }
+    })
+  }
+
+  recording.stop_everything(followed.child)
 
   // A test that didn't end by itself may have named more phases as its processes stopped.
-  if followed.ending is none | some(:interrupted) {
-    followed.recording.begin_phases(followed.recording.name_file.last_names())
+  if recording.status is :timed_out | :ended(:interrupted) {
+    recording.begin_phases(recording.name_file.last_names())
   }
 
   (take followed.recording, ending)
@@ -183,36 +193,42 @@ fn start(command: Command, phases_path: Str) -> Child {
   }
 }
 
+// How far the recorder has followed the test.
+type Status =
+  | running(deadline: MonotonicTime?)
+  | timed_out      // It was seen running past its deadline, so it has no ending until it's stopped.
+  | ended(Ending)  // It ended by itself, or the recorder was interrupted.
+
 type Recording {
   began: MonotonicTime,
   orphans: Orphans,
   name_file: NameFile,
+  status: Status = :running(none),
   tree: proc.Tree = proc.Tree.new(),
   samples: List<Sample> = [],
   phases: List<PhaseStart> = [],
   ended_ms: Size? = none,
-  is_overdue: Bool = false,
   bytes: Size = 0,  // all that the test has processed
 }
 
-// Returns none if the test is still running when its time is up.
-fn Recording.follow(
-  edit self,
-  child: Child,
-  interval: Interval,
-  deadline: MonotonicTime?,
-) -> Ending? {
-  claim if succeeds and result is some(:exited(code)) {
+// Samples the test until it ends or times out, or the recorder is interrupted.
+fn Recording.follow(edit self, child: Child, interval: Interval, deadline: MonotonicTime?) {
+  claim if succeeds and @status is :ended(:exited(code)) {
     any exec.wait_for_end(waited) returned status { waited == child and status == :exited(code) }
   }
 
-  claim if succeeds and result is some(:exited(_)) { @ended_ms is not none }
-  claim if succeeds { result is not some(:exited_after_timeout) }
-  claim if succeeds and result is none { deadline is not none and has_timed_out returned true }
+  claim if succeeds and @status is :ended(:exited(_)) { @ended_ms is not none }
+  claim if succeeds { @status is not :running(_) | :ended(:exited_after_timeout) }
+  claim if succeeds and @status is :timed_out {
+    deadline is not none and has_timed_out returned true
+  }
 
   // A sample has the time when work on it began, and the first begins by starting the test. So a
   // stall at any point leaves a hole between two times.
   tasks.uncanceled(forever, () => @take_sample(child, 0, []))
+
+  // The deadline counts only from here, so that the first sample is never given up.
+  @status = :running(deadline)
   var due_ms = @next_sample_ms(interval)
   loop {
     wait = Duration.from_ms((due_ms - @elapsed_ms()).clamp(0, chores.interval.ms()))
@@ -221,20 +237,26 @@ fn Recording.follow(
       () => Exec.wait_without_reaping(child),
     )
     if tasks.is_canceled() {
+      @status = :ended(:interrupted)
       tasks.uncanceled(forever, () => @count_and_begin_phases(child, @name_file.new_names()))
-      return :interrupted
+      return
     }
 
-    if Exec.has_ended(child) { return tasks.uncanceled(forever, () => @finish(child)) }
+    if Exec.has_ended(child) {
+      @status = :ended(tasks.uncanceled(forever, () => @finish(child)))
+      return
+    }
+
     elapsed_ms = @elapsed_ms()
-    if has_timed_out(child, deadline) { return none }
+    if has_timed_out(child, deadline) {
+      @status = :timed_out
+      return
+    }
+
     if elapsed_ms < due_ms {
-      tasks.uncanceled(forever, () => @tend(child, deadline))
+      tasks.uncanceled(forever, () => @tend(child))
     } else {
-      tasks.uncanceled(
-        forever,
-        () => @take_sample(child, elapsed_ms, @name_file.new_names(), deadline),
-      )
+      tasks.uncanceled(forever, () => @take_sample(child, elapsed_ms, @name_file.new_names()))
       due_ms = @next_sample_ms(interval)
     }
   }
@@ -253,7 +275,7 @@ fn has_timed_out(child: Child, deadline: MonotonicTime?) -> Bool {
   time_left(deadline) <= 0s and not Exec.has_ended(child)
 }
 
-// Stops a test that has timed out. Unlike exec.stop, this goes on counting its bytes and phases.
+// Stops a test that has timed out. Its bytes and phases go on being counted meanwhile.
 fn Recording.stop_overdue(edit self, child: Child) -> Ending {
   // It gets SIGTERM, and then SIGKILL unless it's seen to end.
   claim Exec.signal(child, :term) called
@@ -266,7 +288,6 @@ fn Recording.stop_overdue(edit self, child: Child) -> Ending {
   // No sample is added or lost meanwhile.
   claim @samples == old @samples
 
-  @is_overdue = true
   if not stopping.stop_test(child, () => @tend(child)) {
     // It's stuck in the kernel, and can end in no other way if it ever gets out.
     Log.line("appetite: the test may still be running: it outlasted SIGKILL")
@@ -297,31 +318,20 @@ fn Recording.next_sample_ms(self, interval: Interval) -> Int {
 }
 
 // `names` were given before this sample, so it belongs to the last of them.
-fn Recording.take_sample(
-  edit self,
-  child: Child,
-  elapsed_ms: Size,
-  names: [Text],
-  deadline: MonotonicTime? = none,
-) {
-  measured = @measure(child, deadline)
+fn Recording.take_sample(edit self, child: Child, elapsed_ms: Size, names: [Text]) {
+  measured = @measure(child)
   @begin_phases(names)
   if measured is some(usage) { @samples.push(Sample { elapsed_ms, bytes: @bytes, usage }) }
 }
 
-fn Recording.tend(edit self, child: Child, deadline: MonotonicTime? = none) {
+fn Recording.tend(edit self, child: Child) {
   @tree.forget(chores.tend(edit @name_file, edit @orphans, :between_readings))
-  @count_and_begin_phases(child, @name_file.take_names(), deadline)
+  @count_and_begin_phases(child, @name_file.take_names())
 }
 
-fn Recording.count_and_begin_phases(
-  edit self,
-  child: Child,
-  names: [Text],
-  deadline: MonotonicTime? = none,
-) {
+fn Recording.count_and_begin_phases(edit self, child: Child, names: [Text]) {
   if names.is_empty() { return }
-  @count_bytes(child, deadline)
+  @count_bytes(child)
   @begin_phases(names)
 }
 
@@ -334,18 +344,16 @@ fn Recording.begin_phases(edit self, names: [Text]) {
 fn Recording.elapsed_ms(self) -> Size { (Clock.monotonic() - @began).ms() }
 
 // A test that has timed out keeps its samples, even if it shuts down in a way that can't be read.
-fn Recording.count_bytes(edit self, child: Child, deadline: MonotonicTime? = none) {
-  _ = @measure(child, deadline) catch e {
-    if not @is_overdue { fail e }
+fn Recording.count_bytes(edit self, child: Child) {
+  _ = @measure(child) catch e {
+    if @status is not :timed_out { fail e }
     @bytes = max(@bytes, @orphans.reaped_bytes)
   }
 }
 
-type TimedOut {}
-
 // Brings the count of bytes up to date, and returns what the test holds now. If the test times out
 // meanwhile, it gives up and returns none.
-fn Recording.measure(edit self, child: Child, deadline: MonotonicTime? = none) -> runs.Usage? {
+fn Recording.measure(edit self, child: Child) -> runs.Usage? {
   @tree.forget(@orphans.reap())
   var roots = @orphans.running()
 
@@ -355,15 +363,13 @@ fn Recording.measure(edit self, child: Child, deadline: MonotonicTime? = none) -
   // An orphan that's reaped during the walk may have been read already, so it isn't added again.
   reaped_bytes = @orphans.reaped_bytes
   var tended = Clock.monotonic()
-  reading = @tree.measure(roots, () => {
-    if has_timed_out(child, deadline) { fail TimedOut {} }
+  reading = try @tree.measure(roots, () => {
+    if @status is :running(deadline) and has_timed_out(child, deadline) { return none }
     if Clock.monotonic() - tended < chores.interval { return [] }
     tended = Clock.monotonic()
     occasion: Occasion = if Exec.has_ended(child) { :in_last_reading } else { :in_reading }
     chores.tend(edit @name_file, edit @orphans, occasion)
-  }) catch TimedOut(_) {
-    return none
-  }
+  })
 
   // A reading can miss the bytes of a process that's exiting, until its parent has waited for it.
   @bytes = max(@bytes, reaped_bytes + reading.bytes)
