@@ -83,6 +83,7 @@ pub fn record(
   )
   (recording, ending) = wind_up(followed, caught, edit notice)
 
+  // allow(slow-guard): it runs once, and keeps a run that couldn't be read back from being saved
   Run {
     command: command.words(),
     started,
@@ -227,7 +228,7 @@ fn Recording.follow(edit self, child: Child, interval: Interval, deadline: Monot
   // stall at any point leaves a hole between two times.
   tasks.uncanceled(forever, () => @take_sample(child, 0, []))
 
-  // The deadline counts only from here, so that the first sample is never given up.
+  // A run needs that sample, so only later ones are given up at the deadline.
   @status = :running(deadline)
   var due_ms = @next_sample_ms(interval)
   loop {
