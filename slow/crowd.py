@@ -1,19 +1,20 @@
 #!/usr/bin/env python3
 # A test is stopped on time even if each of its samples takes far longer than 20 ms. This needs a
 # quiet machine, so it isn't in test/. Run it in an empty folder, with the built program in PROGRAM.
-import json
 import os
-import subprocess
+import sys
+
+sys.path.insert(0, os.path.join(os.path.dirname(__file__), "..", "test"))
+from helpers import appetite, phase_names, read_run
 
 TEST = ["sh", "-c", "for _ in $(seq 3000); do sleep 60 & done; wait"]
 
 for limit_ms in range(3000, 3100, 20):
     name = f"crowd{limit_ms}"
     options = ["--interval", "1ms", "--timeout", f"{limit_ms}ms"]
-    recorded = subprocess.run([os.environ["PROGRAM"], "record", name, *options, "--", *TEST])
-    with open(f"appetite-runs/runs/{name}.json") as file:
-        run = json.load(file)
-    assert recorded.returncode == 1 and run["ending"] == {"killed": 15}, run["ending"]
+    appetite("record", name, *options, "--", *TEST, exit_code=1)
+    run = read_run(name)
+    assert run["ending"] == {"killed": 15}, run["ending"]
     assert limit_ms <= run["ended_ms"] <= limit_ms + 20, (limit_ms, run["ended_ms"])
 
     # The sample that was given up isn't saved in part.
@@ -35,8 +36,6 @@ for number in range(40):
     time.sleep(0.04)
 assert statistics.median(waits) <= 0.02, waits
 """
-command = [os.environ["PROGRAM"], "record", "busy", "--interval", "1ms", "--", "python3", "-c", BUSY]
-subprocess.run(command, check=True)
-with open("appetite-runs/runs/busy.json") as file:
-    names = [phase["name"] for phase in json.load(file)["phases"]]
+appetite("record", "busy", "--interval", "1ms", "--", "python3", "-c", BUSY, exit_code=0)
+names = phase_names(read_run("busy"))
 assert names == [str(number) for number in range(40)], names

@@ -1,39 +1,19 @@
 #!/usr/bin/env python3
 # The recorder may have children that aren't the test's, as after `2> >(tee log)` in bash.
-import json
-import os
 import subprocess
-import time
 
-PROGRAM = os.environ["PROGRAM"]
-
-
-def wait_for_file(path):
-    deadline = time.monotonic() + 10
-    while not os.path.exists(path):
-        assert time.monotonic() < deadline, f"whatever writes {path} was stopped"
-        time.sleep(0.02)
-
-
-def is_running(pid):
-    try:
-        with open(f"/proc/{pid}/status") as status:
-            return "VmRSS" in status.read()
-    except (FileNotFoundError, ProcessLookupError):
-        return False
-
+from helpers import PROGRAM, WORK, is_running, read_run, wait_for_file
 
 subprocess.run(
     ["bash", "-c", '"$0" record logged -- true 2> >(tee log > /dev/null; echo > done)', PROGRAM],
     check=True,
 )
-wait_for_file("done")
+wait_for_file("done", seconds=10)
 with open("log") as log:
     assert "recorded logged" in log.read()
 
 # Whatever such a child does, the recording is of the test alone, and only the test's daemon is
 # stopped. Each one processes 10 MB, and the test far less.
-WORK = "head -c 5000000 /dev/zero > /dev/null"
 AWAIT_TEST = "until [ -e $0.started ]; do sleep 0.05; done"
 AWAIT_END = "for _ in $(seq 200); do [ -e $0.ended ] && break; sleep 0.1; done"
 BYSTANDERS = {
@@ -53,11 +33,9 @@ for name, script in BYSTANDERS.items():
     bystander = f"{script}; echo > $0.finished"
     subprocess.run(["sh", "-c", SHELL, PROGRAM, name, bystander, TEST], check=True)
     open(f"{name}.ended", "w").close()
-    with open(f"appetite-runs/runs/{name}.json") as file:
-        run = json.load(file)
+    run = read_run(name)
     assert run["total_bytes"] < 1_000_000, (name, run["total_bytes"])
     threads = sorted(sample["usage"]["threads"] for sample in run["samples"])
     assert threads[len(threads) // 2] == 2, (name, threads)
-    with open(f"{name}.daemon") as daemon:
-        assert not is_running(int(daemon.read())), name
-    wait_for_file(f"{name}.finished")
+    assert not is_running(f"{name}.daemon"), name
+    wait_for_file(f"{name}.finished", seconds=10)

@@ -1,14 +1,15 @@
 #!/usr/bin/env python3
 # However a test's processes start and end, each one's bytes are counted once.
 import itertools
-import json
 import os
 import signal
 import subprocess
 import sys
 import time
 
-WORK = 20_000_000  # Starting Python reads far less.
+from helpers import PROGRAM, read_run
+
+WORK_BYTES = 20_000_000  # Starting Python reads far less.
 
 # A process's parent waits for it, ignores SIGCHLD, or has exited. An abandoned one is seen with a
 # parent that ignores SIGCHLD, which then exits just before it does.
@@ -17,7 +18,7 @@ KINDS = ["waited", "ignored", "orphaned", "abandoned"]
 
 def work():
     with open("/dev/zero", "rb") as zeros:
-        zeros.read(WORK)
+        zeros.read(WORK_BYTES)
     time.sleep(0.5)  # Bytes that nobody waits for count only if a sample saw them.
 
 
@@ -59,12 +60,11 @@ recorders = {}
 for kinds in itertools.product(KINDS, repeat=2):
     name = "-".join(kinds)
     test = [sys.executable, __file__, *kinds]
-    command = [os.environ["PROGRAM"], "record", name, "--interval", "50ms", "--", *test]
+    command = [PROGRAM, "record", name, "--interval", "50ms", "--", *test]
     recorders[name] = subprocess.Popen(command, stderr=subprocess.DEVNULL)
 
 counts = {}
 for name, recorder in recorders.items():
     assert recorder.wait() == 0, name
-    with open(f"appetite-runs/runs/{name}.json") as file:
-        counts[name] = json.load(file)["total_bytes"] // WORK
+    counts[name] = read_run(name)["total_bytes"] // WORK_BYTES
 assert all(count == 5 for count in counts.values()), counts

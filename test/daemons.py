@@ -1,15 +1,15 @@
 #!/usr/bin/env python3
 # Records real tests that stop a daemon, and wait for it to go.
 import itertools
-import json
 import os
 import signal
 import statistics
-import subprocess
 import sys
 import time
 
-WORK = 10_000_000  # Starting Python reads far less.
+from helpers import appetite, read_run
+
+WORK_BYTES = 10_000_000  # Starting Python reads far less.
 DAEMONS = 15
 
 # What the recorder is doing when the daemons are stopped.
@@ -21,7 +21,7 @@ def start_daemon():
     if os.fork() == 0:
         if os.fork() == 0:
             with open("/dev/zero", "rb") as zeros:
-                zeros.read(WORK)
+                zeros.read(WORK_BYTES)
             os.write(writer, b"%d" % os.getpid())
             os.execvp("sleep", ["sleep", "60"])
         os._exit(0)
@@ -56,17 +56,11 @@ if len(sys.argv) > 1:
     be_the_test(sys.argv[1])
     sys.exit()
 
-
-def record(run, options, test):
-    command = [os.environ["PROGRAM"], "record", run, *options.split(), "--", *test]
-    return subprocess.run(command, capture_output=True, text=True)
-
-
 # This one does that in its ordinary course, and again when it times out.
 START = "pid=$(sleep 30 >/dev/null & echo $!)"
 STOP = "kill $pid; while kill -0 $pid 2>/dev/null; do sleep 0.05; done"
 script = f'{START}; {STOP}; echo stopped; {START}; trap "{STOP}; echo closed; exit 3" TERM; sleep 30 & wait'
-recorded = record("shell", "--interval 60s --timeout 2s", ["sh", "-c", script])
+recorded = appetite("record", "shell", "--interval", "60s", "--timeout", "2s", "--", "sh", "-c", script)
 assert (recorded.returncode, recorded.stdout) == (1, "stopped\nclosed\n"), recorded
 assert recorded.stderr.endswith(" exited with 3\n"), recorded
 
@@ -76,9 +70,9 @@ wrong = {}
 for stage, interval in itertools.product(STAGES, ["5ms", "60s"]):
     run = f"{stage}-{interval}"
     limit = "3s" if stage == "timed-out" else "60s"
-    recorded = record(run, f"--interval {interval} --timeout {limit}", [sys.executable, __file__, stage])
-    with open(f"appetite-runs/runs/{run}.json") as file:
-        counted = json.load(file)["total_bytes"] // WORK
+    test = [sys.executable, __file__, stage]
+    recorded = appetite("record", run, "--interval", interval, "--timeout", limit, "--", *test)
+    counted = read_run(run)["total_bytes"] // WORK_BYTES
     if float(recorded.stdout) > 30 or counted != DAEMONS:
         wrong[run] = (recorded.stdout, counted)
 assert not wrong, wrong

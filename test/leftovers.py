@@ -9,6 +9,8 @@ import sys
 import threading
 import time
 
+from helpers import PROGRAM, appetite
+
 # A process waits for its children when it's told to stop, unless it "leaves". It starts them from
 # its main thread, unless it's "threaded", or "headless" since that thread has exited.
 KINDS = ["waits", "leaves", "session", "threaded", "headless", "paused"]
@@ -91,27 +93,20 @@ if len(sys.argv) > 1:
     be_the_test(int(sys.argv[1]), sys.argv[2])
     sys.exit()
 
-PROGRAM = os.environ["PROGRAM"]
-
-
-def record(run, test, *options):
-    command = [PROGRAM, "record", run, *options, "--", *test]
-    return subprocess.run(command, capture_output=True, text=True)
-
-
 # A service hears SIGTERM though its wrapper traps it, and may run a command to tidy up.
 with open("service.sh", "w") as file:
     file.write("trap 'sleep 0.3 && echo clean; exit' TERM\nwhile :; do sleep 0.1; done\n")
 with open("wrapper.sh", "w") as file:
     file.write("trap 'echo bye' TERM\nsh service.sh\n")
-recorded = record("wrapped", ["sh", "-c", "sh wrapper.sh & sleep 1"])
+recorded = appetite("record", "wrapped", "--", "sh", "-c", "sh wrapper.sh & sleep 1")
 assert (recorded.returncode, recorded.stdout) == (0, "clean\nbye\n"), recorded
 assert recorded.stderr.endswith(" exited with 0\n"), recorded
 
 # However the test ends, each process that it leaves is then told just once, and gets to tidy up.
 for seed, ending in enumerate(["finished"] * 8 + ["interrupted"] * 2 + ["timed-out"]):
     limit = "3s" if ending == "timed-out" else "60s"
-    recorded = record(f"tree{seed}", [sys.executable, __file__, str(seed), ending], "--timeout", limit)
+    test = [sys.executable, __file__, str(seed), ending]
+    recorded = appetite("record", f"tree{seed}", "--timeout", limit, "--", *test)
     names = [name for tree in drawn_trees(seed) for name in names_in(tree)]
     expected = [f"{name} {event}" for name in names for event in ["was told", "tidied up"]]
     first, *rest = recorded.stdout.splitlines()
@@ -121,7 +116,7 @@ for seed, ending in enumerate(["finished"] * 8 + ["interrupted"] * 2 + ["timed-o
 SPAWNS = "for _ in 1 2 3; do (for _ in $(seq 300); do (sleep 60 &); done) & done; sleep 0.0$0"
 for number in range(10):
     began = time.monotonic()
-    recorded = record(f"spawns{number}", ["sh", "-c", SPAWNS, str(number)])
+    recorded = appetite("record", f"spawns{number}", "--", "sh", "-c", SPAWNS, str(number))
     assert recorded.returncode == 0 and time.monotonic() - began < 5, recorded
 
 # A child that the recorder had before the test gets no signal of any kind, and nor do its own.

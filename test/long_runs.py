@@ -1,16 +1,15 @@
 #!/usr/bin/env python3
 # Checks a made-up test of some days, sampled each second, that leaks a descriptor for a minute.
 # It's checked without names for its phases, and then with them.
-import json
-import os
-import subprocess
 import sys
+
+from helpers import appetite, save_run
 
 DAYS = int(sys.argv[1]) if len(sys.argv) > 1 else 3
 PHASE_BYTES = 10**10
 
 
-def save_run(name, phase_seconds, is_named, leak=range(0)):
+def save_soak(name, phase_seconds, is_named, leak=range(0)):
     samples, phases, done = [], [], 0
     for phase in range(24 * DAYS):
         seconds = phase_seconds[phase % len(phase_seconds)]
@@ -30,36 +29,18 @@ def save_run(name, phase_seconds, is_named, leak=range(0)):
             samples.append({"elapsed_ms": 1000 * len(samples), "bytes": progress, "usage": usage})
         done += work
 
-    run = {
-        "command": ["soak"],
-        "started": "2027-01-09T08:00:00Z",
-        "interval_ms": 1000,
-        "ending": {"exited": 0},
-        "total_bytes": done,
-        "samples": samples,
-        **({"phases": phases} if is_named else {}),
-    }
-    with open(f"appetite-runs/runs/{name}.json", "w") as file:
-        file.write(json.dumps(run))
+    save_run(name, samples, done, **({"phases": phases} if is_named else {}))
 
 
-def appetite(arguments, exit_code):
-    command = [os.environ["PROGRAM"], *arguments.split()]
-    result = subprocess.run(command, capture_output=True, text=True)
-    assert result.returncode == exit_code, result
-    return result.stdout
-
-
-os.makedirs("appetite-runs/runs")
 for is_named, place in [(False, "of the work\n"), (True, 'of the work, in phase "hour 27"\n')]:
-    save_run("first", [3000, 4500, 3600], is_named)
-    save_run("second", [5000, 2500, 3300, 2900, 4100], is_named)
-    save_run("new", [3600], is_named, leak=range(100_000, 100_060))
-    appetite("accept first --by Ada", 0)
-    appetite("check second", 0)
-    appetite("accept second --by Ada", 0)
-    report = appetite("check new", 1)
+    save_soak("first", [3000, 4500, 3600], is_named)
+    save_soak("second", [5000, 2500, 3300, 2900, 4100], is_named)
+    save_soak("new", [3600], is_named, leak=range(100_000, 100_060))
+    appetite("accept", "first", "--by", "Ada", exit_code=0)
+    appetite("check", "second", exit_code=0)
+    appetite("accept", "second", "--by", "Ada", exit_code=0)
+    report = appetite("check", "new", exit_code=1).stdout
     assert "in 1 stretch" in report and "descriptors from 27:46:40 to 27:47:39" in report, report
     assert place in report and "Compared with first, second\n" in report, report
     for name in ["first", "second"]:
-        appetite(f"retire {name}", 0)
+        appetite("retire", name, exit_code=0)

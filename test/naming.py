@@ -1,58 +1,37 @@
 #!/usr/bin/env python3
 # Records real tests that name their phases.
 import concurrent.futures
-import json
 import os
 import signal
 import subprocess
 import sys
-import time
 
-PROGRAM = os.environ["PROGRAM"]
-NAME = 'name() { echo "$1" >> "$APPETITE_PHASES"; }; '
-WORK = "head -c 5000000 /dev/zero > /dev/null"  # This processes 10 MB.
+from helpers import PROGRAM, WORK, appetite, phase_names, read_run, record_script, wait_for_file
 
 
 def start(run, script, interval="60s", **options):
-    test = ["sh", "-c", NAME + script, run]
-    return subprocess.Popen([PROGRAM, "record", run, "--interval", interval, "--", *test], **options)
-
-
-def read(run):
-    with open(f"appetite-runs/runs/{run}.json") as file:
-        return json.load(file)
+    return subprocess.Popen([PROGRAM, *record_script(run, script, "--interval", interval)], **options)
 
 
 def record(run, script, interval="60s", **options):
     assert start(run, script, interval, **options).wait(timeout=30) == 0, run
-    return read(run)
+    return read_run(run)
 
 
-def names(recording):
-    return [phase["name"] for phase in recording["phases"]]
-
-
-def wait_for_file(path):
-    deadline = time.monotonic() + 30
-    while not os.path.exists(path):
-        assert time.monotonic() < deadline, f"{path} wasn't written"
-        time.sleep(0.02)
-
-
-assert names(record("unnamed", "true")) == []
+assert phase_names(record("unnamed", "true")) == []
 
 # No name is lost just before the test exits, even without its newline.
 script = 'for n in "  load " "" "warm up" load; do name "$n"; done; printf done >> $APPETITE_PHASES'
 quick = record("quick", script)
-assert names(quick) == ["load", "warm up", "load", "done"], quick
+assert phase_names(quick) == ["load", "warm up", "load", "done"], quick
 assert all(phase["first_sample"] == 1 for phase in quick["phases"]), quick
 
 # This run lacks one of an accepted run's names, and is told of its sampling too.
 record("old", 'for n in load "warm up" load soak done; do name "$n"; done')
 record("new", 'for n in "  load " "" "warm up" extra load done; do name "$n"; done')
-subprocess.run([PROGRAM, "accept", "old", "--by", "Ada"], check=True)
-checked = subprocess.run([PROGRAM, "check", "new"], capture_output=True, text=True)
-assert checked.returncode == 1 and checked.stdout == (
+appetite("accept", "old", "--by", "Ada", exit_code=0)
+checked = appetite("check", "new", exit_code=1)
+assert checked.stdout == (
     'FAIL: new didn\'t run phase "soak" where old did\n\n'
     "Only 1 sample, where --sustain 3 needs 4 (record with a shorter --interval)\n"
 ), checked
@@ -61,12 +40,12 @@ assert checked.returncode == 1 and checked.stdout == (
 script = 'for n in load soak cooldown; do echo $n > "$APPETITE_PHASES"; sleep 0.3; done; '
 script += 'name save; sleep 0.3; echo done > "$APPETITE_PHASES"'
 overwritten = record("overwritten", script)
-assert names(overwritten) == ["load", "soak", "cooldown", "save", "done"], overwritten
+assert phase_names(overwritten) == ["load", "soak", "cooldown", "save", "done"], overwritten
 
 # The path works from another folder, with no inherited descriptor, and in place of an outer one.
 script = "cd /; (name daemon &) | cat; exec < /dev/null; name again"
 outer = {**os.environ, "APPETITE_PHASES": os.path.abspath("outer")}
-assert names(record("nested", script, env=outer)) == ["daemon", "again"]
+assert phase_names(record("nested", script, env=outer)) == ["daemon", "again"]
 
 # Bytes are read at each naming, though no sample is due. A name may come in pieces.
 pieces = "printf sa >> $APPETITE_PHASES; sleep 0.2; name ve"
@@ -103,7 +82,7 @@ assert max(counts[idle : opened - 1] + counts[done:]) <= 4, (idle, opened, done,
 writers = "for w in a b c d; do (for n in $(seq 5000); do name $w-$n; done) & done; wait"
 LOCKS = 'import fcntl, os; fcntl.lockf(open(os.environ["APPETITE_PHASES"], "a"), fcntl.LOCK_EX)'
 script = f"kill -STOP $PPID; {writers}; {sys.executable} -c '{LOCKS}'; kill -CONT $PPID"
-many = names(record("many", script))
+many = phase_names(record("many", script))
 for writer in "abcd":
     own = [name for name in many if name[0] == writer]
     assert own == [f"{writer}-{number}" for number in range(1, 5001)], writer
@@ -111,13 +90,13 @@ for writer in "abcd":
 # A process that outlasts the test can't finish its phases for it.
 daemon = "(trap 'name done; exit' TERM; echo > ready; sleep 60 & wait) &"
 script = f"name load; {daemon} until [ -e ready ]; do sleep 0.05; done"
-assert names(record("outlasted", script)) == ["load"]
+assert phase_names(record("outlasted", script)) == ["load"]
 
 # An interrupted run keeps its names.
 recorder = start("stopped", "trap 'name tidy; exit' TERM; name load; echo > told; sleep 60 & wait")
 wait_for_file("told")
 recorder.terminate()
-assert recorder.wait() == 1 and names(read("stopped")) == ["load", "tidy"]
+assert recorder.wait() == 1 and phase_names(read_run("stopped")) == ["load", "tidy"]
 
 # However the test is stopped, names that overwrite each other meanwhile are all kept.
 TIDY = "for n in flush close exit; do echo $n > $APPETITE_PHASES; sleep 0.3; done; exit"
@@ -126,7 +105,7 @@ for run, script in {"tidy-test": TIDIES, "tidy-daemon": f"({TIDIES}) & wait"}.it
     recorder = start(run, script)
     wait_for_file(f"{run}.up")
     recorder.terminate()
-    assert recorder.wait() == 1 and names(read(run)) == ["flush", "close", "exit"], read(run)
+    assert recorder.wait() == 1 and phase_names(read_run(run)) == ["flush", "close", "exit"], read_run(run)
 
 # Names that come too quickly may be lost, but none is saved twice, in part or out of order.
 RACES = """
@@ -138,14 +117,14 @@ while time.monotonic() < end:
         print(f"{number}:" + "x" * (number % 7 * 900), file=file)
     for _ in range(number % 5 * 1000): pass
 """
-raced = names(record("raced", f"exec {sys.executable} -c '{RACES}'", "1ms"))
+raced = phase_names(record("raced", f"exec {sys.executable} -c '{RACES}'", "1ms"))
 numbers = [int(name.split(":")[0]) for name in raced]
 assert raced == [f"{number}:" + "x" * (number % 7 * 900) for number in sorted(set(numbers))] != []
 
 # The path is found even on a busy machine, where the recorder opens more descriptors of its own.
 with concurrent.futures.ThreadPoolExecutor(16) as pool:
     crowd = pool.map(lambda n: record(f"crowd{n}", f"name {n}", stderr=subprocess.DEVNULL), range(600))
-    assert [names(recording) for recording in crowd] == [[str(n)] for n in range(600)]
+    assert [phase_names(recording) for recording in crowd] == [[str(n)] for n in range(600)]
 
 # No file is left behind, even if the recorder is killed.
 recorder = start("killed", "name load; echo $APPETITE_PHASES > new; mv new path; exec sleep 60")

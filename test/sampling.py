@@ -1,6 +1,5 @@
 #!/usr/bin/env python3
 # Checks that real recordings say truly when they were sampled, even if the recorder is stopped.
-import json
 import os
 import re
 import shutil
@@ -8,23 +7,15 @@ import signal
 import subprocess
 import time
 
-PROGRAM = os.environ["PROGRAM"]
+from helpers import PROGRAM, appetite, read_run, run_file, save_run, wait_for_file
+
 TEST = 'echo > $0.started; for _ in $(seq 600); do [ -e $0.end ] && break; sleep 0.05; done'
-
-
-def appetite(arguments, exit_code):
-    result = subprocess.run([PROGRAM, *arguments.split()], capture_output=True, text=True)
-    assert result.returncode == exit_code, result
-    return result.stdout
 
 
 def start(name):
     command = ["record", name, "--store", name, "--interval", "100ms", "--", "sh", "-c", TEST, name]
     recorder = subprocess.Popen([PROGRAM, *command])
-    deadline = time.monotonic() + 30
-    while not os.path.exists(f"{name}.started"):
-        assert time.monotonic() < deadline, f"{name} didn't start"
-        time.sleep(0.02)
+    wait_for_file(f"{name}.started")
     time.sleep(1)
     return recorder
 
@@ -39,23 +30,22 @@ def stop(recorder):
 
 
 def sample_times(name):
-    with open(f"{name}/runs/{name}.json") as file:
-        return [sample["elapsed_ms"] for sample in json.load(file)["samples"]]
+    return [sample["elapsed_ms"] for sample in read_run(name, store=name)["samples"]]
 
 
 # Returns the time of the sample before the hole. The run is checked against a copy of itself, so
 # nothing else can fail it.
 def expect_hole(name):
-    shutil.copy(f"{name}/runs/{name}.json", f"{name}/runs/twin.json")
-    appetite(f"--store {name} accept twin --by Ada", 0)
-    report = appetite(f"--store {name} check {name}", 1)
+    shutil.copy(run_file(name, store=name), run_file("twin", store=name))
+    appetite("--store", name, "accept", "twin", "--by", "Ada", exit_code=0)
+    report = appetite("--store", name, "check", name, exit_code=1).stdout
     found = re.fullmatch(
         rf"FAIL: {name} wasn't sampled enough to pass\nCompared with twin\n\n"
         r"Missed (\d+) samples after 0:00:(\d\d)\.(\d\d\d) \(see --missed\)\n",
         report,
     )
     assert found and int(found[1]) >= 9, report
-    appetite(f"--store {name} check {name} --missed {found[1]}", 0)
+    appetite("--store", name, "check", name, "--missed", found[1], exit_code=0)
     return int(found[2] + found[3])
 
 
@@ -83,20 +73,11 @@ assert expect_hole("end") in sample_times("end")[-2:]
 
 # A run has the interval that was asked for, so it isn't compared with one-second samples.
 usage = {"memory_kib": 10_000, "threads": 1, "descriptors": 3}
-old = {
-    "command": ["t"],
-    "started": "2027-01-09T08:00:00Z",
-    "interval_ms": 1000,
-    "ending": {"exited": 0},
-    "total_bytes": 0,
-    "samples": [{"elapsed_ms": 1000 * at, "bytes": 0, "usage": usage} for at in range(6)],
-}
-os.makedirs("appetite-runs/runs")
-with open("appetite-runs/runs/old.json", "w") as file:
-    json.dump(old, file)
-appetite("accept old --by Ada", 0)
-assert appetite("record new --interval 100ms -- sleep 2", 0) == ""
-report = appetite("check new --missed 100", 1)
+samples = [{"elapsed_ms": 1000 * at, "bytes": 0, "usage": usage} for at in range(6)]
+save_run("old", samples, total_bytes=0)
+appetite("accept", "old", "--by", "Ada", exit_code=0)
+assert appetite("record", "new", "--interval", "100ms", "--", "sleep", "2", exit_code=0).stdout == ""
+report = appetite("check", "new", "--missed", "100", exit_code=1).stdout
 assert report == (
     "FAIL: new can't be lined up with any accepted run\n"
     "Left out old: it was sampled at another interval\n"
@@ -112,5 +93,5 @@ recorders = [
 ]
 assert all([recorder.wait() == 0 for recorder in recorders])
 for name in names:
-    report = appetite(f"check {name}", 1)
+    report = appetite("check", name, exit_code=1).stdout
     assert "\nMissed " in report, report

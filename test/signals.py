@@ -6,58 +6,29 @@ import signal
 import subprocess
 import time
 
-PROGRAM = os.environ["PROGRAM"]
-SIGNALS = [signal.SIGINT, signal.SIGTERM, signal.SIGHUP]
+from helpers import PROGRAM, STOP_SIGNALS, appetite, expect_ended_early, is_running, record_script
+from helpers import run_file, stop_ignoring_signals, wait_for_file
 
 # This test exits with 0 when it's told to stop, as if it had finished.
 POLITE = 'trap "exit 0" INT TERM HUP; sleep 60 & echo $! > "$0.pid"; wait'
 
 
-def appetite(*arguments):
-    return subprocess.run([PROGRAM, *arguments], capture_output=True, text=True)
-
-
-def record(name, script):
-    return [PROGRAM, "record", name, "--", "sh", "-c", script, name]
-
-
-def wait_for_file(path):
-    deadline = time.monotonic() + 30
-    while not (os.path.exists(path) and os.path.getsize(path) > 0):
-        assert time.monotonic() < deadline, f"{path} wasn't written"
-        time.sleep(0.02)
-
-
 def start(name, script, wrapper=()):
-    recorder = subprocess.Popen([*wrapper, *record(name, script)], start_new_session=True)
+    recorder = subprocess.Popen([*wrapper, PROGRAM, *record_script(name, script)], start_new_session=True)
     wait_for_file(f"{name}.pid")
     return recorder
 
 
-def is_running(name):
-    try:
-        with open(f"{name}.pid") as pid, open(f"/proc/{int(pid.read())}/status") as status:
-            return "VmRSS" in status.read()
-    except (FileNotFoundError, ProcessLookupError):
-        return False
-
-
 def expect_interrupted(name, exit_code):
     assert exit_code == 1, (name, exit_code)
-    assert not is_running(name), name
-    check = appetite("check", name)
-    expected = f"FAIL: {name} ended early: it was interrupted\n"
-    assert (check.returncode, check.stdout) == (1, expected), check
-    accept = appetite("accept", name, "--by", "Ada")
-    assert accept.returncode == 2 and "ended early" in accept.stderr, accept
+    assert not is_running(f"{name}.pid"), name
+    expect_ended_early(name, "was interrupted")
 
 
-# Whatever started this script may have been ignoring some of them.
-for number in SIGNALS:
-    signal.signal(number, signal.SIG_DFL)
+stop_ignoring_signals()
 
 # If the whole group gets the signal, the test may exit before the recorder has noticed it.
-for number in SIGNALS:
+for number in STOP_SIGNALS:
     for send in [os.kill, os.killpg]:
         name = f"{number.name}-{send.__name__}"
         recorder = start(name, POLITE)
@@ -68,7 +39,7 @@ for number in SIGNALS:
 for name, act in [("ctrl-c", lambda terminal: os.write(terminal, b"\x03")), ("closed", os.close)]:
     pid, terminal = pty.fork()
     if pid == 0:
-        os.execv(PROGRAM, record(name, POLITE))
+        os.execv(PROGRAM, [PROGRAM, *record_script(name, POLITE)])
     wait_for_file(f"{name}.pid")
     act(terminal)
     expect_interrupted(name, os.waitstatus_to_exitcode(os.waitpid(pid, 0)[1]))
@@ -82,7 +53,7 @@ assert recorder.wait() == 0
 
 # A test that won't stop is killed, and a second signal meanwhile doesn't lose its run.
 STUBBORN = 'trap "echo > $0.told" TERM; echo $$ > "$0.pid"; for _ in $(seq 300); do sleep 0.1; done'
-recorders = {number: start(f"{number.name}-twice", STUBBORN) for number in SIGNALS}
+recorders = {number: start(f"{number.name}-twice", STUBBORN) for number in STOP_SIGNALS}
 for number, recorder in recorders.items():
     recorder.send_signal(number)
     wait_for_file(f"{number.name}-twice.told")
@@ -98,15 +69,15 @@ wait_for_file("finished.told")
 for _ in range(2):
     recorder.send_signal(signal.SIGINT)
     time.sleep(0.3)
-assert recorder.wait(timeout=20) == 0 and not is_running("finished")
-assert appetite("accept", "finished", "--by", "Ada").returncode == 0
+assert recorder.wait(timeout=20) == 0 and not is_running("finished.pid")
+appetite("accept", "finished", "--by", "Ada", exit_code=0)
 
 # However many come, and whenever, the run is saved as it ended, and nothing is left running.
 STAGES = [("polite", POLITE, 1), ("stubborn", STUBBORN, 1), ("done", LEAVES_DAEMON, 0)]
 for stage, script, exit_code in STAGES:
-    recorders = {number: start(f"{number.name}-{stage}", script) for number in SIGNALS}
+    recorders = {number: start(f"{number.name}-{stage}", script) for number in STOP_SIGNALS}
     if stage == "done":
-        for number in SIGNALS:
+        for number in STOP_SIGNALS:
             wait_for_file(f"{number.name}-done.told")
     deadline = time.monotonic() + 20
     while any([recorder.poll() is None for recorder in recorders.values()]):
@@ -116,5 +87,6 @@ for stage, script, exit_code in STAGES:
         time.sleep(0.0002)
     for number, recorder in recorders.items():
         name = f"{number.name}-{stage}"
-        assert os.path.exists(f"appetite-runs/runs/{name}.json"), f"{name} wasn't saved"
-        assert recorder.returncode == exit_code and not is_running(name), (name, recorder.returncode)
+        assert os.path.exists(run_file(name)), f"{name} wasn't saved"
+        assert recorder.returncode == exit_code, (name, recorder.returncode)
+        assert not is_running(f"{name}.pid"), name

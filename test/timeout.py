@@ -1,7 +1,6 @@
 #!/usr/bin/env python3
 # Records real tests that have a time limit. Some take 5 s to stop, so the cases run side by side.
 import concurrent.futures
-import json
 import os
 import signal
 import statistics
@@ -9,10 +8,10 @@ import subprocess
 import sys
 import time
 
-PROGRAM = os.environ["PROGRAM"]
+from helpers import PROGRAM, STOP_SIGNALS, WORK, appetite, expect_ended_early, is_running, phase_names
+from helpers import read_run, record_script, run_file, stop_ignoring_signals, wait_for_file
+
 NOTICE = "appetite: the test timed out, so it's being stopped\n"
-NAME = 'name() { echo "$1" >> "$APPETITE_PHASES"; }; '
-WORK = "head -c 5000000 /dev/zero > /dev/null"  # This processes 10 MB.
 CASES = []
 
 
@@ -20,50 +19,16 @@ def case(function):
     CASES.append(function)
 
 
-def appetite(*arguments):
-    return subprocess.run([PROGRAM, *arguments], capture_output=True, text=True, timeout=60)
-
-
-def shell(run, options, script):
-    return ["record", run, *options.split(), "--", "sh", "-c", NAME + script, run]
-
-
-def read(run):
-    with open(f"appetite-runs/runs/{run}.json") as file:
-        return json.load(file)
-
-
-def wait_for_file(path):
-    deadline = time.monotonic() + 30
-    while not os.path.exists(path):
-        assert time.monotonic() < deadline, f"{path} wasn't written"
-        time.sleep(0.02)
-
-
-def is_running(run):
-    try:
-        with open(f"{run}.pid") as pid, open(f"/proc/{int(pid.read())}/status") as status:
-            return "VmRSS" in status.read()
-    except (FileNotFoundError, ProcessLookupError):
-        return False
-
-
-def expect_ended_early(run, ending):
-    checked = appetite("check", run)
-    assert (checked.returncode, checked.stdout) == (1, f"FAIL: {run} ended early: it {ending}\n"), checked
-    assert appetite("accept", run, "--by", "Ada").returncode == 2, run
-
-
 def expect_timed_out(run, recorded, ending, output=""):
     assert (recorded.returncode, recorded.stdout) == (1, output), recorded
     assert recorded.stderr.startswith(NOTICE) and recorded.stderr.count(NOTICE) == 1, recorded
     assert recorded.stderr.endswith(f" bytes, {ending}\n"), recorded
     expect_ended_early(run, ending)
-    return read(run)
+    return read_run(run)
 
 
 def time_out(run, options, script, ending, output=""):
-    return expect_timed_out(run, appetite(*shell(run, options, script)), ending, output)
+    return expect_timed_out(run, appetite(*record_script(run, script, *options.split())), ending, output)
 
 
 @case
@@ -77,7 +42,7 @@ def a_hung_test_is_stopped():
 def it_may_shut_down_by_itself():
     script = 'trap "echo closing; exit 3" TERM; sleep 30 & echo $! > $0.pid; wait'
     time_out("slow", "--interval 60s --timeout 1s", script, "exited with 3", "closing\n")
-    assert not is_running("slow")
+    assert not is_running("slow.pid")
 
 
 @case
@@ -118,7 +83,7 @@ def bytes_and_names_count_while_it_stops():
 def so_do_names_from_the_processes_that_it_leaves():
     script = "(trap 'name tidy; exit' TERM; sleep 30 & wait) & wait"
     run = time_out("leaves", "--timeout 1s", script, "was killed by signal 15")
-    assert [phase["name"] for phase in run["phases"]] == ["tidy"], run
+    assert phase_names(run) == ["tidy"], run
 
 
 # It might shut down through sudo. Root can read any process, so this takes the recorder's descriptors.
@@ -140,7 +105,7 @@ time.sleep(30)
 def it_is_saved_though_it_cannot_be_read_while_it_stops():
     script = f"exec {sys.executable} -c '{BLINDS_THE_RECORDER}'"
     run = time_out("blind", "--timeout 3s", script, "exited with 3")
-    assert [phase["name"] for phase in run["phases"]] == ["tidy"], run
+    assert phase_names(run) == ["tidy"], run
 
 
 # A busy machine can delay the recorder, so this goes by the median.
@@ -174,16 +139,16 @@ def it_is_recorded_as_it_would_be_without_a_limit():
         "stalled": "kill -STOP $PPID; (sleep 3; kill -CONT $PPID) &",
     }
     for run, script in scripts.items():
-        recorded = appetite(*shell(run, "--timeout 2s", f"name load; {script}"))
+        recorded = appetite(*record_script(run, f"name load; {script}", "--timeout", "2s"))
         assert recorded.returncode == 0 and NOTICE not in recorded.stderr, recorded
-        assert [phase["name"] for phase in read(run)["phases"]] == ["load"], read(run)
+        assert phase_names(read_run(run)) == ["load"], read_run(run)
 
 
 @case
 def it_is_stopped_and_saved_though_nobody_reads_standard_error():
-    command = [PROGRAM, *shell("unread", "--timeout 1s", 'trap "" TERM; exec yes >&2')]
+    command = [PROGRAM, *record_script("unread", 'trap "" TERM; exec yes >&2', "--timeout", "1s")]
     recorder = subprocess.Popen(command, stderr=subprocess.PIPE, text=True)
-    wait_for_file("appetite-runs/runs/unread.json")
+    wait_for_file(run_file("unread"))
     printed = recorder.communicate()[1]
     assert recorder.returncode == 1 and printed.count(NOTICE) == 1, printed[-200:]
     expect_ended_early("unread", "was killed by signal 9")
@@ -193,7 +158,7 @@ def it_is_stopped_and_saved_though_nobody_reads_standard_error():
 def or_though_its_reader_has_gone():
     reader, writer = os.pipe()
     os.close(reader)
-    command = [PROGRAM, *shell("closed", "--timeout 100ms", "exec sleep 30")]
+    command = [PROGRAM, *record_script("closed", "exec sleep 30", "--timeout", "100ms")]
     assert subprocess.run(command, stderr=writer).returncode == 1
     expect_ended_early("closed", "was killed by signal 15")
 
@@ -202,20 +167,20 @@ def or_though_its_reader_has_gone():
 def the_notice_takes_its_turn_in_a_log():
     script = "echo before; trap 'echo after; exit 3' TERM; sleep 30 & wait"
     with open("log", "w") as log:
-        subprocess.run([PROGRAM, *shell("logged", "--timeout 1s", script)], stdout=log, stderr=log)
+        command = [PROGRAM, *record_script("logged", script, "--timeout", "1s")]
+        subprocess.run(command, stdout=log, stderr=log)
     with open("log") as log:
         assert log.read().startswith(f"before\n{NOTICE}after\nappetite: recorded logged: ")
 
 
 def start(run, script, wrapper=()):
-    command = [*wrapper, PROGRAM, *shell(run, "--timeout 1s", script)]
+    command = [*wrapper, PROGRAM, *record_script(run, script, "--timeout", "1s")]
     streams = {"stdin": subprocess.DEVNULL, "stdout": subprocess.DEVNULL, "stderr": subprocess.DEVNULL}
     recorder = subprocess.Popen(command, start_new_session=True, **streams)
     wait_for_file(f"{run}.told")
     return recorder
 
 
-SIGNALS = [signal.SIGINT, signal.SIGTERM, signal.SIGHUP]
 STUBBORN = 'trap "echo >> $0.told" TERM; for _ in $(seq 300); do sleep 0.1; done'
 
 
@@ -229,16 +194,16 @@ def signals_do_not_hurry_it():
             time.sleep(0.3)
         assert recorder.wait(timeout=20) == 1, run
         expect_ended_early(run, "was interrupted")
-        assert 6000 <= read(run)["ended_ms"] < 7000 and os.path.getsize(f"{run}.told") == 1, run
+        assert 6000 <= read_run(run)["ended_ms"] < 7000 and os.path.getsize(f"{run}.told") == 1, run
 
     with concurrent.futures.ThreadPoolExecutor() as signalers:
-        list(signalers.map(interrupt, SIGNALS))
+        list(signalers.map(interrupt, STOP_SIGNALS))
 
 
 # The test may then exit before the recorder has noticed it.
 @case
 def a_signal_to_the_whole_group_interrupts_it():
-    for number in SIGNALS:
+    for number in STOP_SIGNALS:
         run = f"group-{number.name}"
         recorder = start(run, "trap 'trap - TERM; echo > $0.told' TERM; sleep 30 & wait; wait")
         os.killpg(recorder.pid, number)
@@ -269,13 +234,10 @@ def a_wrong_limit_starts_nothing():
         recorded = appetite("record", "none", "--timeout", limit, "--", "echo", "started")
         assert (recorded.returncode, recorded.stdout) == (2, ""), recorded
         assert limit not in ["0ms", "999us"] or "at least 1ms" in recorded.stderr, recorded
-    assert not os.path.exists("appetite-runs/runs/none.json")
+    assert not os.path.exists(run_file("none"))
 
 
-# Whatever started this script may have been ignoring some of them.
-for number in SIGNALS:
-    signal.signal(number, signal.SIG_DFL)
-
+stop_ignoring_signals()
 with concurrent.futures.ThreadPoolExecutor(len(CASES)) as pool:
     for outcome in [pool.submit(each) for each in CASES]:
         outcome.result()
