@@ -1,4 +1,5 @@
 # What the scripts share. Each starts in an empty folder, with the built program's path in PROGRAM.
+import concurrent.futures
 import json
 import os
 import signal
@@ -8,6 +9,23 @@ import time
 PROGRAM = os.environ["PROGRAM"]
 STOP_SIGNALS = [signal.SIGINT, signal.SIGTERM, signal.SIGHUP]
 WORK = "head -c 5000000 /dev/zero > /dev/null"  # This processes 10 MB.
+CASES = []
+
+
+# Marks a function as one of the script's cases. A failure's traceback then gives its name.
+def case(function):
+    CASES.append(function)
+
+
+def run_cases_in_order():
+    for each in CASES:
+        each()
+
+
+def run_cases_side_by_side():
+    with concurrent.futures.ThreadPoolExecutor(len(CASES)) as pool:
+        for outcome in [pool.submit(each) for each in CASES]:
+            outcome.result()
 
 
 # Runs the program to its end. Each argument is one word of the command line.

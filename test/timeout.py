@@ -8,15 +8,11 @@ import subprocess
 import sys
 import time
 
-from helpers import PROGRAM, STOP_SIGNALS, WORK, appetite, expect_ended_early, is_running, phase_names
-from helpers import read_run, record_script, run_file, stop_ignoring_signals, wait_for_file
+from helpers import PROGRAM, STOP_SIGNALS, WORK, appetite, case, expect_ended_early, is_running
+from helpers import phase_names, read_run, record_script, run_cases_side_by_side, run_file
+from helpers import stop_ignoring_signals, wait_for_file
 
 NOTICE = "appetite: the test timed out, so it's being stopped\n"
-CASES = []
-
-
-def case(function):
-    CASES.append(function)
 
 
 def expect_timed_out(run, recorded, ending, output=""):
@@ -238,6 +234,4 @@ def a_wrong_limit_starts_nothing():
 
 
 stop_ignoring_signals()
-with concurrent.futures.ThreadPoolExecutor(len(CASES)) as pool:
-    for outcome in [pool.submit(each) for each in CASES]:
-        outcome.result()
+run_cases_side_by_side()
