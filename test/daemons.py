@@ -7,7 +7,7 @@ import statistics
 import sys
 import time
 
-from helpers import appetite, read_run
+from helpers import appetite, case, read_run, run_cases_in_order
 
 WORK_BYTES = 10_000_000  # Starting Python reads far less.
 DAEMONS = 15
@@ -56,23 +56,31 @@ if len(sys.argv) > 1:
     be_the_test(sys.argv[1])
     sys.exit()
 
-# This one does that in its ordinary course, and again when it times out.
-START = "pid=$(sleep 30 >/dev/null & echo $!)"
-STOP = "kill $pid; while kill -0 $pid 2>/dev/null; do sleep 0.05; done"
-script = f'{START}; {STOP}; echo stopped; {START}; trap "{STOP}; echo closed; exit 3" TERM; sleep 30 & wait'
-recorded = appetite("record", "shell", "--interval", "60s", "--timeout", "2s", "--", "sh", "-c", script)
-assert (recorded.returncode, recorded.stdout) == (1, "stopped\nclosed\n"), recorded
-assert recorded.stderr.endswith(" exited with 3\n"), recorded
 
-# At every stage, each is soon gone, and its bytes count once. A busy machine can delay the
-# recorder, so this goes by the median.
-wrong = {}
-for stage, interval in itertools.product(STAGES, ["5ms", "60s"]):
-    run = f"{stage}-{interval}"
-    limit = "3s" if stage == "timed-out" else "60s"
-    test = [sys.executable, __file__, stage]
-    recorded = appetite("record", run, "--interval", interval, "--timeout", limit, "--", *test)
-    counted = read_run(run)["total_bytes"] // WORK_BYTES
-    if float(recorded.stdout) > 30 or counted != DAEMONS:
-        wrong[run] = (recorded.stdout, counted)
-assert not wrong, wrong
+# It does that in its ordinary course, and again when it times out.
+@case
+def a_shell_script_can_wait_for_its_daemon_to_go():
+    start = "pid=$(sleep 30 >/dev/null & echo $!)"
+    stop = "kill $pid; while kill -0 $pid 2>/dev/null; do sleep 0.05; done"
+    script = f'{start}; {stop}; echo stopped; {start}; trap "{stop}; echo closed; exit 3" TERM; sleep 30 & wait'
+    recorded = appetite("record", "shell", "--interval", "60s", "--timeout", "2s", "--", "sh", "-c", script)
+    assert (recorded.returncode, recorded.stdout) == (1, "stopped\nclosed\n"), recorded
+    assert recorded.stderr.endswith(" exited with 3\n"), recorded
+
+
+# A busy machine can delay the recorder, so this goes by the median.
+@case
+def at_every_stage_each_is_soon_gone_and_its_bytes_count_once():
+    wrong = {}
+    for stage, interval in itertools.product(STAGES, ["5ms", "60s"]):
+        run = f"{stage}-{interval}"
+        limit = "3s" if stage == "timed-out" else "60s"
+        test = [sys.executable, __file__, stage]
+        recorded = appetite("record", run, "--interval", interval, "--timeout", limit, "--", *test)
+        counted = read_run(run)["total_bytes"] // WORK_BYTES
+        if float(recorded.stdout) > 30 or counted != DAEMONS:
+            wrong[run] = (recorded.stdout, counted)
+    assert not wrong, wrong
+
+
+run_cases_in_order()

@@ -9,7 +9,7 @@ import sys
 import threading
 import time
 
-from helpers import PROGRAM, appetite
+from helpers import PROGRAM, appetite, case, run_cases_in_order
 
 # A process waits for its children when it's told to stop, unless it "leaves". It starts them from
 # its main thread, unless it's "threaded", or "headless" since that thread has exited.
@@ -93,33 +93,41 @@ if len(sys.argv) > 1:
     be_the_test(int(sys.argv[1]), sys.argv[2])
     sys.exit()
 
-# A service hears SIGTERM though its wrapper traps it, and may run a command to tidy up.
-with open("service.sh", "w") as file:
-    file.write("trap 'sleep 0.3 && echo clean; exit' TERM\nwhile :; do sleep 0.1; done\n")
-with open("wrapper.sh", "w") as file:
-    file.write("trap 'echo bye' TERM\nsh service.sh\n")
-recorded = appetite("record", "wrapped", "--", "sh", "-c", "sh wrapper.sh & sleep 1")
-assert (recorded.returncode, recorded.stdout) == (0, "clean\nbye\n"), recorded
-assert recorded.stderr.endswith(" exited with 0\n"), recorded
 
-# However the test ends, each process that it leaves is then told just once, and gets to tidy up.
-for seed, ending in enumerate(["finished"] * 8 + ["interrupted"] * 2 + ["timed-out"]):
-    limit = "3s" if ending == "timed-out" else "60s"
-    test = [sys.executable, __file__, str(seed), ending]
-    recorded = appetite("record", f"tree{seed}", "--timeout", limit, "--", *test)
-    names = [name for tree in drawn_trees(seed) for name in names_in(tree)]
-    expected = [f"{name} {event}" for name in names for event in ["was told", "tidied up"]]
-    first, *rest = recorded.stdout.splitlines()
-    assert first == "the test ended" and sorted(rest) == sorted(expected), (seed, recorded)
+# It may then run a command to tidy up.
+@case
+def a_service_hears_sigterm_though_its_wrapper_traps_it():
+    with open("service.sh", "w") as file:
+        file.write("trap 'sleep 0.3 && echo clean; exit' TERM\nwhile :; do sleep 0.1; done\n")
+    with open("wrapper.sh", "w") as file:
+        file.write("trap 'echo bye' TERM\nsh service.sh\n")
+    recorded = appetite("record", "wrapped", "--", "sh", "-c", "sh wrapper.sh & sleep 1")
+    assert (recorded.returncode, recorded.stdout) == (0, "clean\nbye\n"), recorded
+    assert recorded.stderr.endswith(" exited with 0\n"), recorded
 
-# So is one that's started just as the test ends. Any that was missed would last until SIGKILL.
-SPAWNS = "for _ in 1 2 3; do (for _ in $(seq 300); do (sleep 60 &); done) & done; sleep 0.0$0"
-for number in range(10):
-    began = time.monotonic()
-    recorded = appetite("record", f"spawns{number}", "--", "sh", "-c", SPAWNS, str(number))
-    assert recorded.returncode == 0 and time.monotonic() - began < 5, recorded
 
-# A child that the recorder had before the test gets no signal of any kind, and nor do its own.
+@case
+def however_the_test_ends_each_leftover_is_told_once_and_gets_to_tidy_up():
+    for seed, ending in enumerate(["finished"] * 8 + ["interrupted"] * 2 + ["timed-out"]):
+        limit = "3s" if ending == "timed-out" else "60s"
+        test = [sys.executable, __file__, str(seed), ending]
+        recorded = appetite("record", f"tree{seed}", "--timeout", limit, "--", *test)
+        names = [name for tree in drawn_trees(seed) for name in names_in(tree)]
+        expected = [f"{name} {event}" for name in names for event in ["was told", "tidied up"]]
+        first, *rest = recorded.stdout.splitlines()
+        assert first == "the test ended" and sorted(rest) == sorted(expected), (seed, recorded)
+
+
+# Any that was missed would last until SIGKILL.
+@case
+def so_is_one_that_is_started_just_as_the_test_ends():
+    spawns = "for _ in 1 2 3; do (for _ in $(seq 300); do (sleep 60 &); done) & done; sleep 0.0$0"
+    for number in range(10):
+        began = time.monotonic()
+        recorded = appetite("record", f"spawns{number}", "--", "sh", "-c", spawns, str(number))
+        assert recorded.returncode == 0 and time.monotonic() - began < 5, recorded
+
+
 LISTENS = """
 import os, signal
 signals = signal.valid_signals() - {signal.SIGCHLD}
@@ -132,9 +140,17 @@ while not os.path.exists("recorded"):
     if heard := signal.sigtimedwait(signals, 0.02): print("heard", heard.si_signo)
 print("finished", flush=True)
 """
-BESIDE = '"$0" -c "$1" & shift; until [ -e listening ]; do sleep 0.02; done; exec "$@"'
-command = ["sh", "-c", BESIDE, sys.executable, LISTENS, PROGRAM, "record", "beside", "--"]
-recorder = subprocess.Popen([*command, "sh", "-c", "(sleep 60 & wait) & sleep 0.2"], stdout=subprocess.PIPE)
-exit_code = recorder.wait()
-open("recorded", "w").close()
-assert (exit_code, recorder.stdout.read()) == (0, b"finished\n" * 3)
+
+
+# That's a child that the recorder had before the test.
+@case
+def a_bystander_gets_no_signal_of_any_kind_and_nor_do_its_children():
+    beside = '"$0" -c "$1" & shift; until [ -e listening ]; do sleep 0.02; done; exec "$@"'
+    command = ["sh", "-c", beside, sys.executable, LISTENS, PROGRAM, "record", "beside", "--"]
+    recorder = subprocess.Popen([*command, "sh", "-c", "(sleep 60 & wait) & sleep 0.2"], stdout=subprocess.PIPE)
+    exit_code = recorder.wait()
+    open("recorded", "w").close()
+    assert (exit_code, recorder.stdout.read()) == (0, b"finished\n" * 3)
+
+
+run_cases_in_order()

@@ -7,7 +7,8 @@ import signal
 import subprocess
 import time
 
-from helpers import PROGRAM, appetite, read_run, run_file, save_run, wait_for_file
+from helpers import PROGRAM, appetite, case, read_run, run_cases_in_order, run_file, save_run
+from helpers import wait_for_file
 
 TEST = 'echo > $0.started; for _ in $(seq 600); do [ -e $0.end ] && break; sleep 0.05; done'
 
@@ -49,49 +50,60 @@ def expect_hole(name):
     return int(found[2] + found[3])
 
 
-# Each sample has the time when it was taken, so the hole lies between two of them.
-recorder = start("middle")
-stop(recorder)
-time.sleep(1)
-recorder.send_signal(signal.SIGCONT)
-time.sleep(1)
-end_test("middle")
-assert recorder.wait() == 0
-before = expect_hole("middle")
-later = [each for each in sample_times("middle") if each > before]
-assert later and later[0] - before >= 1000, (before, later)
+@case
+def a_stall_leaves_a_hole_between_two_samples():
+    recorder = start("middle")
+    stop(recorder)
+    time.sleep(1)
+    recorder.send_signal(signal.SIGCONT)
+    time.sleep(1)
+    end_test("middle")
+    assert recorder.wait() == 0
+    before = expect_hole("middle")
+    later = [each for each in sample_times("middle") if each > before]
+    assert later and later[0] - before >= 1000, (before, later)
 
-# If the test ends meanwhile, there's no sample after the hole.
-recorder = start("end")
-stop(recorder)
-time.sleep(1)
-end_test("end")
-time.sleep(1)
-recorder.send_signal(signal.SIGCONT)
-assert recorder.wait() == 0
-assert expect_hole("end") in sample_times("end")[-2:]
 
-# A run has the interval that was asked for, so it isn't compared with one-second samples.
-usage = {"memory_kib": 10_000, "threads": 1, "descriptors": 3}
-samples = [{"elapsed_ms": 1000 * at, "bytes": 0, "usage": usage} for at in range(6)]
-save_run("old", samples, total_bytes=0)
-appetite("accept", "old", "--by", "Ada", exit_code=0)
-assert appetite("record", "new", "--interval", "100ms", "--", "sleep", "2", exit_code=0).stdout == ""
-report = appetite("check", "new", "--missed", "100", exit_code=1).stdout
-assert report == (
-    "FAIL: new can't be lined up with any accepted run\n"
-    "Left out old: it was sampled at another interval\n"
-), report
+@case
+def no_sample_follows_the_hole_if_the_test_ends_meanwhile():
+    recorder = start("end")
+    stop(recorder)
+    time.sleep(1)
+    end_test("end")
+    time.sleep(1)
+    recorder.send_signal(signal.SIGCONT)
+    assert recorder.wait() == 0
+    assert expect_hole("end") in sample_times("end")[-2:]
 
-# However soon the recorder is stopped, the hole shows. Only some of these tests stop it before its
-# first sample.
-STOPS_IT = "kill -STOP $PPID; sleep 1; kill -CONT $PPID; sleep 0.3"
-names = [f"start{number}" for number in range(40)]
-recorders = [
-    subprocess.Popen([PROGRAM, "record", name, "--interval", "100ms", "--", "sh", "-c", STOPS_IT])
-    for name in names
-]
-assert all([recorder.wait() == 0 for recorder in recorders])
-for name in names:
-    report = appetite("check", name, exit_code=1).stdout
-    assert "\nMissed " in report, report
+
+# So it isn't compared with one-second samples.
+@case
+def a_run_has_the_interval_that_was_asked_for():
+    usage = {"memory_kib": 10_000, "threads": 1, "descriptors": 3}
+    samples = [{"elapsed_ms": 1000 * at, "bytes": 0, "usage": usage} for at in range(6)]
+    save_run("old", samples, total_bytes=0)
+    appetite("accept", "old", "--by", "Ada", exit_code=0)
+    assert appetite("record", "new", "--interval", "100ms", "--", "sleep", "2", exit_code=0).stdout == ""
+    report = appetite("check", "new", "--missed", "100", exit_code=1).stdout
+    assert report == (
+        "FAIL: new can't be lined up with any accepted run\n"
+        "Left out old: it was sampled at another interval\n"
+    ), report
+
+
+# Only some of these tests stop it before its first sample.
+@case
+def the_hole_shows_however_soon_the_recorder_is_stopped():
+    stops_it = "kill -STOP $PPID; sleep 1; kill -CONT $PPID; sleep 0.3"
+    names = [f"start{number}" for number in range(40)]
+    recorders = [
+        subprocess.Popen([PROGRAM, "record", name, "--interval", "100ms", "--", "sh", "-c", stops_it])
+        for name in names
+    ]
+    assert all([recorder.wait() == 0 for recorder in recorders])
+    for name in names:
+        report = appetite("check", name, exit_code=1).stdout
+        assert "\nMissed " in report, report
+
+
+run_cases_in_order()
