@@ -1,6 +1,4 @@
-import ./made_up { Phase, run_of }
-
-fn named(name: Str, phases: [Phase]) -> NamedRun { NamedRun { name, run: run_of(phases) } }
+import ./made_up { Phase, named_run, run_of }
 
 fn band_from(accepted: [NamedRun], slack: Size) -> Band {
   build(run_of([Phase { seconds: 6, megabytes: 200 }]).progress(), accepted, Tolerances { slack })
@@ -14,19 +12,19 @@ const rising = [Phase { seconds: 3, threads: 1 }, Phase { seconds: 3, threads: 8
 const level = [Phase { seconds: 12, megabytes: 200, threads: 4 }]
 
 test "the band spans what the accepted runs used at each point" {
-  band = band_from([named("a", rising), named("b", level)], slack: 0)
+  band = band_from([named_run("a", rising), named_run("b", level)], slack: 0)
   expect band.threads() == [(1, 4), (1, 4), (1, 4), (4, 8), (4, 8), (4, 8)]
   expect band.built_from == ["a", "b"]
 }
 
 test "slack lets a change come a little sooner or later" {
-  expect band_from([named("a", rising)], slack: 1).threads()
+  expect band_from([named_run("a", rising)], slack: 1).threads()
     == [(1, 1), (1, 1), (1, 8), (1, 8), (8, 8), (8, 8)]
 }
 
 test "a run that can't be lined up is named, and doesn't widen the band" {
-  slow = named("slow", [Phase { seconds: 60, megabytes: 200, threads: 99 }])
-  band = band_from([slow, named("b", level)], slack: 0)
+  slow = named_run("slow", [Phase { seconds: 60, megabytes: 200, threads: 99 }])
+  band = band_from([slow, named_run("b", level)], slack: 0)
   expect band.threads().all(range => range == (4, 4))
   expect band.left_out == [LeftOut { name: "slow", reason: :too_stretched }]
   expect band_from([slow], slack: 0).ranges.is_empty()

@@ -1,9 +1,7 @@
-// A phase's counts, if it begins at 1,000 bytes and takes these steps.
-fn counts_of(steps: [Size]) -> List<Size> {
-  var counts: List<Size> = [1000]
-  for step in steps { counts.push(counts[counts.size - 1] + step) }
-  counts
-}
+import ./made_up { running_total }
+
+// Each phase begins at this count of bytes.
+const start = 1000
 
 fn steady(length: Size) -> List<Size> { List.filled(length, 10) }
 
@@ -18,10 +16,11 @@ test "a burst is over twice the pace, and takes up to three steps" {
     (List.filled(6, 500), 0),
     ([0, 500, 0, 0, 0, 0, 0, 0, 0, 0, 500], 0),
   )
-  end = 1100 + edge.sum()
-  expect without_bursts(counts_of(edge + steady(10))) == Bounds { from: 1000 + left_out, to: end }
-  expect without_bursts(counts_of(steady(10) + edge.reversed()))
-    == Bounds { from: 1000, to: end - left_out }
+  end = start + 100 + edge.sum()
+  expect without_bursts(running_total(edge + steady(10), start))
+    == Bounds { from: start + left_out, to: end }
+  expect without_bursts(running_total(steady(10) + edge.reversed(), start))
+    == Bounds { from: start, to: end - left_out }
 }
 
 test "a burst counts if the runs agree better with it" {
@@ -31,10 +30,11 @@ test "a burst counts if the runs agree better with it" {
     (steady(10) + [400], 1100),
     (steady(12) + [500], 1100),
   )
-  expect bounds(counts_of(steady(10) + [500]), counts_of(their_steps)) == Bounds { from: 1000, to }
+  expect bounds(running_total(steady(10) + [500], start), running_total(their_steps, start))
+    == Bounds { from: start, to }
 }
 
 test "bursts at opposite ends don't stand for each other" {
-  expect bounds(counts_of([500] + steady(10)), counts_of(steady(10) + [500]))
+  expect bounds(running_total([500] + steady(10), start), running_total(steady(10) + [500], start))
     == Bounds { from: 1500, to: 1600 }
 }

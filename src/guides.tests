@@ -1,4 +1,4 @@
-import ./made_up { guide_alone }
+import ./made_up { guide_alone, running_total }
 
 test "work is the share of the run's own bytes" {
   expect guide_alone([0, 10, 30], 40).map(position => position.work) == [0.0, 0.25, 0.75]
@@ -25,8 +25,7 @@ test "a gap is only what the timing of samples can't explain" {
 }
 
 fn course_with(steps: [Size]) -> Course {
-  var bytes: List<Size> = [0]
-  for step in steps { bytes.push(bytes[bytes.size - 1] + step) }
+  bytes = running_total(steps)
   Course { bytes, total_bytes: bytes[steps.size], trickle: 10 }
 }
 

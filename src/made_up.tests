@@ -1,6 +1,6 @@
 // Builds runs for the tests of other modules.
 import ./guides { Position }
-import ./runs { PhaseStart, Run, Sample, Usage }
+import ./runs { NamedRun, PhaseStart, Run, Sample, Usage }
 
 // A part of a test, which processes its bytes at a steady rate while it holds the same resources.
 pub data Phase {
@@ -10,6 +10,16 @@ pub data Phase {
   memory_mib: Size = 50,
   threads: Size = 2,
   descriptors: Size = 5,
+}
+
+// The short way to write one. `Phase("soak", 60, 0)` takes 60 seconds, and processes no bytes.
+pub fn Phase.new(
+  take name: Text?,
+  seconds: Size,
+  megabytes: Size = 100,
+  descriptors: Size = 5,
+) -> Phase {
+  Phase { name, seconds, megabytes, descriptors }
 }
 
 // Returns a run that finished, and was sampled once a second.
@@ -47,6 +57,15 @@ pub fn run_of(phases: [Phase]) -> Run {
     samples,
     phases: starts,
   }
+}
+
+pub fn named_run(name: Str, phases: [Phase]) -> NamedRun { NamedRun { name, run: run_of(phases) } }
+
+// The counts of bytes before the first of these steps, and after each of them.
+pub fn running_total(steps: [Size], from: Size = 0) -> List<Size> {
+  var counts: List<Size> = [from]
+  for step in steps { counts.push(counts[counts.size - 1] + step) }
+  counts
 }
 
 // The positions of a run that's lined up with one just like it.

@@ -3,7 +3,7 @@ import json
 import server/scenarios {
   CommandResult, check_all_or_nothing, check_concurrent, read_file, run_command, write_file,
 }
-import ./made_up { Phase, run_of }
+import ./made_up { Phase, run_of, running_total }
 import ./runs { PhaseStart, Run, Sample, Usage }
 
 const usual = Phase { seconds: 6 }
@@ -367,27 +367,24 @@ test "--missed may be 0" with scenarios {
   })
 }
 
-// A phase of a test that holds this many descriptors.
-fn step(name: Text?, seconds: Size, megabytes: Size, descriptors: Size = 4) -> Phase {
-  Phase { name, seconds, megabytes, descriptors }
-}
-
 // A run that has one sample before its first name, and ends as it names "done".
-fn phased(steps: [Phase]) -> Run { run_of([step(none, 1, 0, 3)] + steps + [step("done", 0, 0)]) }
+fn phased(phases: [Phase]) -> Run {
+  run_of([Phase(none, 1, 0, 3)] + phases + [Phase("done", 0, 0, 4)])
+}
 
 test "quiet phases may change their speeds" with scenarios {
   with_runs(() => {
-    accepted = phased([step("load", 4, 100), step("pair", 5, 0, 9), step("soak", 14, 0, 5)])
-    run = phased([step("load", 4, 100), step("pair", 13, 0, 9), step("soak", 6, 0, 5)])
+    accepted = phased([Phase("load", 4, 100, 4), Phase("pair", 5, 0, 9), Phase("soak", 14, 0, 5)])
+    run = phased([Phase("load", 4, 100, 4), Phase("pair", 13, 0, 9), Phase("soak", 6, 0, 5)])
     expect check_against(accepted, run) == passed
   })
 }
 
 test "what one phase held isn't normal in the next, beyond --slack" with scenarios {
   with_runs(() => {
-    load = step("load", 4, 100)
-    accepted = phased([load, step("pair", 14, 0, 9), step("soak", 10, 0, 5)])
-    run = phased([load, step("pair", 5, 0, 9), step("soak", 5, 0, 9), step(none, 5, 0, 5)])
+    load = Phase("load", 4, 100, 4)
+    accepted = phased([load, Phase("pair", 14, 0, 9), Phase("soak", 10, 0, 5)])
+    run = phased([load, Phase("pair", 5, 0, 9), Phase("soak", 5, 0, 9), Phase(none, 5, 0, 5)])
     expect check_against(accepted, run) == failure("""
       FAIL: new needs more than it used to in 1 stretch
       Compared with old
@@ -401,17 +398,17 @@ test "what one phase held isn't normal in the next, beyond --slack" with scenari
 
 test "one phase's bytes may vary without moving another's samples" with scenarios {
   with_runs(() => {
-    index = [step("index", 5, 5, 5), step(none, 5, 5, 8)]
-    accepted = phased([step("load", 4, 1000)] + index + [step("save", 4, 1000)])
-    run = phased([step("load", 4, 992)] + index + [step("save", 4, 1008)])
+    index = [Phase("index", 5, 5, 5), Phase(none, 5, 5, 8)]
+    accepted = phased([Phase("load", 4, 1000, 4)] + index + [Phase("save", 4, 1000, 4)])
+    run = phased([Phase("load", 4, 992, 4)] + index + [Phase("save", 4, 1008, 4)])
     expect check_against(accepted, run, "--slack 0 --sustain 1") == passed
   })
 }
 
 test "an accepted run with other names is left out, but not one with none" with scenarios {
   with_runs(() => {
-    var run = phased([step("load", 4, 50), step("save", 4, 50)])
-    put_run("old", phased([step("load", 8, 100, 9)]))
+    var run = phased([Phase("load", 4, 50, 4), Phase("save", 4, 50, 4)])
+    put_run("old", phased([Phase("load", 8, 100, 9)]))
     put_run("plain", Run { ..run, phases: [] })
     for at, descriptors in [6, 6, 7, 6] { run.samples[3 + at].usage.descriptors = descriptors }
     put_run("new", run)
@@ -430,8 +427,8 @@ test "an accepted run with other names is left out, but not one with none" with 
 
 test "an accepted run is left out if a phase doesn't fit" with scenarios {
   with_runs(() => {
-    accepted = phased([step("load", 4, 50), step("soak", 6, 0), step("save", 4, 50)])
-    run = phased([step("load", 4, 50), step("soak", 1, 0), step("save", 4, 50)])
+    accepted = phased([Phase("load", 4, 50, 4), Phase("soak", 6, 0, 4), Phase("save", 4, 50, 4)])
+    run = phased([Phase("load", 4, 50, 4), Phase("soak", 1, 0, 4), Phase("save", 4, 50, 4)])
     expect check_against(accepted, run) == failure("""
       FAIL: new can't be lined up with any accepted run
       Left out old: phase "soak" took too many times as long in one run (see --stretch)
@@ -441,15 +438,15 @@ test "an accepted run is left out if a phase doesn't fit" with scenarios {
 
 test "brief phases that don't fit are joined to their neighbors" with scenarios {
   with_runs(() => {
-    (load, save) = (step("load", 4, 50), step("save", 4, 50))
-    accepted = phased([step("mount", 1, 0), load, step("soak", 5, 0), save])
+    (load, save) = (Phase("load", 4, 50, 4), Phase("save", 4, 50, 4))
+    accepted = phased([Phase("mount", 1, 0, 4), load, Phase("soak", 5, 0, 4), save])
     run = run_of([
-      step(none, 1, 0, 3),
-      step("mount", 0, 0),
+      Phase(none, 1, 0, 3),
+      Phase("mount", 0, 0, 4),
       load,
-      step("soak", 1, 0),
+      Phase("soak", 1, 0, 4),
       save,
-      step("done", 1, 0),
+      Phase("done", 1, 0, 4),
     ])
     expect check_against(accepted, run) == passed
   })
@@ -458,8 +455,8 @@ test "brief phases that don't fit are joined to their neighbors" with scenarios 
 test "the report goes by the phases as they were named, and not as they were joined"
     with scenarios {
   with_runs(() => {
-    accepted = phased([step("mount", 0, 0), step("load", 9, 100)])
-    run = phased([step("mount", 3, 0, 5), step("load", 9, 100)])
+    accepted = phased([Phase("mount", 0, 0, 4), Phase("load", 9, 100, 4)])
+    run = phased([Phase("mount", 3, 0, 5), Phase("load", 9, 100, 4)])
     expect check_against(accepted, run).stdout
       .contains("0% to 0% of the work, in phase \"mount\"\n")
   })
@@ -503,13 +500,9 @@ test "a slow phase is judged alike, however late the fast one after it was notic
 }
 
 // Between two busy phases it logs a line for each sample, and one sample catches two.
-fn logging(is_named: Bool, two_lines_at: Size, takes_at: Size) -> Run {
-  var bytes: List<Size> = [0]
-  for at in 1..72 {
-    step = if at < 6 or at >= 66 { 2_000_000 } else if at == two_lines_at { 400 } else { 200 }
-    bytes.push(bytes[at - 1] + step)
-  }
-
+fn load_soak_save(is_named: Bool, two_lines_at: Size, takes_at: Size) -> Run {
+  log = List.filled_by(60, at => Size(if 6 + at == two_lines_at { 400 } else { 200 }))
+  bytes = running_total(List.filled(5, Size(2_000_000)) + log + List.filled(6, Size(2_000_000)))
   phases = [("load", 1), ("soak", 6), ("save", 66), ("done", 72)].map(((name, at)) => PhaseStart {
     name,
     first_sample: at,
@@ -523,9 +516,9 @@ test "a quiet phase is judged alike, whichever sample caught two lines of its lo
   (is_named, place) = each((true, `, in phase "soak"`), (false, ""))
   (theirs, ours) = each((48, 62), (55, 37))
   with_runs(() => {
-    accepted = logging(is_named, theirs, 30)
-    expect check_against(accepted, logging(is_named, ours, 30)) == passed
-    expect check_against(accepted, logging(is_named, ours, 22)) == failure("""
+    accepted = load_soak_save(is_named, theirs, 30)
+    expect check_against(accepted, load_soak_save(is_named, ours, 30)) == passed
+    expect check_against(accepted, load_soak_save(is_named, ours, 22)) == failure("""
       FAIL: new needs more than it used to in 1 stretch
       Compared with old
 

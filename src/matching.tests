@@ -60,47 +60,43 @@ test "a quiet ending may be quicker, but not missing" {
   expect line_up_phases([busy], [busy, quiet]) fails :ended_sooner
 }
 
-fn busy(name: Str, seconds: Size, megabytes: Size = 100) -> Phase {
-  Phase { name, seconds, megabytes }
-}
-
 test "an accepted run without phases is lined up as if ours had none" {
   theirs = [Phase { seconds: 30 }, Phase { seconds: 40, megabytes: 0 }]
   unnamed = [Phase { seconds: 50 }, Phase { seconds: 20, megabytes: 0 }]
-  expect line_up_phases([busy("a", 50), busy("b", 5, 0), busy("c", 15, 0)], theirs)
+  expect line_up_phases([Phase("a", 50), Phase("b", 5, 0), Phase("c", 15, 0)], theirs)
     == line_up_phases(unnamed, theirs)
 }
 
 test "the reasons that concern phases come after all others but drift" {
   (theirs, reason) = each<(List<Phase>, Mismatch)>(
-    ([busy("x", 20, 50), busy("b", 200)], :more_work),
-    ([busy("x", 20), busy("b", 200), busy("c", 100, 0)], :ended_sooner),
-    ([busy("x", 200), busy("b", 500)], :too_stretched),
-    ([busy("a", 200), busy("b", 501)], :too_stretched),
-    ([busy("x", 200), busy("b", 20)], :other_phases),
-    ([busy("a", 220, 200)], :other_phases),
-    ([busy("a", 200), busy("b", 20)], :phase_too_stretched("a")),
-    ([busy("a", 20, 50), busy("b", 200, 150)], :drifted),
+    ([Phase("x", 20, 50), Phase("b", 200)], :more_work),
+    ([Phase("x", 20), Phase("b", 200), Phase("c", 100, 0)], :ended_sooner),
+    ([Phase("x", 200), Phase("b", 500)], :too_stretched),
+    ([Phase("a", 200), Phase("b", 501)], :too_stretched),
+    ([Phase("x", 200), Phase("b", 20)], :other_phases),
+    ([Phase("a", 220, 200)], :other_phases),
+    ([Phase("a", 200), Phase("b", 20)], :phase_too_stretched("a")),
+    ([Phase("a", 20, 50), Phase("b", 200, 150)], :drifted),
   )
-  expect line_up_phases([busy("a", 20), busy("b", 200)], theirs) fails found and found == reason
+  expect line_up_phases([Phase("a", 20), Phase("b", 200)], theirs) fails found and found == reason
 }
 
 test "drift goes by the whole run's bytes, and not by a phase's" {
   (slow, quick) = (Phase { seconds: 200, megabytes: 1 }, Phase { seconds: 20, megabytes: 1 })
-  ours = [busy("index", 200, 1), quick, busy("save", 100)]
-  expect line_up_phases(ours, [busy("index", 20, 1), slow, busy("save", 100)]).size == 320
+  ours = [Phase("index", 200, 1), quick, Phase("save", 100)]
+  expect line_up_phases(ours, [Phase("index", 20, 1), slow, Phase("save", 100)]).size == 320
 }
 
 type Offset = Int where 0 <= it < 100
 
 // A run that's busy for 10 samples, writes this log, and is busy for 10 more. The log has the bytes
 // of each hundredth of a sample. In 100 samples, a thousandth of its average is 1,000 bytes.
-fn logging(log: [Size], offset: Offset, is_named: Bool) -> Progress {
+fn with_log(log: [Size], offset: Offset, is_named: Bool) -> Progress {
   busy = List.filled(1000, Size(50_000))
-  var bytes: List<Size> = [0], named = List<PhaseStart>(), done = 0
+  var bytes: List<Size> = [0], starts = List<PhaseStart>(), done = 0
   for number, part in [busy[..], log, busy[..]] {
     if is_named {
-      named.push(PhaseStart { name: "{number}", first_sample: bytes.size, bytes: done })
+      starts.push(PhaseStart { name: "{number}", first_sample: bytes.size, bytes: done })
     }
 
     for tick, amount in part {
@@ -109,7 +105,7 @@ fn logging(log: [Size], offset: Offset, is_named: Bool) -> Progress {
     }
   }
 
-  Progress { interval_ms: 1000, bytes, total_bytes: done, phases: named }
+  Progress { interval_ms: 1000, bytes, total_bytes: done, phases: starts }
 }
 
 // The samples of the log are matched with those that are as far through it, give or take two.
@@ -129,13 +125,13 @@ type LinePeriod = Int where 50 <= it <= 2000
 // Its lines come on a timer. The rate is in bytes for each sample, and the period in hundredths.
 data TimedLog { samples: LogLength, rate: LogRate, period: LinePeriod, delay: u16, offset: Offset }
 
-fn with_log(log: TimedLog, is_named: Bool) -> Progress {
+fn timed_log(log: TimedLog, is_named: Bool) -> Progress {
   line = log.rate * log.period / 100
   ticks = List.filled_by(
     100 * log.samples,
     tick => Size(if (tick + log.delay) % log.period == 0 { line } else { 0 }),
   )
-  logging(ticks, log.offset, is_named)
+  with_log(ticks, log.offset, is_named)
 }
 
 test "time is stretched evenly where a log is under a thousandth of the average rate" (
@@ -143,7 +139,7 @@ test "time is stretched evenly where a log is under a thousandth of the average 
   theirs: TimedLog,
   is_named: Bool,
 ) {
-  expect_even(with_log(ours, is_named), with_log(theirs, is_named), [ours.offset, theirs.offset])
+  expect_even(timed_log(ours, is_named), timed_log(theirs, is_named), [ours.offset, theirs.offset])
 }
 
 type LineSize = Int where 1 <= it <= 20_000
@@ -158,5 +154,5 @@ test "whatever a test logs, it doesn't matter which samples catch the lines" (
 ) {
   var rng = random.new(seed)
   log = List.filled_by(7900, _ => Size(if rng.below(mean_gap) == 0 { line } else { 0 }))
-  expect_even(logging(log, offsets[0], is_named), logging(log, offsets[1], is_named), offsets)
+  expect_even(with_log(log, offsets[0], is_named), with_log(log, offsets[1], is_named), offsets)
 }

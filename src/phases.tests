@@ -1,5 +1,5 @@
 // Each letter is a name.
-fn named(letters: Str) -> List<PhaseStart> {
+fn phase_starts(letters: Str) -> List<PhaseStart> {
   letters.char_list().map(letter => PhaseStart { name: "{letter}", first_sample: 0, bytes: 0 })
 }
 
@@ -17,5 +17,5 @@ test "names have to come in their order, as often as they're wanted" {
     ("aba", "aab", "a"),
     ("a", "A", "a"),
   )
-  expect first_missing(named(wanted), named(run)) == missing
+  expect first_missing(phase_starts(wanted), phase_starts(run)) == missing
 }

@@ -1,46 +1,45 @@
 import ./made_up { Phase, run_of }
 import ./runs { PhaseStart }
 
-fn pairs_of(ours: [Phase], theirs: [Phase]) -> List<(Int, Int)> {
+fn aligned(ours: [Phase], theirs: [Phase]) -> List<(Int, Int)> {
   align(run_of(ours).progress(), run_of(theirs).progress(), 3).map(span => (span.from, span.to))
 }
-
-fn quiet(name: Str, seconds: Size) -> Phase { Phase { name, seconds, megabytes: 0 } }
 
 fn one_to_one(size: Size) -> List<(Int, Int)> { List.filled_by(size, at => (at, at + 1)) }
 
 test "each phase goes by shares of its own bytes" {
-  (load, save) = (Phase { name: "load", seconds: 50 }, Phase { name: "save", seconds: 50 })
-  expect pairs_of([Phase { ..load, megabytes: 80 }, Phase { ..save, megabytes: 120 }], [load, save])
+  (load, save) = (Phase("load", 50), Phase("save", 50))
+  expect aligned([Phase { ..load, megabytes: 80 }, Phase { ..save, megabytes: 120 }], [load, save])
     == one_to_one(100)
 }
 
 test "a pause ends with its phase" {
-  expect pairs_of([quiet("a", 4), quiet("b", 12)], [quiet("a", 12), quiet("b", 12)])
+  expect aligned([Phase("a", 4, 0), Phase("b", 12, 0)], [Phase("a", 12, 0), Phase("b", 12, 0)])
     == [(0, 3), (3, 6), (6, 9), (9, 12)] + one_to_one(24)[12..]
 }
 
 test "what's a trickle goes by the whole run" {
   (load_megabytes, is_trickle) = each((100, false), (1_000_000, true))
-  load = Phase { name: "load", seconds: 10, megabytes: load_megabytes }
-  (first, second) =
-    (Phase { name: "log", seconds: 10, megabytes: 1 }, Phase { seconds: 20, megabytes: 1 })
+  load = Phase("load", 10, load_megabytes)
+  (first, second) = (Phase("log", 10, 1), Phase { seconds: 20, megabytes: 1 })
   swapped = [load, Phase { ..first, seconds: 20 }, Phase { ..second, seconds: 10 }]
-  expect (pairs_of([load, first, second], swapped) == one_to_one(40)) == is_trickle
+  expect (aligned([load, first, second], swapped) == one_to_one(40)) == is_trickle
 }
 
 test "the first phase that's too many times as long in either run is named" {
-  (short, long) =
-    ([quiet("a", 6), quiet("b", 2), quiet("c", 2)], [quiet("a", 2), quiet("b", 7), quiet("c", 7)])
-  expect pairs_of(short, long) fails Misfit { name: "b" }
-  expect pairs_of(long, short) fails Misfit { name: "b" }
-  expect pairs_of([Phase { seconds: 6 }, quiet("a", 9)], [quiet("a", 9)]) fails Misfit {
+  (short, long) = (
+    [Phase("a", 6, 0), Phase("b", 2, 0), Phase("c", 2, 0)],
+    [Phase("a", 2, 0), Phase("b", 7, 0), Phase("c", 7, 0)],
+  )
+  expect aligned(short, long) fails Misfit { name: "b" }
+  expect aligned(long, short) fails Misfit { name: "b" }
+  expect aligned([Phase { seconds: 6 }, Phase("a", 9, 0)], [Phase("a", 9, 0)]) fails Misfit {
     name: "start",
   }
 }
 
 // A run whose phases have these lengths. The first is "start", and the others are named by number.
-fn lasting(lengths: [Size]) -> Progress {
+fn with_lengths(lengths: [Size]) -> Progress {
   run_of(List.filled_by(lengths.size, number => Phase {
     name: if number == 0 { none } else { "{number}" },
     seconds: lengths[number],
@@ -59,8 +58,8 @@ test "a brief phase that doesn't fit joins the next, or the one before if it's t
     ([1, 9, 0, 1, 1], [1, 9, 0, 0, 0], [0, 1, 5]),
     ([1, 9, 3, 1], [1, 9, 1, 0], [0, 1, 4]),
   )
-  expect choose_cuts(lasting(ours), lasting(theirs), 3) == cuts
-  expect choose_cuts(lasting(theirs), lasting(ours), 3) == cuts
+  expect choose_cuts(with_lengths(ours), with_lengths(theirs), 3) == cuts
+  expect choose_cuts(with_lengths(theirs), with_lengths(ours), 3) == cuts
 }
 
 test "joined phases are tried whole, under the name of the one that took the others in" {
@@ -71,16 +70,17 @@ test "joined phases are tried whole, under the name of the one that took the oth
     ([9, 9, 1], [9, 3, 0], "1"),
     ([9, 1, 8, 1, 1], [9, 0, 3, 0, 0], "2"),
   )
-  expect choose_cuts(lasting(ours), lasting(theirs), 3) fails misfit and misfit.name == name
+  expect choose_cuts(with_lengths(ours), with_lengths(theirs), 3) fails misfit
+    and misfit.name == name
 }
 
 test "joined phases share their bytes and their pauses" {
-  (load, rest) = (Phase { name: "load", seconds: 16, megabytes: 16 }, quiet("rest", 16))
-  mount = Phase { name: "mount", seconds: 4, megabytes: 4 }
+  (load, rest) = (Phase("load", 16, 16), Phase("rest", 16, 0))
+  mount = Phase("mount", 4, 4)
   whole = Phase { ..load, seconds: 20, megabytes: 20 }
-  expect pairs_of(
-    [mount, load, rest, quiet("done", 4)],
-    [quiet("mount", 0), whole, quiet("rest", 20), quiet("done", 0)],
+  expect aligned(
+    [mount, load, rest, Phase("done", 4, 0)],
+    [Phase("mount", 0, 0), whole, Phase("rest", 20, 0), Phase("done", 0, 0)],
   ) == one_to_one(40)
 }
 
@@ -116,15 +116,15 @@ test "samples are matched within the pieces that the plain rule gives" (
 ) {
   (our_size, their_size) = (lengths.sum(pair => Int(pair.0)), lengths.sum(pair => Int(pair.1)))
   if our_size == 0 or not warping.can_align(our_size, their_size, stretch) { return }
-  ours = lasting(lengths.map(pair => Size(pair.0)))
-  theirs = lasting(lengths.map(pair => Size(pair.1)))
-  named = List.filled_by(lengths.size, at => Piece {
+  ours = with_lengths(lengths.map(pair => Size(pair.0)))
+  theirs = with_lengths(lengths.map(pair => Size(pair.1)))
+  unjoined = List.filled_by(lengths.size, at => Piece {
     name: if at == 0 { "start" } else { "{at}" },
     ours: lengths[at].0,
     theirs: lengths[at].1,
   })
 
-  expected = plain_pieces(named, stretch) catch misfit {
+  expected = plain_pieces(unjoined, stretch) catch misfit {
     expect align(ours, theirs, stretch) fails found and found == misfit
     return
   }
@@ -159,7 +159,7 @@ data Burst { early_sample: BurstPercent?, name: BurstPercent, late_sample: Burst
 // Returns the count of bytes once the burst is over.
 fn add_burst(
   edit bytes: List<Size>,
-  edit named: List<PhaseStart>,
+  edit starts: List<PhaseStart>,
   burst: Burst,
   from: Size,
 ) -> Size {
@@ -170,15 +170,15 @@ fn add_burst(
   }
 
   done += burst.name * 20_000_000
-  named.push(PhaseStart { name: "{named.size}", first_sample: bytes.size, bytes: done })
+  starts.push(PhaseStart { name: "{starts.size}", first_sample: bytes.size, bytes: done })
   if burst.late_sample is some(percent) { bytes.push(done + percent * 20_000_000) }
   from + 2_000_000_000
 }
 
 // Also returns how far through the slow bytes each sample is.
 fn timed(timing: Timing) -> (Progress, List<F64>) {
-  var bytes: List<Size> = [0], named = List<PhaseStart>(), shares = List<F64>()
-  from = add_burst(edit bytes, edit named, timing.before, 0)
+  var bytes: List<Size> = [0], starts = List<PhaseStart>(), shares = List<F64>()
+  from = add_burst(edit bytes, edit starts, timing.before, 0)
   half_bytes = 100_000 * (100 + timing.surplus)
   shares.grow_to(bytes.size, 0.0)
   for half, length in timing.halves {
@@ -189,9 +189,9 @@ fn timed(timing: Timing) -> (Progress, List<F64>) {
     }
   }
 
-  total_bytes = add_burst(edit bytes, edit named, timing.after, from + 2 * half_bytes)
+  total_bytes = add_burst(edit bytes, edit starts, timing.after, from + 2 * half_bytes)
   shares.grow_to(bytes.size, 1.0)
-  (Progress { interval_ms: 1000, bytes, total_bytes, phases: named }, shares)
+  (Progress { interval_ms: 1000, bytes, total_bytes, phases: starts }, shares)
 }
 
 test "slow samples meet at the same work, however the bursts around them were caught" (

@@ -1,4 +1,4 @@
-import ./made_up { Phase, run_of }
+import ./made_up { Phase, named_run, run_of }
 import ./runs { NamedRun }
 import ./tolerances { Tolerances }
 
@@ -6,9 +6,7 @@ fn report_on(run: Run, accepted: [NamedRun]) -> Text {
   of_verdict("new", run, verdicts.judge(run, accepted, Tolerances {}))
 }
 
-fn lasting(name: Str, seconds: Size) -> NamedRun {
-  NamedRun { name, run: run_of([Phase { seconds }]) }
-}
+fn lasting(name: Str, seconds: Size) -> NamedRun { named_run(name, [Phase { seconds }]) }
 
 test "a report says where each departure is, and how far it goes" {
   var run = run_of([Phase { seconds: 4000 }])
@@ -50,7 +48,7 @@ test "each other verdict says why" {
 
 test "each accepted run that's left out is named with its reason" {
   (quick, slow) = (Phase { seconds: 20 }, Phase { seconds: 200 })
-  uneven = NamedRun { name: "uneven", run: run_of([slow, quick]) }
+  uneven = named_run("uneven", [slow, quick])
   expect report_on(run_of([quick, slow]), [lasting("half", 220), uneven]) == """
     FAIL: new can't be lined up with any accepted run
     Left out half: it processed far fewer bytes (see --drift)
@@ -59,11 +57,7 @@ test "each accepted run that's left out is named with its reason" {
 }
 
 test "a run that skips a quiet ending is told which accepted run had it" {
-  whole = NamedRun {
-    name: "a",
-    run: run_of([Phase { seconds: 40 }, Phase { seconds: 60, megabytes: 0 }]),
-  }
-
+  whole = named_run("a", [Phase { seconds: 40 }, Phase { seconds: 60, megabytes: 0 }])
   expect report_on(lasting("new", 40).run, [whole]) == """
     FAIL: new seems to have ended early
     Left out a: it went on far longer after its last bytes (see --stretch and --slack)
@@ -72,8 +66,7 @@ test "a run that skips a quiet ending is told which accepted run had it" {
 
 test "a test with no bytes has no share of the work to report" {
   idle = Phase { seconds: 5, megabytes: 0 }
-  report =
-    report_on(run_of([Phase { ..idle, threads: 3 }]), [NamedRun { name: "a", run: run_of([idle]) }])
+  report = report_on(run_of([Phase { ..idle, threads: 3 }]), [named_run("a", [idle])])
   expect report.contains("threads from 0:00:00 to 0:00:04\n")
 }
 
@@ -133,18 +126,16 @@ const load = Phase { name: "load", seconds: 40 }
 const soak = Phase { name: "soak", seconds: 60, megabytes: 0 }
 const done = Phase { name: "done", seconds: 0, megabytes: 0 }
 
-fn going_through(name: Str, phases: [Phase]) -> NamedRun { NamedRun { name, run: run_of(phases) } }
-
 test "a run that quits halfway through a quiet last step lacks the phase after it" {
   run = run_of([load, Phase { ..soak, seconds: 30 }])
-  expect report_on(run, [going_through("old", [load, soak, done])])
+  expect report_on(run, [named_run("old", [load, soak, done])])
     == `FAIL: new didn't run phase "done" where old did`
 }
 
 test "a missing phase comes ahead of every failure but the test's own" {
-  larger = going_through("a", [Phase { ..load, megabytes: 900 }])
+  larger = named_run("a", [Phase { ..load, megabytes: 900 }])
   other_interval = NamedRun { name: "b", run: Run { ..run_of([load, soak, done]), interval_ms: 5 } }
-  accepted = [larger, other_interval, going_through("c", [load, done])]
+  accepted = [larger, other_interval, named_run("c", [load, done])]
   expect report_on(run_of([load]), accepted) == `FAIL: new didn't run phase "soak" where b did`
   expect report_on(lasting("new", 40).run, accepted)
     == `FAIL: new didn't run phase "load" where a did`
@@ -169,6 +160,6 @@ test "every stretch says which phases it's in, by its first and last samples" {
 }
 
 test "so does a stretch of a test with no bytes" {
-  report = report_on(run_of([Phase { ..soak, threads: 3 }]), [going_through("a", [soak])])
+  report = report_on(run_of([Phase { ..soak, threads: 3 }]), [named_run("a", [soak])])
   expect report.contains("threads from 0:00:00 to 0:00:59, in phase \"soak\"\n")
 }

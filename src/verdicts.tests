@@ -1,4 +1,4 @@
-import ./made_up { Phase, run_of }
+import ./made_up { Phase, named_run, run_of }
 import ./runs { Ending }
 
 const start = Phase { seconds: 60, memory_mib: 20 }
@@ -7,7 +7,7 @@ const rest = Phase { seconds: 40, megabytes: 0, memory_mib: 30 }
 const finish = Phase { seconds: 100, memory_mib: 50 }
 
 fn verdict_on(run: Run) -> Verdict {
-  judge(run, [NamedRun { name: "good", run: run_of([start, peak, rest, finish]) }], Tolerances {})
+  judge(run, [named_run("good", [start, peak, rest, finish])], Tolerances {})
 }
 
 fn comparison_of(run: Run) -> Comparison {
@@ -81,8 +81,8 @@ test "nor does one that exits with 0 before its work is done" {
 }
 
 test "accepting a short run doesn't let other short runs pass" {
-  short = NamedRun { name: "short", run: run_of([start]) }
-  whole = NamedRun { name: "whole", run: run_of([start, finish]) }
+  short = named_run("short", [start])
+  whole = named_run("whole", [start, finish])
   expect judge(short.run, [short, whole], Tolerances {}).finding
     == :fell_short("whole", 200_000_000)
 }
@@ -90,15 +90,12 @@ test "accepting a short run doesn't let other short runs pass" {
 test "a run that skips a last phase with no bytes doesn't pass" {
   seconds = each(20, 400)
   busy = Phase { seconds: 1000 }
-  whole = NamedRun { name: "whole", run: run_of([busy, Phase { seconds, megabytes: 0 }]) }
+  whole = named_run("whole", [busy, Phase { seconds, megabytes: 0 }])
   expect not judge(run_of([busy]), [whole], Tolerances {}).passes()
 }
 
 fn ending_quietly(busy: Size, quiet: Size) -> NamedRun {
-  NamedRun {
-    name: "{busy}+{quiet}",
-    run: run_of([Phase { seconds: busy }, Phase { seconds: quiet, megabytes: 0 }]),
-  }
+  named_run("{busy}+{quiet}", [Phase { seconds: busy }, Phase { seconds: quiet, megabytes: 0 }])
 }
 
 // These are the figures that README.md gives.
@@ -120,7 +117,7 @@ test "a quiet ending has to keep a third of its length, less a few samples" {
 test "a run that stops before a quiet phase doesn't pass because a summary would have followed" {
   busy = Phase { seconds: 3600, megabytes: 3600 }
   ending = [Phase { seconds: 300, megabytes: 0 }, Phase { seconds: 1, megabytes: 10 }]
-  whole = NamedRun { name: "whole", run: run_of([busy] + ending) }
+  whole = named_run("whole", [busy] + ending)
   expect judge(run_of([busy]), [whole], Tolerances {}).finding
     == :cut_short(LeftOut { name: "whole", reason: :ended_sooner })
 }
@@ -171,7 +168,7 @@ test "a pause counts toward the quiet ending if very few bytes come after it" {
     Phase { seconds: 200, megabytes: 0 },
     Phase { seconds: 1, megabytes },
   ]
-  whole = NamedRun { name: "whole", run: run_of(before + [Phase { seconds: 400, megabytes: 0 }]) }
+  whole = named_run("whole", before + [Phase { seconds: 400, megabytes: 0 }])
   expect judge(run_of(before), [whole], Tolerances {}).passes() == passes
 }
 
@@ -193,20 +190,20 @@ test "with no baseline, nothing passes" {
 
 type BytePercent = Int where 99 <= it <= 101
 
-// A soak test, whose named steps each take so much of their usual time and bytes.
+// A soak test, whose named phases each take so much of their usual time and bytes.
 fn soak_test(times: [TimePercent; 4], bytes: [BytePercent; 4]) -> Run {
-  steps = [start, peak, Phase { ..rest, seconds: 200, megabytes: 100 }, finish]
-  named = List.filled_by(4, at => Phase {
-    ..steps[at],
-    name: "step {at}",
-    seconds: 4 * steps[at].seconds * times[at] / 100,
+  usual = [start, peak, Phase { ..rest, seconds: 200, megabytes: 100 }, finish]
+  varied = List.filled_by(4, at => Phase {
+    ..usual[at],
+    name: "phase {at}",
+    seconds: 4 * usual[at].seconds * times[at] / 100,
     megabytes: bytes[at] * if at == 2 { 1 } else { 100 },
   })
 
-  run_of(named + [Phase { name: "done", seconds: 0, megabytes: 0 }])
+  run_of(varied + [Phase { name: "done", seconds: 0, megabytes: 0 }])
 }
 
-test "with names, steps whose speeds and bytes vary are no departure" (
+test "with names, phases whose speeds and bytes vary are no departure" (
   times: [TimePercent; 4],
   bytes: [BytePercent; 4],
 ) {

@@ -1,9 +1,8 @@
-import ./made_up { guide_alone }
+import ./made_up { guide_alone, running_total }
 
 // The guide of a run that processes these amounts between its samples.
 fn guide_of(amounts: [u8]) -> List<Position> {
-  var bytes: List<Size> = [0]
-  for amount in amounts { bytes.push(bytes[bytes.size - 1] + amount) }
+  bytes = running_total(amounts.map(amount => Size(amount)))
   guide_alone(bytes, bytes[bytes.size - 1])
 }
 
@@ -75,13 +74,13 @@ test "the alignment is the cheapest there is" (a: List<u8>, b: List<u8>, stretch
 }
 
 // A part of a test, which takes a different time in each run. With no bytes, it's a pause.
-data Phase { kilobytes: u8, our_samples: u8, their_samples: u8 }
+data Section { kilobytes: u8, our_samples: u8, their_samples: u8 }
 
-fn guide_through(phases: [Phase], length: fn(Phase) -> Int) -> List<Position> {
+fn guide_through(sections: [Section], length: fn(Section) -> Int) -> List<Position> {
   var bytes: List<Size> = [0], done = 0
-  for phase in phases {
-    size = Int(phase.kilobytes) * 1000
-    for at in 0..length(phase) { bytes.push(done + size * at / length(phase)) }
+  for section in sections {
+    size = Int(section.kilobytes) * 1000
+    for at in 0..length(section) { bytes.push(done + size * at / length(section)) }
     done += size
   }
 
@@ -89,11 +88,11 @@ fn guide_through(phases: [Phase], length: fn(Phase) -> Int) -> List<Position> {
 }
 
 test "long runs always align when their lengths allow it" (
-  phases: [Phase; 8],
+  sections: [Section; 8],
   stretch: SmallStretch,
 ) {
-  ours = guide_through(phases, phase => phase.our_samples)
-  theirs = guide_through(phases, phase => phase.their_samples)
+  ours = guide_through(sections, section => section.our_samples)
+  theirs = guide_through(sections, section => section.their_samples)
   fits = max(ours.size, theirs.size) <= stretch * min(ours.size, theirs.size)
   expect (align(ours, theirs, stretch) is not none) == fits
 }
@@ -109,15 +108,15 @@ test "the corridor holds the only alignment that there is at the limit" {
 }
 
 test "the corridor loses nothing on a test whose phases change speed" {
-  phases = [
-    Phase { kilobytes: 10, our_samples: 200, their_samples: 90 },
-    Phase { kilobytes: 0, our_samples: 100, their_samples: 160 },
-    Phase { kilobytes: 90, our_samples: 80, their_samples: 230 },
-    Phase { kilobytes: 0, our_samples: 30, their_samples: 0 },
-    Phase { kilobytes: 40, our_samples: 250, their_samples: 120 },
+  sections = [
+    Section { kilobytes: 10, our_samples: 200, their_samples: 90 },
+    Section { kilobytes: 0, our_samples: 100, their_samples: 160 },
+    Section { kilobytes: 90, our_samples: 80, their_samples: 230 },
+    Section { kilobytes: 0, our_samples: 30, their_samples: 0 },
+    Section { kilobytes: 40, our_samples: 250, their_samples: 120 },
   ]
-  ours = guide_through(phases, phase => phase.our_samples)
-  theirs = guide_through(phases, phase => phase.their_samples)
+  ours = guide_through(sections, section => section.our_samples)
+  theirs = guide_through(sections, section => section.their_samples)
   spans = align(ours, theirs, 3) else panic("they align")
   expect (cost_of(spans, ours, theirs) - plain_least_cost(ours, theirs, 3)).abs() < 1e-9
 }
