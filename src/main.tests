@@ -15,20 +15,23 @@ fn put_run(name: Str, run: Run) {
 
 // It has an extra thread for the last four of its six samples.
 fn hungry_run() -> Run {
-  var run = run_of([usual])
+  var run = usual_run()
   for at in 2..6 { run.samples[at].usage.threads += 1 }
   run
 }
 
-// Runs a test's commands on a machine that has some runs, of which none is accepted.
-fn with_runs(scene: fn()) {
-  scenarios.run(main, autostart: false, () => {
-    put_run("v1", run_of([usual]))
-    put_run("v2", run_of([Phase { ..usual, seconds: 9 }]))
-    put_run("hungry", hungry_run())
-    put_run("crashed", Run { ..run_of([usual]), ending: :killed(11) })
-    scene()
-  })
+fn usual_run() -> Run { run_of([usual]) }
+
+fn slower_run() -> Run { run_of([Phase { ..usual, seconds: 9 }]) }
+
+fn crashed_run() -> Run { Run { ..usual_run(), ending: :killed(11) } }
+
+// Runs a test's commands on a machine that has no runs yet.
+fn on_machine(scene: fn()) { scenarios.run(main, autostart: false, scene) }
+
+fn remove_run(name: Str) {
+  scenarios.main_host()
+    .edit_disk(disk => disk.files.retain((path, _) => not path.ends_with("/{name}.json")))
 }
 
 fn refusal(message: Str) -> CommandResult {
@@ -36,7 +39,11 @@ fn refusal(message: Str) -> CommandResult {
 }
 
 test "list shows each run" with scenarios {
-  with_runs(() => {
+  on_machine(() => {
+    put_run("v1", usual_run())
+    put_run("v2", slower_run())
+    put_run("hungry", hungry_run())
+    put_run("crashed", crashed_run())
     expect run_command("list").stdout.lines() == [
       "crashed: 6 samples over 0:00:05, 100,000,000 bytes, was killed by signal 11",
       "hungry: 6 samples over 0:00:05, 100,000,000 bytes, exited with 0",
@@ -48,7 +55,7 @@ test "list shows each run" with scenarios {
 }
 
 test "a damaged run is an error" with scenarios {
-  with_runs(() => {
+  on_machine(() => {
     write_file("other/runs/a.json", "[")
     expect run_command("--store other list")
       == refusal("the run a is damaged: must be JSON, but ends too soon")
@@ -62,7 +69,9 @@ fn accept(name: Str) {
 fn accepted_count() -> Int { run_command("list").stdout.count("  accepted by Ada on ") }
 
 test "a run is in the baseline from when it's accepted until it's retired" with scenarios {
-  with_runs(() => {
+  on_machine(() => {
+    put_run("v1", usual_run())
+    put_run("v2", slower_run())
     expect run_command("retire v1") == refusal("the run v1 isn't in the baseline")
     for name in ["v1", "v2", "v1"] { accept(name) }
     expect accepted_count() == 2
@@ -72,7 +81,9 @@ test "a run is in the baseline from when it's accepted until it's retired" with 
 }
 
 test "only a finished run can be accepted, and only by someone" with scenarios {
-  with_runs(() => {
+  on_machine(() => {
+    put_run("v1", usual_run())
+    put_run("crashed", crashed_run())
     expect run_command("accept crashed --by Ada")
       == refusal("the run crashed ended early, so it can't be accepted")
     expect run_command("accept v9 --by Ada") == refusal("there's no run named v9")
@@ -85,9 +96,10 @@ test "only a finished run can be accepted, and only by someone" with scenarios {
 }
 
 test "a run that timed out can't pass or be accepted, even if it exited with 0" with scenarios {
-  with_runs(() => {
+  on_machine(() => {
+    put_run("v1", usual_run())
     accept("v1")
-    put_run("late", Run { ..run_of([usual]), ending: :exited_after_timeout })
+    put_run("late", Run { ..usual_run(), ending: :exited_after_timeout })
     expect run_command("check late")
       == failure("FAIL: late ended early: it exited with 0 after it timed out")
     expect run_command("accept late --by Ada")
@@ -97,7 +109,8 @@ test "a run that timed out can't pass or be accepted, even if it exited with 0" 
 }
 
 test "a damaged baseline isn't overwritten" with scenarios {
-  with_runs(() => {
+  on_machine(() => {
+    put_run("v1", usual_run())
     write_file("appetite-runs/baseline.json", "[")
     expect run_command("accept v1 --by Ada").stderr.contains("the baseline is damaged")
     expect read_file("appetite-runs/baseline.json") == "["
@@ -107,7 +120,10 @@ test "a damaged baseline isn't overwritten" with scenarios {
 test "two changes to the baseline at once act as if one came first" with scenarios {
   first = each("accept v2 --by Bo", "retire v1")
   second = each("accept hungry --by Cy", "retire v1", "list", "check hungry")
-  with_runs(() => {
+  on_machine(() => {
+    put_run("v1", usual_run())
+    put_run("v2", slower_run())
+    put_run("hungry", hungry_run())
     accept("v1")
     check_concurrent(first, second, reads: ["list"])
   })
@@ -115,14 +131,20 @@ test "two changes to the baseline at once act as if one came first" with scenari
 
 test "whatever fails, the baseline is the old one or the new one" with scenarios {
   command = each("accept v2 --by Bo", "retire v1")
-  with_runs(() => {
+  on_machine(() => {
+    put_run("v1", usual_run())
+    put_run("v2", slower_run())
     accept("v1")
     check_all_or_nothing(command, reads: ["list"])
   })
 }
 
 test "check exits with 0 for a pass, 1 for a failure and 2 for an error" with scenarios {
-  with_runs(() => {
+  on_machine(() => {
+    put_run("v1", usual_run())
+    put_run("v2", slower_run())
+    put_run("hungry", hungry_run())
+    put_run("crashed", crashed_run())
     accept("v1")
     expect run_command("check v2") == CommandResult {
       stdout: "PASS: v2 has no stretch where it needs more than it used to\nCompared with v1\n",
@@ -142,7 +164,9 @@ test "check exits with 0 for a pass, 1 for a failure and 2 for an error" with sc
 }
 
 test "only accepting a run changes what's normal" with scenarios {
-  with_runs(() => {
+  on_machine(() => {
+    put_run("v1", usual_run())
+    put_run("hungry", hungry_run())
     put_run("next", hungry_run())
     accept("v1")
     expect run_command("check hungry --sustain 5").exit_code == 0
@@ -155,7 +179,9 @@ test "only accepting a run changes what's normal" with scenarios {
 }
 
 test "an accepted run is judged against the others" with scenarios {
-  with_runs(() => {
+  on_machine(() => {
+    put_run("v1", usual_run())
+    put_run("hungry", hungry_run())
     accept("hungry")
     expect run_command("check hungry").stdout.contains("no other run has been accepted")
     accept("v1")
@@ -164,7 +190,9 @@ test "an accepted run is judged against the others" with scenarios {
 }
 
 test "a recording can't take the place of an accepted one" with scenarios {
-  with_runs(() => {
+  on_machine(() => {
+    put_run("v1", usual_run())
+    put_run("hungry", hungry_run())
     accept("v1")
     put_run("v1", run_of([Phase { ..usual, threads: 3 }]))
     expect run_command("check hungry") == refusal("the run v1 has changed since it was accepted")
@@ -177,13 +205,13 @@ test "no command takes an accepted run's name for its recording" with scenarios 
     (true, "has gone", "there's no run named v1"),
   )
   checked = each("v1", "v2", "hungry")
-  with_runs(() => {
+  on_machine(() => {
+    put_run("v1", usual_run())
+    put_run("v2", slower_run())
+    put_run("hungry", hungry_run())
     for name in ["v1", "v2"] { accept(name) }
     put_run("v1", run_of([Phase { ..usual, seconds: 7 }]))
-    if is_gone {
-      scenarios.main_host()
-        .edit_disk(disk => disk.files.retain((path, _) => not path.ends_with("/v1.json")))
-    }
+    if is_gone { remove_run("v1") }
 
     expect run_command("check {checked}") == refusal(error)
 
@@ -198,7 +226,7 @@ test "no command takes an accepted run's name for its recording" with scenarios 
 // A run with a sample at each of these times, and 1,000 bytes after each.
 fn sampled_at(times_ms: [Size], usage: Usage = normal) -> Run {
   Run {
-    ..run_of([usual]),
+    ..usual_run(),
     total_bytes: 1000 * times_ms.size,
     samples: List.filled_by(times_ms.size, at => Sample {
       elapsed_ms: times_ms[at],
@@ -219,7 +247,7 @@ fn check_against(accepted: Run, run: Run, options: Str = "") -> CommandResult {
 fn failure(report: Str) -> CommandResult { CommandResult { exit_code: 1, stdout: "{report}\n" } }
 
 test "a run doesn't pass on too few samples to show a regression" with scenarios {
-  with_runs(() => {
+  on_machine(() => {
     accepted = sampled_at([0, 1000, 2000])
     var run = copy accepted
     for at in 1..3 { run.samples[at].usage.memory_kib = 500_000 }
@@ -241,7 +269,7 @@ const passed = CommandResult {
 }
 
 test "a run doesn't pass with a hole, and is told of the first of its longest" with scenarios {
-  with_runs(() => {
+  on_machine(() => {
     accepted = sampled_at([0, 1000, 2000, 3000, 4000, 5000, 6000, 7000])
     run = sampled_at([0, 1000, 5000, 6999, 11_000, 12_000, 17_000, 18_000])
     expect check_against(accepted, run) == failure("""
@@ -255,14 +283,14 @@ test "a run doesn't pass with a hole, and is told of the first of its longest" w
 }
 
 test "a run may miss two samples in a row, and an accepted one any number" with scenarios {
-  with_runs(() => {
+  on_machine(() => {
     accepted = sampled_at([0, 1000, 20_000, 21_000])
     expect check_against(accepted, sampled_at([0, 1000, 4999, 5000])) == passed
   })
 }
 
 test "a run that fails anyway keeps its report, and is told of both lapses" with scenarios {
-  with_runs(() => {
+  on_machine(() => {
     run = sampled_at([0, 1000, 5000], Usage { ..normal, descriptors: 4 })
     expect check_against(sampled_at([0, 1000, 2000]), run) == failure("""
       FAIL: new needs more than it used to in 1 stretch
@@ -288,7 +316,7 @@ test "the test's end counts as a sample's time, but not as a sample" with scenar
       "Only 3 samples, where --sustain 3 needs 4 (record with a shorter --interval)",
     ),
   )
-  with_runs(() => {
+  on_machine(() => {
     run = Run { ..sampled_at(times_ms), ended_ms }
     expect check_against(run, run)
       == failure("FAIL: new wasn't sampled enough to pass\nCompared with old\n\n{line}")
@@ -297,14 +325,14 @@ test "the test's end counts as a sample's time, but not as a sample" with scenar
 
 test "a run that ends soon after its last sample passes" with scenarios {
   ended_ms = each(3000, 6999)
-  with_runs(() => {
+  on_machine(() => {
     accepted = sampled_at([0, 1000, 2000, 3000])
     expect check_against(accepted, Run { ..accepted, ended_ms }) == passed
   })
 }
 
 test "no hole is counted before the first sample" with scenarios {
-  with_runs(() => {
+  on_machine(() => {
     late = sampled_at([60_000, 61_000, 62_000, 63_000])
     expect check_against(sampled_at([0, 1000, 2000, 3000]), late) == passed
   })
@@ -324,15 +352,15 @@ test "each option of check means what README.md says" with scenarios {
   (option, least, accepted, run) = each(
     ("--margin", 20, sampled_at(six), larger),
     ("--margin-kib", 2000, sampled_at(six), larger),
-    ("--sustain", 5, run_of([usual]), hungry_run()),
-    ("--shortfall", 10, run_of([usual]), run_of([Phase { ..usual, megabytes: 90 }])),
-    ("--stretch", 5, run_of([usual]), run_of([Phase { seconds: 30 }])),
+    ("--sustain", 5, usual_run(), hungry_run()),
+    ("--shortfall", 10, usual_run(), run_of([Phase { ..usual, megabytes: 90 }])),
+    ("--stretch", 5, usual_run(), run_of([Phase { seconds: 30 }])),
     // A change that's 8 samples early is then above the band for only 2.
     ("--slack", 6, growing_at(20), growing_at(12)),
-    ("--drift", 20, run_of([usual]), run_of([Phase { ..usual, megabytes: 125 }])),
+    ("--drift", 20, usual_run(), run_of([Phase { ..usual, megabytes: 125 }])),
     ("--missed", 4, sampled_at(six), sampled_at([0, 1000, 6000, 7000, 8000, 9000])),
   )
-  with_runs(() => {
+  on_machine(() => {
     expect check_against(accepted, run).exit_code == 1
     expect run_command("check new {option} {least - 1}").exit_code == 1
     expect run_command("check new {option} -1").exit_code == 2
@@ -362,8 +390,8 @@ test "each option of check has the default that README.md gives" {
 }
 
 test "--missed may be 0" with scenarios {
-  with_runs(() => {
-    expect check_against(run_of([usual]), run_of([usual]), "--missed 0") == passed
+  on_machine(() => {
+    expect check_against(usual_run(), usual_run(), "--missed 0") == passed
   })
 }
 
@@ -373,7 +401,7 @@ fn phased(phases: [Phase]) -> Run {
 }
 
 test "quiet phases may change their speeds" with scenarios {
-  with_runs(() => {
+  on_machine(() => {
     accepted = phased([Phase("load", 4, 100, 4), Phase("pair", 5, 0, 9), Phase("soak", 14, 0, 5)])
     run = phased([Phase("load", 4, 100, 4), Phase("pair", 13, 0, 9), Phase("soak", 6, 0, 5)])
     expect check_against(accepted, run) == passed
@@ -381,7 +409,7 @@ test "quiet phases may change their speeds" with scenarios {
 }
 
 test "what one phase held isn't normal in the next, beyond --slack" with scenarios {
-  with_runs(() => {
+  on_machine(() => {
     load = Phase("load", 4, 100, 4)
     accepted = phased([load, Phase("pair", 14, 0, 9), Phase("soak", 10, 0, 5)])
     run = phased([load, Phase("pair", 5, 0, 9), Phase("soak", 5, 0, 9), Phase(none, 5, 0, 5)])
@@ -397,7 +425,7 @@ test "what one phase held isn't normal in the next, beyond --slack" with scenari
 }
 
 test "one phase's bytes may vary without moving another's samples" with scenarios {
-  with_runs(() => {
+  on_machine(() => {
     index = [Phase("index", 5, 5, 5), Phase(none, 5, 5, 8)]
     accepted = phased([Phase("load", 4, 1000, 4)] + index + [Phase("save", 4, 1000, 4)])
     run = phased([Phase("load", 4, 992, 4)] + index + [Phase("save", 4, 1008, 4)])
@@ -406,7 +434,7 @@ test "one phase's bytes may vary without moving another's samples" with scenario
 }
 
 test "an accepted run with other names is left out, but not one with none" with scenarios {
-  with_runs(() => {
+  on_machine(() => {
     var run = phased([Phase("load", 4, 50, 4), Phase("save", 4, 50, 4)])
     put_run("old", phased([Phase("load", 8, 100, 9)]))
     put_run("plain", Run { ..run, phases: [] })
@@ -426,7 +454,7 @@ test "an accepted run with other names is left out, but not one with none" with 
 }
 
 test "an accepted run is left out if a phase doesn't fit" with scenarios {
-  with_runs(() => {
+  on_machine(() => {
     accepted = phased([Phase("load", 4, 50, 4), Phase("soak", 6, 0, 4), Phase("save", 4, 50, 4)])
     run = phased([Phase("load", 4, 50, 4), Phase("soak", 1, 0, 4), Phase("save", 4, 50, 4)])
     expect check_against(accepted, run) == failure("""
@@ -437,7 +465,7 @@ test "an accepted run is left out if a phase doesn't fit" with scenarios {
 }
 
 test "brief phases that don't fit are joined to their neighbors" with scenarios {
-  with_runs(() => {
+  on_machine(() => {
     (load, save) = (Phase("load", 4, 50, 4), Phase("save", 4, 50, 4))
     accepted = phased([Phase("mount", 1, 0, 4), load, Phase("soak", 5, 0, 4), save])
     run = run_of([
@@ -454,7 +482,7 @@ test "brief phases that don't fit are joined to their neighbors" with scenarios 
 
 test "the report goes by the phases as they were named, and not as they were joined"
     with scenarios {
-  with_runs(() => {
+  on_machine(() => {
     accepted = phased([Phase("mount", 0, 0, 4), Phase("load", 9, 100, 4)])
     run = phased([Phase("mount", 3, 0, 5), Phase("load", 9, 100, 4)])
     expect check_against(accepted, run).stdout
@@ -470,7 +498,7 @@ fn counting(bytes: [Size], total_bytes: Size, phases: [PhaseStart], takes_at: Si
     usage: Usage { ..normal, descriptors: if at < takes_at { 4 } else { 5 } },
   })
 
-  Run { ..run_of([usual]), total_bytes, samples, phases }
+  Run { ..usual_run(), total_bytes, samples, phases }
 }
 
 // It reads 8 MB slowly, and then the rest of 1.3 GB at once.
@@ -485,7 +513,7 @@ fn soak_then_verify(noticed_at: Size, takes_at: Size) -> Run {
 
 test "a slow phase is judged alike, however late the fast one after it was noticed" with scenarios {
   (theirs, ours) = each((150_000_000, 880_000_000), (880_000_000, 150_000_000))
-  with_runs(() => {
+  on_machine(() => {
     accepted = soak_then_verify(theirs, 20)
     expect check_against(accepted, soak_then_verify(ours, 20)) == passed
     expect check_against(accepted, soak_then_verify(ours, 12)) == failure("""
@@ -515,7 +543,7 @@ fn load_soak_save(is_named: Bool, two_lines_at: Size, takes_at: Size) -> Run {
 test "a quiet phase is judged alike, whichever sample caught two lines of its log" with scenarios {
   (is_named, place) = each((true, `, in phase "soak"`), (false, ""))
   (theirs, ours) = each((48, 62), (55, 37))
-  with_runs(() => {
+  on_machine(() => {
     accepted = load_soak_save(is_named, theirs, 30)
     expect check_against(accepted, load_soak_save(is_named, ours, 30)) == passed
     expect check_against(accepted, load_soak_save(is_named, ours, 22)) == failure("""
@@ -530,21 +558,20 @@ test "a quiet phase is judged alike, whichever sample caught two lines of its lo
 }
 
 // A run with a sample each second, and 1,000 bytes after each.
-fn steady(samples: Size, usage: Usage = normal) -> Run {
+fn steady_run(samples: Size, usage: Usage = normal) -> Run {
   sampled_at(List.filled_by(samples, at => Size(1000 * at)), usage)
 }
 
 test "list says how each run ended, and last which accepted ones have gone" with scenarios {
-  scenarios.run(main, autostart: false, () => {
+  on_machine(() => {
     for name in ["a", "gone"] {
-      put_run(name, steady(6))
+      put_run(name, steady_run(6))
       accept(name)
     }
 
-    put_run("b", Run { ..steady(4), ending: :killed(11) })
-    put_run("late", Run { ..steady(6), ending: :exited_after_timeout })
-    scenarios.main_host()
-      .edit_disk(disk => disk.files.retain((path, _) => not path.ends_with("/gone.json")))
+    put_run("b", Run { ..steady_run(4), ending: :killed(11) })
+    put_run("late", Run { ..steady_run(6), ending: :exited_after_timeout })
+    remove_run("gone")
 
     today = time.date(Clock.now())
     expect run_command("list") == CommandResult {
@@ -562,10 +589,10 @@ test "list says how each run ended, and last which accepted ones have gone" with
 }
 
 test "the band narrows when a run is retired" with scenarios {
-  scenarios.run(main, autostart: false, () => {
-    put_run("a", steady(8, Usage { memory_kib: 10_000, threads: 2, descriptors: 4 }))
-    put_run("b", steady(8, Usage { memory_kib: 12_000, threads: 3, descriptors: 4 }))
-    put_run("new", steady(8, Usage { memory_kib: 8000, threads: 3, descriptors: 4 }))
+  on_machine(() => {
+    put_run("a", steady_run(8, Usage { memory_kib: 10_000, threads: 2, descriptors: 4 }))
+    put_run("b", steady_run(8, Usage { memory_kib: 12_000, threads: 3, descriptors: 4 }))
+    put_run("new", steady_run(8, Usage { memory_kib: 8000, threads: 3, descriptors: 4 }))
     for name in ["a", "b"] { accept(name) }
     expect run_command("check new") == CommandResult {
       stdout: """
@@ -596,16 +623,16 @@ test "the band narrows when a run is retired" with scenarios {
 }
 
 test "a run that's just over --shortfall short of the bytes ended early" with scenarios {
-  scenarios.run(main, autostart: false, () => {
-    expect check_against(steady(10), Run { ..steady(10), total_bytes: 9899 })
+  on_machine(() => {
+    expect check_against(steady_run(10), Run { ..steady_run(10), total_bytes: 9899 })
       == failure("FAIL: new ended early: it processed 9,899 bytes, and old processed 10,000")
   })
 }
 
 test "a run that skips a quiet ending seems to have ended early" with scenarios {
-  scenarios.run(main, autostart: false, () => {
+  on_machine(() => {
     bytes = List.filled_by(40, at => Size(1000 * min(at, 10)))
-    expect check_against(counting(bytes, 10_000, [], 40), steady(10)) == failure("""
+    expect check_against(counting(bytes, 10_000, [], 40), steady_run(10)) == failure("""
       FAIL: new seems to have ended early
       Left out old: it went on far longer after its last bytes (see --stretch and --slack)
       """)
