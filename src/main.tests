@@ -6,12 +6,16 @@ import server/scenarios {
 import ./made_up { Phase, run_of, running_total }
 import ./runs { PhaseStart, Run, Sample, Usage }
 
+// ---- Runs for the tests to save
+
 const usual = Phase { seconds: 6 }
 const normal = Usage { memory_kib: 10_000, threads: 1, descriptors: 3 }
 
-fn put_run(name: Str, run: Run) {
-  write_file("appetite-runs/runs/{name}.json", json.encode(run))
-}
+fn usual_run() -> Run { run_of([usual]) }
+
+fn slower_run() -> Run { run_of([Phase { ..usual, seconds: 9 }]) }
+
+fn crashed_run() -> Run { Run { ..usual_run(), ending: :killed(11) } }
 
 // It has an extra thread for the last four of its six samples.
 fn hungry_run() -> Run {
@@ -20,23 +24,72 @@ fn hungry_run() -> Run {
   run
 }
 
-fn usual_run() -> Run { run_of([usual]) }
+// A run with a sample at each of these times, and 1,000 bytes after each.
+fn sampled_at(times_ms: [Size], usage: Usage = normal) -> Run {
+  Run {
+    ..usual_run(),
+    total_bytes: 1000 * times_ms.size,
+    samples: List.filled_by(times_ms.size, at => Sample {
+      elapsed_ms: times_ms[at],
+      bytes: 1000 * at,
+      usage,
+    }),
+  }
+}
 
-fn slower_run() -> Run { run_of([Phase { ..usual, seconds: 9 }]) }
+// A run with a sample each second, and 1,000 bytes after each.
+fn steady_run(samples: Size, usage: Usage = normal) -> Run {
+  sampled_at(List.filled_by(samples, at => Size(1000 * at)), usage)
+}
 
-fn crashed_run() -> Run { Run { ..usual_run(), ending: :killed(11) } }
+// A run that has processed these bytes at its samples, and takes a descriptor at one of them.
+fn counting(bytes: [Size], total_bytes: Size, phases: [PhaseStart], takes_at: Size) -> Run {
+  samples = List.filled_by(bytes.size, at => Sample {
+    elapsed_ms: 1000 * at,
+    bytes: bytes[at],
+    usage: Usage { ..normal, descriptors: if at < takes_at { 4 } else { 5 } },
+  })
+
+  Run { ..usual_run(), total_bytes, samples, phases }
+}
+
+// ---- Commands, and what they answer
 
 // Runs a test's commands on a machine that has no runs yet.
 fn on_machine(scene: fn()) { scenarios.run(main, autostart: false, scene) }
+
+fn put_run(name: Str, run: Run) {
+  write_file("appetite-runs/runs/{name}.json", json.encode(run))
+}
 
 fn remove_run(name: Str) {
   scenarios.main_host()
     .edit_disk(disk => disk.files.retain((path, _) => not path.ends_with("/{name}.json")))
 }
 
+fn accept(name: Str) {
+  expect run_command("accept {name} --by Ada") == CommandResult {}
+}
+
+// Checks a run, named new, against one accepted run, named old.
+fn check_against(accepted: Run, run: Run, options: Str = "") -> CommandResult {
+  put_run("old", accepted)
+  put_run("new", run)
+  accept("old")
+  run_command("check new {options}")
+}
+
+const passed = CommandResult {
+  stdout: "PASS: new has no stretch where it needs more than it used to\nCompared with old\n",
+}
+
+fn failure(report: Str) -> CommandResult { CommandResult { exit_code: 1, stdout: "{report}\n" } }
+
 fn refusal(message: Str) -> CommandResult {
   CommandResult { exit_code: 2, stderr: "appetite: {message}\n" }
 }
+
+// ---- Listing runs
 
 test "list shows each run" with scenarios {
   on_machine(() => {
@@ -54,6 +107,32 @@ test "list shows each run" with scenarios {
   })
 }
 
+test "list says how each run ended, and last which accepted ones have gone" with scenarios {
+  on_machine(() => {
+    for name in ["a", "gone"] {
+      put_run(name, steady_run(6))
+      accept(name)
+    }
+
+    put_run("b", Run { ..steady_run(4), ending: :killed(11) })
+    put_run("late", Run { ..steady_run(6), ending: :exited_after_timeout })
+    remove_run("gone")
+
+    today = time.date(Clock.now())
+    expect run_command("list") == CommandResult {
+      stdout: """
+        a: 6 samples over 0:00:05, 6,000 bytes, exited with 0
+          accepted by Ada on {today}
+        b: 4 samples over 0:00:03, 4,000 bytes, was killed by signal 11
+        late: 6 samples over 0:00:05, 6,000 bytes, exited with 0 after it timed out
+        gone: missing
+          accepted by Ada on {today}, but that recording has gone
+
+        """,
+    }
+  })
+}
+
 test "a damaged run is an error" with scenarios {
   on_machine(() => {
     write_file("other/runs/a.json", "[")
@@ -62,9 +141,7 @@ test "a damaged run is an error" with scenarios {
   })
 }
 
-fn accept(name: Str) {
-  expect run_command("accept {name} --by Ada") == CommandResult {}
-}
+// ---- Changing the baseline
 
 fn accepted_count() -> Int { run_command("list").stdout.count("  accepted by Ada on ") }
 
@@ -92,19 +169,6 @@ test "only a finished run can be accepted, and only by someone" with scenarios {
     }
 
     expect read_file("appetite-runs/baseline.json") is none
-  })
-}
-
-test "a run that timed out can't pass or be accepted, even if it exited with 0" with scenarios {
-  on_machine(() => {
-    put_run("v1", usual_run())
-    accept("v1")
-    put_run("late", Run { ..usual_run(), ending: :exited_after_timeout })
-    expect run_command("check late")
-      == failure("FAIL: late ended early: it exited with 0 after it timed out")
-    expect run_command("accept late --by Ada")
-      == refusal("the run late ended early, so it can't be accepted")
-    expect run_command("list").stdout.contains(" bytes, exited with 0 after it timed out\n")
   })
 }
 
@@ -139,29 +203,7 @@ test "whatever fails, the baseline is the old one or the new one" with scenarios
   })
 }
 
-test "check exits with 0 for a pass, 1 for a failure and 2 for an error" with scenarios {
-  on_machine(() => {
-    put_run("v1", usual_run())
-    put_run("v2", slower_run())
-    put_run("hungry", hungry_run())
-    put_run("crashed", crashed_run())
-    accept("v1")
-    expect run_command("check v2") == CommandResult {
-      stdout: "PASS: v2 has no stretch where it needs more than it used to\nCompared with v1\n",
-    }
-
-    expect run_command("check crashed") == CommandResult {
-      exit_code: 1,
-      stdout: "FAIL: crashed ended early: it was killed by signal 11\n",
-    }
-
-    expect run_command("check hungry").exit_code == 1
-    expect run_command("check hungry --sustain 5").exit_code == 0
-    expect run_command("check v2 --stretch 1").exit_code == 1
-    expect run_command("check v2 --stretch 0").exit_code == 2
-    expect run_command("check v9") == refusal("there's no run named v9")
-  })
-}
+// ---- Which runs a check goes by
 
 test "only accepting a run changes what's normal" with scenarios {
   on_machine(() => {
@@ -175,6 +217,40 @@ test "only accepting a run changes what's normal" with scenarios {
     expect run_command("check next").exit_code == 0
     expect run_command("retire hungry").exit_code == 0
     expect run_command("check next").exit_code == 1
+  })
+}
+
+test "the band narrows when a run is retired" with scenarios {
+  on_machine(() => {
+    put_run("a", steady_run(8, Usage { memory_kib: 10_000, threads: 2, descriptors: 4 }))
+    put_run("b", steady_run(8, Usage { memory_kib: 12_000, threads: 3, descriptors: 4 }))
+    put_run("new", steady_run(8, Usage { memory_kib: 8000, threads: 3, descriptors: 4 }))
+    for name in ["a", "b"] { accept(name) }
+    expect run_command("check new") == CommandResult {
+      stdout: """
+        PASS: new has no stretch where it needs more than it used to
+        Compared with a, b
+
+        Below the band:
+          memory from 0:00:00 to 0:00:07, 0% to 87% of the work
+            furthest at 0:00:00: 8,000 KiB, where the band is 10,000 KiB to 12,000 KiB
+
+        """,
+    }
+
+    expect run_command("retire b") == CommandResult {}
+    expect run_command("check new") == failure("""
+      FAIL: new needs more than it used to in 1 stretch
+      Compared with a
+
+      Above the band:
+        threads from 0:00:00 to 0:00:07, 0% to 87% of the work
+          furthest at 0:00:00: 3, where the band is 2 to 2
+
+      Below the band:
+        memory from 0:00:00 to 0:00:07, 0% to 87% of the work
+          furthest at 0:00:00: 8,000 KiB, where the band is 10,000 KiB to 10,000 KiB
+      """)
   })
 }
 
@@ -223,28 +299,122 @@ test "no command takes an accepted run's name for its recording" with scenarios 
   })
 }
 
-// A run with a sample at each of these times, and 1,000 bytes after each.
-fn sampled_at(times_ms: [Size], usage: Usage = normal) -> Run {
-  Run {
-    ..usual_run(),
-    total_bytes: 1000 * times_ms.size,
-    samples: List.filled_by(times_ms.size, at => Sample {
-      elapsed_ms: times_ms[at],
-      bytes: 1000 * at,
-      usage,
-    }),
+// ---- Exit codes and options of check
+
+test "check exits with 0 for a pass, 1 for a failure and 2 for an error" with scenarios {
+  on_machine(() => {
+    put_run("v1", usual_run())
+    put_run("v2", slower_run())
+    put_run("hungry", hungry_run())
+    put_run("crashed", crashed_run())
+    accept("v1")
+    expect run_command("check v2") == CommandResult {
+      stdout: "PASS: v2 has no stretch where it needs more than it used to\nCompared with v1\n",
+    }
+
+    expect run_command("check crashed") == CommandResult {
+      exit_code: 1,
+      stdout: "FAIL: crashed ended early: it was killed by signal 11\n",
+    }
+
+    expect run_command("check hungry").exit_code == 1
+    expect run_command("check hungry --sustain 5").exit_code == 0
+    expect run_command("check v2 --stretch 1").exit_code == 1
+    expect run_command("check v2 --stretch 0").exit_code == 2
+    expect run_command("check v9") == refusal("there's no run named v9")
+  })
+}
+
+// Gives a run one more thread, from this sample on.
+fn growing_at(start: Size) -> Run {
+  var run = run_of([Phase { seconds: 40 }])
+  for at in start..40 { run.samples[at].usage.threads += 1 }
+  run
+}
+
+// Each run fails by default, and this is the least value of the option that lets it pass.
+test "each option of check means what README.md says" with scenarios {
+  six: List<Size> = [0, 1000, 2000, 3000, 4000, 5000]
+  larger = sampled_at(six, Usage { ..normal, memory_kib: 12_000 })
+  (option, least, accepted, run) = each(
+    ("--margin", 20, sampled_at(six), larger),
+    ("--margin-kib", 2000, sampled_at(six), larger),
+    ("--sustain", 5, usual_run(), hungry_run()),
+    ("--shortfall", 10, usual_run(), run_of([Phase { ..usual, megabytes: 90 }])),
+    ("--stretch", 5, usual_run(), run_of([Phase { seconds: 30 }])),
+    // A change that's 8 samples early is then above the band for only 2.
+    ("--slack", 6, growing_at(20), growing_at(12)),
+    ("--drift", 20, usual_run(), run_of([Phase { ..usual, megabytes: 125 }])),
+    ("--missed", 4, sampled_at(six), sampled_at([0, 1000, 6000, 7000, 8000, 9000])),
+  )
+  on_machine(() => {
+    expect check_against(accepted, run).exit_code == 1
+    expect run_command("check new {option} {least - 1}").exit_code == 1
+    expect run_command("check new {option} -1").exit_code == 2
+
+    // Two of the options leave a brief stretch above the band, which is mentioned.
+    checked = run_command("check new {option} {least}")
+    expect checked.exit_code == 0
+    if option is "--sustain" | "--slack" {
+      expect checked.stdout.starts_with("{passed.stdout}\nAbove it too briefly to count, 1 time.")
+    } else {
+      expect checked == passed
+    }
+  })
+}
+
+test "each option of check has the default that README.md gives" {
+  expect Tolerances {} == Tolerances {
+    margin: 2,
+    margin_kib: 256,
+    sustain: 3,
+    shortfall: 1,
+    stretch: 3,
+    slack: 2,
+    drift: 5,
+    missed: 2,
   }
 }
 
-// Checks a run, named new, against one accepted run, named old.
-fn check_against(accepted: Run, run: Run, options: Str = "") -> CommandResult {
-  put_run("old", accepted)
-  put_run("new", run)
-  accept("old")
-  run_command("check new {options}")
+test "--missed may be 0" with scenarios {
+  on_machine(() => {
+    expect check_against(usual_run(), usual_run(), "--missed 0") == passed
+  })
 }
 
-fn failure(report: Str) -> CommandResult { CommandResult { exit_code: 1, stdout: "{report}\n" } }
+// ---- Runs that ended early
+
+test "a run that timed out can't pass or be accepted, even if it exited with 0" with scenarios {
+  on_machine(() => {
+    put_run("v1", usual_run())
+    accept("v1")
+    put_run("late", Run { ..usual_run(), ending: :exited_after_timeout })
+    expect run_command("check late")
+      == failure("FAIL: late ended early: it exited with 0 after it timed out")
+    expect run_command("accept late --by Ada")
+      == refusal("the run late ended early, so it can't be accepted")
+    expect run_command("list").stdout.contains(" bytes, exited with 0 after it timed out\n")
+  })
+}
+
+test "a run that's just over --shortfall short of the bytes ended early" with scenarios {
+  on_machine(() => {
+    expect check_against(steady_run(10), Run { ..steady_run(10), total_bytes: 9899 })
+      == failure("FAIL: new ended early: it processed 9,899 bytes, and old processed 10,000")
+  })
+}
+
+test "a run that skips a quiet ending seems to have ended early" with scenarios {
+  on_machine(() => {
+    bytes = List.filled_by(40, at => Size(1000 * min(at, 10)))
+    expect check_against(counting(bytes, 10_000, [], 40), steady_run(10)) == failure("""
+      FAIL: new seems to have ended early
+      Left out old: it went on far longer after its last bytes (see --stretch and --slack)
+      """)
+  })
+}
+
+// ---- Runs that weren't sampled enough
 
 test "a run doesn't pass on too few samples to show a regression" with scenarios {
   on_machine(() => {
@@ -262,10 +432,6 @@ test "a run doesn't pass on too few samples to show a regression" with scenarios
       Only 3 samples, where --sustain 3 needs 4 (record with a shorter --interval)
       """)
   })
-}
-
-const passed = CommandResult {
-  stdout: "PASS: new has no stretch where it needs more than it used to\nCompared with old\n",
 }
 
 test "a run doesn't pass with a hole, and is told of the first of its longest" with scenarios {
@@ -338,62 +504,7 @@ test "no hole is counted before the first sample" with scenarios {
   })
 }
 
-// Gives a run one more thread, from this sample on.
-fn growing_at(start: Size) -> Run {
-  var run = run_of([Phase { seconds: 40 }])
-  for at in start..40 { run.samples[at].usage.threads += 1 }
-  run
-}
-
-// Each run fails by default, and this is the least value of the option that lets it pass.
-test "each option of check means what README.md says" with scenarios {
-  six: List<Size> = [0, 1000, 2000, 3000, 4000, 5000]
-  larger = sampled_at(six, Usage { ..normal, memory_kib: 12_000 })
-  (option, least, accepted, run) = each(
-    ("--margin", 20, sampled_at(six), larger),
-    ("--margin-kib", 2000, sampled_at(six), larger),
-    ("--sustain", 5, usual_run(), hungry_run()),
-    ("--shortfall", 10, usual_run(), run_of([Phase { ..usual, megabytes: 90 }])),
-    ("--stretch", 5, usual_run(), run_of([Phase { seconds: 30 }])),
-    // A change that's 8 samples early is then above the band for only 2.
-    ("--slack", 6, growing_at(20), growing_at(12)),
-    ("--drift", 20, usual_run(), run_of([Phase { ..usual, megabytes: 125 }])),
-    ("--missed", 4, sampled_at(six), sampled_at([0, 1000, 6000, 7000, 8000, 9000])),
-  )
-  on_machine(() => {
-    expect check_against(accepted, run).exit_code == 1
-    expect run_command("check new {option} {least - 1}").exit_code == 1
-    expect run_command("check new {option} -1").exit_code == 2
-
-    // Two of the options leave a brief stretch above the band, which is mentioned.
-    checked = run_command("check new {option} {least}")
-    expect checked.exit_code == 0
-    if option is "--sustain" | "--slack" {
-      expect checked.stdout.starts_with("{passed.stdout}\nAbove it too briefly to count, 1 time.")
-    } else {
-      expect checked == passed
-    }
-  })
-}
-
-test "each option of check has the default that README.md gives" {
-  expect Tolerances {} == Tolerances {
-    margin: 2,
-    margin_kib: 256,
-    sustain: 3,
-    shortfall: 1,
-    stretch: 3,
-    slack: 2,
-    drift: 5,
-    missed: 2,
-  }
-}
-
-test "--missed may be 0" with scenarios {
-  on_machine(() => {
-    expect check_against(usual_run(), usual_run(), "--missed 0") == passed
-  })
-}
+// ---- Named phases
 
 // A run that has one sample before its first name, and ends as it names "done".
 fn phased(phases: [Phase]) -> Run {
@@ -490,16 +601,7 @@ test "the report goes by the phases as they were named, and not as they were joi
   })
 }
 
-// A run that has processed these bytes at its samples, and takes a descriptor at one of them.
-fn counting(bytes: [Size], total_bytes: Size, phases: [PhaseStart], takes_at: Size) -> Run {
-  samples = List.filled_by(bytes.size, at => Sample {
-    elapsed_ms: 1000 * at,
-    bytes: bytes[at],
-    usage: Usage { ..normal, descriptors: if at < takes_at { 4 } else { 5 } },
-  })
-
-  Run { ..usual_run(), total_bytes, samples, phases }
-}
+// ---- Bursts and logs, which samples catch by chance
 
 // It reads 8 MB slowly, and then the rest of 1.3 GB at once.
 fn soak_then_verify(noticed_at: Size, takes_at: Size) -> Run {
@@ -553,88 +655,6 @@ test "a quiet phase is judged alike, whichever sample caught two lines of its lo
       Above the band:
         descriptors from 0:00:22 to 0:00:27, 45% to 45% of the work{place}
           furthest at 0:00:22: 5, where the band is 4 to 4
-      """)
-  })
-}
-
-// A run with a sample each second, and 1,000 bytes after each.
-fn steady_run(samples: Size, usage: Usage = normal) -> Run {
-  sampled_at(List.filled_by(samples, at => Size(1000 * at)), usage)
-}
-
-test "list says how each run ended, and last which accepted ones have gone" with scenarios {
-  on_machine(() => {
-    for name in ["a", "gone"] {
-      put_run(name, steady_run(6))
-      accept(name)
-    }
-
-    put_run("b", Run { ..steady_run(4), ending: :killed(11) })
-    put_run("late", Run { ..steady_run(6), ending: :exited_after_timeout })
-    remove_run("gone")
-
-    today = time.date(Clock.now())
-    expect run_command("list") == CommandResult {
-      stdout: """
-        a: 6 samples over 0:00:05, 6,000 bytes, exited with 0
-          accepted by Ada on {today}
-        b: 4 samples over 0:00:03, 4,000 bytes, was killed by signal 11
-        late: 6 samples over 0:00:05, 6,000 bytes, exited with 0 after it timed out
-        gone: missing
-          accepted by Ada on {today}, but that recording has gone
-
-        """,
-    }
-  })
-}
-
-test "the band narrows when a run is retired" with scenarios {
-  on_machine(() => {
-    put_run("a", steady_run(8, Usage { memory_kib: 10_000, threads: 2, descriptors: 4 }))
-    put_run("b", steady_run(8, Usage { memory_kib: 12_000, threads: 3, descriptors: 4 }))
-    put_run("new", steady_run(8, Usage { memory_kib: 8000, threads: 3, descriptors: 4 }))
-    for name in ["a", "b"] { accept(name) }
-    expect run_command("check new") == CommandResult {
-      stdout: """
-        PASS: new has no stretch where it needs more than it used to
-        Compared with a, b
-
-        Below the band:
-          memory from 0:00:00 to 0:00:07, 0% to 87% of the work
-            furthest at 0:00:00: 8,000 KiB, where the band is 10,000 KiB to 12,000 KiB
-
-        """,
-    }
-
-    expect run_command("retire b") == CommandResult {}
-    expect run_command("check new") == failure("""
-      FAIL: new needs more than it used to in 1 stretch
-      Compared with a
-
-      Above the band:
-        threads from 0:00:00 to 0:00:07, 0% to 87% of the work
-          furthest at 0:00:00: 3, where the band is 2 to 2
-
-      Below the band:
-        memory from 0:00:00 to 0:00:07, 0% to 87% of the work
-          furthest at 0:00:00: 8,000 KiB, where the band is 10,000 KiB to 10,000 KiB
-      """)
-  })
-}
-
-test "a run that's just over --shortfall short of the bytes ended early" with scenarios {
-  on_machine(() => {
-    expect check_against(steady_run(10), Run { ..steady_run(10), total_bytes: 9899 })
-      == failure("FAIL: new ended early: it processed 9,899 bytes, and old processed 10,000")
-  })
-}
-
-test "a run that skips a quiet ending seems to have ended early" with scenarios {
-  on_machine(() => {
-    bytes = List.filled_by(40, at => Size(1000 * min(at, 10)))
-    expect check_against(counting(bytes, 10_000, [], 40), steady_run(10)) == failure("""
-      FAIL: new seems to have ended early
-      Left out old: it went on far longer after its last bytes (see --stretch and --slack)
       """)
   })
 }
