@@ -1,5 +1,5 @@
 // Where each sample lies in the test, worked out from bytes processed and nothing else.
-import ./stretches
+import ./streaks
 
 // `work` is the share of the run's bytes that had been processed, from 0 to 1. It can't tell the
 // samples of a pause apart, so `pause` says how far through one the sample is, also from 0 to 1.
@@ -69,14 +69,14 @@ pub fn positions(ours: Course, theirs: Course) -> List<Position> {
   found
 }
 
-// Says of each step from one of our samples to the next whether it's part of a pause. Near the
-// limit for a trickle, that depends on when the samples fell. So that the runs can't disagree, work
-// that either of them did in a pause is part of a pause in both.
+// Says of each step, the bytes from one of our samples to the next, whether it's part of a pause.
+// Near the limit for a trickle, that depends on when the samples fell. So that the runs can't
+// disagree, work that either of them did in a pause is part of a pause in both.
 fn paused_steps(ours: Course, theirs: Course) -> List<Bool> {
   require ours.bytes.size > 0 and theirs.bytes.size > 0
   claim result.size == ours.bytes.size - 1
 
-  their_pauses = stretches.find(theirs.trickling_steps())
+  their_pauses = streaks.find(theirs.trickling_steps())
   var is_paused = ours.trickling_steps()
   for at in 0..is_paused.size {
     nearest = their_pauses.partition_point(pause => theirs.work_at(pause.to) < ours.work_at(at + 1))
@@ -88,7 +88,7 @@ fn paused_steps(ours: Course, theirs: Course) -> List<Bool> {
   is_paused
 }
 
-// Marks the steps of each stretch that averages no more than a trickle. Each of its ends has to be
+// Marks the steps of each span that averages no more than a trickle. Each of its ends has to be
 // at or beside a step that's as small, or it would reach into slow work on either side.
 fn Course.trickling_steps(self) -> List<Bool> {
   require @bytes.size > 0

@@ -4,7 +4,7 @@ import ./bursts
 import ./guides { Course }
 import ./phases
 import ./runs { Progress }
-import ./warping { Span, Stretch }
+import ./warping { Span, StretchLimit }
 
 // A piece that doesn't fit is joined to another if it has at most this many samples in each run.
 const max_brief_samples = 5
@@ -13,7 +13,7 @@ const max_brief_samples = 5
 pub data Misfit { name: Text }
 
 // Returns the span of their samples for each of ours, or fails with a Misfit.
-pub fn align(ours: Progress, theirs: Progress, stretch: Stretch) -> List<Span> {
+pub fn align(ours: Progress, theirs: Progress, stretch: StretchLimit) -> List<Span> {
   require ours.phases.size == theirs.phases.size
   require warping.can_align(ours.bytes.size, theirs.bytes.size, stretch)
   claim if succeeds {
@@ -49,7 +49,7 @@ pub fn align(ours: Progress, theirs: Progress, stretch: Stretch) -> List<Span> {
 
 // The piece's spans count from their sample `first`.
 fn append_piece(edit spans: List<Span>, piece: [Span], first: Size) {
-  claim every stretch: Stretch {
+  claim every stretch: StretchLimit {
     every size: Size {
       if is_aligned(old spans, first, stretch) and is_aligned(piece, size, stretch) {
         is_aligned(spans, first + size, stretch)
@@ -71,7 +71,7 @@ fn append_piece(edit spans: List<Span>, piece: [Span], first: Size) {
 }
 
 // Returns the number of each piece's first phase, and then the number after the last phase.
-fn choose_cuts(ours: Progress, theirs: Progress, stretch: Stretch) -> List<Int> {
+fn choose_cuts(ours: Progress, theirs: Progress, stretch: StretchLimit) -> List<Int> {
   require ours.phases.size == theirs.phases.size
   claim if succeeds {
     result.first() == 0
@@ -121,7 +121,7 @@ fn can_stand(
   from: Int,
   to: Int,
   main_phase: Int,
-  stretch: Stretch,
+  stretch: StretchLimit,
 ) -> Bool {
   require 0 <= from <= main_phase < to <= ours.phases.size + 1
   claim if succeeds and not result { 0 < misfit_size(from, to, ours, theirs, stretch) <= 5 }
@@ -141,7 +141,7 @@ fn is_brief(ours: Progress, theirs: Progress, from: Int, to: Int) -> Bool {
   max(sample_count(ours, from, to), sample_count(theirs, from, to)) <= max_brief_samples
 }
 
-fn fits(ours: Progress, theirs: Progress, from: Int, to: Int, stretch: Stretch) -> Bool {
+fn fits(ours: Progress, theirs: Progress, from: Int, to: Int, stretch: StretchLimit) -> Bool {
   warping.can_align(sample_count(ours, from, to), sample_count(theirs, from, to), stretch)
 }
 
@@ -154,7 +154,7 @@ fn align_piece(
   theirs: Progress,
   from: Int,
   to: Int,
-  stretch: Stretch,
+  stretch: StretchLimit,
 ) -> List<Span> {
   require fits(ours, theirs, from, to, stretch)
   claim result.size == sample_count(ours, from, to)

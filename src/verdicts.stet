@@ -4,7 +4,7 @@ import ./matching
 import ./phases
 import ./runs { NamedRun, Resource, Run, Sample }
 import ./sampling { Lapse }
-import ./stretches
+import ./streaks
 import ./tolerances { Tolerances }
 import ./warping { Span }
 
@@ -199,7 +199,7 @@ fn departures_of(
     samples.size,
     at => ranges[at].side_of(samples[at].usage, resource, allowed) == side,
   )
-  stretches.find(is_outside).map(span => Departure { resource, span })
+  streaks.find(is_outside).map(span => Departure { resource, span })
 }
 
 spec fn repeats(run: Run, other: Run) -> Bool {

@@ -1,8 +1,9 @@
 // Dynamic time warping. It sees only positions, and knows nothing of what a run used.
 import ./guides { Position }
 
-// The most samples of one run that a single sample of the other may be matched with.
-pub type Stretch = u8 where it >= 1
+// How far time may be stretched: the most samples of one run that a single sample of the other may
+// be matched with.
+pub type StretchLimit = u8 where it >= 1
 
 // Runs with up to this many samples between them are searched in full.
 const full_search_size = 512
@@ -47,7 +48,11 @@ pub spec fn is_bounded(spans: [Span], stretch: Int) -> Bool {
 
 // The same rules from their side, where `is_alignment` only implies them. Each of their samples has
 // a partner, and none has two that are `stretch` or more apart.
-pub proof fn their_samples_have_few_partners(spans: [Span], their_size: Int, stretch: Stretch) {
+pub proof fn their_samples_have_few_partners(
+  spans: [Span],
+  their_size: Int,
+  stretch: StretchLimit,
+) {
   require is_alignment(spans, spans.size, their_size, stretch)
   claim every partner in 0..their_size {
     any span in spans { span.from <= partner < span.to }
@@ -81,11 +86,11 @@ pub spec fn is_one_to_one(spans: [Span]) -> Bool {
 }
 
 // Matches our next few samples with their next one, or our next one with their next few.
-data Step { ours: Stretch, theirs: Stretch } where ours == 1 or theirs == 1
+data Move { ours: StretchLimit, theirs: StretchLimit } where ours == 1 or theirs == 1
 
 // Returns the alignment with the least total distance, of those in the corridor. There's none if
 // one run has more than `stretch` times the other's samples.
-pub fn align(ours: [Position], theirs: [Position], stretch: Stretch) -> List<Span>? {
+pub fn align(ours: [Position], theirs: [Position], stretch: StretchLimit) -> List<Span>? {
   require ours.size > 0 and theirs.size > 0
   claim (result is none) == (ours.size > theirs.size * stretch or theirs.size > ours.size * stretch)
   claim if result is some(spans) { is_alignment(spans, ours.size, theirs.size, stretch) }
@@ -93,16 +98,16 @@ pub fn align(ours: [Position], theirs: [Position], stretch: Stretch) -> List<Spa
 
   if not can_align(ours.size, theirs.size, stretch) { return none }
   corridor = corridor_for(ours, theirs, stretch)
-  follow(cheapest_steps(ours, theirs, corridor, stretch), corridor, theirs.size, stretch)
+  follow(cheapest_moves(ours, theirs, corridor, stretch), corridor, theirs.size, stretch)
 }
 
-pub fn can_align(our_size: Size, their_size: Size, stretch: Stretch) -> Bool {
+pub fn can_align(our_size: Size, their_size: Size, stretch: StretchLimit) -> Bool {
   our_size <= their_size * stretch and their_size <= our_size * stretch
 }
 
 // The samples of theirs that are worth trying for each of ours. Trying every pair would take hours
 // on a long test, so it's first aligned at half the detail, and only pairs near that are tried.
-fn corridor_for(ours: [Position], theirs: [Position], stretch: Stretch) -> List<Span> {
+fn corridor_for(ours: [Position], theirs: [Position], stretch: StretchLimit) -> List<Span> {
   claim result.size == ours.size
   claim if are_alike(ours, theirs) { holds_diagonal(result) }
 
@@ -127,58 +132,58 @@ fn every_other(guide: [Position]) -> List<Position> {
   List.filled_by(guide.size.ceil_div(2), at => guide[2 * at])
 }
 
-// For each of our samples, and each of theirs in its part of the corridor, finds the first step of
+// For each of our samples, and each of theirs in its part of the corridor, finds the first move of
 // the cheapest way from that pair to the end of both runs.
-fn cheapest_steps(
+fn cheapest_moves(
   ours: [Position],
   theirs: [Position],
   corridor: [Span],
-  stretch: Stretch,
-) -> List<List<Step>> {
+  stretch: StretchLimit,
+) -> List<List<Move>> {
   require corridor.size == ours.size
   claim result.size == ours.size
   claim every row in result {
-    every step in row { step.ours <= stretch and step.theirs <= stretch }
+    every move in row { move.ours <= stretch and move.theirs <= stretch }
   }
 
   spec is_free = are_alike(ours, theirs) and holds_diagonal(corridor)
-  claim if is_free { steps_along_diagonal(result, corridor, 0) }
+  claim if is_free { moves_along_diagonal(result, corridor, 0) }
 
-  var steps = List.filled(ours.size, List<Step>())
+  var moves = List.filled(ours.size, List<Move>())
   var costs = List.filled(ours.size + 1, CostRow {})
   costs[ours.size] = CostRow { from: theirs.size, to_end: [0.0] }
   for row in reverse 0..ours.size {
     invariant every later in costs { later.is_never_negative() }
     invariant if is_free {
-      costs[row].at(row) == 0.0 and steps_along_diagonal(steps, corridor, row)
+      costs[row].at(row) == 0.0 and moves_along_diagonal(moves, corridor, row)
     }
 
     Span { from, to } = corridor[row]
-    var row_costs = CostRow { from }, row_steps = List<Step>()
+    var row_costs = CostRow { from }, row_moves = List<Move>()
     for column in from..to {
       invariant if is_free and column > row {
-        row_costs.to_end[row - from] == 0.0 and row_steps[row - from] == Step { ours: 1, theirs: 1 }
+        row_costs.to_end[row - from] == 0.0 and row_moves[row - from] == Move { ours: 1, theirs: 1 }
       }
 
-      (step, cost) = cheapest_step(ours[row..], theirs, column, costs[row..], stretch)
-      row_steps.push(step)
+      (move, cost) = cheapest_move(ours[row..], theirs, column, costs[row..], stretch)
+      row_moves.push(move)
       row_costs.to_end.push(cost)
     }
 
-    steps[row] = row_steps
+    moves[row] = row_moves
     costs[row] = row_costs
 
-    // No step from an earlier row reaches this one, so its memory can go.
+    // No move from an earlier row reaches this one, so its memory can go.
     if row + stretch < costs.size { costs[row + stretch] = CostRow {} }
   }
 
-  steps
+  moves
 }
 
 // From the row `first` on, two samples with the same index are matched with just each other.
-spec fn steps_along_diagonal(steps: [List<Step>], corridor: [Span], first: Int) -> Bool {
-  0 <= first and corridor.size == steps.size and every row in first..steps.size {
-    steps[row].get(row - corridor[row].from) == Step { ours: 1, theirs: 1 }
+spec fn moves_along_diagonal(moves: [List<Move>], corridor: [Span], first: Int) -> Bool {
+  0 <= first and corridor.size == moves.size and every row in first..moves.size {
+    moves[row].get(row - corridor[row].from) == Move { ours: 1, theirs: 1 }
   }
 }
 
@@ -192,59 +197,64 @@ spec fn CostRow.is_never_negative(self) -> Bool {
   every cost in @to_end { not (cost < 0.0) }
 }
 
-// `ours` and `costs` both begin at the sample to step from.
-fn cheapest_step(
+// `ours` and `costs` both begin at the sample to move from.
+fn cheapest_move(
   ours: [Position],
   theirs: [Position],
   column: Int,
   costs: [CostRow],
-  stretch: Stretch,
-) -> (Step, F64) {
+  stretch: StretchLimit,
+) -> (Move, F64) {
   proved require every row in costs { row.is_never_negative() }
   require ours.size > 0 and costs.size > ours.size and 0 <= column < theirs.size
   claim result.0.ours <= stretch and result.0.theirs <= stretch
 
-  // No step can beat one that costs nothing, and the first to be tried wins a tie.
+  // No move can beat one that costs nothing, and the first to be tried wins a tie.
   spec is_free = guides.distance(ours[0], theirs[column]) == 0.0 and costs[1].at(column + 1) == 0.0
   claim not (result.1 < 0.0)
-  claim if is_free { result.0 == Step { ours: 1, theirs: 1 } and result.1 == 0.0 }
+  claim if is_free { result.0 == Move { ours: 1, theirs: 1 } and result.1 == 0.0 }
 
-  var best = Step { ours: 1, theirs: 1 }, least = F64.infinity(), matched = 0.0
+  var best = Move { ours: 1, theirs: 1 }, least = F64.infinity(), matched = 0.0
   for count in 1..=min(Int(stretch), ours.size) {
     invariant not (matched < 0.0) and not (least < 0.0)
     invariant if count == 1 { matched == 0.0 and least == F64.infinity() }
-    invariant if is_free and count > 1 { best == Step { ours: 1, theirs: 1 } and least == 0.0 }
+    invariant if is_free and count > 1 { best == Move { ours: 1, theirs: 1 } and least == 0.0 }
 
     matched += guides.distance(ours[count - 1], theirs[column])
     cost = matched + costs[count].at(column + 1)
-    if cost < least { (best, least) = (Step { ours: u8(count), theirs: 1 }, cost) }
+    if cost < least { (best, least) = (Move { ours: u8(count), theirs: 1 }, cost) }
   }
 
   matched = 0.0
   for count in 1..=min(Int(stretch), theirs.size - column) {
     invariant not (matched < 0.0) and not (least < 0.0)
-    invariant if is_free { best == Step { ours: 1, theirs: 1 } and least == 0.0 }
+    invariant if is_free { best == Move { ours: 1, theirs: 1 } and least == 0.0 }
 
     matched += guides.distance(ours[0], theirs[column + count - 1])
     cost = matched + costs[1].at(column + count)
-    if cost < least { (best, least) = (Step { ours: 1, theirs: u8(count) }, cost) }
+    if cost < least { (best, least) = (Move { ours: 1, theirs: u8(count) }, cost) }
   }
 
   (best, least)
 }
 
-// Takes the steps from the start of both runs to their end.
-fn follow(steps: [List<Step>], corridor: [Span], their_size: Int, stretch: Stretch) -> List<Span> {
-  require steps.size > 0
-  proved require every row in steps {
-    every step in row { step.ours <= stretch and step.theirs <= stretch }
+// Makes the moves from the start of both runs to their end.
+fn follow(
+  moves: [List<Move>],
+  corridor: [Span],
+  their_size: Int,
+  stretch: StretchLimit,
+) -> List<Span> {
+  require moves.size > 0
+  proved require every row in moves {
+    every move in row { move.ours <= stretch and move.theirs <= stretch }
   }
 
-  claim is_alignment(result, steps.size, their_size, stretch)
-  claim if steps_along_diagonal(steps, corridor, 0) { is_one_to_one(result) }
+  claim is_alignment(result, moves.size, their_size, stretch)
+  claim if moves_along_diagonal(moves, corridor, 0) { is_one_to_one(result) }
 
   var spans = List<Span>(), column = 0
-  while spans.size != steps.size {
+  while spans.size != moves.size {
     invariant if spans.is_empty() {
       column == 0
     } else {
@@ -253,9 +263,9 @@ fn follow(steps: [List<Step>], corridor: [Span], their_size: Int, stretch: Stret
 
     invariant every span in spans { span.to <= column }
 
-    step = steps[spans.size][column - corridor[spans.size].from]
-    spans.grow_by(step.ours, Span { from: column, to: column + step.theirs })
-    column += step.theirs
+    move = moves[spans.size][column - corridor[spans.size].from]
+    spans.grow_by(move.ours, Span { from: column, to: column + move.theirs })
+    column += move.theirs
   }
 
   if column != their_size {

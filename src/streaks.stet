@@ -1,9 +1,9 @@
-// Finds the unbroken stretches of samples that have something in common.
+// Finds streaks, which are unbroken spans of samples that have something in common.
 import ./warping { Span }
 
 // Returns the longest possible spans of marked samples, in order.
 pub fn find(marked: [Bool]) -> List<Span> {
-  claim every span in result { is_whole_stretch(marked, span) }
+  claim every span in result { is_whole_streak(marked, span) }
   claim every at, is_marked in marked {
     if is_marked {
       any span in result { span.from <= at < span.to }
@@ -30,7 +30,7 @@ pub fn find(marked: [Bool]) -> List<Span> {
 }
 
 // Every sample in the span is marked, and neither of those beside it is.
-pub spec fn is_whole_stretch(marked: [Bool], span: Span) -> Bool {
+pub spec fn is_whole_streak(marked: [Bool], span: Span) -> Bool {
   0 <= span.from < span.to <= marked.size
     and (every at in span.from..span.to { marked[at] })
     and (span.from == 0 or not marked[span.from - 1])
