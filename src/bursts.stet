@@ -12,9 +12,9 @@ const pace_steps = 5
 // Counts of the bytes that a run had processed.
 pub data Bounds { from: Size, to: Size }
 
-// Returns the bounds of a phase in our run. Each run gives its counts at the phase's name, at each
-// of its samples, and at its end.
-pub fn bounds(ours: [Size], theirs: [Size]) -> Bounds {
+// Returns the bounds of a phase in our run and in theirs. Each run gives its counts at the phase's
+// name, at each of its samples, and at its end.
+pub fn bounds(ours: [Size], theirs: [Size]) -> (Bounds, Bounds) {
   require ours.size >= 2 and theirs.size >= 2
 
   var our_bounds = without_bursts(ours), their_bounds = without_bursts(theirs)
@@ -31,10 +31,10 @@ pub fn bounds(ours: [Size], theirs: [Size]) -> Bounds {
     our_bounds.from - ours[0],
     their_bounds.from - theirs[0],
   ) {
-    our_bounds.from = ours[0]
+    (our_bounds.from, their_bounds.from) = (ours[0], theirs[0])
   }
 
-  our_bounds
+  (our_bounds, their_bounds)
 }
 
 // Adding these bytes to each run at least halves the difference between them.

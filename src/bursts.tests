@@ -24,17 +24,23 @@ test "a burst is over twice the pace, and takes up to three steps" {
 }
 
 test "a burst counts if the runs agree better with it" {
-  (their_steps, to) = each<(List<Size>, Size)>(
-    (steady(10) + [300, 200], 1600),
-    (steady(9) + [510], 1600),
-    (steady(10) + [400], 1100),
-    (steady(12) + [500], 1100),
+  (their_steps, our_end, their_end) = each<(List<Size>, Size, Size)>(
+    (steady(10) + [300, 200], 1600, 1600),
+    (steady(9) + [510], 1600, 1600),
+    (steady(10) + [400], 1100, 1100),
+    (steady(12) + [500], 1100, 1120),
   )
   expect bounds(running_total(steady(10) + [500], start), running_total(their_steps, start))
-    == Bounds { from: start, to }
+    == (Bounds { from: start, to: our_end }, Bounds { from: start, to: their_end })
+}
+
+test "one at the start then counts in both runs too" {
+  whole = Bounds { from: start, to: 1600 }
+  expect bounds(running_total([500] + steady(10), start), running_total([510] + steady(9), start))
+    == (whole, whole)
 }
 
 test "bursts at opposite ends don't stand for each other" {
   expect bounds(running_total([500] + steady(10), start), running_total(steady(10) + [500], start))
-    == Bounds { from: 1500, to: 1600 }
+    == (Bounds { from: 1500, to: 1600 }, Bounds { from: start, to: 1100 })
 }

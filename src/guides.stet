@@ -32,19 +32,30 @@ pub fn trickle_of(samples: Size, total_bytes: Size) -> Size {
   total_bytes / samples / pause_slowdown
 }
 
-// Returns a position for each of our samples, for lining them up with theirs.
-pub fn positions(ours: Course, theirs: Course) -> List<Position> {
+// Returns a guide for our run and one for theirs. Each has a position for each of its samples.
+pub fn positions(ours: Course, theirs: Course) -> (List<Position>, List<Position>) {
   require ours.bytes.size > 0 and theirs.bytes.size > 0
-  claim result.size == ours.bytes.size
-  claim if ours.bytes.is_sorted() and ours.bytes[ours.bytes.size - 1] <= ours.total_bytes {
-    is_guide(result)
-  }
+  claim result.0.size == ours.bytes.size and result.1.size == theirs.bytes.size
+  claim if ours.is_in_order() { is_guide(result.0) }
+  claim if theirs.is_in_order() { is_guide(result.1) }
 
-  Course { bytes, total_bytes, .. } = ours
-  is_paused = paused_steps(ours, theirs)
+  (our_paused, their_paused) = paused_steps(ours, theirs)
+  (ours.guide(our_paused), theirs.guide(their_paused))
+}
+
+spec fn Course.is_in_order(self) -> Bool {
+  @bytes.is_sorted() and @bytes.size > 0 and @bytes[@bytes.size - 1] <= @total_bytes
+}
+
+fn Course.guide(self, is_paused: [Bool]) -> List<Position> {
+  require is_paused.size == @bytes.size - 1
+  claim result.size == @bytes.size
+  claim if @is_in_order() { is_guide(result) }
+
+  Course { bytes, total_bytes, .. } = self
   var found = List<Position>()
   while found.size < bytes.size {
-    invariant if bytes.is_sorted() and bytes[bytes.size - 1] <= total_bytes {
+    invariant if @is_in_order() {
       is_guide(found)
         and if 0 < found.size < bytes.size {
           found[found.size - 1].work <= share(bytes[found.size], total_bytes)
@@ -58,7 +69,7 @@ pub fn positions(ours: Course, theirs: Course) -> List<Position> {
     work = share(bytes[start], total_bytes)
     proof share_never_goes_down(bytes[start], bytes[min(end, bytes.size - 1)], total_bytes)
     for at in start..end {
-      invariant if bytes.is_sorted() and bytes[bytes.size - 1] <= total_bytes {
+      invariant if @is_in_order() {
         is_guide(found) and if at > 0 { found[at - 1].work <= work }
       }
 
@@ -69,23 +80,35 @@ pub fn positions(ours: Course, theirs: Course) -> List<Position> {
   found
 }
 
-// Says of each step, the bytes from one of our samples to the next, whether it's part of a pause.
-// Near the limit for a trickle, that depends on when the samples fell. So that the runs can't
-// disagree, work that either of them did in a pause is part of a pause in both.
-fn paused_steps(ours: Course, theirs: Course) -> List<Bool> {
+// Says of each step, the bytes from one sample to the next, whether it's part of a pause. Near the
+// limit for a trickle, that depends on when the samples fell. So that the runs can't disagree, work
+// that either of them did in a pause is part of a pause in both.
+fn paused_steps(ours: Course, theirs: Course) -> (List<Bool>, List<Bool>) {
   require ours.bytes.size > 0 and theirs.bytes.size > 0
-  claim result.size == ours.bytes.size - 1
+  claim result.0.size == ours.bytes.size - 1 and result.1.size == theirs.bytes.size - 1
 
-  their_pauses = streaks.find(theirs.trickling_steps())
-  var is_paused = ours.trickling_steps()
-  for at in 0..is_paused.size {
-    nearest = their_pauses.partition_point(pause => theirs.work_at(pause.to) < ours.work_at(at + 1))
-    if their_pauses.get(nearest) is some(pause) and theirs.work_at(pause.from) <= ours.work_at(at) {
-      is_paused[at] = true
-    }
+  (our_own, their_own) = (ours.trickling_steps(), theirs.trickling_steps())
+  (our_pauses, their_pauses) = (ours.pauses(our_own), theirs.pauses(their_own))
+  (ours.mark_within(their_pauses, our_own), theirs.mark_within(our_pauses, their_own))
+}
+
+// The shares of the work where a pause begins and ends.
+data Pause { from: F64, to: F64 }
+
+fn Course.pauses(self, is_paused: [Bool]) -> List<Pause> {
+  streaks.find(is_paused).map(steps => Pause { from: @work_at(steps.from), to: @work_at(steps.to) })
+}
+
+// Also marks each step whose work lies within one of these pauses.
+fn Course.mark_within(self, pauses: [Pause], take marked: List<Bool>) -> List<Bool> {
+  claim result.size == (old marked).size
+
+  for at in 0..marked.size {
+    nearest = pauses.partition_point(pause => pause.to < @work_at(at + 1))
+    if pauses.get(nearest) is some(pause) and pause.from <= @work_at(at) { marked[at] = true }
   }
 
-  is_paused
+  marked
 }
 
 // Marks the steps of each span that averages no more than a trickle. Each of its ends has to be

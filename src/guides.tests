@@ -43,6 +43,8 @@ test "a pause takes in just one step of the slow work beside it" {
 
 test "work that either run did in a pause is part of a pause in both" {
   (slow, quick) = (course_with([50, 10, 10, 10, 10, 50]), course_with([50, 20, 20, 50]))
-  expect paused_steps(quick, slow) == [false, true, true, false]
-  expect paused_steps(slow, quick) == [false, true, true, true, true, false]
+  in_slow: List<Bool> = [false, true, true, true, true, false]
+  in_quick: List<Bool> = [false, true, true, false]
+  expect paused_steps(quick, slow) == (in_quick, in_slow)
+  expect paused_steps(slow, quick) == (in_slow, in_quick)
 }

@@ -71,5 +71,5 @@ pub fn running_total(steps: [Size], from: Size = 0) -> List<Size> {
 // The positions of a run that's lined up with one just like it.
 pub fn guide_alone(bytes: [Size], total_bytes: Size) -> List<Position> {
   course = guides.course_of(bytes, total_bytes)
-  guides.positions(course, course)
+  guides.positions(course, course).0
 }

@@ -28,7 +28,8 @@ pub fn line_up(ours: Progress, theirs: Progress, allowed: Tolerances) -> List<Sp
 
   // Where it has none, the runs are lined up whole, whatever ours has named.
   claim if succeeds and theirs.phases.is_empty() {
-    result == warping.align(whole_guide(ours, theirs), whole_guide(theirs, ours), allowed.stretch)
+    (our_guide, their_guide) = whole_guides(ours, theirs)
+    result == warping.align(our_guide, their_guide, allowed.stretch)
   }
 
   // These are all the reasons for not comparing two runs.
@@ -77,8 +78,7 @@ pub fn line_up(ours: Progress, theirs: Progress, allowed: Tolerances) -> List<Sp
     fail Mismatch.other_phases
   }
 
-  our_guide = whole_guide(ours, theirs)
-  their_guide = whole_guide(theirs, ours)
+  (our_guide, their_guide) = whole_guides(ours, theirs)
   prove if ours == theirs and guides.is_guide(our_guide) {
     warping.are_alike(our_guide, their_guide)
   }
@@ -96,8 +96,8 @@ pub fn line_up(ours: Progress, theirs: Progress, allowed: Tolerances) -> List<Sp
   spans
 }
 
-// Places our samples by all of the run's bytes, whatever its phases.
-fn whole_guide(ours: Progress, theirs: Progress) -> List<Position> {
+// Places each run's samples by all of its bytes, whatever its phases.
+fn whole_guides(ours: Progress, theirs: Progress) -> (List<Position>, List<Position>) {
   guides.positions(
     guides.course_of(ours.bytes, ours.total_bytes),
     guides.course_of(theirs.bytes, theirs.total_bytes),
@@ -190,8 +190,7 @@ spec fn has_same_names(ours: Progress, theirs: Progress) -> Bool {
 }
 
 spec fn keeps_in_step(ours: Progress, theirs: Progress, allowed: Tolerances) -> Bool {
-  our_guide = whole_guide(ours, theirs)
-  their_guide = whole_guide(theirs, ours)
+  (our_guide, their_guide) = whole_guides(ours, theirs)
   if theirs.phases.is_empty() {
     warping.align(our_guide, their_guide, allowed.stretch) is some(spans)
       and is_in_step(spans, our_guide, their_guide, allowed.drift)

@@ -1,6 +1,6 @@
 // Lines up two runs that named the same phases, a piece at a time. A piece is a phase, with any
 // brief ones that were joined to it.
-import ./bursts
+import ./bursts { Bounds }
 import ./guides { Course }
 import ./phases
 import ./runs { Progress }
@@ -162,10 +162,10 @@ fn align_piece(
   claim if ours == theirs { warping.is_one_to_one(result) }
 
   if sample_count(ours, from, to) == 0 { return [] }
+  (our_bounds, their_bounds) = bursts.bounds(counts_in(ours, from, to), counts_in(theirs, from, to))
   (our_course, their_course) =
-    (course_in(ours, theirs, from, to), course_in(theirs, ours, from, to))
-  our_guide = guides.positions(our_course, their_course)
-  their_guide = guides.positions(their_course, our_course)
+    (course_in(ours, from, to, our_bounds), course_in(theirs, from, to, their_bounds))
+  (our_guide, their_guide) = guides.positions(our_course, their_course)
   prove if ours == theirs { identical(our_course, their_course) }
   prove if ours == theirs { identical(our_guide, their_guide) }
   prove guides.is_guide(our_guide)
@@ -175,17 +175,16 @@ fn align_piece(
   spans
 }
 
-// Our course through the piece's own bytes. What's a trickle still goes by the whole run.
-fn course_in(ours: Progress, theirs: Progress, from: Int, to: Int) -> Course {
-  claim result.bytes.size == sample_count(ours, from, to) and result.bytes.is_sorted()
+// A run's course through the piece's own bytes. What's a trickle still goes by the whole run.
+fn course_in(run: Progress, from: Int, to: Int, bounds: Bounds) -> Course {
+  claim result.bytes.size == sample_count(run, from, to) and result.bytes.is_sorted()
   claim every done in result.bytes { done <= result.total_bytes }
 
-  bounds = bursts.bounds(counts_in(ours, from, to), counts_in(theirs, from, to))
   Course {
-    bytes: samples_in(ours, from, to)
+    bytes: samples_in(run, from, to)
       .map(done => Size(done.clamp(bounds.from, bounds.to) - bounds.from)),
     total_bytes: bounds.to - bounds.from,
-    trickle: guides.trickle_of(ours.bytes.size, ours.total_bytes),
+    trickle: guides.trickle_of(run.bytes.size, run.total_bytes),
   }
 }
 
