@@ -12,6 +12,38 @@ const max_brief_samples = 5
 // The phase that has too many times as many samples in one run as in the other.
 pub data Misfit { name: Text }
 
+type Piece { ours: Part, theirs: Part }
+
+// What one run did in a piece.
+type Part {
+  first_sample: Size,
+  bytes: [Size],  // how many the run had processed at each of the part's samples
+  bytes_before: Size,
+  bytes_after: Size,
+  trickle: Size,  // This goes by the whole run.
+}
+  claim @bytes.is_sorted()
+
+// Here and below, `from..to` are the numbers of the phases in a piece.
+fn Piece.new(ours: Progress, theirs: Progress, from: Int, to: Int) -> Piece {
+  require 0 <= from < to <= ours.phases.size + 1
+  claim result.ours.bytes.size == start_of(ours, to) - start_of(ours, from)
+  claim result.theirs.bytes.size == start_of(theirs, to) - start_of(theirs, from)
+
+  Piece { ours: Part(ours, from, to), theirs: Part(theirs, from, to) }
+}
+
+fn Part.new(run: Progress, from: Int, to: Int) -> Part {
+  first_sample = phases.first_sample(run, from)
+  Part {
+    first_sample,
+    bytes: run.bytes[first_sample..phases.first_sample(run, to)],
+    bytes_before: phases.bytes_before(run, from),
+    bytes_after: phases.bytes_before(run, to),
+    trickle: guides.trickle_of(run.bytes.size, run.total_bytes),
+  }
+}
+
 // Returns the span of their samples for each of ours, or fails with a Misfit.
 pub fn align(ours: Progress, theirs: Progress, stretch: StretchLimit) -> List<Span> {
   require ours.phases.size == theirs.phases.size
@@ -39,35 +71,34 @@ pub fn align(ours: Progress, theirs: Progress, stretch: StretchLimit) -> List<Sp
         )
     }
 
-    (from, to) = (cuts[at - 1], cuts[at])
-    piece = align_piece(ours, theirs, from, to, stretch)
-    append_piece(edit spans, piece, phases.first_sample(theirs, from))
+    piece = Piece(ours, theirs, cuts[at - 1], cuts[at])
+    append_spans(edit spans, piece.align(stretch), piece.theirs.first_sample)
   }
 
   spans
 }
 
-// The piece's spans count from their sample `first`.
-fn append_piece(edit spans: List<Span>, piece: [Span], first: Size) {
+// The spans in `added` count from their sample `first`.
+fn append_spans(edit spans: List<Span>, added: [Span], first: Size) {
   claim every stretch: StretchLimit {
     every size: Size {
-      if is_aligned(old spans, first, stretch) and is_aligned(piece, size, stretch) {
+      if is_aligned(old spans, first, stretch) and is_aligned(added, size, stretch) {
         is_aligned(spans, first + size, stretch)
       }
     }
   }
 
-  claim spans.size == (old spans).size + piece.size
+  claim spans.size == (old spans).size + added.size
   claim every at, span in spans {
     if at < (old spans).size {
       span == (old spans)[at]
     } else {
-      span.from == first + piece[at - (old spans).size].from
-        and span.to == first + piece[at - (old spans).size].to
+      span.from == first + added[at - (old spans).size].from
+        and span.to == first + added[at - (old spans).size].to
     }
   }
 
-  spans.append(piece.map(span => Span { from: first + span.from, to: first + span.to }))
+  spans.append(added.map(span => Span { from: first + span.from, to: first + span.to }))
 }
 
 // Returns the number of each piece's first phase, and then the number after the last phase.
@@ -93,9 +124,8 @@ fn choose_cuts(ours: Progress, theirs: Progress, stretch: StretchLimit) -> List<
       cuts.has(number) or may_be_joined_at(number, ours, theirs, stretch)
     }
 
-    if can_stand(ours, theirs, cuts[cuts.size - 1], phase + 1, phase, stretch) {
-      cuts.push(phase + 1)
-    }
+    piece = Piece(ours, theirs, cuts[cuts.size - 1], phase + 1)
+    if piece.can_stand(phases.name_of(ours.phases, phase), stretch) { cuts.push(phase + 1) }
   }
 
   // If there's no next one, they're part of the piece before.
@@ -107,94 +137,72 @@ fn choose_cuts(ours: Progress, theirs: Progress, stretch: StretchLimit) -> List<
     }
 
     phase = cuts.remove(cuts.size - 1) - 1
-    if can_stand(ours, theirs, cuts[cuts.size - 1], end, phase, stretch) { cuts.push(end) }
+    piece = Piece(ours, theirs, cuts[cuts.size - 1], end)
+    prove 0 <= cuts[cuts.size - 1] <= phase < end
+    if piece.can_stand(phases.name_of(ours.phases, phase), stretch) { cuts.push(end) }
   }
 
   cuts
 }
 
-// Here and below, `from..to` are the numbers of the phases in a piece. Returns false if it has to
-// be joined to another. If it's too long for that, it fails with the name of its main phase.
-fn can_stand(
-  ours: Progress,
-  theirs: Progress,
-  from: Int,
-  to: Int,
-  main_phase: Int,
-  stretch: StretchLimit,
-) -> Bool {
-  require 0 <= from <= main_phase < to <= ours.phases.size + 1
-  claim if succeeds and not result { 0 < misfit_size(from, to, ours, theirs, stretch) <= 5 }
-  claim if fails Misfit { name } {
-    name == phases.name_of(ours.phases, main_phase)
-      and misfit_size(from, to, ours, theirs, stretch) > 5
-  }
+// Returns false if the piece has to be joined to another. If it's too long for that, this fails
+// with the name of its main phase.
+fn Piece.can_stand(self, main_phase: Str, stretch: StretchLimit) -> Bool {
+  spec size = size_unless_fitting(@ours.bytes.size, @theirs.bytes.size, stretch)
+  claim if succeeds and not result { 0 < size <= 5 }
+  claim if fails Misfit { name } { name == main_phase and size > 5 }
+  claim if size == 0 { succeeds and result }
 
-  claim if misfit_size(from, to, ours, theirs, stretch) == 0 { succeeds and result }
-
-  if fits(ours, theirs, from, to, stretch) { return true }
-  if is_brief(ours, theirs, from, to) { return false }
-  fail Misfit { name: phases.name_of(ours.phases, main_phase) }
+  if @fits(stretch) { return true }
+  if @is_brief() { return false }
+  fail Misfit { name: main_phase }
 }
 
-fn is_brief(ours: Progress, theirs: Progress, from: Int, to: Int) -> Bool {
-  max(sample_count(ours, from, to), sample_count(theirs, from, to)) <= max_brief_samples
+fn Piece.fits(self, stretch: StretchLimit) -> Bool {
+  warping.can_align(@ours.bytes.size, @theirs.bytes.size, stretch)
 }
 
-fn fits(ours: Progress, theirs: Progress, from: Int, to: Int, stretch: StretchLimit) -> Bool {
-  warping.can_align(sample_count(ours, from, to), sample_count(theirs, from, to), stretch)
+fn Piece.is_brief(self) -> Bool {
+  max(@ours.bytes.size, @theirs.bytes.size) <= max_brief_samples
 }
 
-fn sample_count(run: Progress, from: Int, to: Int) -> Size {
-  phases.first_sample(run, to) - phases.first_sample(run, from)
-}
+// The spans count from the first sample of their part.
+fn Piece.align(self, stretch: StretchLimit) -> List<Span> {
+  require @fits(stretch)
+  claim result.size == @ours.bytes.size
+  claim is_aligned(result, @theirs.bytes.size, stretch)
+  claim if @ours == @theirs { warping.is_one_to_one(result) }
 
-fn align_piece(
-  ours: Progress,
-  theirs: Progress,
-  from: Int,
-  to: Int,
-  stretch: StretchLimit,
-) -> List<Span> {
-  require fits(ours, theirs, from, to, stretch)
-  claim result.size == sample_count(ours, from, to)
-  claim is_aligned(result, sample_count(theirs, from, to), stretch)
-  claim if ours == theirs { warping.is_one_to_one(result) }
-
-  if sample_count(ours, from, to) == 0 { return [] }
-  (our_bounds, their_bounds) = bursts.bounds(counts_in(ours, from, to), counts_in(theirs, from, to))
-  (our_course, their_course) =
-    (course_in(ours, from, to, our_bounds), course_in(theirs, from, to, their_bounds))
+  if @ours.bytes.is_empty() { return [] }
+  (our_course, their_course) = @courses()
   (our_guide, their_guide) = guides.positions(our_course, their_course)
-  prove if ours == theirs { identical(our_course, their_course) }
-  prove if ours == theirs { identical(our_guide, their_guide) }
+  prove if @ours == @theirs { identical(our_course, their_course) }
+  prove if @ours == @theirs { identical(our_guide, their_guide) }
   prove guides.is_guide(our_guide)
-  prove if ours == theirs { warping.are_alike(our_guide, their_guide) }
+  proof warping.a_guide_is_like_itself(our_guide, their_guide)
   spans = warping.align(our_guide, their_guide, stretch) else panic("the piece fits")
   proof warping.their_samples_have_few_partners(spans, their_guide.size, stretch)
   spans
 }
 
-// A run's course through the piece's own bytes. What's a trickle still goes by the whole run.
-fn course_in(run: Progress, from: Int, to: Int, bounds: Bounds) -> Course {
-  claim result.bytes.size == sample_count(run, from, to) and result.bytes.is_sorted()
+// Each run's course through the piece's own bytes.
+fn Piece.courses(self) -> (Course, Course) {
+  (our_bounds, their_bounds) = bursts.bounds(@ours.counts(), @theirs.counts())
+  (@ours.course_within(our_bounds), @theirs.course_within(their_bounds))
+}
+
+// The bytes that the run had processed at the part's start, at each of its samples, and at its end.
+fn Part.counts(self) -> List<Size> { [@bytes_before] + @bytes + [@bytes_after] }
+
+fn Part.course_within(self, bounds: Bounds) -> Course {
+  claim result.bytes.size == @bytes.size and result.bytes.is_sorted()
   claim every done in result.bytes { done <= result.total_bytes }
 
   Course {
-    bytes: samples_in(run, from, to)
-      .map(done => Size(done.clamp(bounds.from, bounds.to) - bounds.from)),
+    bytes: @bytes.map(done => Size(done.clamp(bounds.from, bounds.to) - bounds.from)),
     total_bytes: bounds.to - bounds.from,
-    trickle: guides.trickle_of(run.bytes.size, run.total_bytes),
+    trickle: @trickle,
   }
-}
-
-// The bytes that a run had processed at a piece's start, at each of its samples, and at its end.
-fn counts_in(run: Progress, from: Int, to: Int) -> List<Size> {
-  [phases.bytes_before(run, from)] + samples_in(run, from, to) + [phases.bytes_before(run, to)]
-}
-
-fn samples_in(run: Progress, from: Int, to: Int) -> [Size] {
-  run.bytes[phases.first_sample(run, from)..phases.first_sample(run, to)]
 }
 
 // No sample is matched across the start of a phase, unless two phases were joined there.
@@ -226,6 +234,10 @@ pub spec fn is_misfit(name: Str, ours: Progress, theirs: Progress, stretch: Int)
 spec fn misfit_size(from: Int, to: Int, ours: Progress, theirs: Progress, stretch: Int) -> Int {
   our_count = start_of(ours, to) - start_of(ours, from)
   their_count = start_of(theirs, to) - start_of(theirs, from)
+  size_unless_fitting(our_count, their_count, stretch)
+}
+
+spec fn size_unless_fitting(our_count: Int, their_count: Int, stretch: Int) -> Int {
   if our_count > their_count * stretch or their_count > our_count * stretch {
     max(our_count, their_count)
   } else {

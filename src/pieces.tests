@@ -84,10 +84,10 @@ test "joined phases share their bytes and their pauses" {
   ) == one_to_one(40)
 }
 
-data Piece { name: Text, ours: Int, theirs: Int }
+data PlainPiece { name: Text, ours: Int, theirs: Int }
 
 // The rule for joining, done slowly: after each join, it starts again from the first phase.
-fn plain_pieces(take left: List<Piece>, stretch: Int) -> List<Piece> {
+fn plain_pieces(take left: List<PlainPiece>, stretch: Int) -> List<PlainPiece> {
   while left.find_where(it => it.ours > stretch * it.theirs or it.theirs > stretch * it.ours)
       is some(at) {
     piece = left.remove(at)
@@ -118,7 +118,7 @@ test "samples are matched within the pieces that the plain rule gives" (
   if our_size == 0 or not warping.can_align(our_size, their_size, stretch) { return }
   ours = with_lengths(lengths.map(pair => Size(pair.0)))
   theirs = with_lengths(lengths.map(pair => Size(pair.1)))
-  unjoined = List.filled_by(lengths.size, at => Piece {
+  unjoined = List.filled_by(lengths.size, at => PlainPiece {
     name: if at == 0 { "start" } else { "{at}" },
     ours: lengths[at].0,
     theirs: lengths[at].1,
@@ -130,7 +130,7 @@ test "samples are matched within the pieces that the plain rule gives" (
   }
 
   cuts = choose_cuts(ours, theirs, stretch)
-  expect List.filled_by(cuts.size - 1, at => Int(sample_count(ours, cuts[at], cuts[at + 1])))
+  expect List.filled_by(cuts.size - 1, at => Int(Part(ours, cuts[at], cuts[at + 1]).bytes.size))
     == expected.map(piece => piece.ours)
 
   our_pieces = piece_numbers(expected.map(piece => piece.ours))

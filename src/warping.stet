@@ -81,6 +81,10 @@ pub spec fn are_alike(ours: [Position], theirs: [Position]) -> Bool {
     and every at in 0..ours.size { guides.distance(ours[at], theirs[at]) == 0.0 }
 }
 
+pub proof fn a_guide_is_like_itself(ours: [Position], theirs: [Position]) {
+  claim if identical(ours, theirs) and guides.is_guide(ours) { are_alike(ours, theirs) }
+}
+
 pub spec fn is_one_to_one(spans: [Span]) -> Bool {
   every at, span in spans { span.from == at and span.to == at + 1 }
 }
