@@ -1,4 +1,5 @@
 // What's normal at each point of a new run, going by the accepted ones.
+import ./endings
 import ./matching { Mismatch }
 import ./runs { NamedRun, Progress, Resource, Run, Sample, Usage }
 import ./tolerances { Tolerances }
@@ -29,11 +30,6 @@ pub fn build(progress: Progress, accepted: [NamedRun], allowed: Tolerances) -> B
     result.left_out.has(wanted)
       == any earlier in accepted { is_left_out(wanted, progress, earlier, allowed) }
   }
-
-  claim (any left_out in result.left_out { left_out.reason is :ended_sooner })
-    == any earlier in accepted {
-      matching.ends_too_soon(progress, earlier.run.progress(), allowed)
-    }
 
   // The band never allows more than some accepted run has used.
   claim every ceiling: Usage {
@@ -247,8 +243,8 @@ fn margin(resource: Resource, normal: Size, allowed: Tolerances) -> Int {
   }
 }
 
-// Whatever the new run or the accepted ones used, the same samples are matched, and the same
-// accepted runs are used or left out.
+// Whatever the new run or the accepted ones used, the same samples are matched, the same accepted
+// runs are used or left out, and the same ones show that the new run was cut short.
 pub proof fn usage_cannot_move_an_alignment(
   a: Run,
   a_accepted: [NamedRun],
@@ -272,6 +268,11 @@ pub proof fn usage_cannot_move_an_alignment(
     first.built_from == second.built_from and every left_out: LeftOut {
       first.left_out.has(left_out) == second.left_out.has(left_out)
     }
+  }
+
+  claim every at, earlier in a_accepted {
+    endings.ends_too_soon(a.progress(), earlier.run.progress(), allowed)
+      == endings.ends_too_soon(b.progress(), b_accepted[at].run.progress(), allowed)
   }
 
   prove a.progress() == b.progress()

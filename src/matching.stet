@@ -6,10 +6,10 @@ import ./runs { Progress }
 import ./tolerances { Percent, Tolerances }
 import ./warping { Span }
 
+// Why an accepted run is left out of the band.
 pub type Mismatch =
   | other_interval
   | more_work
-  | ended_sooner
   | too_stretched
   | other_phases
   | phase_too_stretched(name: Text)
@@ -35,7 +35,6 @@ pub fn line_up(ours: Progress, theirs: Progress, allowed: Tolerances) -> List<Sp
   // These are all the reasons for not comparing two runs.
   claim succeeds
     == (is_same_test(ours, theirs, allowed)
-      and not ends_too_soon(ours, theirs, allowed)
       and has_similar_length(ours, theirs, allowed)
       and (theirs.phases.is_empty() or has_same_names(ours, theirs))
       and keeps_in_step(ours, theirs, allowed))
@@ -45,8 +44,7 @@ pub fn line_up(ours: Progress, theirs: Progress, allowed: Tolerances) -> List<Sp
     succeeds and warping.is_one_to_one(result)
   }
 
-  // The reason that's given is a true one, and no other hides that ours ended early.
-  claim (fails :ended_sooner) == ends_too_soon(ours, theirs, allowed)
+  // The reason that's given is a true one.
   claim if fails :other_interval { ours.interval_ms != theirs.interval_ms }
   claim if fails :more_work { not has_enough_work(ours, theirs, allowed) }
   claim if fails :too_stretched { not has_similar_length(ours, theirs, allowed) }
@@ -62,14 +60,7 @@ pub fn line_up(ours: Progress, theirs: Progress, allowed: Tolerances) -> List<Sp
 
   claim if fails :drifted { not keeps_in_step(ours, theirs, allowed) }
 
-  if ours.interval_ms != theirs.interval_ms { fail Mismatch.other_interval }
-
-  // Positions are shares of each run's own bytes, so half of a test would align with a whole one.
-  if theirs.total_bytes * 100 < ours.total_bytes * (100 - allowed.drift) { fail Mismatch.more_work }
-
-  // This fails the run, where the other reasons only leave theirs out, so it's tried before them.
-  if skips_quiet_ending(ours, theirs, allowed) { fail Mismatch.ended_sooner }
-
+  if why_not_same_test(ours, theirs, allowed) is some(reason) { fail reason }
   if not warping.can_align(ours.bytes.size, theirs.bytes.size, allowed.stretch) {
     fail Mismatch.too_stretched
   }
@@ -94,6 +85,15 @@ pub fn line_up(ours: Progress, theirs: Progress, allowed: Tolerances) -> List<Sp
   // Drift goes by the whole run's bytes, even where each phase was lined up by its own.
   if has_drifted(spans, our_guide, their_guide, allowed.drift) { fail Mismatch.drifted }
   spans
+}
+
+// Returns a reason if their run is too unlike ours to have any say about it.
+pub fn why_not_same_test(ours: Progress, theirs: Progress, allowed: Tolerances) -> Mismatch? {
+  if ours.interval_ms != theirs.interval_ms { return :other_interval }
+
+  // Positions are shares of each run's own bytes, so half of a test would align with a whole one.
+  if theirs.total_bytes * 100 < ours.total_bytes * (100 - allowed.drift) { return :more_work }
+  none
 }
 
 // Places each run's samples by all of its bytes, whatever its phases.
@@ -126,52 +126,7 @@ fn has_drifted(spans: [Span], ours: [Position], theirs: [Position], drift: Perce
   false
 }
 
-// A run that stops before a last phase with few bytes is still within `shortfall`, so only its time
-// shows that it ended early. Such a phase may begin at any of their samples within that shortfall.
-fn skips_quiet_ending(ours: Progress, theirs: Progress, allowed: Tolerances) -> Bool {
-  claim result == any done in theirs.bytes {
-    is_too_short_from(theirs.total_bytes - done, ours, theirs, allowed)
-  }
-
-  theirs.bytes.any(done => skips_ending_from(theirs.total_bytes - done, ours, theirs, allowed))
-}
-
-// Compares the endings from where their run had so many bytes left.
-fn skips_ending_from(left: Int, ours: Progress, theirs: Progress, allowed: Tolerances) -> Bool {
-  claim result == is_too_short_from(left, ours, theirs, allowed)
-
-  // Our ending counts from twice as far back, to allow for timing. If their run went on to write a
-  // summary, ours may have written a longer one.
-  bytes_per_sample = theirs.total_bytes / theirs.bytes.size
-  (their_left, our_left) = if left <= bytes_per_sample {
-    (bytes_per_sample, 2 * bytes_per_sample)
-  } else if left * 100 <= theirs.total_bytes * allowed.shortfall {
-    (left, 2 * left + max(ours.total_bytes - theirs.total_bytes, 0))
-  } else {
-    return false
-  }
-
-  their_ending = samples_near_end(theirs, their_left)
-  our_ending = samples_near_end(ours, our_left)
-
-  // If theirs was too slow before its ending as well, ours is only a much quicker run.
-  is_far_longer(their_ending, our_ending, allowed)
-    and not is_far_longer(theirs.bytes.size - their_ending, ours.bytes.size - our_ending, allowed)
-}
-
-fn is_far_longer(their_samples: Int, our_samples: Int, allowed: Tolerances) -> Bool {
-  their_samples / allowed.stretch > our_samples + allowed.slack
-}
-
-fn samples_near_end(progress: Progress, bytes_left: Int) -> Int {
-  claim result == count_from(progress.bytes, progress.total_bytes - bytes_left)
-
-  least = progress.total_bytes - bytes_left
-  first = progress.bytes.partition_point(done => done < least)
-  progress.bytes.size - first
-}
-
-spec fn is_same_test(ours: Progress, theirs: Progress, allowed: Tolerances) -> Bool {
+pub spec fn is_same_test(ours: Progress, theirs: Progress, allowed: Tolerances) -> Bool {
   ours.interval_ms == theirs.interval_ms and has_enough_work(ours, theirs, allowed)
 }
 
@@ -207,40 +162,4 @@ spec fn is_in_step(spans: [Span], ours: [Position], theirs: [Position], drift: P
       not (guides.gap(ours, at, theirs, partner) * 100.0 > F64(drift))
     }
   }
-}
-
-pub spec fn ends_too_soon(ours: Progress, theirs: Progress, allowed: Tolerances) -> Bool {
-  is_same_test(ours, theirs, allowed) and any done in theirs.bytes {
-    is_too_short_from(theirs.total_bytes - done, ours, theirs, allowed)
-  }
-}
-
-// From where their run had so many bytes left, our ending is too short for theirs, though the rest
-// of our run is long enough for the rest of it.
-pub spec fn is_too_short_from(
-  left: Int,
-  ours: Progress,
-  theirs: Progress,
-  allowed: Tolerances,
-) -> Bool {
-  average = theirs.total_bytes / theirs.bytes.size
-  surplus = if left > average { max(ours.total_bytes - theirs.total_bytes, 0) } else { 0 }
-  their_ending = count_from(theirs.bytes, theirs.total_bytes - max(left, average))
-  our_ending = count_from(ours.bytes, ours.total_bytes - 2 * max(left, average) - surplus)
-  (left <= average or left * 100 <= theirs.total_bytes * allowed.shortfall)
-    and our_ending < fewest_for(their_ending, allowed)
-    and ours.bytes.size - our_ending >= fewest_for(theirs.bytes.size - their_ending, allowed)
-}
-
-// How many samples there are from the one where `least` bytes have been processed.
-pub spec fn count_from(bytes: [Size], least: Int) -> Int { bytes.count(done => done >= least) }
-
-pub proof fn count_from_is_a_tail(bytes: [Size], least: Int, at: Int) {
-  require bytes.is_sorted() and 0 <= at < bytes.size
-  claim (bytes[at] >= least) == (count_from(bytes, least) >= bytes.size - at)
-}
-
-// The fewest of our samples that can stand for so many of theirs.
-spec fn fewest_for(their_samples: Int, allowed: Tolerances) -> Int {
-  their_samples / allowed.stretch - allowed.slack
 }

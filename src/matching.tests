@@ -54,10 +54,9 @@ test "a short stall is absorbed" {
   expect line_up_phases(stalled, [Phase { seconds: 600, megabytes: 200 }]).size == 630
 }
 
-test "a quiet ending may be quicker, but not missing" {
+test "a quiet ending may be quicker" {
   (busy, quiet) = (Phase { seconds: 1000 }, Phase { seconds: 30, megabytes: 0 })
   expect line_up_phases([busy, Phase { ..quiet, seconds: 10 }], [busy, quiet]).size == 1010
-  expect line_up_phases([busy], [busy, quiet]) fails :ended_sooner
 }
 
 test "an accepted run without phases is lined up as if ours had none" {
@@ -70,7 +69,7 @@ test "an accepted run without phases is lined up as if ours had none" {
 test "the reasons that concern phases come after all others but drift" {
   (theirs, reason) = each<(List<Phase>, Mismatch)>(
     ([Phase("x", 20, 50), Phase("b", 200)], :more_work),
-    ([Phase("x", 20), Phase("b", 200), Phase("c", 100, 0)], :ended_sooner),
+    ([Phase("x", 20), Phase("b", 200), Phase("c", 100, 0)], :other_phases),
     ([Phase("x", 200), Phase("b", 500)], :too_stretched),
     ([Phase("a", 200), Phase("b", 501)], :too_stretched),
     ([Phase("x", 200), Phase("b", 20)], :other_phases),

@@ -33,7 +33,10 @@ fn explanation(run: Run, verdict: Verdict) -> List<Text> {
       "ended early: it processed {run.total_bytes.with_commas()} bytes, "
         + "and {other} processed {its_bytes.with_commas()}",
     ]
-    :cut_short(left_out) => ["seems to have ended early", describe_left_out(left_out)]
+    :cut_short(other) => [
+      "seems to have ended early",
+      "Left out {other}: it went on far longer after its last bytes (see --stretch and --slack)",
+    ]
     :not_compared([]) => ["can't be compared: no other run has been accepted"]
     :not_compared(left_out) =>
       ["can't be lined up with any accepted run"] + left_out.map(describe_left_out)
@@ -99,7 +102,6 @@ table explain(mismatch: Mismatch) -> Text {
   :other_phases              => "its phases are different"
   :phase_too_stretched(name) => "phase \"{name}\" took too many times as long in one run (see --stretch)"
   :drifted                   => "part of one run is too much slower than the other (see --stretch and --drift)"
-  :ended_sooner              => "it went on far longer after its last bytes (see --stretch and --slack)"
 }
 
 fn section(title: Str, departures: [Departure], run: Run, ranges: [Range]) -> List<Text> {

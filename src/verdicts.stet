@@ -1,6 +1,6 @@
 // Judges a run against the accepted ones.
 import ./bands { Band, LeftOut, Range, Side }
-import ./matching
+import ./endings
 import ./phases
 import ./runs { NamedRun, Resource, Run, Sample }
 import ./sampling { Lapse }
@@ -23,7 +23,7 @@ pub type Finding =
   | did_not_finish
   | lacks_phase(of_run: Text, name: Text)
   | fell_short(of_run: Text, its_bytes: Size)
-  | cut_short(LeftOut)
+  | cut_short(of_run: Text)
   | not_compared(List<LeftOut>)
   | compared(Comparison)
 
@@ -112,6 +112,20 @@ fn examine(run: Run, accepted: [NamedRun], allowed: Tolerances) -> Finding {
     }
   }
 
+  // No reason to leave an accepted run out hides that its quiet ending was cut short.
+  claim if any earlier in accepted {
+    endings.ends_too_soon(run.progress(), earlier.run.progress(), allowed)
+  } {
+    result is not :compared(_) | :not_compared(_)
+  }
+
+  claim if result is :cut_short(of_run) {
+    any earlier in accepted {
+      earlier.name == of_run
+        and endings.ends_too_soon(run.progress(), earlier.run.progress(), allowed)
+    }
+  }
+
   // The band comes from the run's progress alone.
   claim if result is :compared(comparison) {
     comparison.band == bands.build(run.progress(), accepted, allowed)
@@ -136,11 +150,14 @@ fn examine(run: Run, accepted: [NamedRun], allowed: Tolerances) -> Finding {
     }
   }
 
-  band = bands.build(run.progress(), accepted, allowed)
-  for left_out in band.left_out {
-    if left_out.reason is :ended_sooner { return :cut_short(left_out) }
+  progress = run.progress()
+  for earlier in accepted {
+    if endings.is_cut_short(progress, earlier.run.progress(), allowed) {
+      return :cut_short(earlier.name)
+    }
   }
 
+  band = bands.build(progress, accepted, allowed)
   if band.ranges.is_empty() { return :not_compared(band.left_out) }
 
   prove if any earlier in accepted { repeats(run, earlier.run) } {
@@ -211,7 +228,7 @@ spec fn repeats(run: Run, other: Run) -> Bool {
 spec fn ended_before(run: Run, other: Run, allowed: Tolerances) -> Bool {
   not phases.has_in_order(run.phases, other.phases)
     or (other.total_bytes - run.total_bytes) * 100 > other.total_bytes * allowed.shortfall
-    or matching.ends_too_soon(run.progress(), other.progress(), allowed)
+    or endings.ends_too_soon(run.progress(), other.progress(), allowed)
 }
 
 // Each one is above the band for long enough, and every stretch like that lies within one.
@@ -307,15 +324,15 @@ pub proof fn quiet_ending_cannot_be_skipped(
 
   (ours, theirs) = (run.progress(), other.progress())
   their_left = max(left, average)
-  matching.count_from_is_a_tail(theirs.bytes, other.total_bytes - their_left, their_busy)
+  endings.count_from_is_a_tail(theirs.bytes, other.total_bytes - their_left, their_busy)
   if our_busy > 0 {
-    matching.count_from_is_a_tail(ours.bytes, run.total_bytes - our_left, our_busy - 1)
+    endings.count_from_is_a_tail(ours.bytes, run.total_bytes - our_left, our_busy - 1)
   }
 
-  their_ending = matching.count_from(theirs.bytes, other.total_bytes - their_left)
+  their_ending = endings.count_from(theirs.bytes, other.total_bytes - their_left)
   prove if examine(run, accepted, allowed).is_clear() {
-    not matching.ends_too_soon(ours, theirs, allowed)
-      and not matching.is_too_short_from(left, ours, theirs, allowed)
+    not endings.ends_too_soon(ours, theirs, allowed)
+      and not endings.is_too_short_from(left, ours, theirs, allowed)
   }
 
   prove their_ending / allowed.stretch + (other.samples.size - their_ending) / allowed.stretch

@@ -118,8 +118,7 @@ test "a run that stops before a quiet phase doesn't pass because a summary would
   busy = Phase { seconds: 3600, megabytes: 3600 }
   ending = [Phase { seconds: 300, megabytes: 0 }, Phase { seconds: 1, megabytes: 10 }]
   whole = named_run("whole", [busy] + ending)
-  expect judge(run_of([busy]), [whole], Tolerances {}).finding
-    == :cut_short(LeftOut { name: "whole", reason: :ended_sooner })
+  expect judge(run_of([busy]), [whole], Tolerances {}).finding == :cut_short("whole")
 }
 
 // A slow phase and a summary, which have at most 1% of the bytes between them.
@@ -147,7 +146,7 @@ test "a run that stops as a slow last phase begins fails, whatever would have fo
   end = 3000 + kept
   run = Run { ..whole, samples: whole.samples[..end], total_bytes: whole.samples[end].bytes }
   expect judge(run, [NamedRun { name: "whole", run: whole }], Tolerances {}).finding
-    == :cut_short(LeftOut { name: "whole", reason: :ended_sooner })
+    == :cut_short("whole")
 }
 
 test "a run that finishes that phase passes, at another speed or with a longer summary" (
@@ -176,7 +175,18 @@ test "accepting a run with a short quiet ending doesn't let shorter ones pass" {
   (busy, accepted_quiet, quiet) = each((400, 210, 190), (400, 210, 70), (400, 0, 0), (100, 0, 0))
   accepted = [ending_quietly(busy, accepted_quiet), ending_quietly(busy, 600)]
   expect judge(ending_quietly(busy, quiet).run, accepted, Tolerances {}).finding
-    == :cut_short(LeftOut { name: "{busy}+600", reason: :ended_sooner })
+    == :cut_short("{busy}+600")
+}
+
+test "a run is cut short by the first such accepted run, even one that would be left out" {
+  (load, soak) = (Phase("load", 20), Phase("soak", 100, 0))
+  run = run_of([load, Phase("extra", 0, 0), Phase("soak", 1, 0)])
+  accepted = [
+    NamedRun { name: "like", run },
+    named_run("a", [load, soak]),
+    named_run("b", [load, soak]),
+  ]
+  expect judge(run, accepted, Tolerances {}).finding == :cut_short("a")
 }
 
 test "an accepted run that's too slow throughout is no sign of ending early" {
