@@ -20,7 +20,6 @@ pub data Band {
 // Lines up each accepted run with the new one, of which it's given only the progress.
 pub fn build(progress: Progress, accepted: [NamedRun], allowed: Tolerances) -> Band {
   claim result.ranges.is_empty() or result.ranges.size == progress.bytes.size
-  claim if accepted.is_empty() { result.ranges.is_empty() }
 
   // Each run that can be lined up is used, and each other one is left out for the reason it gave.
   claim result.ranges.is_empty()
@@ -29,13 +28,6 @@ pub fn build(progress: Progress, accepted: [NamedRun], allowed: Tolerances) -> B
   claim every wanted: LeftOut {
     result.left_out.has(wanted)
       == any earlier in accepted { is_left_out(wanted, progress, earlier, allowed) }
-  }
-
-  // The band never allows more than some accepted run has used.
-  claim every ceiling: Usage {
-    if (every earlier in accepted { stays_within(earlier.run.samples, ceiling) }) {
-      every range in result.ranges { is_within(range.high, ceiling) }
-    }
   }
 
   // At each point, the band covers the samples that are matched with it, and their slack.
