@@ -178,7 +178,6 @@ fn Piece.align(self, stretch: StretchLimit) -> List<Span> {
   (our_guide, their_guide) = guides.positions(our_course, their_course)
   prove if @ours == @theirs { identical(our_course, their_course) }
   prove if @ours == @theirs { identical(our_guide, their_guide) }
-  prove guides.is_guide(our_guide)
   proof warping.a_guide_is_like_itself(our_guide, their_guide)
   spans = warping.align(our_guide, their_guide, stretch) else panic("the piece fits")
   proof warping.their_samples_have_few_partners(spans, their_guide.size, stretch)

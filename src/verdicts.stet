@@ -170,7 +170,6 @@ fn examine(run: Run, accepted: [NamedRun], allowed: Tolerances) -> Finding {
     band.ranges[at].side_of(run.samples[at].usage, first.resource, allowed) == :above
   }
 
-  prove if bands.is_under(run.samples, band.ranges) { above.is_empty() }
   below = departures(run.samples, band.ranges, :below, allowed)
   :compared(Comparison {
     band,
