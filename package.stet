@@ -10,4 +10,7 @@ limits src/main.stet
 
   // The recorder alone starts a program, and no other module reaches one through its helpers.
   only src/recorder may use Exec.spawn
-  only src/recorder, src/chores, src/stopping, src/leftovers may use src/chores.stet, src/leftovers.stet, src/notices.Notice.begin, src/orphans.stet, src/stopping.stet
+  only src/recorder may use src/stopping.stet, src/notices.Notice.begin
+  only src/recorder, src/stopping may use src/chores.stet
+  only src/stopping may use src/leftovers.stet
+  only src/recorder, src/chores, src/stopping, src/leftovers may use src/orphans.stet
